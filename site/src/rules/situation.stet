@@ -1,0 +1,47 @@
+// A situation is a script: how the robot starts, and what goes wrong when.
+import json { Json }
+import ./floor { Place }
+
+pub const max_seconds = 240
+pub const max_events = 12
+pub const max_name_length = 40
+
+pub type Percent = Int where 0 <= it <= 100, "must be from 0 to 100"
+pub type Second = Int where 0 <= it <= max_seconds, "must be from 0 to 240"
+pub type Length = Int where 20 <= it <= max_seconds, "must be from 20 to 240"
+pub type Name = Text where it.char_count() <= max_name_length, "must be at most 40 characters"
+
+pub table Trouble | label: Str           | effect: Str {
+  main_blocked    | "Main aisle blocked" | "A drive fails when it meets the barrier."
+  back_blocked    | "Back aisle blocked" | "A drive fails when it meets the barrier."
+  person_nearby   | "Person nearby"      | "Any driving counts as a close call."
+  slippery_tote   | "Slippery totes"     | "A pick-up that ends now fails."
+  charger_off     | "Charger off"        | "Charging fails."
+  battery_leak    | "Battery leak"       | "The battery loses an extra 1% a second."
+  no_orders       | "No orders"          | "No order is waiting."
+}
+
+// The trouble lasts from the second `from` up to, but not including, the second `until`.
+pub data Event { trouble: Trouble, from: Second, until: Second } where from <= until
+
+pub data Situation {
+  name: Name = "",
+  seconds: Length = 90,
+  battery: Percent = 100,
+  start: Place = :packing,
+  events: List<Event> = [],
+} where events.size <= max_events
+
+pub Trouble is Json
+pub Event is Json
+pub Situation is Json
+
+pub fn Situation.title(self) -> Str {
+  if @name.is_blank() { "Untitled situation" } else { @name }
+}
+
+pub fn Situation.troubles_at(self, second: Int) -> List<Trouble> {
+  Trouble.all.filter(trouble => {
+    @events.any(event => event.trouble == trouble and event.from <= second < event.until)
+  })
+}
