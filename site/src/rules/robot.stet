@@ -1,0 +1,100 @@
+// What the robot senses, and what its actions do to it.
+import ./floor { Aisle, Place, Tile, aisle_crossed, next_tile }
+import ./situation { Percent, Situation, Trouble }
+import ./steps { Action, Chore, Condition, Sensor }
+
+pub const charge_per_second = 3
+
+pub type Outcome = running | succeeded | failed
+
+pub data Robot { tile: Tile, battery: Percent, is_carrying: Bool = false, delivered: Int = 0 }
+
+// All that a decision can depend on, at one second.
+pub data World { robot: Robot, troubles: List<Trouble> = [] }
+
+pub fn Robot.new(situation: Situation) -> Robot {
+  Robot { tile: situation.start.tile(), battery: situation.battery }
+}
+
+pub fn World.is_blocked(self, aisle: Aisle) -> Bool {
+  @troubles.has(if aisle == :main { Trouble.main_blocked } else { Trouble.back_blocked })
+}
+
+fn World.is_at(self, place: Place) -> Bool { @robot.tile == place.tile() }
+
+pub fn World.meets(self, condition: Condition) -> Bool {
+  reading = match condition.sensor {
+    :battery_low => @robot.battery < condition.percent
+    :carrying => @robot.is_carrying
+    :order_waiting => not @troubles.has(:no_orders)
+    :person_nearby => @troubles.has(:person_nearby)
+    :main_blocked => @is_blocked(:main)
+    :back_blocked => @is_blocked(:back)
+    :at_dock => @is_at(:dock)
+    :at_packing => @is_at(:packing)
+    :at_shelf => @is_at(:shelf)
+  }
+
+  reading == condition.expects
+}
+
+// Says how an action stands after `worked` seconds of it. With 0, that's whether it can start.
+pub fn World.outlook(self, action: Action, worked: Int) -> Outcome {
+  match action {
+    :drive(place, aisle) => @drive_outlook(place, aisle)
+    :chore(chore, seconds) if worked >= seconds => {
+      if chore == :pick_up and @troubles.has(:slippery_tote) { :failed } else { :succeeded }
+    }
+    :chore(chore, _) if not @allows(chore) => :failed
+    :chore(:charge, _) if @robot.battery == 100 => :succeeded
+    :chore(_, _) => :running
+  }
+}
+
+fn World.drive_outlook(self, place: Place, aisle: Aisle) -> Outcome {
+  next = next_tile(@robot.tile, place, aisle) else return :succeeded
+  is_barred = aisle_crossed(@robot.tile, next) is some(crossed) and @is_blocked(crossed)
+  if is_barred or @robot.battery == 0 { :failed } else { :running }
+}
+
+fn World.allows(self, chore: Chore) -> Bool {
+  has_power = @robot.battery > 0
+  match chore {
+    :pick_up => has_power and @is_at(:shelf) and not @robot.is_carrying
+    :put_down => has_power and @is_at(:packing) and @robot.is_carrying
+    :charge => @is_at(:dock) and not @troubles.has(:charger_off)
+    :hold_still | :sound_horn | :call_for_help => true
+  }
+}
+
+// A tote changes hands only when the action has run to its end.
+pub fn Robot.complete(edit self, action: Action) {
+  match action {
+    :chore(:pick_up, _) => @is_carrying = true
+    :chore(:put_down, _) => {
+      @is_carrying = false
+      @delivered += 1
+    }
+    else => {}
+  }
+}
+
+// Returns the robot a second later, having spent that second on `action`.
+pub fn World.robot_after(self, action: Action?) -> Robot {
+  var robot = @robot
+  if action is some(:drive(place, aisle)) {
+    robot.tile = next_tile(robot.tile, place, aisle) else robot.tile
+  }
+
+  leak = if @troubles.has(:battery_leak) { 1 } else { 0 }
+  robot.battery = (robot.battery + battery_change(action) - leak).clamp(0, 100)
+  robot
+}
+
+fn battery_change(action: Action?) -> Int {
+  match action {
+    some(:chore(:charge, _)) => charge_per_second
+    some(:drive(_, _) | :chore(:pick_up | :put_down, _)) => -1
+    else => 0
+  }
+}
