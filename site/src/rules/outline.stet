@@ -84,6 +84,11 @@ pub fn Outline.lines_from(self, id: Int) -> List<Line> {
   @lines.filter(line => line.id == id) + @children(id).flat_map(child => @lines_from(child.id))
 }
 
+fn Outline.set_lines(edit self, take lines: List<Line>) {
+  // allow(slow-guard): An edit is a person's doing, and an outline has at most a hundred lines.
+  self = Outline { lines }
+}
+
 pub fn Outline.is_full(self) -> Bool { @lines.size >= max_lines }
 
 // Adds a line at the end of `anchor` if that's a branch, and otherwise just after it. With no such
@@ -98,20 +103,18 @@ pub fn Outline.add(edit self, step: Step, anchor: Int) -> Int? {
     some(at) => lines.insert(at + 1, Line { id, parent: lines[at].parent, step })
   }
 
-  self = Outline { lines }
+  @set_lines(lines)
   id
 }
 
 pub fn Outline.remove(edit self, id: Int) {
-  self = Outline { lines: @lines.filter(line => not @path_to(line.id).has(id)) }
+  @set_lines(@lines.filter(line => not @path_to(line.id).has(id)))
 }
 
 // A line that holds others has to stay a branch.
 pub fn Outline.rewrite(edit self, id: Int, step: Step) {
   if step is not :branch(_) and not @children(id).is_empty() { return }
-  self = Outline {
-    lines: @lines.map(line => if line.id == id { Line { ..line, step } } else { line }),
-  }
+  @set_lines(@lines.map(line => if line.id == id { Line { ..line, step } } else { line }))
 }
 
 // Moves a line, with all that it holds, into `parent`, just before the line `before` or last. A
@@ -126,7 +129,7 @@ pub fn Outline.move(edit self, id: Int, parent: Int, before: Int?) {
     line => parent_key(line.parent),
     (line, _) => Line { ..line, parent },
   )
-  self = Outline { lines }
+  @set_lines(lines)
 }
 
 // The tree widgets name lines by text, and have no root.

@@ -1,0 +1,148 @@
+// One second's walk through the outline. The walk is kept as a tree of visits, which the page shows
+// and which is all that the next second remembers.
+import ./outline { Node }
+import ./robot { Outcome, World }
+import ./steps { Action, Branch, Flow }
+
+// What came of trying a line.
+// - `second` is when it was last tried. A branch that doesn't recheck keeps its earlier children's
+//   visits, so those can be from an earlier second.
+// - `since` is when it began, for a line that has been running ever since.
+// - `attempt` counts a retry's tries.
+// - `children` has a visit for each child that was tried, in the outline's order.
+pub data Visit {
+  id: Int,
+  outcome: Outcome,
+  second: Int,
+  since: Int,
+  attempt: Int = 1,
+  children: List<Visit> = [],
+}
+
+// `ended` is how the action that was running has just ended, if it has.
+pub data Now { second: Int, world: World, ended: Outcome? = none }
+
+// The visit is to this node, and it and every visit under it tried their children by the rules.
+pub spec fn follows_rules(node: Node, visit: Visit) -> Bool {
+  visit.id == node.id
+    and visit.children.size <= node.children.size
+    and (if node.step is :branch(branch) {
+      keeps_order(branch, node.children.size, visit)
+    } else {
+      visit.children.is_empty()
+    })
+    and every i in 0..visit.children.size { follows_rules(node.children[i], visit.children[i]) }
+}
+
+spec fn keeps_order(branch: Branch, child_count: Int, visit: Visit) -> Bool {
+  tried = visit.children
+  is_fresh = if branch.rechecks and branch.flow != :retry {
+    tried.all(it => it.second == visit.second)
+  } else {
+    true
+  }
+
+  is_in_order = if branch.flow == :fallback {
+    // A later child is tried only when every earlier one has failed. The fallback doesn't give up
+    // while it has a child left to try.
+    (every i in 0..tried.size - 1 { tried[i].outcome == :failed })
+      and (visit.outcome == :failed)
+        == (tried.size == child_count and tried.all(it => it.outcome == :failed))
+  } else {
+    (every i in 0..tried.size - 1 { tried[i].outcome == :succeeded })
+      and (visit.outcome == :succeeded)
+        == (tried.size == child_count and tried.all(it => it.outcome == :succeeded))
+  }
+
+  is_fresh and is_in_order
+}
+
+// Tries a node. `last` is the visit that it had a second ago, if it had one.
+pub fn try_node(node: Node, last: read Visit?, now: Now) -> Visit {
+  proved require if last is some(earlier) { follows_rules(node, earlier) }
+  claim follows_rules(node, result) and result.second == now.second
+  claim if node.step is :check(condition) {
+    result.outcome == if now.world.meets(condition) { Outcome.succeeded } else { Outcome.failed }
+  }
+
+  var visit = Visit { id: node.id, outcome: :running, second: now.second, since: now.second }
+  resumed = if last is some(earlier) and earlier.outcome == :running { last } else { none }
+  if resumed is some(earlier) { visit.since = earlier.since }
+
+  match node.step {
+    :check(condition) => visit.outcome = if now.world.meets(condition) {
+      :succeeded
+    } else {
+      :failed
+    }
+    :act(action) => visit.outcome = action_outcome(action, resumed is not none, now)
+    :branch(branch) => {
+      visit.attempt = attempt_number(resumed)
+      visit.children = try_children(node.children, branch, resumed?.children else [], now)
+      visit.outcome = branch_outcome(branch, visit)
+    }
+  }
+
+  visit
+}
+
+fn action_outcome(action: Action, is_resumed: Bool, now: Now) -> Outcome {
+  if is_resumed and now.ended is some(outcome) { outcome } else { now.world.outlook(action, 0) }
+}
+
+// The outcome of a child that sends its branch on to the next one.
+fn moves_on(flow: Flow) -> Outcome {
+  if flow == :fallback { :failed } else { :succeeded }
+}
+
+fn try_children(nodes: [Node], branch: Branch, last: [Visit], now: Now) -> List<Visit> {
+  proved require last.size <= nodes.size
+  proved require every i in 0..last.size { follows_rules(nodes[i], last[i]) }
+  proved require every i in 0..last.size - 1 { last[i].outcome == moves_on(branch.flow) }
+  claim result.size <= nodes.size
+  claim every i in 0..result.size { follows_rules(nodes[i], result[i]) }
+  claim every i in 0..result.size - 1 { result[i].outcome == moves_on(branch.flow) }
+  claim result.size == nodes.size
+    or (result.last() is some(final) and final.outcome != moves_on(branch.flow))
+  claim if branch.starts_over() { result.all(it => it.second == now.second) }
+
+  first = if branch.starts_over() or not ends_running(last) { 0 } else { last.size - 1 }
+  var visits: List<Visit> = last[..first]
+  for at in first..nodes.size {
+    visits.push(try_node(nodes[at], last.get(at), now))
+    if visits[at].outcome != moves_on(branch.flow) { break }
+  }
+
+  visits
+}
+
+fn ends_running(visits: [Visit]) -> Bool { visits.last()?.outcome == some(:running) }
+
+// A branch runs with no running child only if it's a retry that's between two tries.
+fn attempt_number(resumed: read Visit?) -> Int {
+  earlier = resumed else return 1
+  if ends_running(earlier.children) { earlier.attempt } else { earlier.attempt + 1 }
+}
+
+// A retry that has tries left holds control for the rest of this second, and tries again in the
+// next.
+fn branch_outcome(branch: Branch, visit: Visit) -> Outcome {
+  outcome = visit.children.last()?.outcome else moves_on(branch.flow)
+  has_tries_left = branch.flow == :retry and visit.attempt < branch.tries
+  if outcome == :failed and has_tries_left { :running } else { outcome }
+}
+
+// Returns the ids of the lines that hold control, from a goal downward.
+pub fn Visit.control(self) -> List<Int> {
+  child = @children.last() else return []
+  if child.outcome == :running { [child.id] + child.control() } else { [] }
+}
+
+pub fn Visit.find(self, id: Int) -> Visit? {
+  if @id == id { return self }
+  for child in @children {
+    if child.find(id) is some(found) { return found }
+  }
+
+  none
+}
