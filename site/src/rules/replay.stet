@@ -1,0 +1,78 @@
+// Runs an outline through a situation, a second at a time.
+import ./decide { Now, Visit, follows_rules, try_node }
+import ./outline { Node }
+import ./record { Choice, Record }
+import ./robot { Outcome, Robot, World }
+import ./situation { Situation }
+
+// One second: the world as it began, the walk through the outline, and the action that was chosen.
+// That `is_working` unless it had to wait for its motor.
+pub data Frame { world: World, visit: Visit, choice: Choice?, is_working: Bool }
+
+pub data Replay { frames: List<Frame>, record: Record }
+
+// The choice is an action under this node, and no fallback passed over a live child to get to it.
+spec fn has_right_of_way(node: Node, visit: Visit, choice: Choice) -> Bool {
+  match node.step {
+    :check(_) => false
+    :act(action) => choice.id == node.id and choice.action == action
+    :branch(branch) => any taken in 0..min(node.children.size, visit.children.size) {
+      has_right_of_way(node.children[taken], visit.children[taken], choice)
+        and if branch.flow == :fallback { visit.children[..taken].all(it => it.outcome == :failed) }
+    }
+  }
+}
+
+// It uses no clock, chance or storage, so the same arguments always give the same replay.
+pub fn replay(root: Node, situation: Situation) -> Replay uses nothing {
+  claim result.frames.size == situation.seconds
+  claim every frame in result.frames { follows_rules(root, frame.visit) }
+  claim every frame in result.frames {
+    if frame.choice is some(choice) { has_right_of_way(root, frame.visit, choice) }
+  }
+
+  var robot = Robot(situation), record = Record(), frames = List<Frame>()
+  for second in 0..situation.seconds {
+    invariant every run in record.runs { run.until <= second }
+
+    var world = World { robot, troubles: situation.troubles_at(second) }
+    ended = settle(edit record, edit world)
+    visit = try_node(root, frames.last()?.visit, Now { second, world, ended })
+    choice = running_action(root, visit, visit.children.last()?.id else root.id)
+    record.follow(choice, second)
+
+    working = record.current()?.choice.action
+    robot = world.robot_after(working)
+    frames.push(Frame { world, visit, choice, is_working: working is not none })
+  }
+
+  Replay { frames, record }
+}
+
+// Ends the running action if it's done or can't go on, and says how. This comes before the outline
+// decides, so that an action which has done its work never counts as interrupted.
+fn settle(edit record: Record, edit world: World) -> Outcome? {
+  run = try record.current()
+  outcome = world.outlook(run.choice.action, run.until - run.from)
+  if outcome == :running { return none }
+
+  record.end_current(if outcome == :succeeded { :succeeded } else { :failed })
+  if outcome == :succeeded { world.robot.complete(run.choice.action) }
+  outcome
+}
+
+fn running_action(node: Node, visit: Visit, goal: Int) -> Choice? {
+  proved require follows_rules(node, visit)
+  claim if result is some(choice) { has_right_of_way(node, visit, choice) }
+
+  if visit.outcome != :running { return none }
+  if node.step is :act(action) {
+    return Choice { id: node.id, goal, action, since: visit.since }
+  }
+
+  child = try visit.children.last()
+  running_action(node.children[visit.children.size - 1], child, goal)
+}
+
+// The goal that holds control. Between a retry's tries there is one, though no action is chosen.
+pub fn Frame.goal(self) -> Int? { @visit.control().first() }
