@@ -1,0 +1,151 @@
+// Compares replays with a second interpreter that's written in the usual way for behavior trees:
+// each line keeps its own state, which is wiped when the line ends or is passed over.
+import ./outline { Outline, root_id }
+import ./replay { replay }
+import ./robot { Outcome, Robot, World }
+import ./sample
+import ./situation { Event, Situation, Trouble }
+import ./steps { Action, Branch, Chore, Condition, Flow, Motor, Sensor, Step }
+import ./floor { Aisle, Place }
+
+data State { child: Int = 0, failures: Int = 0 }
+data Job { id: Int, action: Action, worked: Int = 0 }
+
+data Model {
+  outline: Outline,
+  world: World,
+  states: Map<Int, State> = Map(),
+  kept: Map<Int, State> = Map(),
+  job: Job? = none,
+  report: (Int, Outcome)? = none,
+  wanted: Job? = none,
+  busy_until: Map<Motor, Int> = Map(),
+}
+
+fn Model.tick(edit self, id: Int, step: Step) -> Outcome {
+  match step {
+    :check(condition) => if @world.meets(condition) { :succeeded } else { :failed }
+    :branch(branch) => @tick_branch(id, branch)
+    :act(action) => {
+      if @report is some((reporter, outcome)) and reporter == id { return outcome }
+      outcome = @world.outlook(action, 0)
+      if outcome == :running { @wanted = Job { id, action } }
+      outcome
+    }
+  }
+}
+
+fn Model.tick_branch(edit self, id: Int, branch: Branch) -> Outcome {
+  state = @states.get(id) else State {}
+  children = @outline.children(id)
+  start = if branch.rechecks and branch.flow != :retry { 0 } else { state.child }
+  for child in start..children.size {
+    match (branch.flow, @tick(children[child].id, children[child].step)) {
+      (_, :running) => {
+        @kept[id] = State { ..state, child }
+        return :running
+      }
+      (:fallback, :succeeded) => return :succeeded
+      (:retry, :failed) if state.failures + 1 < branch.tries => {
+        @kept[id] = State { failures: state.failures + 1 }
+        return :running
+      }
+      (:sequence | :retry, :failed) => return :failed
+      else => {}
+    }
+  }
+
+  if branch.flow == :fallback { :failed } else { :succeeded }
+}
+
+fn Model.end_job_if_over(edit self) {
+  @report = none
+  job = @job else return
+  outcome = @world.outlook(job.action, job.worked)
+  if outcome == :running { return }
+  if outcome == :succeeded { @world.robot.complete(job.action) }
+  @report = (job.id, outcome)
+  @job = none
+}
+
+// Returns the line that works during this second.
+fn Model.live(edit self, second: Int) -> Int? {
+  @end_job_if_over()
+  @wanted = none
+  _ = @tick_branch(root_id, Branch { flow: :fallback, rechecks: true })
+  @states = replace(edit @kept, Map())
+
+  if @job is some(job) and @wanted?.id != job.id {
+    braking = match job.action {
+      :drive(_, _) => 1
+      :chore(chore, _) => if chore.motor == :lift { 2 } else { 0 }
+    }
+
+    @busy_until[job.action.motor()] = second + braking
+    @job = none
+  }
+
+  if @job is none
+      and @wanted is some(job)
+      and (@busy_until.get(job.action.motor()) else 0) <= second {
+    @job = job
+  }
+
+  if edit @job is some(job) { job.worked += 1 }
+  @world.robot = @world.robot_after(@job?.action)
+  @job?.id
+}
+
+fn expect_agreement(outline: Outline, situation: Situation) {
+  played = replay(outline.root(), situation)
+  var model = Model { outline, world: World { robot: Robot(situation) } }
+  for second, frame in played.frames {
+    expect model.world.robot.tile == frame.world.robot.tile
+    expect model.world.robot.battery == frame.world.robot.battery
+    model.world.troubles = situation.troubles_at(second)
+    working = model.live(second)
+    recorded = played.record.runs.filter(run => run.from <= second < run.until)
+    expect recorded.map(run => run.choice.id) == if working is some(id) { [id] } else { [] }
+    expect model.wanted?.id == frame.choice?.id
+    expect model.world.robot.delivered == frame.world.robot.delivered
+  }
+}
+
+// Generated situations are kept short and busy, so that their events land inside the replay.
+type Soon = Int where 0 <= it <= 40
+type LineId = Int where 0 <= it <= 30
+pub data Script { battery: u8, start: Place, events: List<(Trouble, Soon, Soon)> }
+pub type Edit = add(Step, LineId) | rewrite(LineId, Step) | move(LineId, LineId) | remove(LineId)
+
+pub fn Script.situation(self) -> Situation {
+  events = @events[..min(@events.size, 12)].map(((trouble, a, b)) => Event {
+    trouble,
+    from: min(a, b),
+    until: max(a, b),
+  })
+
+  Situation { seconds: 50, battery: 100 - Int(@battery) * 37 % 101, start: @start, events }
+}
+
+pub fn sample_after(edits: [Edit]) -> Outline {
+  var outline = sample.workspace().outline
+  for change in edits {
+    match change {
+      :add(step, anchor) => _ = outline.add(step, anchor)
+      :rewrite(id, step) => outline.rewrite(id, step)
+      :move(id, before) => outline.move(id, outline.line(before)?.parent else root_id, Int(before))
+      :remove(id) => outline.remove(id)
+    }
+  }
+
+  outline
+}
+
+test "the sample's replays agree with the model" {
+  workspace = sample.workspace()
+  for situation in workspace.situations { expect_agreement(workspace.outline, situation) }
+}
+
+test "any outline in any situation agrees with the model" (edits: List<Edit>, script: Script) {
+  expect_agreement(sample_after(edits), script.situation())
+}

@@ -1,0 +1,57 @@
+// The robot and the situations that the page starts with.
+import ./floor { Place }
+import ./notation { chore, drive, fallback, retry, sequence, when }
+import ./outline { Node, Outline }
+import ./situation { Event, Second, Situation, Trouble }
+import ./workspace { Workspace }
+
+pub fn workspace() -> Workspace {
+  Workspace { outline: Outline(goals()), situations: situations() }
+}
+
+fn goals() -> List<Node> {
+  pick_or_ask = [retry("Grip", 3, [chore(:pick_up, 3)]), chore(:call_for_help, 5)]
+  [
+    sequence("Give way", [when(:person_nearby), chore(:sound_horn, 2), chore(:hold_still, 4)]),
+    sequence("Recharge", [
+      when(:battery_low, percent: 25),
+      fallback("Reach the dock", either_aisle(:dock)),
+      chore(:charge, 20),
+    ]),
+    sequence("Deliver", [
+      when(:carrying),
+      fallback("Reach packing", either_aisle(:packing)),
+      chore(:put_down, 2),
+    ]),
+    sequence("Fetch", [
+      when(:order_waiting),
+      fallback("Reach the shelf", either_aisle(:shelf)),
+      fallback("Get a tote", pick_or_ask),
+    ]),
+  ]
+}
+
+fn either_aisle(place: Place) -> List<Node> { [drive(place), drive(place, aisle: :back)] }
+
+fn situations() -> List<Situation> {
+  [
+    Situation {
+      name: "Blocked aisle, low battery",
+      battery: 37,
+      events: [event(:main_blocked, 10, 44), event(:person_nearby, 70, 74)],
+    },
+    Situation { name: "Ordinary shift", events: [event(:no_orders, 40, 55)] },
+    Situation {
+      name: "People on the floor",
+      events: [event(:person_nearby, 15, 19), event(:person_nearby, 58, 64)],
+    },
+    Situation { name: "Slippery totes", battery: 80, events: [event(:slippery_tote, 0, 30)] },
+    Situation {
+      name: "Leaking battery",
+      battery: 60,
+      events: [event(:battery_leak, 5, 35), event(:main_blocked, 48, 64)],
+    },
+  ]
+}
+
+fn event(trouble: Trouble, from: Second, until: Second) -> Event { Event { trouble, from, until } }

@@ -1,0 +1,11 @@
+// All that an engineer makes: one outline, and the situations to try it in.
+import json { Json }
+import ./outline { Outline }
+import ./situation { Situation }
+
+pub const max_situations = 12
+
+pub data Workspace { outline: Outline, situations: List<Situation> }
+  where 1 <= situations.size <= max_situations, "must have 1 to 12 situations"
+
+pub Workspace is Json
