@@ -76,3 +76,5 @@ fn running_action(node: Node, visit: Visit, goal: Int) -> Choice? {
 
 // The goal that holds control. Between a retry's tries there is one, though no action is chosen.
 pub fn Frame.goal(self) -> Int? { @visit.control().first() }
+
+pub fn Frame.is_driving(self) -> Bool { @is_working and @choice?.action is some(:drive(_, _)) }

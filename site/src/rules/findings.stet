@@ -1,0 +1,109 @@
+// What's worth telling an engineer about a replay.
+import ./decide { Visit }
+import ./outline { Outline, root_id }
+import ./replay { Frame, Replay }
+
+// Switching is rapid when the goal changes this many times within this many seconds.
+pub const rapid_switches = 4
+pub const rapid_seconds = 15
+
+// A goal held control from the second `from` up to, but not including, the second `until`.
+pub data Stretch { goal: Int, from: Int, until: Int }
+
+// A spell of rapid switching, from its first switch to its last.
+pub data Flurry { from: Int, to: Int, switches: Int, goals: List<Int> }
+
+// A close call is a second of driving with a person nearby.
+pub data Tally { delivered: Int, lowest_battery: Int, flat_at: Int?, close_calls: Int }
+
+// `reason` says what keeps the action from its turn.
+pub data Unreached { key id: Int, reason: Text }
+
+pub fn stretches(frames: [Frame]) -> List<Stretch> {
+  var found = List<Stretch>()
+  for second, frame in frames {
+    goal = frame.goal() else continue
+    if found.last() is some(last) and last.goal == goal and last.until == second {
+      found[found.size - 1].until += 1
+    } else {
+      found.push(Stretch { goal, from: second, until: second + 1 })
+    }
+  }
+
+  found
+}
+
+// A goal that comes back after a rest, with no other in between, isn't a switch.
+pub fn flurries(held: [Stretch]) -> List<Flurry> {
+  var turns = List<Stretch>()
+  for stretch in held {
+    if turns.last()?.goal != stretch.goal { turns.push(stretch) }
+  }
+
+  // Every turn but the first begins with a switch. Windows that share a switch are one flurry.
+  var spans = List<(Int, Int)>()
+  for last in rapid_switches..turns.size {
+    first = last - rapid_switches + 1
+    if turns[last].from - turns[first].from > rapid_seconds { continue }
+    if spans.last() is some((start, end)) and first <= end {
+      spans[spans.size - 1] = (start, last)
+    } else {
+      spans.push((first, last))
+    }
+  }
+
+  spans.map(((first, last)) => flurry(turns[first - 1..last + 1]))
+}
+
+fn flurry(turns: [Stretch]) -> Flurry {
+  var goals = List<Int>()
+  for turn in turns {
+    if not goals.has(turn.goal) { goals.push(turn.goal) }
+  }
+
+  Flurry { from: turns[1].from, to: turns[turns.size - 1].from, switches: turns.size - 1, goals }
+}
+
+pub fn tally(frames: [Frame]) -> Tally {
+  Tally {
+    delivered: frames.last()?.world.robot.delivered else 0,
+    lowest_battery: frames.map(frame => Int(frame.world.robot.battery)).min() else 0,
+    flat_at: frames.find_where(frame => frame.world.robot.battery == 0).map(it => Int(it)),
+    close_calls: frames.count(
+      frame => frame.is_driving() and frame.world.troubles.has(:person_nearby)
+    ),
+  }
+}
+
+// Returns the ids of the lines that were tried at any second.
+pub fn reached_lines(played: Replay) -> Set<Int> {
+  var ids = Set<Int>()
+  for frame in played.frames { add_tried(edit ids, frame.visit) }
+  ids
+}
+
+fn add_tried(edit ids: Set<Int>, visit: Visit) {
+  ids.add(visit.id)
+  for child in visit.children { add_tried(edit ids, child) }
+}
+
+pub fn unreached_actions(outline: Outline, reached: Set<Int>) -> List<Unreached> {
+  outline.lines_from(root_id)
+    .filter(line => line.step is :act(_) and not reached.has(line.id))
+    .map(line => Unreached { id: line.id, reason: obstacle(outline, line.id, reached) })
+}
+
+// Goes up to the branch that was tried but never got this far.
+fn obstacle(outline: Outline, id: Int, reached: Set<Int>) -> Text {
+  parent = outline.line(outline.line(id)?.parent else root_id)
+    else return "The goals above “{outline.label(id)}” never all fail."
+
+  if not reached.has(parent.id) { return obstacle(outline, parent.id, reached) }
+  needed = if parent.step is :branch(branch) and branch.flow == :fallback {
+    "fail"
+  } else {
+    "succeed"
+  }
+
+  "In “{parent.step.label()}”, the lines before it never all {needed}."
+}
