@@ -1,7 +1,6 @@
 import ./model { Edit, Script, sample_after }
 import ./notation { chore, drive, fallback, sequence, when }
 import ./replay { replay }
-import ./sample
 import ./situation { Event, Situation }
 
 // Two goals take turns, and switch at the given seconds.

@@ -81,3 +81,9 @@ fn neighbors(tile: Tile, aisle: Aisle) -> List<Tile> {
     is_adjacent and (aisle_crossed(tile, other) else aisle) == aisle
   })
 }
+
+// Returns the tiles on the way to a place, from the first to the place's own.
+pub fn route(from: Tile, place: Place, aisle: Aisle) -> List<Tile> {
+  next = next_tile(from, place, aisle) else return [from]
+  [from] + route(next, place, aisle)
+}

@@ -1,0 +1,40 @@
+// The second that the page is showing.
+import ./bench
+
+pub const speeds = [1, 4, 10]
+
+var cursor = 0
+pub var is_playing = false
+pub var speed = 4
+
+pub live last_second = bench.situation.seconds - 1
+pub live second = min(@cursor, @last_second)
+pub live frame = bench.trial.played.frames[@second]
+
+task advance {
+  run while @is_playing
+
+  while @second < @last_second {
+    await sleep(1s / @speed)
+    @cursor = @second + 1
+  }
+
+  @is_playing = false
+}
+
+pub fn go_to(second: Int) {
+  @is_playing = false
+  @cursor = second.clamp(0, @last_second)
+}
+
+pub fn show(situation_index: Int, second: Int) {
+  bench.choose_situation(situation_index)
+  go_to(second)
+}
+
+pub fn play_or_pause() {
+  if not @is_playing and @second == @last_second { @cursor = 0 }
+  @is_playing = not @is_playing
+}
+
+pub fn set_speed(speed: Int) { @speed = speed }

@@ -1,0 +1,37 @@
+// A card for each situation, with how it turned out.
+import ../rules/trial { Trial }
+import ../rules/wording { clock }
+import ../state/bench
+import ../state/playback
+
+pub view SituationList() {
+  <section class="situations" aria-label="Situations">
+    <h2>"Situations"</h2>
+    for index, trial in bench.trials key index { <Card index={index} trial={trial}/> }
+  </section>
+}
+
+view Card(index: Int, trial: Trial) {
+  live situation = bench.situations[index]
+
+  <article class="situation" class.open={index == bench.situation_index}>
+    <button
+      class="plain name"
+      aria-current={index == bench.situation_index}
+      on.click={playback.show(index, 0)}
+    >
+      {@situation.title()}
+    </button>
+    <p class="tally">
+      "{trial.tally.delivered} delivered · lowest battery {trial.tally.lowest_battery}%"
+    </p>
+    if trial.tally.flat_at is some(second) {
+      <button class="plain finding danger" on.click={playback.show(index, second)}>
+        "Battery flat at {clock(second)}"
+      </button>
+    }
+    if trial.tally.close_calls > 0 {
+      <p class="finding danger">"Drives near a person for {trial.tally.close_calls} s"</p>
+    }
+  </article>
+}
