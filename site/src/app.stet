@@ -1,6 +1,9 @@
 import icons { Icon }
+import widgets/tooltips
 import ./state/bench
 import ./views/floor_map { FloorMap }
+import ./views/narration { Narration }
+import ./views/outline_pane { OutlinePane }
 import ./views/situation_list { SituationList }
 import ./views/transport { Transport }
 
@@ -10,10 +13,13 @@ view Page() {
       <h1><Icon name={icons.bot}/> "What the Robot Tries Next"</h1>
       <p class="muted wide-only">"Reorder its outline, and see the first decision that changes."</p>
     </header>
+    <OutlinePane/>
     <main class="stage">
       <header><h2>{bench.situation.title()}</h2> <Transport/></header>
       <FloorMap/>
+      <Narration/>
     </main>
     <aside class="report"><SituationList/></aside>
+    <tooltips.Tooltips/>
   </div>
 }

@@ -1,4 +1,5 @@
-import test_tabs { css, open_tab, wait }
+import test_tabs { BrowserTab, css, open_tab, wait }
+import ./helpers { step_on, text_of }
 
 with test_tabs
 
@@ -30,4 +31,49 @@ test "each situation says how it turned out, and opens at its start" {
   tab.click("Slippery totes")
   expect tab.texts(css(".stage h2")) == ["Slippery totes"] and tab.texts(css(".clock")) == ["0:00"]
   expect tab.texts(css(".readings li")) == ["Battery 80%", "0 delivered", "Slippery totes"]
+}
+
+test "the outline shows who holds control, and what it interrupts" {
+  tab = open_tab("/")
+  expect text_of(tab, ".in-control .words")
+    == "Fetch | Reach the shelf | Drive to the shelf by main aisle"
+  expect text_of(tab, ".story") == "If this fails, it tries “Drive to the shelf by back aisle”."
+  expect text_of(tab, ".interrupted") == ""
+
+  step_on(tab, 13)
+  expect text_of(tab, ".control") == "Recharge › Reach the dock › Drive to the dock by main aisle"
+  expect text_of(tab, ".story")
+    == "Interrupts “Drive to packing by main aisle” in “Deliver”. Waits for the wheels to stop."
+  expect text_of(tab, ".interrupted .words")
+    == "Deliver | Reach packing | Drive to packing by main aisle"
+
+  step_on(tab, 5)
+  expect text_of(tab, ".in-control .words")
+    == "Recharge | Reach the dock | Drive to the dock by back aisle"
+  expect lines_marked(tab, "failed at 0:18") == "Give way | Person nearby?"
+  expect lines_marked(tab, "failed at 0:15") == "Drive to the dock by main aisle"
+  expect lines_marked(tab, "succeeded at 0:13") == "Battery below 25%?"
+}
+
+fn lines_marked(tab: BrowserTab, mark: Str) -> Text {
+  text_of(tab, ".line:has([aria-label='{mark}']) .words")
+}
+
+test "a second with no action says why" {
+  tab = open_tab("/")
+  tab.click("Slippery totes")
+  step_on(tab, 10)
+  expect text_of(tab, ".story") == "If this fails, it tries “Grip” again."
+  step_on(tab, 1)
+  expect text_of(tab, ".story") == "Try 1 has failed. The next one starts in a second."
+
+  tab.click("Ordinary shift")
+  step_on(tab, 11)
+  expect lines_marked(tab, "succeeded at 0:11") == "Carrying a tote? | Pick up tote for 3 s"
+  step_on(tab, 10)
+  expect text_of(tab, ".control") == "Nothing holds control"
+  expect text_of(tab, ".story")
+    == "“Deliver” has succeeded, so no later goal is tried in this second."
+  step_on(tab, 23)
+  expect text_of(tab, ".story") == "Every goal has failed."
 }

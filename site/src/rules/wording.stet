@@ -1,5 +1,45 @@
 // Puts a replay into words.
+import ./outline { Outline }
+import ./replay { Frame, Replay }
+import ./standing { Standing, interruptions, next_on_failure }
 
 pub fn clock(second: Int) -> Text { "{second / 60}:{(second % 60).zero_pad(2)}" }
 
 expect clock(7) == "0:07" and clock(125) == "2:05"
+
+pub fn describe_standing(standing: Standing) -> Text {
+  match standing {
+    :untried => "not tried"
+    :in_control => "holds control"
+    :interrupted => "interrupted"
+    :succeeded(second) => "succeeded at {clock(second)}"
+    :failed(second) => "failed at {clock(second)}"
+  }
+}
+
+// Returns a few sentences on what the robot is doing at this second.
+pub fn narrate(outline: Outline, played: Replay, second: Int) -> List<Text> {
+  frame = played.frames[second]
+  cut_short = interruptions(played, second).filter(run => run.until == second)
+  cut_short.map(
+    run => "Interrupts “{run.choice.action.label()}” in “{outline.label(run.choice.goal)}”."
+  ) + [outlook(outline, frame)]
+}
+
+fn outlook(outline: Outline, frame: Frame) -> Text {
+  choice = frame.choice else return why_idle(outline, frame)
+  if not frame.is_working { return "Waits for the {choice.action.motor().name} to stop." }
+
+  next = next_on_failure(outline, frame) else return "If this fails, it has no other action to try."
+  "If this fails, it tries “{outline.label(next)}”{if outline.path_to(choice.id).has(next) { " again" } else { "" }}."
+}
+
+fn why_idle(outline: Outline, frame: Frame) -> Text {
+  if frame.visit.control().last() is some(id) and frame.visit.find(id) is some(retry) {
+    return "Try {retry.attempt} has failed. The next one starts in a second."
+  }
+
+  goal = frame.visit.children.last() else return "The outline has no goals."
+  if goal.outcome == :failed { return "Every goal has failed." }
+  "“{outline.label(goal.id)}” has succeeded, so no later goal is tried in this second."
+}

@@ -1,0 +1,18 @@
+// Says who holds control at the second that's showing, and what that interrupts.
+import ../rules/wording { narrate }
+import ../state/bench
+import ../state/playback
+
+pub view Narration() {
+  live path = playback.frame.visit.control().map(id => bench.outline.label(id))
+
+  <div
+    class="narration goal-{bench.hue(playback.frame.goal()) else -1}"
+    aria-live={if playback.is_playing { "off" } else { "polite" }}
+  >
+    <p class="control">
+      if @path.is_empty() { "Nothing holds control" } else { {@path.join(" › ")} }
+    </p>
+    <p class="story">{narrate(bench.outline, bench.trial.played, playback.second).join(" ")}</p>
+  </div>
+}

@@ -1,0 +1,42 @@
+.outline {
+  grid-area: outline;
+  display: flex;
+  flex-direction: column;
+  min-width: 0;
+  border-inline-end: 1px solid var(--border);
+}
+
+header { padding: 12px 16px 6px; }
+header p { margin: 2px 0 0; font-size: 0.9em; }
+
+.lines { flex: 1; min-height: 0; padding: 2px 8px 8px; }
+
+.line {
+  display: flex;
+  flex: 1;
+  align-items: center;
+  gap: 6px;
+  min-width: 0;
+  padding: 1px 6px;
+  border-radius: 5px;
+}
+
+.kind { display: flex; color: var(--goal); }
+.words { overflow: hidden; text-overflow: ellipsis; white-space: nowrap; }
+.line small { color: var(--muted-foreground); white-space: nowrap; }
+.mark { display: flex; flex: none; width: 16px; margin-inline-start: auto; }
+
+.goal .words { font-weight: 650; }
+.untried .words { color: var(--muted-foreground); }
+
+.in-control {
+  background: color-mix(in oklab, var(--goal) 17%, transparent);
+  box-shadow: inset 3px 0 var(--goal);
+}
+
+.in-control .mark { color: var(--goal); }
+.in-control .mark :global(svg) { fill: currentColor; }
+
+.interrupted {
+  background: repeating-linear-gradient(135deg, var(--destructive-soft) 0 6px, transparent 6px 10px);
+}
