@@ -5,6 +5,7 @@ import ./views/floor_map { FloorMap }
 import ./views/narration { Narration }
 import ./views/outline_pane { OutlinePane }
 import ./views/situation_list { SituationList }
+import ./views/timeline { Timeline }
 import ./views/transport { Transport }
 
 view Page() {
@@ -18,6 +19,7 @@ view Page() {
       <header><h2>{bench.situation.title()}</h2> <Transport/></header>
       <FloorMap/>
       <Narration/>
+      <Timeline/>
     </main>
     <aside class="report"><SituationList/></aside>
     <tooltips.Tooltips/>

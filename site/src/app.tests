@@ -1,5 +1,5 @@
 import test_tabs { BrowserTab, css, open_tab, wait }
-import ./helpers { step_on, text_of }
+import ./helpers { go_to, text_of }
 
 with test_tabs
 
@@ -38,16 +38,16 @@ test "the outline shows who holds control, and what it interrupts" {
   expect text_of(tab, ".in-control .words")
     == "Fetch | Reach the shelf | Drive to the shelf by main aisle"
   expect text_of(tab, ".story") == "If this fails, it tries “Drive to the shelf by back aisle”."
-  expect text_of(tab, ".interrupted") == ""
+  expect text_of(tab, ".interrupted .words") == ""
 
-  step_on(tab, 13)
+  go_to(tab, 13)
   expect text_of(tab, ".control") == "Recharge › Reach the dock › Drive to the dock by main aisle"
   expect text_of(tab, ".story")
     == "Interrupts “Drive to packing by main aisle” in “Deliver”. Waits for the wheels to stop."
   expect text_of(tab, ".interrupted .words")
     == "Deliver | Reach packing | Drive to packing by main aisle"
 
-  step_on(tab, 5)
+  go_to(tab, 18)
   expect text_of(tab, ".in-control .words")
     == "Recharge | Reach the dock | Drive to the dock by back aisle"
   expect lines_marked(tab, "failed at 0:18") == "Give way | Person nearby?"
@@ -62,18 +62,18 @@ fn lines_marked(tab: BrowserTab, mark: Str) -> Text {
 test "a second with no action says why" {
   tab = open_tab("/")
   tab.click("Slippery totes")
-  step_on(tab, 10)
+  go_to(tab, 10)
   expect text_of(tab, ".story") == "If this fails, it tries “Grip” again."
-  step_on(tab, 1)
+  go_to(tab, 11)
   expect text_of(tab, ".story") == "Try 1 has failed. The next one starts in a second."
 
   tab.click("Ordinary shift")
-  step_on(tab, 11)
+  go_to(tab, 11)
   expect lines_marked(tab, "succeeded at 0:11") == "Carrying a tote? | Pick up tote for 3 s"
-  step_on(tab, 10)
+  go_to(tab, 21)
   expect text_of(tab, ".control") == "Nothing holds control"
   expect text_of(tab, ".story")
     == "“Deliver” has succeeded, so no later goal is tried in this second."
-  step_on(tab, 23)
+  go_to(tab, 44)
   expect text_of(tab, ".story") == "Every goal has failed."
 }

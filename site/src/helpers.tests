@@ -1,7 +1,11 @@
 import test_tabs { BrowserTab, css }
 
-pub fn step_on(tab: BrowserTab, seconds: Int) {
-  for _ in 0..seconds { tab.click("On a second") }
+pub fn go_to(tab: BrowserTab, second: Int) { tab.type("Time", "{second}") }
+
+// Returns what each bar of one of the timeline's lanes stands for.
+pub fn bars(tab: BrowserTab, lane: Str) -> List<Text> {
+  selector = ".lane[aria-label='{lane}'] .bar"
+  List.filled_by(tab.count(css(selector)), i => tab.name_of(css("{selector}:nth-child({i + 1})")))
 }
 
 pub fn text_of(tab: BrowserTab, selector: Str) -> Text { tab.texts(css(selector)).join(" | ") }

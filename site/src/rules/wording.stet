@@ -1,11 +1,28 @@
 // Puts a replay into words.
 import ./outline { Outline }
+import ./record { Run }
 import ./replay { Frame, Replay }
+import ./steps { Action }
 import ./standing { Standing, interruptions, next_on_failure }
 
 pub fn clock(second: Int) -> Text { "{second / 60}:{(second % 60).zero_pad(2)}" }
 
 expect clock(7) == "0:07" and clock(125) == "2:05"
+
+pub fn span(from: Int, until: Int) -> Text { "{clock(from)}–{clock(until)}" }
+
+// A word or two that fit on a bar of the timeline.
+pub fn short_label(action: Action) -> Text {
+  match action {
+    :drive(place, :main) => "To {place.name}"
+    :drive(place, :back) => "To {place.name}, back aisle"
+    :chore(chore, _) => chore.label
+  }
+}
+
+pub fn describe_run(run: Run) -> Text {
+  "{run.choice.action.label()}, {span(run.from, run.until)}, {run.ending.name}"
+}
 
 pub fn describe_standing(standing: Standing) -> Text {
   match standing {

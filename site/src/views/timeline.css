@@ -1,0 +1,70 @@
+.timeline {
+  --label-width: 10.5rem;
+  position: relative;
+  display: grid;
+  gap: 3px;
+  padding-inline-end: 14px;
+}
+
+.timeline :global(h3) {
+  margin: 6px 0 0;
+  color: var(--muted-foreground);
+  font-size: 0.75em;
+  letter-spacing: 0.06em;
+  text-transform: uppercase;
+}
+
+.ruler { position: relative; height: 36px; margin-inline-start: var(--label-width); margin-bottom: -18px; }
+
+.tick {
+  position: absolute;
+  translate: -50%;
+  color: var(--muted-foreground);
+  font-size: 0.8em;
+  font-variant-numeric: tabular-nums;
+}
+
+/* The slider sticks out by half a thumb on each side, so that the thumb's middle is on the cursor. */
+.ruler input { position: absolute; z-index: 2; inset: 12px -8px auto; width: calc(100% + 16px); max-width: none; margin: 0; }
+
+.overlay { position: absolute; inset: 28px 14px 0 var(--label-width); pointer-events: none; }
+.cursor { position: absolute; inset-block: 0; width: 2px; translate: -1px; background: var(--foreground); }
+
+.goal-lane { --lane-height: 15px; }
+
+.run {
+  container-type: inline-size;
+  overflow: hidden;
+  outline: 1px solid var(--background);
+  color: var(--background);
+  font-size: 0.85em;
+  font-weight: 600;
+  line-height: 20px;
+}
+
+.run span { display: block; overflow: hidden; padding-inline: 3px; text-overflow: ellipsis; white-space: nowrap; }
+
+@container (width < 40px) {
+  .run span { visibility: hidden; }
+}
+
+.run.failed {
+  background: color-mix(in oklab, var(--goal) 22%, var(--background));
+  box-shadow: inset -3px 0 var(--destructive);
+  color: var(--foreground);
+}
+
+.stopping {
+  background: repeating-linear-gradient(135deg, var(--destructive) 0 2px, var(--destructive-soft) 2px 4px);
+}
+
+.battery { --lane-height: 34px; }
+.battery svg { display: block; width: 100%; height: 100%; overflow: visible; }
+.battery polygon { fill: color-mix(in oklab, var(--foreground) 12%, transparent); }
+
+.battery polyline {
+  fill: none;
+  stroke: var(--foreground);
+  stroke-width: 1.5;
+  vector-effect: non-scaling-stroke;
+}

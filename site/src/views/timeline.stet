@@ -1,0 +1,83 @@
+// The whole of the open situation, from left to right.
+import ../rules/record { Run }
+import ../rules/steps { Motor }
+import ../rules/wording { clock, describe_run, short_label, span }
+import ../state/bench
+import ../state/playback
+import ./lanes { Bar, Lane, percent }
+
+pub view Timeline() {
+  <section class="timeline" aria-label="Timeline">
+    <Ruler/>
+    <h3>"Goal in control"</h3>
+    for goal in bench.outline.goals() {
+      <Lane label={goal.step.label()} class="goal-lane goal-{bench.hue(goal.id) else 0}">
+        for stretch in bench.trial.held if stretch.goal == goal.id key stretch.from {
+          <Bar from={stretch.from} until={stretch.until} tip={span(stretch.from, stretch.until)}/>
+        }
+      </Lane>
+    }
+    <h3>"Motors"</h3>
+    for motor in Motor.all {
+      <Lane label={motor.label}>
+        for run in bench.trial.played.record.runs if run.motor() == motor key run.from {
+          <RunBar run={run}/>
+        }
+      </Lane>
+    }
+    <BatteryLane/>
+    <div class="overlay"><span class="cursor" style.left="{percent(playback.second)}%"></span></div>
+  </section>
+}
+
+view Ruler() {
+  live seconds = bench.situation.seconds
+  live spacing = if @seconds > 120 { 60 } else if @seconds > 60 { 15 } else { 10 }
+
+  <div class="ruler">
+    for tick in 0..=@seconds / @spacing {
+      <span class="tick" style.left="{percent(tick * @spacing)}%">{clock(tick * @spacing)}</span>
+    }
+    <input
+      type="range"
+      aria-label="Time"
+      aria-valuetext={clock(playback.second)}
+      min="0"
+      max={@seconds}
+      value={playback.second}
+      on.input={playback.go_to(value)}
+    />
+  </div>
+}
+
+view RunBar(run: Run) {
+  <Bar
+    from={run.from}
+    until={run.until}
+    tip={describe_run(run)}
+    class="run {run.ending.name} goal-{bench.hue(run.choice.goal) else 0}"
+  >
+    <span>{short_label(run.choice.action)}</span>
+  </Bar>
+  if run.stopped_at() > run.until {
+    <Bar
+      from={run.until}
+      until={run.stopped_at()}
+      tip="Stopping, {span(run.until, run.stopped_at())}"
+      class="stopping"
+    />
+  }
+}
+
+view BatteryLane() {
+  live frames = bench.trial.played.frames
+  live points =
+    List.filled_by(@frames.size, i => "{i},{100 - @frames[i].world.robot.battery}").join(" ")
+
+  <Lane label="Battery" class="battery">
+    <svg viewBox="0 0 {@frames.size} 100" preserveAspectRatio="none" aria-hidden="true">
+      <polygon points="0,100 {@points} {@frames.size - 1},100"/>
+      <polyline points={@points}/>
+    </svg>
+  </Lane>
+}
