@@ -1,11 +1,13 @@
 import icons { Icon }
 import widgets/tooltips
 import ./state/bench
+import ./views/comparison { Verdict }
 import ./views/floor_map { FloorMap }
 import ./views/narration { Narration }
 import ./views/outline_pane { OutlinePane }
 import ./views/situation_list { SituationList }
 import ./views/timeline { Timeline }
+import ./views/toolbar { Toolbar }
 import ./views/transport { Transport }
 
 view Page() {
@@ -13,6 +15,7 @@ view Page() {
     <header class="top">
       <h1><Icon name={icons.bot}/> "What the Robot Tries Next"</h1>
       <p class="muted wide-only">"Reorder its outline, and see the first decision that changes."</p>
+      <Toolbar/>
     </header>
     <OutlinePane/>
     <main class="stage">
@@ -21,7 +24,7 @@ view Page() {
       <Narration/>
       <Timeline/>
     </main>
-    <aside class="report"><SituationList/></aside>
+    <aside class="report"><Verdict/> <SituationList/></aside>
     <tooltips.Tooltips/>
   </div>
 }

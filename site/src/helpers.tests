@@ -9,3 +9,12 @@ pub fn bars(tab: BrowserTab, lane: Str) -> List<Text> {
 }
 
 pub fn text_of(tab: BrowserTab, selector: Str) -> Text { tab.texts(css(selector)).join(" | ") }
+
+pub fn line(words: Str) -> Text { css(".line .words", text: words) }
+
+pub fn move_line(tab: BrowserTab, words: Str, direction: Str) {
+  tab.hover(line(words))
+  tab.click("Move {words} {direction}")
+}
+
+pub fn goals(tab: BrowserTab) -> Text { text_of(tab, ".line.goal .words") }

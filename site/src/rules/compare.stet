@@ -53,6 +53,10 @@ pub fn explain(before: Side, now: Side) -> Change {
   while old_path.get(shared) is some(id) and new_path.get(shared) == id { shared += 1 }
 
   var sentences = List<Text>()
+  if now.frame.visit.children.last() is some(goal) and goal.outcome == :succeeded {
+    sentences.push("“{now.outline.label(goal.id)}” succeeds first.")
+  }
+
   if new_path.get(shared) is some(winner) { sentences.push(why_it_won(winner, before, now)) }
   if old_path.get(shared) is some(loser) { sentences.push(why_it_lost(loser, before, now)) }
 

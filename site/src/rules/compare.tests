@@ -2,18 +2,13 @@ import ./model { Edit, Script, sample_after }
 import ./replay { Replay, replay }
 import ./sample
 import ./steps { Condition }
+import ./trial { Trial }
 
 // Returns the first change that some edits make in "Blocked aisle, low battery". The sample's goals
 // are lines 1, 5, 11 and 17.
 fn change_after(edits: [Edit]) -> Change? {
   situation = sample.workspace().situations[0]
-  (old_outline, outline) = (sample_after([]), sample_after(edits))
-  (before, now) = (replay(old_outline.root(), situation), replay(outline.root(), situation))
-  second = try first_change(before.frames, now.frames)
-  explain(
-    Side { outline: old_outline, frame: before.frames[second] },
-    Side { outline, frame: now.frames[second] },
-  )
+  Trial(sample_after(edits), situation).change_from(Trial(sample_after([]), situation))
 }
 
 test "with Deliver above Recharge, the robot drives on when its battery falls below 25%" {

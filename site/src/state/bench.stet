@@ -1,22 +1,80 @@
-// The workspace that's open, and its replays.
+// The workspace that's open, its history, and its replays.
 import storage
+import extra/undo
+import ../rules/outline { Outline }
 import ../rules/sample
 import ../rules/trial { Trial }
+import ../rules/workspace { Workspace }
 
-live saved = storage.slot("workspace", sample.workspace())
+live saved = storage.slot("workspace", sample.workspace(), on.outside_change: forget_the_past())
+var history = undo.History<Workspace>.new(max_steps: 200)
 var chosen = 0
 
-pub live outline = @saved.value.outline
-pub live situations = @saved.value.situations
+// The outline as it was before its last change, and one that the person chose to keep instead.
+var previous: Outline? = none
+pub var pinned: Outline? = none
+
+pub live workspace = @saved.value
+pub live outline = @workspace.outline
+pub live situations = @workspace.situations
 pub live trials = @situations.map(situation => Trial(@outline, situation))
+
+pub live baseline = if @pinned is none { @previous } else { @pinned }
+
+pub live baseline_trials = if @baseline is some(earlier) {
+  @situations.map(situation => Trial(earlier, situation))
+} else {
+  []
+}
+
+pub live changes =
+  List.filled_by(@trials.size, i => @trials[i].change_from(try @baseline_trials.get(i)))
 
 pub live situation_index = min(@chosen, @situations.size - 1)
 pub live situation = @situations[@situation_index]
 pub live trial = @trials[@situation_index]
+pub live baseline_trial = @baseline_trials.get(@situation_index)
+pub live change = @changes[@situation_index]
+
+pub live can_undo = @history.can_undo()
+pub live can_redo = @history.can_redo()
 
 // Goals are colored in the order of their ids, so that a goal keeps its color when it's moved.
-live goal_ids = @outline.goals().map(goal => goal.id).sorted()
+live goal_ids =
+  Set.of((@outline.goals() + (@baseline?.goals() else [])).map(goal => goal.id)).keys().sorted()
 
 pub fn hue(goal: Int?) -> Int? { try @goal_ids.find(try goal) % 8 }
 
 pub fn choose_situation(index: Int) { @chosen = index }
+
+pub fn set_pinned(is_pinned: Bool) {
+  @pinned = if is_pinned { @baseline } else { none }
+}
+
+// Makes a change as one step that can be undone.
+pub fn commit(next: Workspace) {
+  if next == @workspace { return }
+  @history.record(@workspace)
+  adopt(next)
+}
+
+pub fn undo() {
+  var next = copy @workspace
+  if @history.undo(edit next) { adopt(next) }
+}
+
+pub fn redo() {
+  var next = copy @workspace
+  if @history.redo(edit next) { adopt(next) }
+}
+
+fn adopt(next: Workspace) {
+  if next.outline != @outline { @previous = @outline }
+  @saved.set(next)
+}
+
+// Another tab has changed the workspace, and undoing here would erase its work.
+fn forget_the_past() {
+  @history.clear()
+  @previous = none
+}

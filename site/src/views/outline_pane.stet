@@ -1,34 +1,41 @@
 // The outline, with each line's standing at the second that's showing.
 import icons { Icon }
 import extra/tree_view
-import extra/viewers/trees
-import ../rules/outline { Line, parent_key }
+import extra/tree_view/movable
 import ../rules/standing { Standing, standing }
 import ../rules/steps { Step }
 import ../rules/wording { describe_standing }
 import ../state/bench
+import ../state/editing
 import ../state/playback
 
 pub view OutlinePane() {
-  live content = trees.from_records(bench.outline.lines, tree_item, line => parent_key(line.parent))
-  live tree = tree_view.tree(@content)
+  live tree = tree_view.tree(editing.tree)
 
   <section class="outline" aria-label="Outline">
     <header>
       <h2>"Outline"</h2>
       <p class="muted">"Every second, the robot tries its goals from the top."</p>
     </header>
-    <tree_view.Rows tree={@tree} label="Lines" class="lines">
-      view row(it) {
-        <tree_view.TreeRow tree={@tree} row={it}><LineText row={it}/></tree_view.TreeRow>
+    <movable.Movable tree={@tree} label="Lines" class="lines" on.move={editing.move(value)}>
+      view text(row) { <LineText row={row}/> }
+      view buttons(row) {
+        <Nudge row={row} step={:up}><Icon name={icons.arrow_up}/></Nudge>
+        <Nudge row={row} step={:down}><Icon name={icons.arrow_down}/></Nudge>
       }
-    </tree_view.Rows>
+    </movable.Movable>
   </section>
 }
 
-fn tree_item(line: Line) -> trees.Item {
-  is_branch = line.step is :branch(_)
-  trees.Item { id: "{line.id}", label: line.step.label(), is_branch, starts_open: true }
+view Nudge(row: tree_view.Row, step: movable.Step, children: view()) {
+  <button
+    class="ghost icon small"
+    aria-label="Move {row.label} {step.name}"
+    disabled={not editing.can_nudge(row.id, step)}
+    on.click={editing.nudge(row.id, step)}
+  >
+    children()
+  </button>
 }
 
 view LineText(row: tree_view.Row) {

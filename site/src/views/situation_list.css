@@ -32,3 +32,4 @@
 
 .finding.danger { background: var(--destructive-soft); color: var(--destructive); }
 button.finding:hover { filter: brightness(0.96); text-decoration: underline; }
+.tally strong { color: var(--primary-text); font-weight: 600; }

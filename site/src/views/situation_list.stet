@@ -3,6 +3,7 @@ import ../rules/trial { Trial }
 import ../rules/wording { clock }
 import ../state/bench
 import ../state/playback
+import ./comparison { FirstChange }
 
 pub view SituationList() {
   <section class="situations" aria-label="Situations">
@@ -13,6 +14,7 @@ pub view SituationList() {
 
 view Card(index: Int, trial: Trial) {
   live situation = bench.situations[index]
+  live before = bench.baseline_trials.get(index)?.tally
 
   <article class="situation" class.open={index == bench.situation_index}>
     <button
@@ -23,8 +25,18 @@ view Card(index: Int, trial: Trial) {
       {@situation.title()}
     </button>
     <p class="tally">
-      "{trial.tally.delivered} delivered · lowest battery {trial.tally.lowest_battery}%"
+      "{trial.tally.delivered} delivered"
+      <Was now={trial.tally.delivered} before={@before?.delivered}/>
+      " · lowest battery {trial.tally.lowest_battery}%"
+      <Was now={trial.tally.lowest_battery} before={@before?.lowest_battery} unit="%"/>
     </p>
+    if bench.changes[index] is some(change) {
+      <FirstChange
+        change={change}
+        is_open={index == bench.situation_index}
+        on.show={playback.show(index, change.second)}
+      />
+    }
     if trial.tally.flat_at is some(second) {
       <button class="plain finding danger" on.click={playback.show(index, second)}>
         "Battery flat at {clock(second)}"
@@ -34,4 +46,8 @@ view Card(index: Int, trial: Trial) {
       <p class="finding danger">"Drives near a person for {trial.tally.close_calls} s"</p>
     }
   </article>
+}
+
+view Was(now: Int, before: Int?, unit: Str = "") {
+  if before is some(number) and number != now { <strong>" (was {number}{unit})"</strong> }
 }

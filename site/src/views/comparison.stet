@@ -1,0 +1,58 @@
+// Says what the last edit changed.
+import ../rules/compare { Change }
+import ../rules/outline { root_id }
+import ../rules/wording { clock }
+import ../state/bench
+
+pub view Verdict() {
+  live changed = bench.changes.count(change => change is not none)
+
+  <section class="verdict" class.changed={@changed > 0} aria-label="Changes">
+    <h2 role="status">
+      if bench.baseline is none {
+        "Move a line to see what changes"
+      } else if @changed == 0 {
+        "No decision has changed"
+      } else {
+        "Decisions changed in {@changed} of {bench.situations.size.with_noun("situation", "situations")}"
+      }
+    </h2>
+    if bench.baseline is none {
+      <p>
+        "Drag any line of the outline. Every situation is then replayed, and compared with how it went before."
+      </p>
+    } else {
+      <label>
+        <input
+          type="checkbox"
+          role="switch"
+          checked={bench.pinned is not none}
+          on.change={bench.set_pinned(checked)}
+        />
+        "Pin the earlier outline"
+      </label>
+      <p>
+        if bench.pinned is none {
+          "Compared with the outline before the last edit."
+        } else {
+          "Compared with the pinned outline, whatever you edit."
+        }
+      </p>
+    }
+  </section>
+}
+
+// The reason is left out of a situation that isn't open, to keep the list short.
+pub view FirstChange(change: Change, is_open: Bool, on.show) {
+  <button class="plain first-change" on.click={on.show()}>
+    <strong>"First change at {clock(change.second)}"</strong>
+    <span class="side">"Before"</span> <span class="was">{change.was.label()}</span>
+    <span class="side">"Now"</span> <span class="now">{change.now.label()}</span>
+    if is_open {
+      <span class="reason">
+        if change.fork != root_id { "In “{bench.outline.label(change.fork)}”: " }
+        {change.reason}
+      </span>
+    }
+  </button>
+}
