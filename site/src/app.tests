@@ -5,13 +5,13 @@ with test_tabs
 
 test "a situation plays, pauses and stops at its end" {
   tab = open_tab("/")
-  expect tab.texts(css(".readings li")) == ["Battery 37%", "0 delivered"]
+  expect tab.texts(css(".readings li")) == ["Battery 32%", "0 delivered"]
   tab.click("Play")
   wait(2600ms)
   tab.click("Pause")
   wait(5s)
   expect tab.texts(css(".clock")) == ["0:10"]
-  expect tab.texts(css(".readings li")) == ["Battery 27%", "0 delivered", "Main aisle blocked"]
+  expect tab.texts(css(".readings li")) == ["Battery 22%", "0 delivered", "Main aisle blocked"]
 
   tab.click("10×")
   tab.click("Play")
@@ -26,11 +26,11 @@ test "a situation plays, pauses and stops at its end" {
 test "each situation says how it turned out, and opens at its start" {
   tab = open_tab("/")
   expect tab.texts(css(".tally"))[..2]
-    == ["2 delivered · lowest battery 6%", "3 delivered · lowest battery 25%"]
+    == ["2 delivered · lowest battery 1%", "3 delivered · lowest battery 25%"]
   tab.click("On a second")
   tab.click("Slippery totes")
   expect tab.texts(css(".stage h2")) == ["Slippery totes"] and tab.texts(css(".clock")) == ["0:00"]
-  expect tab.texts(css(".readings li")) == ["Battery 80%", "0 delivered", "Slippery totes"]
+  expect tab.texts(css(".readings li")) == ["Battery 75%", "0 delivered", "Slippery totes"]
 }
 
 test "the outline shows who holds control, and what it interrupts" {
@@ -52,7 +52,7 @@ test "the outline shows who holds control, and what it interrupts" {
     == "Recharge | Reach the dock | Drive to the dock by back aisle"
   expect lines_marked(tab, "failed at 0:18") == "Give way | Person nearby?"
   expect lines_marked(tab, "failed at 0:15") == "Drive to the dock by main aisle"
-  expect lines_marked(tab, "succeeded at 0:13") == "Battery below 25%?"
+  expect lines_marked(tab, "succeeded at 0:13") == "Battery below 20%?"
 }
 
 fn lines_marked(tab: BrowserTab, mark: Str) -> Text {

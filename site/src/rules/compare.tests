@@ -11,8 +11,8 @@ fn change_after(edits: [Edit]) -> Change? {
   Trial(sample_after(edits), situation).change_from(Trial(sample_after([]), situation))
 }
 
-test "with Deliver above Recharge, the robot drives on when its battery falls below 25%" {
-  // It starts with 37%, and spends 1% a second.
+test "with Deliver above Recharge, the robot drives on when its battery falls below 20%" {
+  // It starts with 32%, and spends 1% a second.
   expect change_after([:move(11, 5)]) == Change {
     second: 13,
     was: :start(:drive(:dock, :main)),
@@ -30,10 +30,10 @@ test "swapping a fallback's children forks in that fallback" {
 test "a changed threshold names the condition, in either direction" {
   lower = change_after([:rewrite(6, :check(Condition { sensor: :battery_low, percent: 10 }))])
   expect lower?.reason == "“Deliver” now gets a turn. “Recharge” now fails at “Battery below 10%?”."
-  higher = change_after([:rewrite(6, :check(Condition { sensor: :battery_low, percent: 35 }))])
+  higher = change_after([:rewrite(6, :check(Condition { sensor: :battery_low, percent: 30 }))])
   expect higher?.second == 3
   expect higher?.reason
-    == "“Recharge” used to fail at “Battery below 25%?”. “Fetch” is no longer tried."
+    == "“Recharge” used to fail at “Battery below 20%?”. “Fetch” is no longer tried."
 }
 
 test "a line that's added, removed or rewritten is named as such" {

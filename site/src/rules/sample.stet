@@ -14,7 +14,7 @@ fn goals() -> List<Node> {
   [
     sequence("Give way", [when(:person_nearby), chore(:sound_horn, 2), chore(:hold_still, 4)]),
     sequence("Recharge", [
-      when(:battery_low, percent: 25),
+      when(:battery_low, percent: 20),
       fallback("Reach the dock", either_aisle(:dock)),
       chore(:charge, 20),
     ]),
@@ -35,9 +35,10 @@ fn either_aisle(place: Place) -> List<Node> { [drive(place), drive(place, aisle:
 
 fn situations() -> List<Situation> {
   [
+    // The robot reaches the dock with 1% left, so almost any delay strands it.
     Situation {
       name: "Blocked aisle, low battery",
-      battery: 37,
+      battery: 32,
       events: [event(:main_blocked, 10, 44), event(:person_nearby, 70, 74)],
     },
     Situation { name: "Ordinary shift", events: [event(:no_orders, 40, 55)] },
@@ -45,10 +46,10 @@ fn situations() -> List<Situation> {
       name: "People on the floor",
       events: [event(:person_nearby, 15, 19), event(:person_nearby, 58, 64)],
     },
-    Situation { name: "Slippery totes", battery: 80, events: [event(:slippery_tote, 0, 30)] },
+    Situation { name: "Slippery totes", battery: 75, events: [event(:slippery_tote, 0, 30)] },
     Situation {
       name: "Leaking battery",
-      battery: 60,
+      battery: 55,
       events: [event(:battery_leak, 5, 35), event(:main_blocked, 48, 64)],
     },
   ]

@@ -1,5 +1,5 @@
 import test_tabs { css, open_tab }
-import ../helpers { goals, line, move_line, text_of }
+import ../helpers { bars, go_to, goals, line, move_line, text_of }
 
 with test_tabs
 
@@ -13,7 +13,27 @@ test "a move replays every situation, and goes to the first decision that change
   expect text_of(tab, ".open .now") == "Drive to packing by main aisle, continued"
   expect text_of(tab, ".reason") == "“Deliver” now gets a turn. “Recharge” is no longer tried."
   expect text_of(tab, ".clock") == "0:13"
-  expect tab.texts(css(".tally"))[0].ends_with("lowest battery 4% (was 6%)")
+  expect tab.texts(css(".tally"))[0] == "1 delivered (was 2) · lowest battery 0% (was 1%)"
+  expect text_of(tab, ".finding.danger") == "Battery flat at 0:33"
+}
+
+test "the outline, the timeline and the floor all show how it went before" {
+  tab = open_tab("/")
+  expect bars(tab, "Before the edit").is_empty()
+  move_line(tab, "Deliver", "up")
+  expect text_of(tab, ".line:has(.change-badge) .words")
+    == "Drive to packing by main aisle | Drive to the dock by main aisle"
+  expect text_of(tab, ".change-badge") == "now | before"
+  expect bars(tab, "Before the edit")[..3]
+    == ["Fetch, 0:00–0:11", "Deliver, 0:11–0:13", "Recharge, 0:13–0:52"]
+  expect tab.bounding_box(css(".since-change")).x == tab.bounding_boxes(css(".before .bar"))[2].x
+  expect tab.count(css(".ghost-robot")) == 0
+
+  // By now the earlier robot is at the dock, and this one is stranded a tile short of it.
+  go_to(tab, 40)
+  expect (tab.attribute(css(".ghost-robot"), "style") else "").contains("110px 246px")
+  expect (tab.attribute(css(".robot"), "style") else "").contains("110px 194px")
+  expect text_of(tab, ".change-badge") == ""
 }
 
 test "a change in another situation is a click away" {

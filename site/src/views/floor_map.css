@@ -34,7 +34,9 @@ text { text-anchor: middle; }
   stroke-linecap: round;
 }
 
-.robot { transition: translate linear; }
+.robot, .ghost-robot { transition: translate linear; }
+.ghost-robot rect { fill: #2b2450; stroke: #c3adff; stroke-width: 2; stroke-dasharray: 5 4; }
+.ghost-robot text { fill: #d9ccff; font-size: 12px; }
 .wheel { stroke: #05070b; stroke-width: 6; stroke-linecap: round; }
 .body { fill: var(--goal, #9aa5b8); stroke: #fff; stroke-width: 2; }
 .visor { fill: #10151e; }

@@ -15,6 +15,11 @@ fn position(tile: Tile) -> Text { "{left(tile.x)},{top(tile.y)}" }
 pub view FloorMap() {
   live frame = playback.frame
   live world = @frame.world
+  live ghost = if bench.change is some(change) and playback.second > change.second {
+    bench.baseline_trial?.played.frames[playback.second].world.robot.tile
+  } else {
+    none
+  }
 
   <div class="floor">
     <svg viewBox="0 0 780 284" role="img" aria-label="The warehouse floor">
@@ -25,6 +30,12 @@ pub view FloorMap() {
         <polyline class="route goal-{bench.hue(@frame.goal()) else 0}" points={points}/>
       }
       for aisle in Aisle.all if @world.is_blocked(aisle) { <Barrier aisle={aisle}/> }
+      if @ghost is some(tile) {
+        <Mover tile={tile} class="ghost-robot">
+          <rect x="-23" y="-17" width="46" height="34" rx="10"/>
+          <text y="4">"before"</text>
+        </Mover>
+      }
       <Robot frame={@frame}/>
     </svg>
     <Readings world={@world}/>

@@ -40,3 +40,15 @@ header p { margin: 2px 0 0; font-size: 0.9em; }
 .interrupted {
   background: repeating-linear-gradient(135deg, var(--destructive-soft) 0 6px, transparent 6px 10px);
 }
+
+.change-badge {
+  padding: 0 7px;
+  border: 1px solid var(--primary-text);
+  border-radius: 99px;
+  background: var(--primary-text);
+  color: var(--background);
+  font-size: 0.8em;
+  font-weight: 600;
+}
+
+.change-badge.was { border-style: dashed; background: none; color: var(--primary-text); }

@@ -52,8 +52,22 @@ view LineText(row: tree_view.Row) {
     <span class="kind"><StepIcon step={line.step}/></span>
     <span class="words">{line.step.label()}</span>
     if line.step is :branch(branch) { <small>{branch.manner()}</small> }
+    <ChangeBadge id={line.id}/>
     <Mark state={state}/>
   </span>
+}
+
+// At the first change, this marks the line that held control before, and the one that does now.
+view ChangeBadge(id: Int) {
+  if bench.change?.second != playback.second { return }
+
+  before = bench.baseline_trial?.played.frames[playback.second].visit.control().last()
+
+  if playback.frame.visit.control().last() == id {
+    <span class="change-badge">"now"</span>
+  } else if before == id {
+    <span class="change-badge was">"before"</span>
+  }
 }
 
 pub view StepIcon(step: Step) {

@@ -68,3 +68,15 @@
   stroke-width: 1.5;
   vector-effect: non-scaling-stroke;
 }
+
+.before { color: var(--primary-text); font-weight: 600; }
+.before .run { background: color-mix(in oklab, var(--goal) 30%, var(--background)); color: var(--foreground); }
+
+/* All that comes after the first change is tinted, since any of it may differ. */
+.since-change {
+  position: absolute;
+  inset-block: 0;
+  right: 0;
+  border-left: 2px dashed var(--primary-text);
+  background: color-mix(in oklab, var(--primary-text) 6%, transparent);
+}

@@ -1,6 +1,7 @@
 // The whole of the open situation, from left to right.
 import ../rules/record { Run }
 import ../rules/steps { Motor }
+import ../rules/trial { Trial }
 import ../rules/wording { clock, describe_run, short_label, span }
 import ../state/bench
 import ../state/playback
@@ -17,6 +18,9 @@ pub view Timeline() {
         }
       </Lane>
     }
+    if bench.change is not none and bench.baseline_trial is some(earlier) {
+      <BeforeLane earlier={earlier}/>
+    }
     <h3>"Motors"</h3>
     for motor in Motor.all {
       <Lane label={motor.label}>
@@ -26,7 +30,12 @@ pub view Timeline() {
       </Lane>
     }
     <BatteryLane/>
-    <div class="overlay"><span class="cursor" style.left="{percent(playback.second)}%"></span></div>
+    <div class="overlay">
+      if bench.change is some(change) {
+        <span class="since-change" style.left="{percent(change.second)}%"></span>
+      }
+      <span class="cursor" style.left="{percent(playback.second)}%"></span>
+    </div>
   </section>
 }
 
@@ -48,6 +57,22 @@ view Ruler() {
       on.input={playback.go_to(value)}
     />
   </div>
+}
+
+view BeforeLane(earlier: Trial) {
+  <Lane label="Before the edit" class="before">
+    for stretch in earlier.held key stretch.from {
+      goal = earlier.outline.label(stretch.goal)
+      <Bar
+        from={stretch.from}
+        until={stretch.until}
+        tip="{goal}, {span(stretch.from, stretch.until)}"
+        class="run goal-{bench.hue(stretch.goal) else 0}"
+      >
+        <span>{goal}</span>
+      </Bar>
+    }
+  </Lane>
 }
 
 view RunBar(run: Run) {

@@ -17,7 +17,7 @@ test "the lanes show each goal's turns and each motor's actions" {
   ]
 
   battery = tab.attribute(css(".battery polyline"), "points") else ""
-  expect battery.starts_with("0,63 1,64 ") and battery.contains(" 32,94 33,91 ")
+  expect battery.starts_with("0,68 1,69 ") and battery.contains(" 32,99 33,96 ")
 }
 
 test "a bar begins and ends where the cursor stands at those seconds" {
