@@ -60,3 +60,4 @@ h2 { margin: 0; font-size: 1.05rem; }
 
 .report { grid-area: report; border-inline-start: 1px solid var(--border); background: var(--sidebar); }
 .toolbar { --gap: 2px; margin-inline-start: auto; }
+.menu-note { display: block; padding: 2px 8px; color: var(--muted-foreground); }

@@ -2,7 +2,8 @@
 import ./outline { Outline }
 import ./record { Run }
 import ./replay { Frame, Replay }
-import ./steps { Action }
+import ./steps { Action, Flow }
+import ./robot { charge_per_second }
 import ./standing { Standing, interruptions, next_on_failure }
 
 pub fn clock(second: Int) -> Text { "{second / 60}:{(second % 60).zero_pad(2)}" }
@@ -17,6 +18,26 @@ pub fn short_label(action: Action) -> Text {
     :drive(place, :main) => "To {place.name}"
     :drive(place, :back) => "To {place.name}, back aisle"
     :chore(chore, _) => chore.label
+  }
+}
+
+pub table describe_branch(flow: Flow) -> Str {
+  :sequence => "Does its lines in order, and fails as soon as one fails."
+  :fallback => "Tries its lines in order, and succeeds as soon as one succeeds."
+  :retry    => "Does its lines in order. If one fails, it starts again a second later."
+}
+
+pub fn describe_action(action: Action) -> Text {
+  match action {
+    :drive(_, _) => "Takes a second and 1% a tile, and fails at a barrier. The aisle only matters for crossing the floor."
+    :chore(:pick_up, _) =>
+      "Needs the robot at the shelf, with no tote. Uses the lift, and 1% a second."
+    :chore(:put_down, _) =>
+      "Needs the robot at packing, with a tote. Uses the lift, and 1% a second."
+    :chore(:charge, _) =>
+      "Needs the robot at the dock. Gains {charge_per_second}% a second, and ends early when full."
+    :chore(:hold_still, _) => "Locks the wheels, and never fails."
+    :chore(:sound_horn | :call_for_help, _) => "Uses the siren, and never fails."
   }
 }
 

@@ -2,9 +2,14 @@
 import extra/tree_view/movable
 import extra/viewers/trees
 import ../rules/outline { Line, Outline, parent_key, root_id }
+import ../rules/steps { Step }
 import ../rules/workspace { Workspace }
 import ./bench
 import ./playback
+
+var selected_id: Int? = none
+
+pub live selected = bench.outline.line(@selected_id else root_id)
 
 // The outline, in the form that the tree widget draws and moves.
 pub live tree = trees.from_records(bench.outline.lines, tree_item, line => parent_key(line.parent))
@@ -14,24 +19,45 @@ fn tree_item(line: Line) -> trees.Item {
   trees.Item { id: "{line.id}", label: line.step.label(), is_branch, starts_open: true }
 }
 
-fn id_of(key: Str) -> Int {
+pub fn id_of(key: Str) -> Int {
   key.to_int() else panic("the tree's ids are the lines' numbers")
 }
 
-pub fn move(change: movable.Move) {
+pub fn select(id: Int?) { @selected_id = id }
+
+pub fn add(step: Step, anchor: Int) {
   var outline = copy bench.outline
+  id = outline.add(step, anchor) else return
+  set_outline(outline)
+  select(id)
+}
+
+pub fn rewrite(id: Int, step: Step) { change_outline(outline => outline.rewrite(id, step)) }
+
+pub fn remove(id: Int) {
+  change_outline(outline => outline.remove(id))
+  select(none)
+}
+
+pub fn move(change: movable.Move) {
   parent = change.parent.map(key => id_of(key)) else root_id
-  outline.move(id_of(change.id), parent, change.before.map(key => id_of(key)))
+  before = change.before.map(key => id_of(key))
+  change_outline(outline => outline.move(id_of(change.id), parent, before))
+}
+
+pub fn can_nudge(id: Int, step: movable.Step) -> Bool {
+  movable.move_by(@tree, "{id}", step) is not none
+}
+
+pub fn nudge(id: Int, step: movable.Step) { move(movable.move_by(@tree, "{id}", step) else return) }
+
+fn change_outline(make_change: fn(edit Outline)) {
+  var outline = copy bench.outline
+  make_change(edit outline)
   set_outline(outline)
 }
 
-pub fn can_nudge(key: Str, step: movable.Step) -> Bool {
-  movable.move_by(@tree, key, step) is not none
-}
-
-pub fn nudge(key: Str, step: movable.Step) { move(movable.move_by(@tree, key, step) else return) }
-
-pub fn set_outline(outline: Outline) {
+fn set_outline(outline: Outline) {
   pinpointing(() => bench.commit(Workspace { ..bench.workspace, outline }))
 }
 

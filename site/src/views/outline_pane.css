@@ -6,8 +6,8 @@
   border-inline-end: 1px solid var(--border);
 }
 
-header { padding: 12px 16px 6px; }
-header p { margin: 2px 0 0; font-size: 0.9em; }
+header { display: grid; grid-template-columns: 1fr auto; align-items: center; padding: 10px 16px 6px; }
+header p { grid-column: 1 / -1; margin: 2px 0 0; font-size: 0.9em; }
 
 .lines { flex: 1; min-height: 0; padding: 2px 8px 8px; }
 

@@ -3,43 +3,48 @@ import icons { Icon }
 import extra/tree_view
 import extra/tree_view/movable
 import ../rules/standing { Standing, standing }
-import ../rules/steps { Step }
 import ../rules/wording { describe_standing }
 import ../state/bench
 import ../state/editing
 import ../state/playback
+import ./add_menu { AddMenu }
+import ./inspector { Inspector, Nudge }
+import ./step_icon { StepIcon }
 
 pub view OutlinePane() {
-  live tree = tree_view.tree(editing.tree)
+  live selected_key: Text? = editing.selected.map(line => "{line.id}")
+  live tree = tree_view.tree(
+    editing.tree,
+    selected: @selected_key,
+    selects_branches: true,
+    on.select: editing.select(editing.id_of(value)),
+  )
 
   <section class="outline" aria-label="Outline">
     <header>
       <h2>"Outline"</h2>
+      <AddMenu/>
       <p class="muted">"Every second, the robot tries its goals from the top."</p>
     </header>
+    if bench.outline.lines.is_empty() {
+      <p class="empty">"The outline is empty. Add a goal to begin."</p>
+    }
     <movable.Movable tree={@tree} label="Lines" class="lines" on.move={editing.move(value)}>
       view text(row) { <LineText row={row}/> }
       view buttons(row) {
-        <Nudge row={row} step={:up}><Icon name={icons.arrow_up}/></Nudge>
-        <Nudge row={row} step={:down}><Icon name={icons.arrow_down}/></Nudge>
+        id = editing.id_of(row.id)
+        <Nudge id={id} step={:up} label="Move {row.label} up"><Icon name={icons.arrow_up}/></Nudge>
+        <Nudge id={id} step={:down} label="Move {row.label} down">
+          <Icon name={icons.arrow_down}/>
+        </Nudge>
       }
     </movable.Movable>
+    if editing.selected is some(line) { <Inspector key={line.id} line={line}/> }
   </section>
 }
 
-view Nudge(row: tree_view.Row, step: movable.Step, children: view()) {
-  <button
-    class="ghost icon small"
-    aria-label="Move {row.label} {step.name}"
-    disabled={not editing.can_nudge(row.id, step)}
-    on.click={editing.nudge(row.id, step)}
-  >
-    children()
-  </button>
-}
-
 view LineText(row: tree_view.Row) {
-  line = bench.outline.line(row.id.to_int() else return) else return
+  line = bench.outline.line(editing.id_of(row.id)) else return
   state = standing(bench.outline, bench.trial.played, playback.second, line.id)
 
   <span
@@ -67,19 +72,6 @@ view ChangeBadge(id: Int) {
     <span class="change-badge">"now"</span>
   } else if before == id {
     <span class="change-badge was">"before"</span>
-  }
-}
-
-pub view StepIcon(step: Step) {
-  match step {
-    :check(_) => <Icon name={icons.eye}/>
-    :act(:drive(_, _)) => <Icon name={icons.navigation}/>
-    :act(:chore(_, _)) => <Icon name={icons.timer}/>
-    :branch(branch) => match branch.flow {
-      :sequence => <Icon name={icons.list_ordered}/>
-      :fallback => <Icon name={icons.split}/>
-      :retry => <Icon name={icons.repeat}/>
-    }
   }
 }
 
