@@ -54,10 +54,35 @@ h2 { margin: 0; font-size: 1.05rem; }
   display: flex;
   flex-wrap: wrap;
   align-items: center;
-  justify-content: space-between;
   gap: 8px;
 }
 
 .report { grid-area: report; border-inline-start: 1px solid var(--border); background: var(--sidebar); }
 .toolbar { --gap: 2px; margin-inline-start: auto; }
 .menu-note { display: block; padding: 2px 8px; color: var(--muted-foreground); }
+
+/* The timeline draws its own tracks, so its sliders are only their thumbs. */
+.timeline input[type="range"] {
+  appearance: none;
+  height: 24px;
+  background: none;
+  cursor: ew-resize;
+
+  &::-webkit-slider-runnable-track { height: 18px; background: none; box-shadow: none; }
+  &::-moz-range-track { background: none; }
+  &::-moz-range-progress { background: none; }
+
+  &::-webkit-slider-thumb {
+    appearance: none;
+    width: 10px;
+    height: 18px;
+    margin: 0;
+    border: 0;
+    border-radius: 3px;
+    border-image: none;
+    background: var(--thumb-color);
+    box-shadow: none;
+  }
+
+  &::-moz-range-thumb { width: 10px; height: 18px; border: 0; border-radius: 3px; background: var(--thumb-color); }
+}

@@ -6,6 +6,7 @@ import ./views/floor_map { FloorMap }
 import ./views/narration { Narration }
 import ./views/outline_pane { OutlinePane }
 import ./views/situation_list { SituationList }
+import ./views/situation_settings { SituationSettings }
 import ./views/timeline { Timeline }
 import ./views/toolbar { Toolbar }
 import ./views/transport { Transport }
@@ -19,7 +20,7 @@ view Page() {
     </header>
     <OutlinePane/>
     <main class="stage">
-      <header><h2>{bench.situation.title()}</h2> <Transport/></header>
+      <header><h2>{bench.situation.title()}</h2> <SituationSettings/> <Transport/></header>
       <FloorMap/>
       <Narration/>
       <Timeline/>

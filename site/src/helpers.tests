@@ -18,3 +18,8 @@ pub fn move_line(tab: BrowserTab, words: Str, direction: Str) {
 }
 
 pub fn goals(tab: BrowserTab) -> Text { text_of(tab, ".line.goal .words") }
+
+pub fn enter(tab: BrowserTab, field: Str, text: Str) {
+  tab.type(field, text)
+  tab.press("enter")
+}

@@ -40,6 +40,10 @@ pub fn Situation.title(self) -> Str {
   if @name.is_blank() { "Untitled situation" } else { @name }
 }
 
+pub fn Situation.duplicate(self) -> Situation {
+  Situation { ..self, name: Name.of("Copy of {@title()}") else @name }
+}
+
 pub fn Situation.troubles_at(self, second: Int) -> List<Trouble> {
   Trouble.all.filter(trouble => {
     @events.any(event => event.trouble == trouble and event.from <= second < event.until)

@@ -9,3 +9,11 @@ pub data Workspace { outline: Outline, situations: List<Situation> }
   where 1 <= situations.size <= max_situations, "must have 1 to 12 situations"
 
 pub Workspace is Json
+
+pub fn Workspace.first_changed_situation(self, before: Workspace) -> Int? {
+  for index, situation in @situations {
+    if before.situations.get(index) != situation { return index }
+  }
+
+  none
+}

@@ -9,6 +9,7 @@ import ../rules/workspace { Workspace }
 live saved = storage.slot("workspace", sample.workspace(), on.outside_change: forget_the_past())
 var history = undo.History<Workspace>.new(max_steps: 200)
 var chosen = 0
+var last_gesture: Text? = none
 
 // The outline as it was before its last change, and one that the person chose to keep instead.
 var previous: Outline? = none
@@ -51,12 +52,16 @@ pub fn set_pinned(is_pinned: Bool) {
   @pinned = if is_pinned { @baseline } else { none }
 }
 
-// Makes a change as one step that can be undone.
-pub fn commit(next: Workspace) {
+// Makes a change as one step that can be undone. The changes of one `gesture`, such as a drag,
+// share a step until it ends.
+pub fn commit(next: Workspace, gesture: Text? = none) {
   if next == @workspace { return }
-  @history.record(@workspace)
+  if gesture is none or gesture != @last_gesture { @history.record(@workspace) }
   adopt(next)
+  @last_gesture = gesture
 }
+
+pub fn end_gesture() { @last_gesture = none }
 
 pub fn undo() {
   var next = copy @workspace
@@ -70,11 +75,16 @@ pub fn redo() {
 
 fn adopt(next: Workspace) {
   if next.outline != @outline { @previous = @outline }
+  end_gesture()
+
+  // A situation that changes is opened, so that Undo never does something out of sight.
+  @chosen = next.first_changed_situation(@workspace) else @situation_index
   @saved.set(next)
 }
 
 // Another tab has changed the workspace, and undoing here would erase its work.
 fn forget_the_past() {
   @history.clear()
+  end_gesture()
   @previous = none
 }

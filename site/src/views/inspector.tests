@@ -1,16 +1,11 @@
 import test_tabs { BrowserTab, css, open_tab, role }
-import ../helpers { bars, goals, line, text_of }
+import ../helpers { bars, enter, goals, line, text_of }
 
 with test_tabs
 
 fn add(tab: BrowserTab, kind: Str) {
   tab.click("Add line")
   tab.click(role(:menuitem, kind))
-}
-
-fn enter(tab: BrowserTab, field: Str, text: Str) {
-  tab.type(field, text)
-  tab.press("enter")
 }
 
 test "a goal is built from nothing, and takes control" {

@@ -1,4 +1,5 @@
 .situations { display: grid; gap: 8px; }
+header { display: flex; align-items: center; justify-content: space-between; }
 
 .situation {
   position: relative;

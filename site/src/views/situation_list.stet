@@ -1,13 +1,30 @@
 // A card for each situation, with how it turned out.
+import icons { Icon }
+import ../rules/situation { Situation }
 import ../rules/trial { Trial }
 import ../rules/wording { clock }
 import ../state/bench
 import ../state/playback
+import ../state/scripting
 import ./comparison { FirstChange }
+import ./situation_settings { open_settings }
 
 pub view SituationList() {
   <section class="situations" aria-label="Situations">
-    <h2>"Situations"</h2>
+    <header>
+      <h2>"Situations"</h2>
+      <button
+        class="small"
+        aria-label="New situation"
+        disabled={not scripting.can_add_situation}
+        on.click={
+          scripting.add_situation(Situation {})
+          open_settings()
+        }
+      >
+        <Icon name={icons.plus}/> "New"
+      </button>
+    </header>
     for index, trial in bench.trials key index { <Card index={index} trial={trial}/> }
   </section>
 }

@@ -6,15 +6,17 @@
   padding-inline-end: 14px;
 }
 
+.timeline > h3 { margin: 6px 0 0; }
+
 .timeline :global(h3) {
-  margin: 6px 0 0;
   color: var(--muted-foreground);
   font-size: 0.75em;
   letter-spacing: 0.06em;
   text-transform: uppercase;
 }
 
-.ruler { position: relative; height: 36px; margin-inline-start: var(--label-width); margin-bottom: -18px; }
+.ruler { position: relative; height: 38px; margin: 0 0 -26px var(--label-width); }
+.ruler::before { content: ""; position: absolute; inset: 25px 0 auto; border-top: 2px solid var(--border); }
 
 .tick {
   position: absolute;
@@ -25,7 +27,15 @@
 }
 
 /* The slider sticks out by half a thumb on each side, so that the thumb's middle is on the cursor. */
-.ruler input { position: absolute; z-index: 2; inset: 12px -8px auto; width: calc(100% + 16px); max-width: none; margin: 0; }
+.ruler input {
+  --thumb-color: var(--foreground);
+  position: absolute;
+  z-index: 2;
+  inset: 14px -5px auto;
+  width: calc(100% + 10px);
+  max-width: none;
+  margin: 0;
+}
 
 .overlay { position: absolute; inset: 28px 14px 0 var(--label-width); pointer-events: none; }
 .cursor { position: absolute; inset-block: 0; width: 2px; translate: -1px; background: var(--foreground); }

@@ -6,10 +6,12 @@ import ../rules/wording { clock, describe_run, short_label, span }
 import ../state/bench
 import ../state/playback
 import ./lanes { Bar, Lane, percent }
+import ./script { Script }
 
 pub view Timeline() {
   <section class="timeline" aria-label="Timeline">
     <Ruler/>
+    <Script/>
     <h3>"Goal in control"</h3>
     for goal in bench.outline.goals() {
       <Lane label={goal.step.label()} class="goal-lane goal-{bench.hue(goal.id) else 0}">

@@ -1,4 +1,4 @@
-.transport { display: flex; align-items: center; gap: 4px; }
+.transport { display: flex; align-items: center; gap: 4px; margin-inline-start: auto; }
 .play { min-width: 5.5rem; }
 
 .clock {

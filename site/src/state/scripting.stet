@@ -1,0 +1,53 @@
+// What a person does to the situations.
+import ../rules/situation { Event, Situation, Trouble, max_events }
+import ../rules/workspace { Workspace, max_situations }
+import ./bench
+import ./playback
+
+const usual_event_seconds = 15
+
+pub live can_add_situation = bench.situations.size < max_situations
+pub live can_remove_situation = bench.situations.size > 1
+pub live can_add_event = bench.situation.events.size < max_events
+
+pub fn add_situation(situation: Situation) {
+  if not @can_add_situation { return }
+  bench.commit(Workspace { ..bench.workspace, situations: bench.situations + [situation] })
+  playback.go_to(0)
+}
+
+pub fn remove_situation() {
+  if not @can_remove_situation { return }
+  var situations = bench.situations
+  _ = situations.remove(bench.situation_index)
+  bench.commit(Workspace { ..bench.workspace, situations })
+}
+
+pub fn set_situation(situation: Situation, gesture: Text? = none) {
+  var situations = bench.situations
+  situations[bench.situation_index] = situation
+  bench.commit(Workspace { ..bench.workspace, situations }, gesture: gesture)
+}
+
+// The event starts at the second that's showing.
+pub fn add_event(trouble: Trouble) {
+  if not @can_add_event { return }
+  until = min(playback.second + usual_event_seconds, bench.situation.seconds)
+  event = Event { trouble, from: playback.second, until }
+  set_situation(Situation { ..bench.situation, events: bench.situation.events + [event] })
+}
+
+pub fn drag_event(index: Int, from: Int, until: Int) {
+  var events = bench.situation.events
+  events[index] = Event { ..events[index], from, until }
+  set_situation(
+    Situation { ..bench.situation, events },
+    gesture: "event {bench.situation_index} {index}",
+  )
+}
+
+pub fn remove_event(index: Int) {
+  var events = bench.situation.events
+  _ = events.remove(index)
+  set_situation(Situation { ..bench.situation, events })
+}

@@ -1,0 +1,33 @@
+.heading { display: flex; align-items: center; justify-content: space-between; width: var(--label-width); padding-inline-end: 8px; }
+.heading h3 { margin: 0; }
+.choice { display: grid; }
+.choice small, .calm { color: var(--muted-foreground); }
+.calm { margin: 0; font-size: 0.9em; }
+
+.event {
+  position: relative;
+  display: grid;
+  grid-template-columns: var(--label-width) minmax(0, 1fr);
+  align-items: center;
+  font-size: 0.9em;
+}
+
+.event-label { display: flex; align-items: center; justify-content: space-between; padding-inline-end: 16px; }
+.event-label span { overflow: hidden; text-overflow: ellipsis; white-space: nowrap; }
+
+.band-track, .span { grid-area: 1 / 2; }
+.band-track { position: relative; height: 18px; border-radius: 4px; background: var(--secondary); }
+
+.band {
+  position: absolute;
+  inset-block: 0;
+  background: light-dark(#ffdf78, #66500f);
+  text-align: center;
+}
+
+.times { display: block; color: var(--foreground); line-height: 18px; white-space: nowrap; }
+.times.left { position: absolute; right: calc(100% + 16px); }
+.times.right { position: absolute; left: calc(100% + 16px); }
+
+/* The thumbs' inner edges point at the seconds, so the slider is a thumb wider on each side. */
+.span { --thumb-width: 10px; --thumb-color: light-dark(#94700a, #e5b935); position: relative; margin-inline: -10px; }

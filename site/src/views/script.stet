@@ -1,0 +1,89 @@
+// The timeline's rows for the open situation's events.
+import icons { Icon }
+import widgets/menus
+import widgets/range_slider { Range }
+import ../rules/situation { Event, Trouble }
+import ../rules/wording { clock, span }
+import ../state/bench
+import ../state/playback
+import ../state/scripting
+import ./lanes { percent }
+
+pub view Script() {
+  <div class="heading">
+    <h3>"Script"</h3>
+    <menus.Menu class="ghost small" disabled={not scripting.can_add_event}>
+      view label() { <Icon name={icons.plus}/> "Add event" }
+      <small class="menu-note">"From {clock(playback.second)}"</small>
+      for trouble in Trouble.all {
+        <menus.MenuItem aria-label={trouble.label} on.click={scripting.add_event(trouble)}>
+          <span class="choice">{trouble.label} <small>{trouble.effect}</small></span>
+        </menus.MenuItem>
+      }
+    </menus.Menu>
+  </div>
+  for index, event in bench.situation.events key index {
+    <EventRow index={index} scripted={event}/>
+  }
+  if bench.situation.events.is_empty() { <p class="calm">"Nothing goes wrong yet."</p> }
+}
+
+view EventRow(index: Int, scripted: Event) {
+  live name = scripted.trouble.label
+  live seconds = bench.situation.seconds
+
+  // An event may reach past the end of a situation that was shortened.
+  live visible = Range { low: min(scripted.from, @seconds), high: min(scripted.until, @seconds) }
+  var range = @visible
+
+  task follow_the_script {
+    restart on @visible
+
+    @range = @visible
+  }
+
+  <div class="event">
+    <span class="event-label">
+      <span>{@name}</span>
+      <button
+        class="ghost icon small"
+        aria-label="Remove {@name}"
+        on.click={scripting.remove_event(index)}
+      >
+        <Icon name={icons.x}/>
+      </button>
+    </span>
+    <Band range={@visible} times={span(scripted.from, scripted.until)}/>
+    <range_slider.Slider
+      aria-label={@name}
+      low_label="{@name} from"
+      high_label="{@name} until"
+      max={@seconds}
+      value={edit @range}
+      class="span"
+      on.input={scripting.drag_event(index, @range.low, @range.high)}
+      on.change={bench.end_gesture()}
+    />
+  </div>
+}
+
+// The times go inside the band if it's wide, and otherwise on the side that has more room.
+view Band(range: Range, times: Str) {
+  live side: Literal = if percent(range.high - range.low) >= 30.0 {
+    "inside"
+  } else if percent(range.low) > 40.0 {
+    "left"
+  } else {
+    "right"
+  }
+
+  <div class="band-track">
+    <span
+      class="band"
+      style.left="{percent(range.low)}%"
+      style.width="{percent(range.high - range.low)}%"
+    >
+      <small class="times {@side}">{times}</small>
+    </span>
+  </div>
+}

@@ -1,0 +1,88 @@
+import test_tabs { css, open_tab, role }
+import ../helpers { bars, enter, go_to, move_line, text_of }
+
+with test_tabs
+
+test "a new situation is set up and scripted, and outlasts a reload" {
+  tab = open_tab("/")
+  tab.click("New situation")
+  enter(tab, "Situation name", "Dead charger")
+  enter(tab, "Starting battery, in percent", "10")
+  tab.type("Starts at", "the dock")
+  enter(tab, "Length, in seconds", "30")
+  tab.press("escape")
+  expect bars(tab, "Wheels")[0] == "Charge for 20 s, 0:00–0:20, succeeded"
+
+  go_to(tab, 5)
+  tab.click("Add event")
+  tab.click(role(:menuitem, "Charger off"))
+  tab.reload()
+  tab.click("Dead charger")
+  expect text_of(tab, ".times") == "0:05–0:20"
+  expect bars(tab, "Wheels")[0] == "Charge for 20 s, 0:00–0:05, failed"
+}
+
+test "moving an event replays the situation, and Undo puts its slider back" {
+  tab = open_tab("/")
+  tab.type("Person nearby from", "60")
+  expect text_of(tab, ".times") == "0:10–0:44 | 1:00–1:14"
+  expect bars(tab, "Give way")[0] == "1:00–1:06"
+  tab.click("Ordinary shift")
+  tab.click("Undo")
+  expect text_of(tab, ".stage h2") == "Blocked aisle, low battery"
+  expect tab.value("Person nearby from") == "70" and bars(tab, "Give way") == ["1:10–1:16"]
+}
+
+test "a drag replays as it goes, and is one step to undo" {
+  tab = open_tab("/")
+  slider = css(".span[aria-label='Person nearby']")
+  second_width = (tab.bounding_box(slider).width - 20.0) / 90.0
+  tab.point_at(slider, 5.0 + 70.0 * second_width, 12.0)
+  tab.pointer_down()
+  for second in [65.0, 60.0] { tab.point_at(slider, 5.0 + second * second_width, 12.0) }
+  expect bars(tab, "Give way")[0] == "1:00–1:06"
+  tab.pointer_up()
+  tab.click("Undo")
+  expect tab.value("Person nearby from") == "70" and tab.is_disabled("Undo")
+}
+
+test "removing an event leaves the other with its own times" {
+  tab = open_tab("/")
+  tab.click("Remove Main aisle blocked")
+  expect tab.value("Person nearby from") == "70" and tab.value("Person nearby until") == "74"
+  tab.click("Remove Person nearby")
+  expect tab.is_visible("Nothing goes wrong yet.")
+}
+
+test "both outlines are replayed in a situation that's been changed" {
+  tab = open_tab("/")
+  move_line(tab, "Deliver", "up")
+  tab.click("Set up")
+  enter(tab, "Starting battery, in percent", "34")
+  expect text_of(tab, ".open .first-change strong") == "First change at 0:15"
+}
+
+test "shortening a situation brings the cursor in, and keeps its later events" {
+  tab = open_tab("/")
+  go_to(tab, 80)
+  tab.click("Set up")
+  enter(tab, "Length, in seconds", "20")
+  expect text_of(tab, ".clock") == "0:19"
+  enter(tab, "Length, in seconds", "90")
+  expect tab.value("Person nearby from") == "70" and tab.value("Main aisle blocked until") == "44"
+}
+
+test "there are never fewer than one situation or more than twelve" {
+  tab = open_tab("/")
+  for _ in 0..4 {
+    tab.click("Set up")
+    tab.click("Delete situation")
+  }
+
+  tab.click("Set up")
+  expect text_of(tab, ".situation .name") == "Leaking battery"
+    and tab.is_disabled("Delete situation")
+  for _ in 0..11 { tab.click("Duplicate") }
+  expect tab.is_disabled("Duplicate") and tab.is_disabled("New situation")
+  expect tab.texts(css(".situation .name"))[1] == "Copy of Leaking battery"
+}
