@@ -2,6 +2,8 @@ import icons { Icon }
 import widgets/tooltips
 import ./state/bench
 import ./views/comparison { Verdict }
+import ./views/experiments { Experiments }
+import ./views/unreached { UnreachedList }
 import ./views/floor_map { FloorMap }
 import ./views/narration { Narration }
 import ./views/outline_pane { OutlinePane }
@@ -25,7 +27,7 @@ view Page() {
       <Narration/>
       <Timeline/>
     </main>
-    <aside class="report"><Verdict/> <SituationList/></aside>
+    <aside class="report"><Verdict/> <Experiments/> <SituationList/> <UnreachedList/></aside>
     <tooltips.Tooltips/>
   </div>
 }

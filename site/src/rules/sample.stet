@@ -1,8 +1,9 @@
 // The robot and the situations that the page starts with.
 import ./floor { Place }
 import ./notation { chore, drive, fallback, retry, sequence, when }
-import ./outline { Node, Outline }
+import ./outline { Node, Outline, root_id }
 import ./situation { Event, Second, Situation, Trouble }
+import ./steps { Branch }
 import ./workspace { Workspace }
 
 pub fn workspace() -> Workspace {
@@ -56,3 +57,32 @@ fn situations() -> List<Situation> {
 }
 
 fn event(trouble: Trouble, from: Second, until: Second) -> Event { Event { trouble, from, until } }
+
+pub table Experiment | label: Str {
+  deliver_first      | "Put Deliver above Recharge"
+  recheck_battery    | "Make Recharge recheck the battery"
+  charge_first       | "Charge before reaching the dock"
+}
+
+// Returns the sample's outline with this one edit.
+pub fn Experiment.outline(self) -> Outline {
+  var outline = Outline(goals())
+  recharge = id_of(outline, "Recharge")
+  match self {
+    :deliver_first => outline.move(id_of(outline, "Deliver"), root_id, recharge)
+    :recheck_battery => outline.rewrite(recharge, :branch(Branch {
+      flow: :sequence,
+      name: "Recharge",
+      rechecks: true,
+    }))
+    :charge_first =>
+      outline.move(id_of(outline, "Charge for 20 s"), recharge, id_of(outline, "Reach the dock"))
+  }
+
+  outline
+}
+
+fn id_of(outline: Outline, label: Str) -> Int {
+  outline.lines.first_where(line => line.step.label() == label)?.id
+    else panic("the sample has this line")
+}

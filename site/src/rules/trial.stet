@@ -1,6 +1,6 @@
 // A trial is one situation replayed, with all that the page reports about it.
 import ./compare { Change, Side, explain, first_change }
-import ./findings { Flurry, Stretch, Tally, flurries, stretches, tally }
+import ./findings { Flurry, Stretch, Tally, flurries, reached_lines, stretches, tally }
 import ./outline { Outline }
 import ./replay { Replay, replay }
 import ./situation { Situation }
@@ -11,12 +11,20 @@ pub data Trial {
   held: List<Stretch>,
   flurries: List<Flurry>,
   tally: Tally,
+  reached: Set<Int>,
 }
 
 pub fn Trial.new(outline: Outline, situation: Situation) -> Trial {
   played = replay(outline.root(), situation)
   held = stretches(played.frames)
-  Trial { outline, held, flurries: flurries(held), tally: tally(played.frames), played }
+  Trial {
+    outline,
+    held,
+    flurries: flurries(held),
+    tally: tally(played.frames),
+    reached: reached_lines(played),
+    played,
+  }
 }
 
 // `earlier` is a trial of another outline in the same situation.

@@ -1,4 +1,5 @@
 // Puts a replay into words.
+import ./findings { Flurry }
 import ./outline { Outline }
 import ./record { Run }
 import ./replay { Frame, Replay }
@@ -43,6 +44,11 @@ pub fn describe_action(action: Action) -> Text {
 
 pub fn describe_run(run: Run) -> Text {
   "{run.choice.action.label()}, {span(run.from, run.until)}, {run.ending.name}"
+}
+
+pub fn describe_flurry(outline: Outline, flurry: Flurry) -> Text {
+  goals = flurry.goals.map(id => outline.label(id)).join(" ⇄ ")
+  "{goals}: {flurry.switches} switches in {span(flurry.from, flurry.to)}"
 }
 
 pub fn describe_standing(standing: Standing) -> Text {

@@ -1,6 +1,7 @@
 // The workspace that's open, its history, and its replays.
 import storage
 import extra/undo
+import ../rules/findings { unreached_actions }
 import ../rules/outline { Outline }
 import ../rules/sample
 import ../rules/trial { Trial }
@@ -19,6 +20,9 @@ pub live workspace = @saved.value
 pub live outline = @workspace.outline
 pub live situations = @workspace.situations
 pub live trials = @situations.map(situation => Trial(@outline, situation))
+
+pub live unreached =
+  unreached_actions(@outline, Set.of(@trials.flat_map(trial => trial.reached.keys())))
 
 pub live baseline = if @pinned is none { @previous } else { @pinned }
 

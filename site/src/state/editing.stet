@@ -57,7 +57,7 @@ fn change_outline(make_change: fn(edit Outline)) {
   set_outline(outline)
 }
 
-fn set_outline(outline: Outline) {
+pub fn set_outline(outline: Outline) {
   pinpointing(() => bench.commit(Workspace { ..bench.workspace, outline }))
 }
 

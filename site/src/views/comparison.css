@@ -2,6 +2,9 @@
 .verdict p { margin: 0; color: var(--muted-foreground); font-size: 0.9em; }
 .verdict.changed h2 { color: var(--primary-text); }
 
+.problems { display: flex; flex-wrap: wrap; gap: 4px; order: 1; margin: 0; padding: 0; }
+.problems li { margin: 0; }
+
 .first-change {
   position: relative;
   display: grid;

@@ -17,10 +17,9 @@ pub view Verdict() {
         "Decisions changed in {@changed} of {bench.situations.size.with_noun("situation", "situations")}"
       }
     </h2>
+    <Problems/>
     if bench.baseline is none {
-      <p>
-        "Drag any line of the outline. Every situation is then replayed, and compared with how it went before."
-      </p>
+      <p>"Drag any line of the outline, and every situation is replayed."</p>
     } else {
       <label>
         <input
@@ -40,6 +39,21 @@ pub view Verdict() {
       </p>
     }
   </section>
+}
+
+view Problems() {
+  live dithering = bench.trials.count(trial => not trial.flurries.is_empty())
+
+  <ul class="problems">
+    if not bench.unreached.is_empty() {
+      <li class="badge">"{bench.unreached.size.with_noun("action", "actions")} never reached"</li>
+    }
+    if @dithering > 0 {
+      <li class="badge warning">
+        "Rapid switching in {@dithering.with_noun("situation", "situations")}"
+      </li>
+    }
+  </ul>
 }
 
 // The reason is left out of a situation that isn't open, to keep the list short.

@@ -52,3 +52,6 @@ header p { grid-column: 1 / -1; margin: 2px 0 0; font-size: 0.9em; }
 }
 
 .change-badge.was { border-style: dashed; background: none; color: var(--primary-text); }
+
+.never { color: var(--muted-foreground); }
+.line:has(.never) .words { text-decoration: underline dashed var(--input); text-underline-offset: 3px; }

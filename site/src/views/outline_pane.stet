@@ -58,7 +58,18 @@ view LineText(row: tree_view.Row) {
     <span class="words">{line.step.label()}</span>
     if line.step is :branch(branch) { <small>{branch.manner()}</small> }
     <ChangeBadge id={line.id}/>
-    <Mark state={state}/>
+    if bench.unreached.any(found => found.id == line.id) {
+      <span
+        class="mark never"
+        role="img"
+        aria-label="never reached"
+        data-tip="never reached in any situation"
+      >
+        <Icon name={icons.circle_off}/>
+      </span>
+    } else {
+      <Mark state={state}/>
+    }
   </span>
 }
 

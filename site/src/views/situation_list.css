@@ -34,3 +34,7 @@ header { display: flex; align-items: center; justify-content: space-between; }
 .finding.danger { background: var(--destructive-soft); color: var(--destructive); }
 button.finding:hover { filter: brightness(0.96); text-decoration: underline; }
 .tally strong { color: var(--primary-text); font-weight: 600; }
+.finding.warning { background: var(--warning-soft); color: var(--warning); }
+
+.strip { display: block; width: 100%; height: 6px; border-radius: 3px; background: var(--secondary); }
+.strip rect { fill: var(--goal); }

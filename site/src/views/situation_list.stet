@@ -1,8 +1,9 @@
 // A card for each situation, with how it turned out.
 import icons { Icon }
+import ../rules/findings { Stretch }
 import ../rules/situation { Situation }
 import ../rules/trial { Trial }
-import ../rules/wording { clock }
+import ../rules/wording { clock, describe_flurry }
 import ../state/bench
 import ../state/playback
 import ../state/scripting
@@ -41,6 +42,7 @@ view Card(index: Int, trial: Trial) {
     >
       {@situation.title()}
     </button>
+    <Strip held={trial.held} seconds={@situation.seconds}/>
     <p class="tally">
       "{trial.tally.delivered} delivered"
       <Was now={trial.tally.delivered} before={@before?.delivered}/>
@@ -53,6 +55,11 @@ view Card(index: Int, trial: Trial) {
         is_open={index == bench.situation_index}
         on.show={playback.show(index, change.second)}
       />
+    }
+    for flurry in trial.flurries key flurry.from {
+      <button class="plain finding warning" on.click={playback.show(index, flurry.from)}>
+        {describe_flurry(trial.outline, flurry)}
+      </button>
     }
     if trial.tally.flat_at is some(second) {
       <button class="plain finding danger" on.click={playback.show(index, second)}>
@@ -67,4 +74,18 @@ view Card(index: Int, trial: Trial) {
 
 view Was(now: Int, before: Int?, unit: Str = "") {
   if before is some(number) and number != now { <strong>" (was {number}{unit})"</strong> }
+}
+
+// A thumbnail of which goal holds control when.
+view Strip(held: [Stretch], seconds: Int) {
+  <svg class="strip" viewBox="0 0 {seconds} 1" preserveAspectRatio="none" aria-hidden="true">
+    for stretch in held key stretch.from {
+      <rect
+        class="goal-{bench.hue(stretch.goal) else 0}"
+        x={stretch.from}
+        width={stretch.until - stretch.from}
+        height="1"
+      />
+    }
+  </svg>
 }

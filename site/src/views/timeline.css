@@ -40,7 +40,23 @@
 .overlay { position: absolute; inset: 28px 14px 0 var(--label-width); pointer-events: none; }
 .cursor { position: absolute; inset-block: 0; width: 2px; translate: -1px; background: var(--foreground); }
 
+.goal-lanes { position: relative; display: grid; gap: 3px; margin-bottom: 3px; }
 .goal-lane { --lane-height: 15px; }
+.flurries { position: absolute; inset: 0 0 0 var(--label-width); pointer-events: none; }
+
+.flurry {
+  position: absolute;
+  inset-block: -2px;
+  container-type: inline-size;
+  border-radius: 4px;
+  outline: 2px solid var(--warning-mark);
+}
+
+.flurry small { position: absolute; bottom: calc(100% + 2px); right: 0; color: var(--warning); font-weight: 600; white-space: nowrap; }
+
+@container (width < 60px) {
+  .flurry small { visibility: hidden; }
+}
 
 .run {
   container-type: inline-size;

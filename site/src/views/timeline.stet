@@ -13,13 +13,7 @@ pub view Timeline() {
     <Ruler/>
     <Script/>
     <h3>"Goal in control"</h3>
-    for goal in bench.outline.goals() {
-      <Lane label={goal.step.label()} class="goal-lane goal-{bench.hue(goal.id) else 0}">
-        for stretch in bench.trial.held if stretch.goal == goal.id key stretch.from {
-          <Bar from={stretch.from} until={stretch.until} tip={span(stretch.from, stretch.until)}/>
-        }
-      </Lane>
-    }
+    <GoalLanes/>
     if bench.change is not none and bench.baseline_trial is some(earlier) {
       <BeforeLane earlier={earlier}/>
     }
@@ -58,6 +52,29 @@ view Ruler() {
       value={playback.second}
       on.input={playback.go_to(value)}
     />
+  </div>
+}
+
+view GoalLanes() {
+  <div class="goal-lanes">
+    for goal in bench.outline.goals() {
+      <Lane label={goal.step.label()} class="goal-lane goal-{bench.hue(goal.id) else 0}">
+        for stretch in bench.trial.held if stretch.goal == goal.id key stretch.from {
+          <Bar from={stretch.from} until={stretch.until} tip={span(stretch.from, stretch.until)}/>
+        }
+      </Lane>
+    }
+    <div class="flurries">
+      for flurry in bench.trial.flurries key flurry.from {
+        <span
+          class="flurry"
+          style.left="{percent(flurry.from)}%"
+          style.width="{percent(flurry.to - flurry.from)}%"
+        >
+          <small>"Rapid switching"</small>
+        </span>
+      }
+    </div>
   </div>
 }
 

@@ -1,0 +1,10 @@
+.experiments { display: grid; gap: 4px; }
+
+button {
+  justify-content: start;
+  background: color-mix(in oklab, var(--primary-text) 11%, var(--card));
+  color: var(--primary-text);
+  text-align: start;
+}
+
+button:hover { background: color-mix(in oklab, var(--primary-text) 18%, var(--card)); }

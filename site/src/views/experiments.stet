@@ -1,0 +1,19 @@
+// Edits for a newcomer to try, which are offered while the outline is the sample's.
+import icons { Icon }
+import ../rules/sample { Experiment }
+import ../state/bench
+import ../state/editing
+
+const sample_outline = sample.workspace().outline
+
+pub view Experiments() {
+  if bench.outline != sample_outline { return }
+
+  <section class="experiments" aria-label="Things to try">
+    for experiment in Experiment.all {
+      <button on.click={editing.set_outline(experiment.outline())}>
+        <Icon name={icons.flask_conical}/> {experiment.label}
+      </button>
+    }
+  </section>
+}

@@ -1,0 +1,57 @@
+import test_tabs { css, open_tab }
+import ../helpers { bars, go_to, text_of }
+
+with test_tabs
+
+test "the sample has one action that's never reached, until a situation calls for it" {
+  tab = open_tab("/")
+  expect text_of(tab, ".problems li") == "1 action never reached"
+  expect text_of(tab, ".unreached strong") == "Drive to packing by back aisle"
+  expect text_of(tab, ".unreached small")
+    == "In “Reach packing”, the lines before it never all fail."
+  expect text_of(tab, ".line:has(.never) .words") == "Drive to packing by back aisle"
+  tab.click(css(".unreached button"))
+  expect tab.value("By") == "back"
+
+  tab.click("Ordinary shift")
+  go_to(tab, 10)
+  tab.click("Add event")
+  tab.click("Main aisle blocked")
+  expect tab.is_visible("Every action is tried in some situation.")
+    and tab.count(css(".never")) == 0
+}
+
+test "putting Deliver first strands the robot, and Undo offers the experiments again" {
+  tab = open_tab("/")
+  tab.click("Put Deliver above Recharge")
+  expect tab.is_visible("Battery flat at 0:33") and not tab.is_visible("Put Deliver above Recharge")
+  tab.click("Undo")
+  expect tab.is_visible("Put Deliver above Recharge")
+}
+
+test "rechecking the battery makes the robot dither at the dock" {
+  tab = open_tab("/")
+  expect tab.count(css(".flurry")) == 0
+  tab.click("Make Recharge recheck the battery")
+
+  // The robot docks at 0:32 with 1%, and has 22% seven seconds later. From then on, it turns back
+  // every time that it falls to 19%.
+  expect text_of(tab, ".open .first-change strong") == "First change at 0:39"
+  expect bars(tab, "Recharge")[..2] == ["0:13–0:39", "0:42–0:45"]
+  expect text_of(tab, ".open .finding.warning")
+    == "Recharge ⇄ Deliver ⇄ Give way: 22 switches in 0:39–1:29"
+  expect text_of(tab, ".problems .warning") == "Rapid switching in 3 situations"
+  go_to(tab, 0)
+  tab.click(css(".open .finding.warning"))
+  expect text_of(tab, ".clock") == "0:39"
+  expect tab.bounding_box(css(".flurry")).x == tab.bounding_box(css(".since-change")).x
+}
+
+test "charging before driving to the dock leaves both of its drives unreached" {
+  tab = open_tab("/")
+  tab.click("Charge before reaching the dock")
+  expect text_of(tab, ".unreached strong")
+    == "Drive to the dock by main aisle | Drive to the dock by back aisle"
+  expect text_of(tab, ".reason")
+    == "“Deliver” now gets a turn. “Recharge” now fails at “Charge for 20 s”."
+}
