@@ -65,6 +65,7 @@ h2 { margin: 0; font-size: 1.05rem; }
 .timeline input[type="range"] {
   appearance: none;
   height: 24px;
+  border-radius: 0;
   background: none;
   cursor: ew-resize;
 

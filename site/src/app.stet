@@ -2,6 +2,7 @@ import icons { Icon }
 import widgets/tooltips
 import ./state/bench
 import ./views/comparison { Verdict }
+import ./views/details { Details }
 import ./views/experiments { Experiments }
 import ./views/unreached { UnreachedList }
 import ./views/floor_map { FloorMap }
@@ -26,6 +27,7 @@ view Page() {
       <FloorMap/>
       <Narration/>
       <Timeline/>
+      <Details/>
     </main>
     <aside class="report"><Verdict/> <Experiments/> <SituationList/> <UnreachedList/></aside>
     <tooltips.Tooltips/>

@@ -46,6 +46,15 @@ pub fn describe_run(run: Run) -> Text {
   "{run.choice.action.label()}, {span(run.from, run.until)}, {run.ending.name}"
 }
 
+pub fn describe_ending(run: Run) -> Text {
+  match run.ending {
+    :unfinished => "Still going"
+    :succeeded => "Succeeded"
+    :failed => "Failed"
+    :interrupted => "Interrupted, stopped at {clock(run.stopped_at())}"
+  }
+}
+
 pub fn describe_flurry(outline: Outline, flurry: Flurry) -> Text {
   goals = flurry.goals.map(id => outline.label(id)).join(" ⇄ ")
   "{goals}: {flurry.switches} switches in {span(flurry.from, flurry.to)}"

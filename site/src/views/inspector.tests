@@ -24,8 +24,8 @@ test "a goal is built from nothing, and takes control" {
   tab.type("To", "the dock")
   tab.type("By", "back aisle")
   add(tab, "Timed action")
-  tab.type("Action", "Sound horn")
-  enter(tab, "Seconds", "7")
+  tab.type(role(:field, "Action"), "Sound horn")
+  enter(tab, role(:field, "Seconds"), "7")
   expect tab.texts(css(".line .words"))[..4] == [
     "Announce",
     "Battery at least 32%?",
@@ -49,9 +49,9 @@ test "a branch changes its kind and keeps its lines" {
 test "a number that's blank or out of range changes nothing" {
   tab = open_tab("/")
   tab.click(line("Charge for 20 s"))
-  enter(tab, "Seconds", each("", "0", "61", "2.5"))
+  enter(tab, role(:field, "Seconds"), each("", "0", "61", "2.5"))
   tab.click(line("Sound horn for 2 s"))
-  expect tab.value("Seconds") == "2" and tab.is_disabled("Undo")
+  expect tab.value(role(:field, "Seconds")) == "2" and tab.is_disabled("Undo")
 }
 
 test "a name that's half typed goes to its own line when another is chosen" {
