@@ -58,7 +58,6 @@ h2 { margin: 0; font-size: 1.05rem; }
 }
 
 .report { grid-area: report; border-inline-start: 1px solid var(--border); background: var(--sidebar); }
-.toolbar { --gap: 2px; margin-inline-start: auto; }
 .menu-note { display: block; padding: 2px 8px; color: var(--muted-foreground); }
 
 /* The timeline draws its own tracks, so its sliders are only their thumbs. */

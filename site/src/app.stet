@@ -1,6 +1,9 @@
 import icons { Icon }
+import widgets/toasts
 import widgets/tooltips
 import ./state/bench
+import ./state/commands
+import ./views/help { Help }
 import ./views/comparison { Verdict }
 import ./views/details { Details }
 import ./views/experiments { Experiments }
@@ -15,7 +18,7 @@ import ./views/toolbar { Toolbar }
 import ./views/transport { Transport }
 
 view Page() {
-  <div class="app">
+  <div class="app" on.keydown={commands.press(event)}>
     <header class="top">
       <h1><Icon name={icons.bot}/> "What the Robot Tries Next"</h1>
       <p class="muted wide-only">"Reorder its outline, and see the first decision that changes."</p>
@@ -30,6 +33,8 @@ view Page() {
       <Details/>
     </main>
     <aside class="report"><Verdict/> <Experiments/> <SituationList/> <UnreachedList/></aside>
+    if commands.shows_help { <Help on.close={commands.show_help(false)}/> }
+    <toasts.ToastList/>
     <tooltips.Tooltips/>
   </div>
 }

@@ -56,6 +56,11 @@ pub fn set_pinned(is_pinned: Bool) {
   @pinned = if is_pinned { @baseline } else { none }
 }
 
+pub fn forget_baseline() {
+  @previous = none
+  @pinned = none
+}
+
 // Makes a change as one step that can be undone. The changes of one `gesture`, such as a drag,
 // share a step until it ends.
 pub fn commit(next: Workspace, gesture: Text? = none) {
