@@ -21,7 +21,7 @@ h2 { margin: 0; font-size: 1.05rem; }
   grid-template:
     "top top top" auto
     "outline stage report" minmax(0, 1fr)
-    / clamp(340px, 27vw, 440px) minmax(0, 1fr) clamp(270px, 22vw, 360px);
+    / clamp(375px, 27.5vw, 460px) minmax(0, 1fr) clamp(270px, 22vw, 360px);
   height: 100dvh;
 }
 
@@ -55,6 +55,8 @@ h2 { margin: 0; font-size: 1.05rem; }
   flex-wrap: wrap;
   align-items: center;
   gap: 8px;
+  overflow-wrap: anywhere;
+  scroll-margin-top: 12px;
 }
 
 .report { grid-area: report; border-inline-start: 1px solid var(--border); background: var(--sidebar); }
@@ -85,4 +87,19 @@ h2 { margin: 0; font-size: 1.05rem; }
   }
 
   &::-moz-range-thumb { width: 10px; height: 18px; border: 0; border-radius: 3px; background: var(--thumb-color); }
+}
+
+/* A narrower window scrolls as one page. The stage gives up its box, so that the report can come
+   between the timeline and the long record. */
+@media (width < 1150px) {
+  .app { grid-template: none / 360px minmax(0, 1fr); align-content: start; height: auto; }
+  .top { grid-area: auto / 1 / auto / -1; }
+  .top p { display: none; }
+  .stage { display: contents; }
+  .stage > * { margin: 12px 16px 0; }
+  .report { grid-area: auto; margin-top: 16px; border-inline-start: 0; overflow: visible; }
+}
+
+@media (width < 800px) {
+  .app { grid-template: none / minmax(0, 1fr); }
 }

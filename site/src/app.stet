@@ -21,12 +21,14 @@ view Page() {
   <div class="app" on.keydown={commands.press(event)}>
     <header class="top">
       <h1><Icon name={icons.bot}/> "What the Robot Tries Next"</h1>
-      <p class="muted wide-only">"Reorder its outline, and see the first decision that changes."</p>
+      <p class="muted">"Reorder its outline, and see the first decision that changes."</p>
       <Toolbar/>
     </header>
     <OutlinePane/>
     <main class="stage">
-      <header><h2>{bench.situation.title()}</h2> <SituationSettings/> <Transport/></header>
+      <header id="stage-title">
+        <h2>{bench.situation.title()}</h2> <SituationSettings/> <Transport/>
+      </header>
       <FloorMap/>
       <Narration/>
       <Timeline/>

@@ -13,7 +13,7 @@ test "a situation plays, pauses and stops at its end" {
   expect tab.texts(css(".clock")) == ["0:10"]
   expect tab.texts(css(".readings li")) == ["Battery 22%", "0 delivered", "Main aisle blocked"]
 
-  tab.click("10×")
+  tab.type("Speed", "10×")
   tab.click("Play")
   wait(9s)
   expect tab.texts(css(".clock")) == ["1:29"] and tab.is_visible("Play")
@@ -76,4 +76,13 @@ test "a second with no action says why" {
     == "“Deliver” has succeeded, so no later goal is tried in this second."
   go_to(tab, 44)
   expect text_of(tab, ".story") == "Every goal has failed."
+}
+
+test "the page fits a phone, a tablet and a laptop" {
+  tab = open_tab("/")
+  tab.resize(each(360, 820, 1280), 720)
+  tab.click("Make Recharge recheck the battery")
+  tab.click(css(".line .words", text: "Grip"))
+  expect not tab.overflows_horizontally(css("html"))
+  expect not tab.bounding_box(css(".outline")).overlaps(tab.bounding_box(css(".timeline")))
 }

@@ -8,7 +8,9 @@ import ./bench
 import ./editing
 import ./playback
 
-pub fn download() { Files.download(File([json.pretty(json.encode(bench.workspace))], "robot.json")) }
+pub fn download() {
+  Files.download(File([json.pretty(json.encode(bench.workspace))], "robot.json"))
+}
 
 pub action open(file: File) {
   queue if running

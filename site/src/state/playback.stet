@@ -30,6 +30,7 @@ pub fn go_to(second: Int) {
 pub fn show(situation_index: Int, second: Int) {
   bench.choose_situation(situation_index)
   go_to(second)
+  Window.scroll_into_view("stage-title")
 }
 
 pub fn play_or_pause() {

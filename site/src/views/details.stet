@@ -63,7 +63,7 @@ view RecordTable() {
     table={@table}
     label="Record of actions"
     empty="The robot starts no action."
-    cards={false}
+   
   >
     view cell(row, field) {
       if field == "from" {

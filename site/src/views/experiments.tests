@@ -11,7 +11,7 @@ test "the sample has one action that's never reached, until a situation calls fo
     == "In “Reach packing”, the lines before it never all fail."
   expect text_of(tab, ".line:has(.never) .words") == "Drive to packing by back aisle"
   tab.click(css(".unreached button"))
-  expect tab.value("By") == "back"
+  expect tab.value("Aisle") == "back"
 
   tab.click("Ordinary shift")
   go_to(tab, 10)

@@ -69,3 +69,7 @@ text { text-anchor: middle; }
 .readings li { display: flex; align-items: center; gap: 8px; margin: 0; }
 .readings meter { width: 56px; }
 .trouble { padding: 1px 10px; border-radius: 99px; background: #4a3a10; color: #ffd447; }
+
+@media (width < 600px) {
+  .readings { gap: 2px 10px; min-height: 44px; align-content: start; font-size: 0.9em; }
+}

@@ -14,3 +14,7 @@
 .fields :global(:is(select, input:not([type="checkbox"]))) { width: 100%; }
 .fields > :global(:is(small, .whole-row)) { flex-basis: 100%; }
 .fields > :global(small) { color: var(--muted-foreground); }
+
+@media (width < 1150px) {
+  .inspector { position: sticky; bottom: 0; }
+}

@@ -22,7 +22,7 @@ test "a goal is built from nothing, and takes control" {
   enter(tab, "Percent", "32")
   add(tab, "Drive")
   tab.type("To", "the dock")
-  tab.type("By", "back aisle")
+  tab.type("Aisle", "back")
   add(tab, "Timed action")
   tab.type(role(:field, "Action"), "Sound horn")
   enter(tab, role(:field, "Seconds"), "7")

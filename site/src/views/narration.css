@@ -8,3 +8,7 @@
 p { margin: 0; }
 .control { font-size: 1.05em; font-weight: 650; }
 .story { color: var(--muted-foreground); }
+
+@media (width < 600px) {
+  .narration { min-height: 5.6rem; }
+}

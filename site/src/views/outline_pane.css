@@ -55,3 +55,21 @@ header p { grid-column: 1 / -1; margin: 2px 0 0; font-size: 0.9em; }
 
 .never { color: var(--muted-foreground); }
 .line:has(.never) .words { text-decoration: underline dashed var(--input); text-underline-offset: 3px; }
+
+@media (width < 1150px) {
+  .outline { position: sticky; top: 0; grid-area: 2 / 1 / span 6; height: 100dvh; }
+}
+
+/* On a phone the outline comes after the timeline, and its form stays in view. */
+@media (width < 800px) {
+  .outline {
+    position: static;
+    grid-area: 6 / 1;
+    height: auto;
+    margin-top: 16px;
+    border-inline-end: 0;
+    border-top: 1px solid var(--border);
+  }
+
+  .lines { flex: none; }
+}

@@ -1,6 +1,6 @@
 .heading { display: flex; align-items: center; justify-content: space-between; width: var(--label-width); padding-inline-end: 8px; }
 .heading h3 { margin: 0; }
-.choice { display: grid; }
+.choice { display: grid; padding-block: 4px; line-height: 1.3; }
 .choice small, .calm { color: var(--muted-foreground); }
 .calm { margin: 0; font-size: 0.9em; }
 
@@ -13,7 +13,8 @@
 }
 
 .event-label { display: flex; align-items: center; justify-content: space-between; padding-inline-end: 16px; }
-.event-label span { overflow: hidden; text-overflow: ellipsis; white-space: nowrap; }
+.event-label span { line-height: 1.1; }
+.event-label button { flex: none; }
 
 .band-track, .span { grid-area: 1 / 2; }
 .band-track { position: relative; height: 18px; border-radius: 4px; background: var(--secondary); }

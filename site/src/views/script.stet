@@ -12,8 +12,10 @@ import ./lanes { percent }
 pub view Script() {
   <div class="heading">
     <h3>"Script"</h3>
-    <menus.Menu class="ghost small" disabled={not scripting.can_add_event}>
-      view label() { <Icon name={icons.plus}/> "Add event" }
+    <menus.Menu class="ghost small" aria-label="Add event" disabled={not scripting.can_add_event}>
+      view label() {
+        <Icon name={icons.plus}/> <span>"Add" <span class="wide-only">" event"</span></span>
+      }
       <small class="menu-note">"From {clock(playback.second)}"</small>
       for trouble in Trouble.all {
         <menus.MenuItem aria-label={trouble.label} on.click={scripting.add_event(trouble)}>

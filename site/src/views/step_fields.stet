@@ -56,9 +56,9 @@ pub view ActionFields(action: Action, on.edit: Action) {
         </select>
       </label>
       <label>
-        "By"
+        "Aisle"
         <select value={aisle} on.change={on.edit(:drive(place, value))}>
-          for choice in Aisle.all { <option value={choice.name}>{choice.label}</option> }
+          for choice in Aisle.all { <option value={choice.name}>{choice.name}</option> }
         </select>
       </label>
     }

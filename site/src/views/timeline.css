@@ -106,3 +106,7 @@
   border-left: 2px dashed var(--primary-text);
   background: color-mix(in oklab, var(--primary-text) 6%, transparent);
 }
+
+@media (width < 600px) {
+  .timeline { --label-width: 7.5rem; }
+}

@@ -8,3 +8,5 @@
   font-variant-numeric: tabular-nums;
   text-align: center;
 }
+
+select { width: auto; }

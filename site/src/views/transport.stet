@@ -27,16 +27,8 @@ pub view Transport() {
       <Icon name={icons.step_forward}/>
     </button>
     <span class="clock">{clock(playback.second)}</span>
-    <div class="segmented" role="group" aria-label="Speed">
-      for speed in playback.speeds {
-        <button
-          class="small"
-          aria-pressed={speed == playback.speed}
-          on.click={playback.set_speed(speed)}
-        >
-          "{speed}×"
-        </button>
-      }
-    </div>
+    <select aria-label="Speed" value={playback.speed} on.change={playback.set_speed(value)}>
+      for speed in playback.speeds { <option value="{speed}">"{speed}×"</option> }
+    </select>
   </div>
 }
