@@ -1,5 +1,10 @@
+import json
 import test_tabs { BrowserTab, css, open_tab, wait }
-import ./helpers { go_to, text_of }
+import ./helpers { go_to, goals, text_of }
+import ./rules/notation
+import ./rules/outline { Node, Outline }
+import ./rules/situation { Event, Situation }
+import ./rules/workspace { Workspace }
 
 with test_tabs
 
@@ -85,4 +90,48 @@ test "the page fits a phone, a tablet and a laptop" {
   tab.click(css(".line .words", text: "Grip"))
   expect not tab.overflows_horizontally(css("html"))
   expect not tab.bounding_box(css(".outline")).overlaps(tab.bounding_box(css(".timeline")))
+}
+
+test "saved work that can't be read gives way to the sample" {
+  tab = open_tab("/")
+  tab.store(:local, "workspace", `{"outline":{"lines":[]},"situations":[]}`)
+  tab.reload()
+  expect goals(tab) == "Give way | Recharge | Deliver | Fetch"
+}
+
+// Each outline has a hundred lines, which are all tried in every second.
+fn largest(is_deep: Bool) -> Workspace {
+  var nodes: List<Node> = [notation.chore(:hold_still, 1)]
+  for _ in 1..100 {
+    nodes = if is_deep {
+      [notation.fallback("", nodes, rechecks: true)]
+    } else {
+      [notation.when(:carrying)] + nodes
+    }
+  }
+
+  situation = Situation {
+    seconds: 240,
+    events: List.filled(12, Event { trouble: :battery_leak, from: 0, until: 240 }),
+  }
+
+  Workspace { outline: Outline(nodes), situations: List.filled(12, situation) }
+}
+
+test "the largest workspace opens, and can be edited" {
+  set_time_limit(120s)
+  tab = open_tab("/")
+  tab.store(:local, "workspace", json.encode(largest(each(false, true))))
+  expect tab.is_disabled("Full at 100 lines") and tab.is_disabled("Add event")
+  tab.click(css("[role=treeitem][aria-level='1'][aria-posinset='1'] .words"))
+  tab.click("Delete line")
+  expect tab.is_enabled("Add line")
+  tab.click("Undo")
+  go_to(tab, 239)
+  expect text_of(tab, ".clock") == "3:59" and tab.is_disabled("Full at 100 lines")
+}
+
+test "no run of clicks and keys breaks the page" {
+  set_time_limit(120s)
+  open_tab("/").run_random_steps(150)
 }
