@@ -3,12 +3,11 @@ import widgets/toasts
 import widgets/tooltips
 import ./state/bench
 import ./state/commands
-import ./views/help { Help }
 import ./views/comparison { Verdict }
 import ./views/details { Details }
 import ./views/experiments { Experiments }
-import ./views/unreached { UnreachedList }
 import ./views/floor_map { FloorMap }
+import ./views/help { Help }
 import ./views/narration { Narration }
 import ./views/outline_pane { OutlinePane }
 import ./views/situation_list { SituationList }
@@ -16,6 +15,7 @@ import ./views/situation_settings { SituationSettings }
 import ./views/timeline { Timeline }
 import ./views/toolbar { Toolbar }
 import ./views/transport { Transport }
+import ./views/unreached { UnreachedList }
 
 view Page() {
   <div class="app" on.keydown={commands.press(event)}>

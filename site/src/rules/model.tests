@@ -1,12 +1,12 @@
 // Compares replays with a second interpreter that's written in the usual way for behavior trees:
 // each line keeps its own state, which is wiped when the line ends or is passed over.
+import ./floor { Aisle, Place }
 import ./outline { Outline, root_id }
 import ./replay { replay }
 import ./robot { Outcome, Robot, World }
 import ./sample
 import ./situation { Event, Situation, Trouble }
 import ./steps { Action, Branch, Chore, Condition, Flow, Motor, Sensor, Step }
-import ./floor { Aisle, Place }
 
 data State { child: Int = 0, failures: Int = 0 }
 data Job { id: Int, action: Action, worked: Int = 0 }

@@ -9,7 +9,12 @@ import ./situation { Situation }
 // That `is_working` unless it had to wait for its motor.
 pub data Frame { world: World, visit: Visit, choice: Choice?, is_working: Bool }
 
-pub data Replay { frames: List<Frame>, record: Record }
+pub type Replay {
+  pub readonly root: Node,
+  pub readonly frames: List<Frame>,
+  pub readonly record: Record,
+}
+  claim every frame in @frames { follows_rules(@root, frame.visit) }
 
 // The choice is an action under this node, and no fallback passed over a live child to get to it.
 spec fn has_right_of_way(node: Node, visit: Visit, choice: Choice) -> Bool {
@@ -25,8 +30,7 @@ spec fn has_right_of_way(node: Node, visit: Visit, choice: Choice) -> Bool {
 
 // It uses no clock, chance or storage, so the same arguments always give the same replay.
 pub fn replay(root: Node, situation: Situation) -> Replay uses nothing {
-  claim result.frames.size == situation.seconds
-  claim every frame in result.frames { follows_rules(root, frame.visit) }
+  claim identical(result.root, root) and result.frames.size == situation.seconds
   claim every frame in result.frames {
     if frame.choice is some(choice) { has_right_of_way(root, frame.visit, choice) }
   }
@@ -46,7 +50,7 @@ pub fn replay(root: Node, situation: Situation) -> Replay uses nothing {
     frames.push(Frame { world, visit, choice, is_working: working is not none })
   }
 
-  Replay { frames, record }
+  Replay { root, frames, record }
 }
 
 // Ends the running action if it's done or can't go on, and says how. This comes before the outline

@@ -2,7 +2,7 @@
 import ./decide { Now, try_node }
 import ./outline { Outline }
 import ./record { Run }
-import ./replay { Frame, Replay }
+import ./replay { Replay }
 
 // A line that has ended says when, since a branch may be remembering it from an earlier second.
 pub type Standing =
@@ -41,7 +41,8 @@ pub fn interruptions(played: Replay, second: Int) -> List<Run> {
 }
 
 // Returns the line that would take control if the working action were to fail in this same world.
-pub fn next_on_failure(outline: Outline, frame: Frame) -> Int? {
-  supposed = Now { second: frame.visit.second + 1, world: frame.world, ended: :failed }
-  try_node(outline.root(), frame.visit, supposed).control().last()
+pub fn next_on_failure(played: Replay, second: Int) -> Int? {
+  frame = played.frames[second]
+  supposed = Now { second: second + 1, world: frame.world, ended: :failed }
+  try_node(played.root, frame.visit, supposed).control().last()
 }

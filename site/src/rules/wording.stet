@@ -3,9 +3,9 @@ import ./findings { Flurry }
 import ./outline { Outline }
 import ./record { Run }
 import ./replay { Frame, Replay }
-import ./steps { Action, Flow }
 import ./robot { charge_per_second }
 import ./standing { Standing, interruptions, next_on_failure }
+import ./steps { Action, Flow }
 
 pub fn clock(second: Int) -> Text { "{second / 60}:{(second % 60).zero_pad(2)}" }
 
@@ -72,19 +72,23 @@ pub fn describe_standing(standing: Standing) -> Text {
 
 // Returns a few sentences on what the robot is doing at this second.
 pub fn narrate(outline: Outline, played: Replay, second: Int) -> List<Text> {
-  frame = played.frames[second]
-  cut_short = interruptions(played, second).filter(run => run.until == second)
-  cut_short.map(
-    run => "Interrupts “{run.choice.action.label()}” in “{outline.label(run.choice.goal)}”."
-  ) + [outlook(outline, frame)]
+  var sentences = List<Text>()
+  for run in interruptions(played, second) {
+    (action, goal) = (run.choice.action.label(), outline.label(run.choice.goal))
+    if run.until == second { sentences.push("Interrupts “{action}” in “{goal}”.") }
+  }
+
+  sentences + [what_comes_next(outline, played, second)]
 }
 
-fn outlook(outline: Outline, frame: Frame) -> Text {
+fn what_comes_next(outline: Outline, played: Replay, second: Int) -> Text {
+  frame = played.frames[second]
   choice = frame.choice else return why_idle(outline, frame)
   if not frame.is_working { return "Waits for the {choice.action.motor().name} to stop." }
 
-  next = next_on_failure(outline, frame) else return "If this fails, it has no other action to try."
-  "If this fails, it tries “{outline.label(next)}”{if outline.path_to(choice.id).has(next) { " again" } else { "" }}."
+  next = next_on_failure(played, second) else return "If this fails, it has no other action to try."
+  again = if outline.path_to(choice.id).has(next) { " again" } else { "" }
+  "If this fails, it tries “{outline.label(next)}”{again}."
 }
 
 fn why_idle(outline: Outline, frame: Frame) -> Text {

@@ -59,12 +59,7 @@ view RecordTable() {
   ]
   live table = data_table.table(@rows, row => "{row.from}", @columns)
 
-  <data_table.Table
-    table={@table}
-    label="Record of actions"
-    empty="The robot starts no action."
-   
-  >
+  <data_table.Table table={@table} label="Record of actions" empty="The robot starts no action.">
     view cell(row, field) {
       if field == "from" {
         <button
