@@ -1,0 +1,46 @@
+import test_tabs { BrowserTab, css, open_tab }
+import ../helpers { go_to, line, move_line, text_of }
+
+with test_tabs
+
+fn attribute(tab: BrowserTab, selector: Str, name: Str) -> Text {
+  tab.attribute(css(selector), name) else ""
+}
+
+test "a card's strip shows its own situation's goals" {
+  tab = open_tab("/")
+
+  // In the ordinary shift, the second goal to hold control is Deliver, from 0:11 to 0:21.
+  second_stretch = ".situation:nth-of-type(2) .strip rect:nth-child(2)"
+  expect (attribute(tab, second_stretch, "x"), attribute(tab, second_stretch, "width"))
+    == ("11", "10")
+  expect attribute(tab, second_stretch, "class").contains("goal-2")
+}
+
+test "a goal has one color everywhere, and keeps it when it's moved" {
+  tab = open_tab("/")
+  move_line(tab, "Deliver", "up")
+  for selector in [".line.goal.in-control", ".robot", ".narration", ".lane[aria-label='Deliver']"] {
+    expect attribute(tab, selector, "class").contains("goal-2")
+  }
+}
+
+test "a robot that doesn't give way is reported for each second that it drives near a person" {
+  tab = open_tab("/")
+  tab.click(line("Give way"))
+  tab.click("Delete line")
+  tab.click("People on the floor")
+
+  // It drives from 0:15 to 0:19, and from 0:58 to 1:03.
+  expect text_of(tab, ".open .finding.danger") == "Drives near a person for 9 s"
+  expect tab.count(css(".person")) == 0
+  go_to(tab, 15)
+  expect tab.count(css(".person")) == 1
+}
+
+test "a change inside a goal names the branch where the outlines part" {
+  tab = open_tab("/")
+  move_line(tab, "Drive to the dock by back aisle", "up")
+  expect text_of(tab, ".reason")
+    == "In “Reach the dock”: “Drive to the dock by back aisle” now gets a turn. “Drive to the dock by main aisle” is no longer tried."
+}
