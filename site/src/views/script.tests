@@ -86,3 +86,27 @@ test "there are never fewer than one situation or more than twelve" {
   expect tab.is_disabled("Duplicate") and tab.is_disabled("New situation")
   expect tab.texts(css(".situation .name"))[1] == "Copy of Leaking battery"
 }
+
+test "two changes to one event are two steps to undo" {
+  tab = open_tab("/")
+  tab.press_in("Person nearby until", "right")
+  tab.press_in("Person nearby until", "right")
+  tab.click("Undo")
+  expect tab.value("Person nearby until") == "75"
+}
+
+test "an event is drawn at its seconds on the timeline, and in its aisle on the floor" {
+  tab = open_tab("/")
+  go_to(tab, 13)
+  tab.click("Add event")
+  tab.click(role(:menuitem, "Back aisle blocked"))
+  expect tab.bounding_boxes(css(".barrier .board"))
+      .map(box => box.y < tab.bounding_box(css(".robot")).y - 40.0)
+    == [false, true]
+
+  band = tab.bounding_boxes(css(".band"))[2]
+  for (second, x) in [(13, band.x), (28, band.x + band.width)] {
+    go_to(tab, second)
+    expect (tab.bounding_box(css(".cursor")).x + 1.0 - x).abs() < 1.0
+  }
+}
