@@ -71,7 +71,7 @@ pub fn Record.follow(edit self, choice: Choice?, second: Int) {
 
   // A chosen action is only ever held up by its own motor.
   claim if choice is some(chosen) and @current() is none {
-    @holder(chosen.action.motor(), second) is not none
+    @runs.any(run => run.motor() == chosen.action.motor() and second < run.stopped_at())
   }
 
   if @current() is some(run) and choice == run.choice {
