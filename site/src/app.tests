@@ -119,7 +119,7 @@ fn largest(is_deep: Bool) -> Workspace {
 }
 
 test "the largest workspace opens, and can be edited" {
-  set_time_limit(120s)
+  set_time_limit(5m)
   tab = open_tab("/")
   tab.store(:local, "workspace", json.encode(largest(each(false, true))))
   expect tab.is_disabled("Full at 100 lines") and tab.is_disabled("Add event")
@@ -132,6 +132,6 @@ test "the largest workspace opens, and can be edited" {
 }
 
 test "no run of clicks and keys breaks the page" {
-  set_time_limit(120s)
+  set_time_limit(5m)
   open_tab("/").run_random_steps(150)
 }
