@@ -60,6 +60,12 @@ test "the outline shows who holds control, and what it interrupts" {
   expect lines_marked(tab, "succeeded at 0:13") == "Battery below 20%?"
 }
 
+test "an action that can't fail says what follows it" {
+  tab = open_tab("/")
+  go_to(tab, 71)
+  expect text_of(tab, ".story") == "When this is done, it tries “Hold still for 4 s”."
+}
+
 fn lines_marked(tab: BrowserTab, mark: Str) -> Text {
   text_of(tab, ".line:has([aria-label='{mark}']) .words")
 }

@@ -3,6 +3,7 @@ import ./decide { Now, try_node }
 import ./outline { Outline }
 import ./record { Run }
 import ./replay { Replay }
+import ./robot { Outcome }
 
 // A line that has ended says when, since a branch may be remembering it from an earlier second.
 pub type Standing =
@@ -40,9 +41,9 @@ pub fn interruptions(played: Replay, second: Int) -> List<Run> {
   })
 }
 
-// Returns the line that would take control if the working action were to fail in this same world.
-pub fn next_on_failure(played: Replay, second: Int) -> Int? {
+// Returns the line that would take control if the working action were to end in this same world.
+pub fn next_after(played: Replay, second: Int, ended: Outcome) -> Int? {
   frame = played.frames[second]
-  supposed = Now { second: second + 1, world: frame.world, ended: :failed }
+  supposed = Now { second: second + 1, world: frame.world, ended }
   try_node(played.root, frame.visit, supposed).control().last()
 }

@@ -4,7 +4,7 @@ import ./outline { Outline }
 import ./record { Run }
 import ./replay { Frame, Replay }
 import ./robot { charge_per_second }
-import ./standing { Standing, interruptions, next_on_failure }
+import ./standing { Standing, interruptions, next_after }
 import ./steps { Action, Flow }
 
 pub fn clock(second: Int) -> Text { "{second / 60}:{(second % 60).zero_pad(2)}" }
@@ -86,9 +86,13 @@ fn what_comes_next(outline: Outline, played: Replay, second: Int) -> Text {
   choice = frame.choice else return why_idle(outline, frame)
   if not frame.is_working { return "Waits for the {choice.action.motor().name} to stop." }
 
-  next = next_on_failure(played, second) else return "If this fails, it has no other action to try."
+  can_fail = choice.action is not :chore(:hold_still | :sound_horn | :call_for_help, _)
+  opening = if can_fail { "If this fails" } else { "When this is done" }
+  next = next_after(played, second, if can_fail { :failed } else { :succeeded })
+    else return "{opening}, it has no other action to try."
+
   again = if outline.path_to(choice.id).has(next) { " again" } else { "" }
-  "If this fails, it tries “{outline.label(next)}”{again}."
+  "{opening}, it tries “{outline.label(next)}”{again}."
 }
 
 fn why_idle(outline: Outline, frame: Frame) -> Text {
