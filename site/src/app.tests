@@ -1,6 +1,6 @@
 import json
 import test_tabs { BrowserTab, css, open_tab, wait }
-import ./helpers { go_to, goals, text_of }
+import ./helpers { bars, go_to, goals, text_of }
 import ./rules/notation
 import ./rules/outline { Node, Outline }
 import ./rules/situation { Event, Situation }
@@ -58,6 +58,36 @@ test "the outline shows who holds control, and what it interrupts" {
   expect lines_marked(tab, "failed at 0:18") == "Give way | Person nearby?"
   expect lines_marked(tab, "failed at 0:15") == "Drive to the dock by main aisle"
   expect lines_marked(tab, "succeeded at 0:13") == "Battery below 20%?"
+}
+
+test "an interruption near the end of the longest situation is shown with its stop" {
+  outline = Outline([
+    notation.sequence("Unload", [notation.when(:person_nearby), notation.chore(:pick_up, 9)]),
+    notation.sequence("Load", [notation.when(:order_waiting), notation.chore(:pick_up, 8)]),
+  ])
+  events: List<Event> = [
+    Event { trouble: :no_orders, from: 0, until: 230 },
+    Event { trouble: :person_nearby, from: 235, until: 240 },
+  ]
+
+  situation = Situation { seconds: 240, start: :shelf, events }
+  tab = open_tab("/")
+  tab.store(:local, "workspace", json.encode(Workspace { outline, situations: [situation] }))
+  tab.reload()
+  expect bars(tab, "Lift") == [
+    "Pick up tote for 8 s, 3:50–3:55, interrupted",
+    "Stopping, 3:55–3:57",
+    "Pick up tote for 9 s, 3:57–4:00, unfinished",
+  ]
+  expect tab.texts(css("tbody td")) == [
+    "3:50", "Pick up tote for 8 s", "Load", "5", "Interrupted, stopped at 3:57",
+    "3:57", "Pick up tote for 9 s", "Unload", "3", "Still going",
+  ]
+
+  go_to(tab, 236)
+  expect text_of(tab, ".story") == "Waits for the lift to stop."
+  expect text_of(tab, ".interrupted .words") == "Load | Pick up tote for 8 s"
+  expect text_of(tab, ".in-control .words") == "Unload | Pick up tote for 9 s"
 }
 
 test "an action that can't fail says what follows it" {

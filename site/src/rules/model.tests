@@ -1,7 +1,10 @@
 // Compares replays with a second interpreter that's written in the usual way for behavior trees:
 // each line keeps its own state, which is wiped when the line ends or is passed over.
+import random
+import ./drawn { drawn_outline, drawn_situation }
 import ./floor { Aisle, Place }
 import ./outline { Outline, root_id }
+import ./record { Ending }
 import ./replay { replay }
 import ./robot { Outcome, Robot, World }
 import ./sample
@@ -20,6 +23,7 @@ data Model {
   report: (Int, Outcome)? = none,
   wanted: Job? = none,
   busy_until: Map<Motor, Int> = Map(),
+  log: List<(Int, Int, Ending)> = [],
 }
 
 fn Model.tick(edit self, id: Int, step: Step) -> Outcome {
@@ -58,6 +62,11 @@ fn Model.tick_branch(edit self, id: Int, branch: Branch) -> Outcome {
   if branch.flow == :fallback { :failed } else { :succeeded }
 }
 
+// The log has each job's line, how many seconds it worked, and how it ended.
+fn Model.end_job(edit self, ending: Ending) {
+  if @job.take() is some(job) { @log.push((job.id, job.worked, ending)) }
+}
+
 fn Model.end_job_if_over(edit self) {
   @report = none
   job = @job else return
@@ -65,7 +74,7 @@ fn Model.end_job_if_over(edit self) {
   if outcome == :running { return }
   if outcome == :succeeded { @world.robot.complete(job.action) }
   @report = (job.id, outcome)
-  @job = none
+  @end_job(if outcome == :succeeded { :succeeded } else { :failed })
 }
 
 // Returns the line that works during this second.
@@ -82,7 +91,7 @@ fn Model.live(edit self, second: Int) -> Int? {
     }
 
     @busy_until[job.action.motor()] = second + braking
-    @job = none
+    @end_job(:interrupted)
   }
 
   if @job is none
@@ -107,24 +116,34 @@ fn expect_agreement(outline: Outline, situation: Situation) {
     recorded = played.record.runs.filter(run => run.from <= second < run.until)
     expect recorded.map(run => run.choice.id) == if working is some(id) { [id] } else { [] }
     expect model.wanted?.id == frame.choice?.id
+    expect working == if frame.is_working { frame.choice?.id } else { none }
     expect model.world.robot.delivered == frame.world.robot.delivered
+    expect model.world.robot.is_carrying == frame.world.robot.is_carrying
   }
+
+  model.end_job(:unfinished)
+  expect model.log
+    == played.record.runs.map(run => (run.choice.id, run.until - run.from, run.ending))
 }
 
-// Generated situations are kept short and busy, so that their events land inside the replay.
+// Generated events are kept close together, so that they overlap.
 type Soon = Int where 0 <= it <= 40
 type LineId = Int where 0 <= it <= 30
 pub data Script { battery: u8, start: Place, events: List<(Trouble, Soon, Soon)> }
 pub type Edit = add(Step, LineId) | rewrite(LineId, Step) | move(LineId, LineId) | remove(LineId)
 
+// The situation is as long as it can be. If there's room, its events come again at its end, and
+// then in its middle.
 pub fn Script.situation(self) -> Situation {
-  events = @events[..min(@events.size, 12)].map(((trouble, a, b)) => Event {
-    trouble,
-    from: min(a, b),
-    until: max(a, b),
-  })
+  var events = List<Event>()
+  for delay in [0, 200, 100] {
+    for (trouble, a, b) in @events {
+      events.push(Event { trouble, from: delay + min(a, b), until: delay + max(a, b) })
+    }
+  }
 
-  Situation { seconds: 50, battery: 100 - Int(@battery) * 37 % 101, start: @start, events }
+  events.truncate(12)
+  Situation { seconds: 240, battery: 100 - Int(@battery) * 37 % 101, start: @start, events }
 }
 
 pub fn sample_after(edits: [Edit]) -> Outline {
@@ -148,4 +167,25 @@ test "the sample's replays agree with the model" {
 
 test "any outline in any situation agrees with the model" (edits: List<Edit>, script: Script) {
   expect_agreement(sample_after(edits), script.situation())
+}
+
+test "outlines and situations of every size agree with the model" (seed: u32) {
+  var rng = random.new(seed)
+  situation = drawn_situation(edit rng)
+  expect_agreement(drawn_outline(edit rng), situation)
+  expect_agreement(sample.workspace().outline, situation)
+}
+
+// A robot that was stuck or flat by then would agree with the model, and show nothing.
+test "drawn robots still wait for motors, and end actions in every way, late in a situation" {
+  var rng = random.new(1), endings = Set<Ending>(), waits = 0
+  for _ in 0..40 {
+    played = replay(drawn_outline(edit rng).root(), drawn_situation(edit rng))
+    for run in played.record.runs.filter(it => it.until >= 200) { endings.add(run.ending) }
+    waits += played.frames.count(
+      frame => frame.visit.second >= 200 and frame.choice is not none and not frame.is_working
+    )
+  }
+
+  expect endings == Set.of(Ending.all) and waits > 0
 }

@@ -58,3 +58,44 @@ test "a retry picks again until the tote holds" {
 }
 
 test "an empty outline does nothing" { expect runs([], Situation {}).is_empty() }
+
+// The robot has no order until `start`, and so is still fresh then.
+fn idle_until(start: Int, later: Event) -> Situation {
+  Situation { seconds: 240, events: [Event { trouble: :no_orders, from: 0, until: start }, later] }
+}
+
+test "at any second, an interrupted motor gets its time to stop" {
+  (first, second, stopping) =
+    each((drive(:dock), drive(:dock, aisle: :back), 1), (chore(:pick_up, 5), chore(:pick_up, 4), 2))
+  root = Outline([
+    sequence("", [when(:person_nearby), second]),
+    sequence("", [when(:order_waiting), first]),
+  ]).root()
+
+  for at in 1..240 {
+    person = Event { trouble: :person_nearby, from: at, until: 240 }
+    found = replay(root, Situation { ..idle_until(at - 1, person), start: :shelf }).record.runs
+    expect (found[0].from, found[0].until, found[0].ending) == (at - 1, at, :interrupted)
+    expect found.get(1)?.from == if at + stopping < 240 { some(at + stopping) } else { none }
+  }
+}
+
+test "at any second, a fallback moves on when its drive meets the barrier, and not before" {
+  either_aisle = fallback("", [drive(:shelf), drive(:shelf, aisle: :back)])
+  root = Outline([sequence("", [when(:order_waiting), either_aisle])]).root()
+  for at in 4..240 {
+    barrier = Event { trouble: :main_blocked, from: 0, until: 240 }
+    found = replay(root, idle_until(at - 4, barrier)).record.runs
+    expect (found[0].from, found[0].until, found[0].ending) == (at - 4, at, :failed)
+    expect (found[1].from, found[1].choice.action) == (at, :drive(:shelf, :back))
+  }
+}
+
+test "an action that can't fail keeps its fallback to the very last second" {
+  length = each(1, 7, 60)
+  goals = [fallback("", [chore(:hold_still, length), chore(:sound_horn, 1)])]
+  found = replay(Outline(goals).root(), Situation { seconds: 240 }).record.runs
+  expect found.map(run => run.from)
+    == List.filled_by(240.ceil_div(length + 1), i => i * (length + 1))
+  expect found.all(run => run.choice.id == 2 and run.until == min(run.from + length, 240))
+}

@@ -1,0 +1,68 @@
+// Outlines and situations that are drawn from a seed. Generated values are mostly small, and these
+// go up to the limits: a hundred lines, twelve events and 240 seconds.
+import random { Rng }
+import ./floor { Aisle, Place }
+import ./notation { chore, drive, fallback, sequence, when }
+import ./outline { Outline, max_lines, root_id }
+import ./situation { Event, Situation, Trouble, max_events, max_seconds }
+import ./steps { Branch, Chore, Condition, Flow, Sensor, Step }
+
+fn pick<T: Copy>(edit rng: Rng, items: [T]) -> T { items[rng.below(items.size)] }
+
+// Half of the situations are as long as they can be.
+pub fn drawn_situation(edit rng: Rng) -> Situation {
+  seconds = if rng.chance(0.5) { max_seconds } else { 20 + rng.below(max_seconds - 19) }
+  var events = List<Event>()
+  for _ in 0..max_events {
+    from = rng.below(seconds)
+    until = min(from + rng.below(30), max_seconds)
+    events.push(Event { trouble: pick(edit rng, Trouble.all), from, until })
+  }
+
+  Situation { seconds, battery: rng.below(101), start: pick(edit rng, Place.all), events }
+}
+
+// Most outlines begin by recharging, or the robot would be flat long before the end. Each other
+// goal begins with a condition, so that goals take control from each other as the world changes.
+pub fn drawn_outline(edit rng: Rng) -> Outline {
+  to_dock = fallback("", [drive(:dock), drive(:dock, aisle: :back)])
+  recharge = sequence("", [when(:battery_low, percent: 30), to_dock, chore(:charge, 20)])
+  var outline = if rng.chance(0.8) { Outline([recharge]) } else { Outline([]) }
+  first_drawn = outline.lines.size
+  for _ in 0..1 + rng.below(6) {
+    goal = outline.add(:branch(Branch { flow: :sequence, rechecks: rng.chance(0.5) }), root_id)
+    _ = outline.add(:check(drawn_condition(edit rng)), goal else root_id)
+  }
+
+  size = if rng.chance(0.2) { max_lines } else { 15 + rng.below(30) }
+  while outline.lines.size < size {
+    anchor = pick(edit rng, outline.lines[first_drawn..]).id
+    _ = outline.add(drawn_step(edit rng), anchor)
+  }
+
+  outline
+}
+
+fn drawn_condition(edit rng: Rng) -> Condition {
+  Condition {
+    sensor: pick(edit rng, Sensor.all),
+    expects: rng.chance(0.6),
+    percent: rng.below(101),
+  }
+}
+
+pub fn drawn_step(edit rng: Rng) -> Step {
+  match rng.below(10) {
+    0 => :check(drawn_condition(edit rng))
+    1..=3 => :act(:drive(pick(edit rng, Place.all), pick(edit rng, Aisle.all)))
+    4..=6 => {
+      longest = if rng.chance(0.1) { 60 } else { 6 }
+      :act(:chore(pick(edit rng, Chore.all), 1 + rng.below(longest)))
+    }
+    else => :branch(Branch {
+      flow: pick(edit rng, Flow.all),
+      rechecks: rng.chance(0.5),
+      tries: 1 + rng.below(9),
+    })
+  }
+}
