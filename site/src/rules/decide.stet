@@ -23,6 +23,7 @@ pub data Visit {
 pub data Now { second: Int, world: World, ended: Outcome? = none }
 
 // The visit is to this node, and it and every visit under it tried their children by the rules.
+// This is about their order, and `is_fair_try` says that their outcomes are true.
 pub spec fn follows_rules(node: Node, visit: Visit) -> Bool {
   visit.id == node.id
     and visit.children.size <= node.children.size
@@ -54,16 +55,51 @@ spec fn keeps_order(branch: Branch, child_count: Int, visit: Visit) -> Bool {
         == (tried.size == child_count and tried.all(it => it.outcome == :succeeded))
   }
 
-  is_fresh and is_in_order
+  // A branch holds control just while a child does, or while it's a retry with a try left.
+  final = tried.last()?.outcome
+  will_retry = branch.flow == :retry and final == some(:failed) and visit.attempt < branch.tries
+  is_fresh
+    and is_in_order
+    and (visit.outcome == :running) == (final == some(:running) or will_retry)
+}
+
+// The visit says what really came of trying this node now, when `last` was its visit a second ago.
+// A line carries on if it was running then, and otherwise starts afresh.
+pub spec fn is_fair_try(node: Node, last: Visit?, now: Now, visit: Visit) -> Bool {
+  resumed = if last?.outcome == some(:running) { last } else { none }
+  is_true = match node.step {
+    :check(condition) => visit.outcome
+      == if now.world.meets(condition) { Outcome.succeeded } else { Outcome.failed }
+    :act(_) if resumed is not none and now.ended is not none => now.ended == visit.outcome
+    :act(action) => visit.outcome == now.world.outlook(action, 0)
+    :branch(branch) => {
+      earlier = resumed?.children else []
+      kept = remembered(branch, earlier)
+      is_next_try = earlier.last()?.outcome != some(:running)
+      visit.attempt == (resumed?.attempt else 0) + (if is_next_try { 1 } else { 0 })
+        and kept <= visit.children.size <= node.children.size
+        and (every i in 0..kept { identical(visit.children[i], earlier[i]) })
+        and every i in kept..visit.children.size {
+          is_fair_try(node.children[i], earlier.get(i), now, visit.children[i])
+        }
+    }
+  }
+
+  is_true and visit.second == now.second and visit.since == (resumed?.since else now.second)
+}
+
+// How many of its children a branch doesn't try again: those before the one that was running,
+// unless it rechecks.
+spec fn remembered(branch: Branch, earlier: [Visit]) -> Int {
+  carries_on = not branch.rechecks or branch.flow == :retry
+  if carries_on and earlier.last()?.outcome == some(:running) { earlier.size - 1 } else { 0 }
 }
 
 // Tries a node. `last` is the visit that it had a second ago, if it had one.
 pub fn try_node(node: Node, last: read Visit?, now: Now) -> Visit {
   proved require if last is some(earlier) { follows_rules(node, earlier) }
   claim follows_rules(node, result) and result.second == now.second
-  claim if node.step is :check(condition) {
-    result.outcome == if now.world.meets(condition) { Outcome.succeeded } else { Outcome.failed }
-  }
+  claim is_fair_try(node, last, now, result)
 
   var visit = Visit { id: node.id, outcome: :running, second: now.second, since: now.second }
   resumed = if last is some(earlier) and earlier.outcome == :running { last } else { none }
@@ -105,6 +141,9 @@ fn try_children(nodes: [Node], branch: Branch, last: [Visit], now: Now) -> List<
   claim result.size == nodes.size
     or (result.last() is some(final) and final.outcome != moves_on(branch.flow))
   claim if branch.starts_over() { result.all(it => it.second == now.second) }
+  spec kept = remembered(branch, last)
+  claim kept <= result.size and every i in 0..kept { identical(result[i], last[i]) }
+  claim every i in kept..result.size { is_fair_try(nodes[i], last.get(i), now, result[i]) }
 
   first = if branch.starts_over() or not ends_running(last) { 0 } else { last.size - 1 }
   var visits: List<Visit> = last[..first]

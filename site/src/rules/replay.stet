@@ -1,13 +1,14 @@
 // Runs an outline through a situation, a second at a time.
-import ./decide { Now, Visit, follows_rules, try_node }
+import ./decide { Now, Visit, follows_rules, is_fair_try, try_node }
 import ./outline { Node }
 import ./record { Choice, Record }
 import ./robot { Outcome, Robot, World }
 import ./situation { Situation }
 
 // One second: the world as it began, the walk through the outline, and the action that was chosen.
-// That `is_working` unless it had to wait for its motor.
-pub data Frame { world: World, visit: Visit, choice: Choice?, is_working: Bool }
+// That `is_working` unless it had to wait for its motor. `ended` is how the action that worked in
+// the second before has ended by itself, if it has.
+pub data Frame { world: World, ended: Outcome?, visit: Visit, choice: Choice?, is_working: Bool }
 
 pub type Replay {
   pub readonly root: Node,
@@ -15,6 +16,16 @@ pub type Replay {
   pub readonly record: Record,
 }
   claim every frame in @frames { follows_rules(@root, frame.visit) }
+  claim every second in 0..@frames.size { walks_fairly(@root, @frames, second) }
+
+// The walk goes on from the one before, in this second's world.
+spec fn walks_fairly(root: Node, frames: [Frame], second: Int) -> Bool {
+  require 0 <= second < frames.size
+
+  frame = frames[second]
+  now = Now { second, world: frame.world, ended: frame.ended }
+  is_fair_try(root, frames.get(second - 1)?.visit, now, frame.visit)
+}
 
 // The choice is an action under this node, and no fallback passed over a live child to get to it.
 spec fn has_right_of_way(node: Node, visit: Visit, choice: Choice) -> Bool {
@@ -38,6 +49,8 @@ pub fn replay(root: Node, situation: Situation) -> Replay uses nothing {
   var robot = Robot(situation), record = Record(), frames = List<Frame>()
   for second in 0..situation.seconds {
     invariant every run in record.runs { run.until <= second }
+    invariant frames.size == second
+    invariant every earlier in 0..second { walks_fairly(root, frames, earlier) }
 
     var world = World { robot, troubles: situation.troubles_at(second) }
     ended = settle(edit record, edit world)
@@ -47,7 +60,7 @@ pub fn replay(root: Node, situation: Situation) -> Replay uses nothing {
 
     working = record.current()?.choice.action
     robot = world.robot_after(working)
-    frames.push(Frame { world, visit, choice, is_working: working is not none })
+    frames.push(Frame { world, ended, visit, choice, is_working: working is not none })
   }
 
   Replay { root, frames, record }
