@@ -77,7 +77,8 @@ pub spec fn is_fair_try(node: Node, last: Visit?, now: Now, visit: Visit) -> Boo
       kept = remembered(branch, earlier)
       is_next_try = earlier.last()?.outcome != some(:running)
       visit.attempt == (resumed?.attempt else 0) + (if is_next_try { 1 } else { 0 })
-        and kept <= visit.children.size <= node.children.size
+        and visit.children.size <= node.children.size
+        and (kept == 0 or kept < visit.children.size)
         and (every i in 0..kept { identical(visit.children[i], earlier[i]) })
         and every i in kept..visit.children.size {
           is_fair_try(node.children[i], earlier.get(i), now, visit.children[i])
@@ -142,7 +143,7 @@ fn try_children(nodes: [Node], branch: Branch, last: [Visit], now: Now) -> List<
     or (result.last() is some(final) and final.outcome != moves_on(branch.flow))
   claim if branch.starts_over() { result.all(it => it.second == now.second) }
   spec kept = remembered(branch, last)
-  claim kept <= result.size and every i in 0..kept { identical(result[i], last[i]) }
+  claim (kept == 0 or kept < result.size) and every i in 0..kept { identical(result[i], last[i]) }
   claim every i in kept..result.size { is_fair_try(nodes[i], last.get(i), now, result[i]) }
 
   first = if branch.starts_over() or not ends_running(last) { 0 } else { last.size - 1 }

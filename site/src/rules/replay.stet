@@ -1,4 +1,5 @@
 // Runs an outline through a situation, a second at a time.
+import ./choosing { choice_can_work, has_right_of_way, running_action, runs_only }
 import ./decide { Now, Visit, follows_rules, is_fair_try, try_node }
 import ./outline { Node }
 import ./record { Choice, Record }
@@ -17,6 +18,7 @@ pub type Replay {
 }
   claim every frame in @frames { follows_rules(@root, frame.visit) }
   claim every second in 0..@frames.size { walks_fairly(@root, @frames, second) }
+  claim every frame in @frames { chooses_rightly(@root, frame) }
 
 // The walk goes on from the one before, in this second's world.
 spec fn walks_fairly(root: Node, frames: [Frame], second: Int) -> Bool {
@@ -27,24 +29,19 @@ spec fn walks_fairly(root: Node, frames: [Frame], second: Int) -> Bool {
   is_fair_try(root, frames.get(second - 1)?.visit, now, frame.visit)
 }
 
-// The choice is an action under this node, and no fallback passed over a live child to get to it.
-spec fn has_right_of_way(node: Node, visit: Visit, choice: Choice) -> Bool {
-  match node.step {
-    :check(_) => false
-    :act(action) => choice.id == node.id and choice.action == action
-    :branch(branch) => any taken in 0..min(node.children.size, visit.children.size) {
-      has_right_of_way(node.children[taken], visit.children[taken], choice)
-        and if branch.flow == :fallback { visit.children[..taken].all(it => it.outcome == :failed) }
+// An action is chosen just when it's running, and then it can work in this second's world.
+spec fn chooses_rightly(root: Node, frame: Frame) -> Bool {
+  runs_only(root, frame.visit, frame.choice)
+    and if frame.choice is some(choice) {
+      has_right_of_way(root, frame.visit, choice)
+        and choice.goal == (frame.visit.children.last()?.id else root.id)
+        and frame.world.outlook(choice.action, 0) == :running
     }
-  }
 }
 
 // It uses no clock, chance or storage, so the same arguments always give the same replay.
 pub fn replay(root: Node, situation: Situation) -> Replay uses nothing {
   claim identical(result.root, root) and result.frames.size == situation.seconds
-  claim every frame in result.frames {
-    if frame.choice is some(choice) { has_right_of_way(root, frame.visit, choice) }
-  }
 
   var robot = Robot(situation), record = Record(), frames = List<Frame>()
   for second in 0..situation.seconds {
@@ -54,8 +51,10 @@ pub fn replay(root: Node, situation: Situation) -> Replay uses nothing {
 
     var world = World { robot, troubles: situation.troubles_at(second) }
     ended = settle(edit record, edit world)
-    visit = try_node(root, frames.last()?.visit, Now { second, world, ended })
+    now = Now { second, world, ended }
+    visit = try_node(root, frames.last()?.visit, now)
     choice = running_action(root, visit, visit.children.last()?.id else root.id)
+    proof choice_can_work(root, frames.last()?.visit, now, visit, choice)
     record.follow(choice, second)
 
     working = record.current()?.choice.action
@@ -76,19 +75,6 @@ fn settle(edit record: Record, edit world: World) -> Outcome? {
   record.end_current(if outcome == :succeeded { :succeeded } else { :failed })
   if outcome == :succeeded { world.robot.complete(run.choice.action) }
   outcome
-}
-
-fn running_action(node: Node, visit: Visit, goal: Int) -> Choice? {
-  proved require follows_rules(node, visit)
-  claim if result is some(choice) { has_right_of_way(node, visit, choice) }
-
-  if visit.outcome != :running { return none }
-  if node.step is :act(action) {
-    return Choice { id: node.id, goal, action, since: visit.since }
-  }
-
-  child = try visit.children.last()
-  running_action(node.children[visit.children.size - 1], child, goal)
 }
 
 // The goal that holds control. Between a retry's tries there is one, though no action is chosen.
