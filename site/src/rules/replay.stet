@@ -1,4 +1,7 @@
 // Runs an outline through a situation, a second at a time.
+import ./account {
+  account_stays_true, is_settled, is_true_account, moves_as_recorded, takes_down, work_in,
+}
 import ./choosing { choice_can_work, has_right_of_way, running_action, runs_only }
 import ./decide { Now, Visit, follows_rules, is_fair_try, try_node }
 import ./outline { Node }
@@ -19,6 +22,8 @@ pub type Replay {
   claim every frame in @frames { follows_rules(@root, frame.visit) }
   claim every second in 0..@frames.size { walks_fairly(@root, @frames, second) }
   claim every frame in @frames { chooses_rightly(@root, frame) }
+  claim is_true_account(@record.runs, @frames)
+  claim every second in 1..@frames.size { moves_as_recorded(@frames[second - 1], @frames[second]) }
 
 // The walk goes on from the one before, in this second's world.
 spec fn walks_fairly(root: Node, frames: [Frame], second: Int) -> Bool {
@@ -42,32 +47,78 @@ spec fn chooses_rightly(root: Node, frame: Frame) -> Bool {
 // It uses no clock, chance or storage, so the same arguments always give the same replay.
 pub fn replay(root: Node, situation: Situation) -> Replay uses nothing {
   claim identical(result.root, root) and result.frames.size == situation.seconds
+  claim result.frames[0].world.robot
+    == Robot { tile: situation.start.tile(), battery: situation.battery }
+  claim every second, frame in result.frames {
+    frame.world.troubles == situation.troubles_at(second)
+  }
 
   var robot = Robot(situation), record = Record(), frames = List<Frame>()
   for second in 0..situation.seconds {
-    invariant every run in record.runs { run.until <= second }
-    invariant frames.size == second
-    invariant every earlier in 0..second { walks_fairly(root, frames, earlier) }
+    invariant frames.size == second and is_true_account(record.runs, frames)
+    invariant every at in 0..second { walks_fairly(root, frames, at) }
+    invariant every at in 1..second { moves_as_recorded(frames[at - 1], frames[at]) }
+    invariant every at in 0..second { frames[at].world.troubles == situation.troubles_at(at) }
+    invariant (frames.first()?.world.robot else robot) == Robot(situation)
+    invariant if frames.last() is some(last) {
+      robot == last.world.robot_after(work_in(last))
+        and record.current()?.choice.action == work_in(last)
+    }
 
-    var world = World { robot, troubles: situation.troubles_at(second) }
-    ended = settle(edit record, edit world)
-    now = Now { second, world, ended }
-    visit = try_node(root, frames.last()?.visit, now)
-    choice = running_action(root, visit, visit.children.last()?.id else root.id)
-    proof choice_can_work(root, frames.last()?.visit, now, visit, choice)
-    record.follow(choice, second)
-
-    working = record.current()?.choice.action
-    robot = world.robot_after(working)
-    frames.push(Frame { world, ended, visit, choice, is_working: working is not none })
+    spec earlier_runs = record.runs
+    world = World { robot, troubles: situation.troubles_at(second) }
+    frame = play_second(root, frames.last()?.visit, world, second, edit record)
+    proof account_stays_true(earlier_runs, record.runs, frames, frame)
+    robot = frame.world.robot_after(record.current()?.choice.action)
+    frames.push(frame)
   }
 
   Replay { root, frames, record }
 }
 
+// `last` is the walk of the second before.
+fn play_second(
+  root: Node,
+  last: read Visit?,
+  take found: World,
+  second: Int,
+  edit record: Record,
+) -> Frame {
+  proved require if last is some(earlier) { follows_rules(root, earlier) }
+  proved require every run in record.runs { run.from < run.until <= second }
+  proved require every run in record.runs {
+    if run.ending == :unfinished { run.until == second }
+  }
+
+  claim follows_rules(root, result.visit) and chooses_rightly(root, result)
+  claim is_fair_try(
+    root,
+    last,
+    Now { second, world: result.world, ended: result.ended },
+    result.visit,
+  )
+  claim takes_down(result, second, old record.runs, record.runs)
+  claim record.current()?.choice.action == work_in(result)
+  claim is_settled(found.robot, (old record).current()?.choice.action, result)
+  claim result.world.troubles == found.troubles
+
+  var world = found
+  ended = settle(edit record, edit world)
+  now = Now { second, world, ended }
+  visit = try_node(root, last, now)
+  choice = running_action(root, visit, visit.children.last()?.id else root.id)
+  proof choice_can_work(root, last, now, visit, choice)
+  record.follow(choice, second)
+  Frame { world, ended, visit, choice, is_working: record.current() is not none }
+}
+
 // Ends the running action if it's done or can't go on, and says how. This comes before the outline
 // decides, so that an action which has done its work never counts as interrupted.
 fn settle(edit record: Record, edit world: World) -> Outcome? {
+  claim if old record.current() is some(run) {
+    (result else :running) == world.outlook(run.choice.action, run.until - run.from)
+  }
+
   run = try record.current()
   outcome = world.outlook(run.choice.action, run.until - run.from)
   if outcome == :running { return none }
