@@ -4,6 +4,7 @@ import ./choosing { runs_only }
 import ./decide { Now, Visit, follows_rules, is_fair_try }
 import ./outline { Node }
 import ./replay { Frame, Replay }
+import ./robot { is_barred }
 import ./steps { Action }
 
 // The action was working, and lost control at this second without having ended by itself.
@@ -39,10 +40,15 @@ pub proof fn lift_gets_time_to_stop(played: Replay, second: Int, action: Action)
   }
 }
 
-// The robot never moves in a second for which the record has no drive.
-pub proof fn no_move_goes_unrecorded(played: Replay, second: Int) {
+// The robot never moves without a drive on record, with a flat battery, or through a barrier.
+pub proof fn no_move_is_impossible(played: Replay, second: Int) {
   require 0 <= second < played.frames.size - 1
-  require played.frames[second].world.robot.tile != played.frames[second + 1].world.robot.tile
+
+  (world, next) = (played.frames[second].world, played.frames[second + 1].world.robot.tile)
+
+  require next != world.robot.tile
+
+  claim world.robot.battery > 0 and not is_barred(world, next)
   claim any run in played.record.runs {
     run.choice.action is :drive(_, _) and run.from <= second < run.until
   }

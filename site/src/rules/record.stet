@@ -1,4 +1,5 @@
 // The record of actions. Nothing gets a motor except through here.
+import ./situation { Second, max_seconds }
 import ./steps { Action, Motor, stopping_seconds }
 
 // The action that holds control: its line, the goal that it serves, and when it was given control.
@@ -7,7 +8,7 @@ pub data Choice { id: Int, goal: Int, action: Action, since: Int }
 pub type Ending = unfinished | succeeded | failed | interrupted
 
 // An action worked from the second `from` up to, but not including, the second `until`.
-pub data Run { choice: Choice, from: Int, until: Int, ending: Ending = :unfinished }
+pub data Run { choice: Choice, from: Second, until: Second, ending: Ending = :unfinished }
 
 pub fn Run.motor(self) -> Motor { @choice.action.motor() }
 
@@ -30,6 +31,16 @@ spec fn makes_way(earlier: Run, later: Run) -> Bool {
 
 spec fn Run.occupies(self, motor: Motor, second: Int) -> Bool {
   @motor() == motor and @from <= second < @stopped_at()
+}
+
+// The rule is only as good as the time that it allows for stopping.
+pub proof fn stopping_takes_its_time(run: Run) {
+  claim run.stopped_at()
+    == run.until + match (run.ending, run.choice.action) {
+      (:interrupted, :drive(_, _)) => 1
+      (:interrupted, :chore(:pick_up | :put_down, _)) => 2
+      else => 0
+    }
 }
 
 // This is the harm that the rule is there to prevent: two actions driving one motor at once.
@@ -62,6 +73,7 @@ pub fn Record.holder(self, motor: Motor, second: Int) -> Run? {
 // Spends a second on the outline's choice. Any other action is interrupted first, and the chosen
 // one waits if its motor hasn't come to rest.
 pub fn Record.follow(edit self, choice: Choice?, second: Int) {
+  require 0 <= second < max_seconds
   proved require every run in @runs { run.until <= second }
   claim every run in @runs { run.until <= second + 1 }
   claim if @current() is some(run) { choice == run.choice and run.until == second + 1 }

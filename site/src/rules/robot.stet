@@ -40,6 +40,9 @@ pub fn World.meets(self, condition: Condition) -> Bool {
 
 // Says how an action stands after `worked` seconds of it. With 0, that's whether it can start.
 pub fn World.outlook(self, action: Action, worked: Int) -> Outcome {
+  claim (result == :failed) == has_cause_to_fail(self, action, worked)
+  claim if result != :failed { (result == :succeeded) == is_done(self, action, worked) }
+
   match action {
     :drive(place, aisle) => @drive_outlook(place, aisle)
     :chore(chore, seconds) if worked >= seconds => {
@@ -51,10 +54,45 @@ pub fn World.outlook(self, action: Action, worked: Int) -> Outcome {
   }
 }
 
+// These are all the reasons for which an action fails, as the page describes them.
+spec fn has_cause_to_fail(world: World, action: Action, worked: Int) -> Bool {
+  (robot, troubles) = (world.robot, world.troubles)
+  match action {
+    :drive(place, aisle) => next_tile(robot.tile, place, aisle) is some(next)
+      and (robot.battery == 0 or is_barred(world, next))
+    :chore(:pick_up, seconds) => if worked < seconds {
+      robot.battery == 0 or robot.tile != Place.shelf.tile() or robot.is_carrying
+    } else {
+      troubles.has(:slippery_tote)
+    }
+    :chore(:put_down, seconds) => worked < seconds
+      and (robot.battery == 0 or robot.tile != Place.packing.tile() or not robot.is_carrying)
+    :chore(:charge, seconds) =>
+      worked < seconds and (robot.tile != Place.dock.tile() or troubles.has(:charger_off))
+    :chore(:hold_still | :sound_horn | :call_for_help, _) => false
+  }
+}
+
+// A barrier stands between the robot and this tile beside it.
+pub spec fn is_barred(world: World, next: Tile) -> Bool {
+  match aisle_crossed(world.robot.tile, next) {
+    some(:main) => world.troubles.has(:main_blocked)
+    some(:back) => world.troubles.has(:back_blocked)
+    none => false
+  }
+}
+
+spec fn is_done(world: World, action: Action, worked: Int) -> Bool {
+  match action {
+    :drive(place, aisle) => next_tile(world.robot.tile, place, aisle) is none
+    :chore(chore, seconds) => worked >= seconds or (chore == :charge and world.robot.battery == 100)
+  }
+}
+
 fn World.drive_outlook(self, place: Place, aisle: Aisle) -> Outcome {
   next = next_tile(@robot.tile, place, aisle) else return :succeeded
-  is_barred = aisle_crossed(@robot.tile, next) is some(crossed) and @is_blocked(crossed)
-  if is_barred or @robot.battery == 0 { :failed } else { :running }
+  meets_barrier = aisle_crossed(@robot.tile, next) is some(crossed) and @is_blocked(crossed)
+  if meets_barrier or @robot.battery == 0 { :failed } else { :running }
 }
 
 fn World.allows(self, chore: Chore) -> Bool {

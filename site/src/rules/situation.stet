@@ -45,6 +45,12 @@ pub fn Situation.duplicate(self) -> Situation {
 }
 
 pub fn Situation.troubles_at(self, second: Int) -> List<Trouble> {
+  claim every trouble: Trouble {
+    result.has(trouble) == any event in @events {
+      event.trouble == trouble and event.from <= second < event.until
+    }
+  }
+
   Trouble.all.filter(trouble => {
     @events.any(event => event.trouble == trouble and event.from <= second < event.until)
   })
