@@ -1,7 +1,9 @@
+import random
+import ./drawn { drawn_outline, drawn_situation, drawn_step }
 import ./model { Edit, Script, sample_after }
 import ./replay { Replay, replay }
 import ./sample
-import ./steps { Condition }
+import ./steps { Branch, Condition }
 import ./trial { Trial }
 
 // Returns the first change that some edits make in "Blocked aisle, low battery". The sample's goals
@@ -43,6 +45,21 @@ test "a line that's added, removed or rewritten is named as such" {
   expect added?.reason == "“Sound horn for 1 s” is new. “Reach the shelf” is no longer tried."
 }
 
+test "a line that now ends the second, or is already done, is named as such" {
+  expect change_after([:add(:branch(Branch { flow: :sequence }), 0), :move(26, 1)])?.reason
+    == "“Sequence” succeeds first. “Fetch” is no longer tried."
+
+  // The robot starts at packing, so this drive has nothing to do.
+  stay = Edit.rewrite(20, :act(:drive(:packing, :main)))
+  expect change_after([stay])?.reason
+    == "“Get a tote” now gets a turn. “Reach the shelf” is now done already."
+
+  situation = sample.workspace().situations[0]
+  undone = Trial(sample_after([]), situation).change_from(Trial(sample_after([stay]), situation))
+  expect undone?.reason
+    == "“Reach the shelf” used to be done by now. “Get a tote” is no longer tried."
+}
+
 test "a move among lines that aren't reached changes nothing" {
   expect change_after([:remove(25)]) is none
 }
@@ -54,17 +71,45 @@ fn deeds(played: Replay, until: Int) -> List<(Action, Int, Int)> {
 }
 
 // The harm would be a robot that acts differently before the page says that it does.
-test "until the first change, both robots do just the same" (
-  first: List<Edit>,
-  more: List<Edit>,
-  script: Script,
-) {
-  before = replay(sample_after(first).root(), script.situation())
-  now = replay(sample_after(first + more).root(), script.situation())
+fn expect_same_until_change(before: Replay, now: Replay) {
   second = first_change(before.frames, now.frames) else now.frames.size
   for earlier in 0..min(second + 1, now.frames.size) {
     expect before.frames[earlier].world == now.frames[earlier].world
   }
 
   expect deeds(before, second) == deeds(now, second)
+}
+
+test "until the first change, both robots do just the same" (
+  first: List<Edit>,
+  more: List<Edit>,
+  script: Script,
+) {
+  expect_same_until_change(
+    replay(sample_after(first).root(), script.situation()),
+    replay(sample_after(first + more).root(), script.situation()),
+  )
+}
+
+test "that holds for outlines and situations of every size" (seed: u32) {
+  var rng = random.new(seed)
+  (outline, situation) = (drawn_outline(edit rng), drawn_situation(edit rng))
+  var edited = copy outline
+  edited.rewrite(1 + rng.below(outline.lines.size), drawn_step(edit rng))
+  expect_same_until_change(replay(outline.root(), situation), replay(edited.root(), situation))
+}
+
+test "an action is continued just when its line was chosen a second ago, and hasn't ended" (
+  seed: u32,
+) {
+  var rng = random.new(seed)
+  frames = replay(drawn_outline(edit rng).root(), drawn_situation(edit rng)).frames
+  for second, frame in frames {
+    expect decision(frame) == match frame.choice {
+      none => Decision.nothing
+      some(choice) if frames.get(second - 1)?.choice?.id == choice.id and frame.ended is none =>
+        Decision.continue_with(choice.action)
+      some(choice) => Decision.start(choice.action)
+    }
+  }
 }

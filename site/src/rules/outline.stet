@@ -52,10 +52,23 @@ fn add_lines(edit lines: List<Line>, nodes: [Node], parent: Int) {
 }
 
 pub fn Outline.root(self) -> Node {
+  claim result.id == root_id and mirrors(@lines, root_id, result.children)
+  claim result.step is :branch(goals) and goals.flow == :fallback and goals.rechecks
+
   Node { id: root_id, step: :branch(root_branch), children: @nodes_under(root_id) }
 }
 
+// The nodes are just the lines that have this parent, in the same order, and so on downward.
+pub spec fn mirrors(lines: [Line], parent: Int, nodes: [Node]) -> Bool {
+  under = lines.filter(line => line.parent == parent)
+  nodes.size == under.size and every i, node in nodes {
+    node.id == under[i].id and node.step == under[i].step and mirrors(lines, node.id, node.children)
+  }
+}
+
 fn Outline.nodes_under(self, parent: Int) -> List<Node> {
+  claim mirrors(@lines, parent, result)
+
   @children(parent)
     .map(line => Node { id: line.id, step: line.step, children: @nodes_under(line.id) })
 }

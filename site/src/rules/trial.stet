@@ -1,5 +1,5 @@
 // A trial is one situation replayed, with all that the page reports about it.
-import ./compare { Change, Side, explain, first_change }
+import ./compare { Change, Side, decision, explain, first_change }
 import ./findings { Flurry, Stretch, Tally, flurries, reached_lines, stretches, tally }
 import ./outline { Outline }
 import ./replay { Replay, replay }
@@ -14,7 +14,10 @@ pub data Trial {
   reached: Set<Int>,
 }
 
-pub fn Trial.new(outline: Outline, situation: Situation) -> Trial {
+// All that the page reports comes from here, and depends on nothing but the arguments.
+pub fn Trial.new(outline: Outline, situation: Situation) -> Trial uses nothing {
+  claim identical(result.played, replay(outline.root(), situation))
+
   played = replay(outline.root(), situation)
   held = stretches(played.frames)
   Trial {
@@ -29,6 +32,18 @@ pub fn Trial.new(outline: Outline, situation: Situation) -> Trial {
 
 // `earlier` is a trial of another outline in the same situation.
 pub fn Trial.change_from(self, earlier: Trial) -> Change? {
+  spec before = earlier.played.frames
+  spec now = @played.frames
+  claim if result is some(change) {
+    0 <= change.second < min(before.size, now.size)
+      and change.was == decision(before[change.second])
+      and change.now == decision(now[change.second])
+      and change.was != change.now
+  }
+
+  claim before.size == now.size
+    and every at in 0..(result?.second else now.size) { decision(before[at]) == decision(now[at]) }
+
   second = try first_change(earlier.played.frames, @played.frames)
   explain(earlier.side(second), @side(second))
 }
