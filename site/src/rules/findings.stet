@@ -20,8 +20,12 @@ pub data Tally { delivered: Int, lowest_battery: Int, flat_at: Int?, close_calls
 pub data Unreached { key id: Int, reason: Text }
 
 pub fn stretches(frames: [Frame]) -> List<Stretch> {
+  claim covers_goals(result, frames)
+
   var found = List<Stretch>()
   for second, frame in frames {
+    invariant covers_goals(found, frames[..second])
+
     goal = frame.goal() else continue
     if found.last() is some(last) and last.goal == goal and last.until == second {
       found[found.size - 1].until += 1
@@ -31,6 +35,20 @@ pub fn stretches(frames: [Frame]) -> List<Stretch> {
   }
 
   found
+}
+
+// The stretches are in order, and cover just the seconds in which their goals hold control.
+spec fn covers_goals(held: [Stretch], frames: [Frame]) -> Bool {
+  (every it in held {
+    0 <= it.from < it.until <= frames.size
+      and every second in it.from..it.until { frames[second].goal() == it.goal }
+  })
+    and (every i in 1..held.size { held[i - 1].until <= held[i].from })
+    and every second, frame in frames {
+      if frame.goal() is not none {
+        any it in held { it.from <= second < it.until }
+      }
+    }
 }
 
 // A goal that comes back after a rest, with no other in between, isn't a switch.
@@ -77,12 +95,22 @@ pub fn tally(frames: [Frame]) -> Tally {
 
 // Returns the ids of the lines that were tried at any second.
 pub fn reached_lines(played: Replay) -> Set<Int> {
+  claim every id: Int {
+    result.has(id) == any frame in played.frames { has_tried(frame.visit, id) }
+  }
+
   var ids = Set<Int>()
   for frame in played.frames { add_tried(edit ids, frame.visit) }
   ids
 }
 
+spec fn has_tried(visit: Visit, id: Int) -> Bool {
+  visit.id == id or any child in visit.children { has_tried(child, id) }
+}
+
 fn add_tried(edit ids: Set<Int>, visit: Visit) {
+  claim every id: Int { ids.has(id) == ((old ids).has(id) or has_tried(visit, id)) }
+
   ids.add(visit.id)
   for child in visit.children { add_tried(edit ids, child) }
 }

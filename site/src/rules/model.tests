@@ -2,6 +2,7 @@
 // each line keeps its own state, which is wiped when the line ends or is passed over.
 import random
 import ./drawn { drawn_outline, drawn_situation }
+import ./findings { Tally, unreached_actions }
 import ./floor { Aisle, Place }
 import ./outline { Outline, root_id }
 import ./record { Ending }
@@ -10,6 +11,7 @@ import ./robot { Outcome, Robot, World }
 import ./sample
 import ./situation { Event, Situation, Trouble }
 import ./steps { Action, Branch, Chore, Condition, Flow, Motor, Sensor, Step }
+import ./trial { Trial }
 
 data State { child: Int = 0, failures: Int = 0 }
 data Job { id: Int, action: Action, worked: Int = 0 }
@@ -24,9 +26,11 @@ data Model {
   wanted: Job? = none,
   busy_until: Map<Motor, Int> = Map(),
   log: List<(Int, Int, Ending)> = [],
+  tried: Set<Int> = Set(),
 }
 
 fn Model.tick(edit self, id: Int, step: Step) -> Outcome {
+  @tried.add(id)
   match step {
     :check(condition) => if @world.meets(condition) { :succeeded } else { :failed }
     :branch(branch) => @tick_branch(id, branch)
@@ -105,14 +109,25 @@ fn Model.live(edit self, second: Int) -> Int? {
   @job?.id
 }
 
+fn Model.goal(self) -> Int? { @outline.goals()[(try @states.get(root_id)).child].id }
+
+// What the model did in one second, for the report.
+data Sighting { goal: Int?, battery: Int, is_close_call: Bool }
+
 fn expect_agreement(outline: Outline, situation: Situation) {
-  played = replay(outline.root(), situation)
-  var model = Model { outline, world: World { robot: Robot(situation) } }
+  trial = Trial(outline, situation)
+  played = trial.played
+  var model = Model { outline, world: World { robot: Robot(situation) } }, seen = List<Sighting>()
   for second, frame in played.frames {
     expect model.world.robot.tile == frame.world.robot.tile
     expect model.world.robot.battery == frame.world.robot.battery
     model.world.troubles = situation.troubles_at(second)
+    battery: Int = copy model.world.robot.battery
     working = model.live(second)
+    is_close_call =
+      model.job?.action is some(:drive(_, _)) and model.world.troubles.has(:person_nearby)
+    seen.push(Sighting { goal: model.goal(), battery, is_close_call })
+
     recorded = played.record.runs.filter(run => run.from <= second < run.until)
     expect recorded.map(run => run.choice.id) == if working is some(id) { [id] } else { [] }
     expect model.wanted?.id == frame.choice?.id
@@ -124,6 +139,34 @@ fn expect_agreement(outline: Outline, situation: Situation) {
   model.end_job(:unfinished)
   expect model.log
     == played.record.runs.map(run => (run.choice.id, run.until - run.from, run.ending))
+  expect_true_report(trial, model, seen)
+}
+
+fn expect_true_report(trial: Trial, model: Model, seen: [Sighting]) {
+  never_tried = model.outline.lines.filter(it => it.step is :act(_) and not model.tried.has(it.id))
+  expect unreached_actions(trial.outline, trial.reached).map(it => it.id).sorted()
+    == never_tried.map(it => it.id).sorted()
+
+  expect trial.tally == Tally {
+    delivered: model.world.robot.delivered,
+    lowest_battery: seen.map(it => it.battery).min() else 0,
+    flat_at: seen.find_where(it => it.battery == 0).map(it => Int(it)),
+    close_calls: seen.count(it => it.is_close_call),
+  }
+
+  var switches = List<Int>(), latest: Int? = none
+  for second, sighting in seen {
+    expect trial.held.first_where(it => it.from <= second < it.until)?.goal == sighting.goal
+    if sighting.goal is none { continue }
+    if latest is not none and latest != sighting.goal { switches.push(second) }
+    latest = sighting.goal
+  }
+
+  windows = switches.filter(start => switches.count(it => start <= it <= start + 15) >= 4)
+  rapid = switches.filter(second => windows.any(start => start <= second <= start + 15))
+  expect trial.flurries.flat_map(flurry => switches.filter(it => flurry.from <= it <= flurry.to))
+    == rapid
+  expect trial.flurries.sum(flurry => flurry.switches) == rapid.size
 }
 
 // Generated events are kept close together, so that they overlap.
@@ -163,6 +206,13 @@ pub fn sample_after(edits: [Edit]) -> Outline {
 test "the sample's replays agree with the model" {
   workspace = sample.workspace()
   for situation in workspace.situations { expect_agreement(workspace.outline, situation) }
+}
+
+test "so do the three edits that the page offers, over the longest time" {
+  outline = each(sample.Experiment.all).outline()
+  for situation in sample.workspace().situations {
+    expect_agreement(outline, Situation { ..situation, seconds: 240 })
+  }
 }
 
 test "any outline in any situation agrees with the model" (edits: List<Edit>, script: Script) {
