@@ -108,7 +108,7 @@ pub fn Outline.is_full(self) -> Bool { @lines.size >= max_lines }
 // line, it's the last goal. Returns the new line's id, or none if the outline is full.
 pub fn Outline.add(edit self, step: Step, anchor: Int) -> Int? {
   if @is_full() { return none }
-  id = max(@lines.map(line => line.id).max() else root_id, root_id) + 1
+  id = @unused_id()
   var lines = @lines
   match lines.find_where(line => line.id == anchor) {
     none => lines.push(Line { id, parent: root_id, step })
@@ -117,6 +117,15 @@ pub fn Outline.add(edit self, step: Step, anchor: Int) -> Int? {
   }
 
   @set_lines(lines)
+  id
+}
+
+// Ids count upward. A file can have the highest that there is, and then a gap is used.
+fn Outline.unused_id(self) -> Int {
+  highest: Int = max(@lines.map(line => line.id).max() else root_id, root_id)
+  if highest < Int.max_value() { return highest + 1 }
+  var id = root_id + 1
+  while @line(id) is not none { id += 1 }
   id
 }
 

@@ -35,6 +35,12 @@ test "a full outline takes no more lines" {
   expect outline.add(horn, root_id) is none and outline.lines.size == 100
 }
 
+test "a line can be added to a file's outline, however high its ids go" {
+  saved = json.encode(small()).replace(`"id":5,`, `"id":9223372036854775807,`)
+  var outline = json.decode<Outline>(saved)
+  expect outline.add(horn, root_id) == 5
+}
+
 test "a branch is moved and removed with all that it holds" {
   var outline = small()
   outline.move(3, root_id, 1)

@@ -35,6 +35,16 @@ test "a file that isn't a robot changes nothing" {
   expect tab.is_disabled("Undo")
 }
 
+test "a file whose ids are as high as they can be opens, and takes another line" {
+  saved = json.encode(sample.workspace()).replace(`"id":25,`, `"id":9223372036854775807,`)
+  tab = open_tab("/")
+  open_file(tab, saved.bytes)
+  expect tab.is_visible("The file is open. Undo brings back what you had.")
+  tab.click("Add line")
+  tab.click("Sequence")
+  expect goals(tab) == "Give way | Recharge | Deliver | Fetch | Sequence"
+}
+
 test "Reset brings back the sample, and can be undone" {
   tab = open_tab("/")
   move_line(tab, "Deliver", "up")
