@@ -23,6 +23,8 @@ pub fn World.is_blocked(self, aisle: Aisle) -> Bool {
 fn World.is_at(self, place: Place) -> Bool { @robot.tile == place.tile() }
 
 pub fn World.meets(self, condition: Condition) -> Bool {
+  claim result == (senses(self, condition) == condition.expects)
+
   reading = match condition.sensor {
     :battery_low => @robot.battery < condition.percent
     :carrying => @robot.is_carrying
@@ -36,6 +38,22 @@ pub fn World.meets(self, condition: Condition) -> Bool {
   }
 
   reading == condition.expects
+}
+
+// Each sensor reads the one thing that its label names.
+spec fn senses(world: World, condition: Condition) -> Bool {
+  (robot, troubles) = (world.robot, world.troubles)
+  match condition.sensor {
+    :battery_low => robot.battery < condition.percent
+    :carrying => robot.is_carrying
+    :order_waiting => not troubles.has(:no_orders)
+    :person_nearby => troubles.has(:person_nearby)
+    :main_blocked => troubles.has(:main_blocked)
+    :back_blocked => troubles.has(:back_blocked)
+    :at_dock => robot.tile == Place.dock.tile()
+    :at_packing => robot.tile == Place.packing.tile()
+    :at_shelf => robot.tile == Place.shelf.tile()
+  }
 }
 
 // Says how an action stands after `worked` seconds of it. With 0, that's whether it can start.
@@ -119,6 +137,10 @@ pub fn Robot.complete(edit self, action: Action) {
 
 // Returns the robot a second later, having spent that second on `action`.
 pub fn World.robot_after(self, action: Action?) -> Robot {
+  claim result.is_carrying == @robot.is_carrying and result.delivered == @robot.delivered
+  claim if result.battery > @robot.battery { action is some(:chore(:charge, _)) }
+  claim if action is not some(:drive(_, _)) { result.tile == @robot.tile }
+
   var robot = @robot
   if action is some(:drive(place, aisle)) {
     robot.tile = next_tile(robot.tile, place, aisle) else robot.tile
