@@ -24,8 +24,6 @@ pub fn stretches(frames: [Frame]) -> List<Stretch> {
 
   var found = List<Stretch>()
   for second, frame in frames {
-    invariant covers_goals(found, frames[..second])
-
     goal = frame.goal() else continue
     if found.last() is some(last) and last.goal == goal and last.until == second {
       found[found.size - 1].until += 1

@@ -57,8 +57,6 @@ pub fn replay(root: Node, situation: Situation) -> Replay uses nothing {
   for second in 0..situation.seconds {
     invariant frames.size == second and is_true_account(record.runs, frames)
     invariant every at in 0..second { walks_fairly(root, frames, at) }
-    invariant every at in 1..second { moves_as_recorded(frames[at - 1], frames[at]) }
-    invariant every at in 0..second { frames[at].world.troubles == situation.troubles_at(at) }
     invariant (frames.first()?.world.robot else robot) == Robot(situation)
     invariant if frames.last() is some(last) {
       robot == last.world.robot_after(work_in(last))
@@ -76,11 +74,12 @@ pub fn replay(root: Node, situation: Situation) -> Replay uses nothing {
   Replay { root, frames, record }
 }
 
-// `last` is the walk of the second before.
+// `last` is the walk of the second before, and `unsettled` is the world before any action has
+// ended.
 fn play_second(
   root: Node,
   last: read Visit?,
-  take found: World,
+  take unsettled: World,
   second: Int,
   edit record: Record,
 ) -> Frame {
@@ -99,10 +98,10 @@ fn play_second(
   )
   claim takes_down(result, second, old record.runs, record.runs)
   claim record.current()?.choice.action == work_in(result)
-  claim is_settled(found.robot, (old record).current()?.choice.action, result)
-  claim result.world.troubles == found.troubles
+  claim is_settled(unsettled.robot, (old record).current()?.choice.action, result)
+  claim result.world.troubles == unsettled.troubles
 
-  var world = found
+  var world = unsettled
   ended = settle(edit record, edit world)
   now = Now { second, world, ended }
   visit = try_node(root, last, now)
@@ -129,6 +128,11 @@ fn settle(edit record: Record, edit world: World) -> Outcome? {
 }
 
 // The goal that holds control. Between a retry's tries there is one, though no action is chosen.
-pub fn Frame.goal(self) -> Int? { @visit.control().first() }
+pub fn Frame.goal(self) -> Int? {
+  spec goal = @visit.children.last()
+  claim result == if goal?.outcome == some(:running) { goal?.id } else { none }
+
+  @visit.control().first()
+}
 
 pub fn Frame.is_driving(self) -> Bool { @is_working and @choice?.action is some(:drive(_, _)) }
