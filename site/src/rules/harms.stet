@@ -22,6 +22,12 @@ spec fn needs_wheels(action: Action) -> Bool {
 
 spec fn needs_lift(action: Action) -> Bool { action is :chore(:pick_up | :put_down, _) }
 
+// An action on the wrong motor would wait for no reason, or not wait when it should.
+pub proof fn each_action_has_its_motor(action: Action) {
+  claim (action.motor() == :wheels) == needs_wheels(action)
+  claim (action.motor() == :lift) == needs_lift(action)
+}
+
 // Nothing drives, charges or locks the wheels in the second that a displaced drive is braking.
 pub proof fn wheels_get_time_to_stop(played: Replay, second: Int, action: Action) {
   require action is :drive(_, _) and is_displaced(played.frames, second, action)
