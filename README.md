@@ -36,25 +36,33 @@ It leaves these open, so they were decided here.
 
 ## What's proved
 
-These hold for every outline and situation. They say nothing of a replay that panics, or of what the page draws.
+These hold at every second, for every outline and situation. They say nothing of a replay that panics or never ends, or of what the page draws.
 
-- **Motors** (record.stet). In the record, each action has ended before the next starts, and has come to rest too if they share a motor, so no two ever have one motor in the same second. An action that loses control while it's working is recorded as interrupted, and a chosen action waits only while its own motor is busy. Which motor an action uses, how long it takes to stop, and that the robot moves just as the record says are only tested.
-- **Fallbacks** (decide.stet, replay.stet). In each second's walk through the outline, every child before the one that a fallback tries has failed, and the fallback fails just when all of them have. If it rechecks, they failed in that same second. Sequences keep the matching rule. The action that's chosen is never one that a fallback reached past a child that hadn't failed. When a condition holds and when an action fails are only tested.
-- **The first change** (compare.stet). At the second that's found, the two replays' decisions differ, and at no earlier one. If none is found, they never differ. That equal decisions mean equal behavior, and the reason that's given, are only tested.
+- **The record is true** (account.stet, replay.stet). An action is recorded for just the seconds in which it was chosen and worked. It's recorded as succeeded or failed just when it was done or couldn't go on. If it could have gone on and lost control, it's recorded as interrupted, and if the situation ends first, as unfinished. The robot starts as its situation says, meets just the troubles that are scripted, and spends a second on an action only if that's working. A tote changes hands just when its pick-up or put-down succeeds.
+- **Motors** (record.stet, harms.stet). Each action has ended before the next starts, and has come to rest too if they share a motor, so no two ever have one motor in the same second. After an interrupted drive, nothing uses the wheels for a second, and after an interrupted pick-up or put-down, nothing uses the lift for two. A chosen action waits only while an interrupted one is stopping on its own motor. Driving, charging and holding still use the wheels, picking up and putting down use the lift, and the rest use the siren.
+- **Fallbacks** (decide.stet, harms.stet). Every child before the one that a fallback tries has failed, and the fallback fails just when all of them have. If it rechecks, they failed in that same second. Each of those failures really happened: the condition didn't hold, the action couldn't start, or the record has it failing at that second.
+- **Other branches** (decide.stet, outline.stet). Sequences keep the matching rule. A branch that doesn't recheck carries on with the child that was running, one that was interrupted starts afresh, and a retry starts again a second after it fails until its tries are used up. The tree that's run has the outline's lines in their order, and its goals are a fallback that rechecks.
+- **The chosen action** (choosing.stet). An action is chosen just when the walk through the outline has it running. It's never one that a fallback reached past a child that hadn't failed.
+- **The robot** (robot.stet, harms.stet). Each condition reads just its own sensor, and an action fails or is done just for the reasons that are listed in robot.stet. The robot never moves without a drive on record, with a flat battery or through a barrier, and gains charge only while it's charging. Its routes, which tiles a barrier stands between, and how fast the battery drains and fills are only tested.
+- **The first change** (compare.stet, trial.stet). At the second that's reported, the two replays' decisions are the ones that are reported, and they differ. They differ at no earlier second, and if no change is reported, they never do. Telling a start from a continuation, that equal decisions mean equal behavior, and the reason that's given are only tested.
+- **Reached lines and goals** (findings.stet). The lines that a replay is found to reach are just those that it tried, and the stretches that are found for a goal cover just the seconds in which it held control. Putting those into the report, and listing the actions that no situation reached, are only tested.
 
-The first rule is checked by the compiler: `replay` is declared `uses nothing`, so it can't read a clock, a random number or storage. That the outline is a tree is checked on every edit and every load.
+The first rule is checked by the compiler: `replay` and `Trial.new` are declared `uses nothing`, so they can't read a clock, a random number or storage.
+
+These are checked at run time: that the outline is a tree, on every edit and every load, and that a workspace keeps to its limits.
 
 ## What's only tested
 
-- Replays are compared with a second interpreter that works in another way, on generated outlines and situations. The two share the floor and the robot's physics, which have example tests.
-- Retries, rapid switching, unreached actions and the tallies have example tests, and rapid switching is also compared with a plain count.
-- Page tests read back the outline, floor, timeline, record and report, and try dragging, undo, files, two tabs, full or damaged storage, and the largest workspace.
+- Replays are compared with a second interpreter that works in another way: what's chosen and what works in each second, how each action ends, the unreached actions, rapid switching and the tallies. The outlines and situations are generated, up to 100 lines, 12 events and 240 seconds. The two share the floor and the robot's physics, which have example tests.
+- An interruption, and a drive that meets a barrier, are each tried at every second that they can happen in, against answers worked out by hand.
+- Adding, moving, rewriting and removing lines have example tests, and generated edits must leave every line in the tree once.
+- Page tests read back the outline, floor, timeline, record and report, and try dragging, undo, files, two tabs, full or damaged storage, the end of the longest situation, and the largest workspace.
 
 Run `stet prove --thorough` and `stet test --thorough --scripts`. The page tests need Chromium.
 
 ## The code
 
-In site/src, rules/ has no vars or views, state/ has the vars, and views/ draws them. A good place to start is rules/replay.stet.
+In site/src, rules/ has no vars or views, state/ has the vars, and views/ draws them. A good place to start is rules/replay.stet. rules/account.stet and rules/harms.stet have only claims and their proofs.
 
 The page uses Stet's look, tree view, data table, diff view, undo, range slider, file button, icons, menus, tabs, dialog, toasts, tooltips and shortcuts. These parts were left:
 
