@@ -110,3 +110,11 @@ test "an event is drawn at its seconds on the timeline, and in its aisle on the 
     expect (tab.bounding_box(css(".cursor")).x + 1.0 - x).abs() < 1.0
   }
 }
+
+test "a name that's typed in Set up is kept when the floor is clicked" {
+  tab = open_tab("/")
+  tab.click("Set up")
+  tab.type("Situation name", "Night shift")
+  tab.click(css(".floor"))
+  expect text_of(tab, ".stage h2") == "Night shift"
+}
