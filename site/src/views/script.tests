@@ -1,5 +1,9 @@
-import test_tabs { css, open_tab, role }
+import json
+import test_tabs { BrowserTab, css, open_tab, role }
 import ../helpers { bars, enter, go_to, move_line, text_of }
+import ../rules/sample
+import ../rules/situation { Situation }
+import ../rules/workspace { Workspace }
 
 with test_tabs
 
@@ -117,4 +121,45 @@ test "a name that's typed in Set up is kept when the floor is clicked" {
   tab.type("Situation name", "Night shift")
   tab.click(css(".floor"))
   expect text_of(tab, ".stage h2") == "Night shift"
+}
+
+fn saved_situations(tab: BrowserTab) -> List<Situation> {
+  saved = tab.stored(:local, "workspace") else return sample.workspace().situations
+  json.decode<Workspace>(saved).situations
+}
+
+test "each entry in Set up goes to its own situation as one step, however the panel is left" {
+  set_time_limit(3m)
+  before = sample.workspace().situations
+  (field, typed, expected) = each(
+    ("Situation name", "Night shift", Situation { ..before[0], name: "Night shift" }),
+    ("Starting battery, in percent", "57", Situation { ..before[0], battery: 57 }),
+    ("Length, in seconds", "120", Situation { ..before[0], seconds: 120 }),
+  )
+
+  tab = open_tab("/")
+  for way_out in ["press outside", "another situation", "escape", "enter", "tab"] {
+    tab.click("Set up")
+    tab.type(field, typed)
+    match way_out {
+      "press outside" => tab.click(css("h1"))
+      "another situation" => tab.click("Ordinary shift")
+      else => tab.press(way_out)
+    }
+
+    tab.click(css("h1"))
+    expect saved_situations(tab) == [expected] + before[1..]
+    tab.click("Undo")
+    expect saved_situations(tab) == before and tab.is_disabled("Undo")
+  }
+}
+
+test "a length that's typed on past its limit changes nothing, not even to its first digits" {
+  tab = open_tab("/")
+  tab.click("Set up")
+  tab.type("Length, in seconds", "25")
+  tab.press("0")
+  expect tab.value("Length, in seconds") == "250"
+  tab.click(css("h1"))
+  expect tab.is_disabled("Undo")
 }
