@@ -163,3 +163,12 @@ test "a length that's typed on past its limit changes nothing, not even to its f
   tab.click(css("h1"))
   expect tab.is_disabled("Undo")
 }
+
+test "a situation that's deleted after typing in Set up doesn't overwrite the next" {
+  tab = open_tab("/")
+  tab.click("Set up")
+  tab.press_in("Situation name", "x")
+  tab.press("backspace")
+  tab.click("Delete situation")
+  expect saved_situations(tab) == sample.workspace().situations[1..]
+}

@@ -9,49 +9,14 @@ import ../state/scripting { set_situation }
 pub fn open_settings() { menus.open_menu("situation-settings") }
 
 pub view SituationSettings() {
-  live open = bench.situation
-
   <menus.Popover id="situation-settings" class="ghost small" popup_label="Situation">
     view label() { <Icon name={icons.sliders_horizontal}/> "Set up" }
-    <div class="stack" key={bench.situation_index}>
-      <label>
-        "Situation name"
-        <input
-          maxlength="40"
-          value={@open.name}
-          on.change={set_situation(Situation { ..@open, name: value })}
-        />
-      </label>
-      <label>
-        "Starting battery, in percent"
-        <input
-          type="number"
-          min="0"
-          max="100"
-          value={@open.battery}
-          on.change={set_situation(Situation { ..@open, battery: value })}
-        />
-      </label>
-      <label>
-        "Starts at"
-        <select value={@open.start} on.change={set_situation(Situation { ..@open, start: value })}>
-          for place in Place.all { <option value={place.name}>{place.label}</option> }
-        </select>
-      </label>
-      <label>
-        "Length, in seconds"
-        <input
-          type="number"
-          min="20"
-          max={max_seconds}
-          value={@open.seconds}
-          on.change={set_situation(Situation { ..@open, seconds: value })}
-        />
-      </label>
+    <div class="stack">
+      <Fields key={bench.situation_index}/>
       <div class="row">
         <button
           disabled={not scripting.can_add_situation}
-          on.click={scripting.add_situation(@open.duplicate())}
+          on.click={scripting.add_situation(bench.situation.duplicate())}
         >
           "Duplicate"
         </button>
@@ -68,4 +33,40 @@ pub view SituationSettings() {
       </div>
     </div>
   </menus.Popover>
+}
+
+view Fields() {
+  var original = bench.situation
+  var draft = bench.situation
+
+  task follow_the_situation {
+    restart on bench.situation
+
+    @original = bench.situation
+    @draft = bench.situation
+  }
+
+  // The popover can close while a field has the focus, and then that field gets no `on.change`.
+  task keep_entry_on_closing {
+    on_exit(() => if bench.situation == @original { set_situation(@draft) })
+    await sleep(forever)
+  }
+
+  <div class="stack" on.change={set_situation(@draft)}>
+    <label>"Situation name" <input maxlength="40" value={edit @draft.name}/></label>
+    <label>
+      "Starting battery, in percent"
+      <input type="number" min="0" max="100" value={edit @draft.battery}/>
+    </label>
+    <label>
+      "Starts at"
+      <select value={edit @draft.start}>
+        for place in Place.all { <option value={place.name}>{place.label}</option> }
+      </select>
+    </label>
+    <label>
+      "Length, in seconds"
+      <input type="number" min="20" max={max_seconds} value={edit @draft.seconds}/>
+    </label>
+  </div>
 }
