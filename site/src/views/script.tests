@@ -172,3 +172,11 @@ test "a situation that's deleted after typing in Set up doesn't overwrite the ne
   tab.click("Delete situation")
   expect saved_situations(tab) == sample.workspace().situations[1..]
 }
+
+test "Duplicate takes the click that ends the typing of a name" {
+  tab = open_tab("/")
+  tab.click("Set up")
+  tab.type("Situation name", "Mine")
+  tab.click("Duplicate")
+  expect text_of(tab, ".stage h2") == "Copy of Mine"
+}
