@@ -180,3 +180,14 @@ test "Duplicate takes the click that ends the typing of a name" {
   tab.click("Duplicate")
   expect text_of(tab, ".stage h2") == "Copy of Mine"
 }
+
+test "Set up stays where it is, whatever the situation is called" {
+  tab = open_tab("/")
+  tab.resize(each(360, 820, 1280), 720)
+  tab.click("Set up")
+  place = tab.bounding_box("Duplicate")
+  for name in ["I", "W".repeat(40), "A name that has several words in it"] {
+    enter(tab, "Situation name", name)
+    expect tab.bounding_box("Duplicate") == place
+  }
+}
