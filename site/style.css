@@ -55,9 +55,11 @@ h2 { margin: 0; font-size: 1.05rem; }
   flex-wrap: wrap;
   align-items: center;
   gap: 8px;
-  overflow-wrap: anywhere;
   scroll-margin-top: 12px;
 }
+
+/* The name's length doesn't size it, or renaming would move "Set up" from under the pointer. */
+.stage > header h2 { flex: 1 1 12rem; overflow: hidden; text-overflow: ellipsis; white-space: nowrap; }
 
 .report { grid-area: report; border-inline-start: 1px solid var(--border); background: var(--sidebar); }
 .menu-note { display: block; padding: 2px 8px; color: var(--muted-foreground); }
