@@ -191,3 +191,13 @@ test "Set up stays where it is, whatever the situation is called" {
     expect tab.bounding_box("Duplicate") == place
   }
 }
+
+test "moving an event's start in a shortened situation leaves its end where it was" {
+  tab = open_tab("/")
+  tab.click("Set up")
+  enter(tab, "Length, in seconds", "20")
+  tab.press("escape")
+  tab.press_in("Main aisle blocked from", "right")
+  tab.press_in("Person nearby from", "left")
+  expect text_of(tab, ".times") == "0:11–0:44 | 0:19–1:14"
+}
