@@ -36,6 +36,20 @@ pub Trouble is Json
 pub Event is Json
 pub Situation is Json
 
+// Returns the event after a drag has left its ends at `from` and `until`, on a timeline of
+// `seconds`. An end that's beyond the timeline is drawn at its edge.
+pub fn Event.dragged(self, from: Second, until: Second, seconds: Length) -> Event {
+  require from <= until <= seconds
+  claim result.trouble == @trouble
+
+  // Each end is drawn where it was left, and one that wasn't moved keeps its second.
+  claim min(result.from, seconds) == from and min(result.until, seconds) == until
+  claim if min(@from, seconds) == from { result.from == @from }
+  claim if min(@until, seconds) == until { result.until == @until }
+
+  Event { ..self, from, until }
+}
+
 pub fn Situation.title(self) -> Str {
   if @name.is_blank() { "Untitled situation" } else { @name }
 }

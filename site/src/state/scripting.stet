@@ -39,7 +39,7 @@ pub fn add_event(trouble: Trouble) {
 
 pub fn drag_event(index: Int, from: Int, until: Int) {
   var events = bench.situation.events
-  events[index] = Event { ..events[index], from, until }
+  events[index] = events[index].dragged(from, until, bench.situation.seconds)
   set_situation(
     Situation { ..bench.situation, events },
     gesture: "event {bench.situation_index} {index}",
