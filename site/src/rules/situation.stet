@@ -47,7 +47,11 @@ pub fn Event.dragged(self, from: Second, until: Second, seconds: Length) -> Even
   claim if min(@from, seconds) == from { result.from == @from }
   claim if min(@until, seconds) == until { result.until == @until }
 
-  Event { ..self, from, until }
+  Event {
+    ..self,
+    from: if from == seconds { max(from, @from) } else { from },
+    until: if until == seconds { max(until, @until) } else { until },
+  }
 }
 
 pub fn Situation.title(self) -> Str {
