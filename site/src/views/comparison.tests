@@ -1,5 +1,7 @@
-import test_tabs { css, open_tab }
+import json
+import test_tabs { BrowserTab, css, open_tab }
 import ../helpers { bars, go_to, goals, line, move_line, text_of }
+import ../rules/sample
 
 with test_tabs
 
@@ -85,6 +87,21 @@ test "Undo can't erase what another tab has done" {
   move_line(first, "Deliver", "up")
   move_line(second, "Fetch", "up")
   expect goals(first) == "Give way | Deliver | Fetch | Recharge" and first.is_disabled("Undo")
+}
+
+// Another tab saves, and this one hasn't heard yet. Returns what was saved.
+fn save_unheard(tab: BrowserTab) -> Text {
+  saved = json.encode(sample.workspace()).replace("Ordinary shift", "The other tab's shift")
+  tab.store(:local, "workspace", saved, is_heard: false)
+  saved
+}
+
+test "a move can't erase another tab's work that this one hasn't heard of" {
+  tab = open_tab("/")
+  _ = save_unheard(tab)
+  move_line(tab, "Deliver", "up")
+  tab.reload()
+  expect tab.is_visible("The other tab's shift")
 }
 
 test "editing goes on when the browser can't save" {
