@@ -104,9 +104,37 @@ test "a move can't erase another tab's work that this one hasn't heard of" {
   expect tab.is_visible("The other tab's shift")
 }
 
+test "nor can any other change, and the person is told that it wasn't made" {
+  set_time_limit(3m)
+  tab = open_tab("/")
+  move_line(tab, "Fetch", "up")
+  move_line(tab, "Fetch", "up")
+  tab.click("Undo")
+  tab.click(line("Give way"))
+  saved = save_unheard(tab)
+  tab.click(each("Undo", "Redo", "Delete line", "New situation", "Remove Person nearby"))
+  expect tab.stored(:local, "workspace") == saved
+  expect tab.is_visible("The other tab's shift") and tab.is_disabled("Undo")
+  expect tab.is_visible("Another tab had changed this robot, so your last change wasn't made.")
+}
+
+test "Reset replaces that work too, and Undo brings it back" {
+  tab = open_tab("/")
+  move_line(tab, "Deliver", "up")
+  saved = save_unheard(tab)
+  tab.click("Reset")
+  expect tab.is_visible("Ordinary shift")
+  tab.click("Undo")
+  expect tab.stored(:local, "workspace") == saved
+}
+
 test "editing goes on when the browser can't save" {
   tab = open_tab("/")
   tab.set_storage_full(true)
   move_line(tab, "Deliver", "up")
+  expect goals(tab) == "Give way | Deliver | Recharge | Fetch"
+  move_line(tab, "Fetch", "up")
+  expect goals(tab) == "Give way | Deliver | Fetch | Recharge"
+  tab.click("Undo")
   expect goals(tab) == "Give way | Deliver | Recharge | Fetch"
 }
