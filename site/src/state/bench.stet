@@ -1,6 +1,7 @@
 // The workspace that's open, its history, and its replays.
 import storage
 import extra/undo
+import widgets/toasts
 import ../rules/findings { unreached_actions }
 import ../rules/outline { Outline }
 import ../rules/sample
@@ -82,7 +83,20 @@ pub fn redo() {
   if @history.redo(edit next) { adopt(next) }
 }
 
+// Takes in what another tab has saved, if this one hasn't heard of it yet.
+pub fn catch_up() { @saved.read_again() }
+
 fn adopt(next: Workspace) {
+  known = copy @workspace
+  catch_up()
+  if @workspace != known {
+    toasts.show(
+      "Another tab had changed this robot, so your last change wasn't made.",
+      kind: :warning,
+    )
+    return
+  }
+
   if next.outline != @outline { @previous = @outline }
   end_gesture()
 

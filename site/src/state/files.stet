@@ -27,6 +27,7 @@ pub action open(file: File) {
 pub fn restore_sample() { replace_with(sample.workspace(), "The sample is back.") }
 
 fn replace_with(workspace: Workspace, notice: Str) {
+  bench.catch_up()
   is_different = workspace != bench.workspace
   bench.commit(workspace)
   bench.forget_baseline()
