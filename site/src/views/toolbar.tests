@@ -76,3 +76,12 @@ test "the keys do what the help says, but not while a name is being typed" {
   tab.press_in("Name", "k")
   expect tab.is_visible("Play")
 }
+
+const unreadable_notice = "The work that's saved here can't be read, so this is the sample."
+
+test "the page says so when saved work can't be read" {
+  tab = open_tab("/")
+  tab.store(:local, "workspace", `{"outline":{"lines":[]},"situations":[]}`)
+  tab.reload()
+  expect tab.is_visible(unreadable_notice)
+}
