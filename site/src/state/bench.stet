@@ -8,7 +8,9 @@ import ../rules/sample
 import ../rules/trial { Trial }
 import ../rules/workspace { Workspace }
 
-live saved = storage.slot("workspace", sample.workspace(), on.outside_change: forget_the_past())
+pub const storage_key = "workspace"
+
+live saved = storage.slot(storage_key, sample.workspace(), on.outside_change: forget_the_past())
 var history = undo.History<Workspace>.new(max_steps: 200)
 var chosen = 0
 var last_gesture: Text? = none
@@ -17,6 +19,7 @@ var last_gesture: Text? = none
 var previous: Outline? = none
 pub var pinned: Outline? = none
 
+pub live is_unreadable = @saved.is_unreadable
 pub live workspace = @saved.value
 pub live outline = @workspace.outline
 pub live situations = @workspace.situations

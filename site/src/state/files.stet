@@ -24,6 +24,22 @@ pub action open(file: File) {
   replace_with(workspace, "The file is open.")
 }
 
+task watch_for_damage {
+  run while bench.is_unreadable
+
+  if Storage.get(:local, bench.storage_key) is some(text) { offer_damaged(text) }
+}
+
+// The offer stays until it's answered, though the next edit saves over that text.
+action offer_damaged(text: Text) {
+  restart if running
+
+  notice = "The work that's saved here can't be read, so this is the sample."
+  if await toasts.show_with_button(notice, "Download it", kind: :error, duration: 0s) {
+    Files.download(File([text], "unreadable-robot.json"))
+  }
+}
+
 pub fn restore_sample() { replace_with(sample.workspace(), "The sample is back.") }
 
 fn replace_with(workspace: Workspace, notice: Str) {
