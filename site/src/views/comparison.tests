@@ -138,3 +138,16 @@ test "editing goes on when the browser can't save" {
   tab.click("Undo")
   expect goals(tab) == "Give way | Deliver | Recharge | Fetch"
 }
+
+test "a line that's added after the newest was deleted is new to the pinned outline" {
+  tab = open_tab("/")
+  tab.click("Slippery totes")
+  tab.click(line("Call for help for 5 s"))
+  tab.click("Delete line")
+  tab.click("Pin the earlier outline")
+  tab.click(line("Get a tote"))
+  tab.click("Add line")
+  tab.click("Timed action")
+  expect text_of(tab, ".reason")
+    == "In “Get a tote”: “Hold still for 4 s” is new. “Call for help for 5 s” is gone."
+}
