@@ -106,7 +106,14 @@ pub fn Outline.is_full(self) -> Bool { @lines.size >= max_lines }
 
 // Adds a line at the end of `anchor` if that's a branch, and otherwise just after it. With no such
 // line, it's the last goal. Returns the new line's id, or none if the outline is full.
-pub fn Outline.add(edit self, step: Step, anchor: Int) -> Int? {
+//
+// Two outlines are compared by their ids, so pass those of any earlier outlines as `past_ids`.
+pub fn Outline.add(edit self, step: Step, anchor: Int, past_ids: Set<Int> = Set()) -> Int? {
+  claim (result is none) == ((old @lines).size >= max_lines)
+  claim if result is some(added) {
+    not past_ids.has(added) and (old @lines).all(line => line.id != added)
+  }
+
   if @is_full() { return none }
   id = @unused_id()
   var lines = @lines

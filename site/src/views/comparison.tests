@@ -1,7 +1,8 @@
 import json
-import test_tabs { BrowserTab, css, open_tab }
+import test_tabs { BrowserTab, css, open_tab, role }
 import ../helpers { bars, go_to, goals, line, move_line, text_of }
 import ../rules/sample
+import ../rules/workspace { Workspace }
 
 with test_tabs
 
@@ -150,4 +151,18 @@ test "a line that's added after the newest was deleted is new to the pinned outl
   tab.click("Timed action")
   expect text_of(tab, ".reason")
     == "In “Get a tote”: “Hold still for 4 s” is new. “Call for help for 5 s” is gone."
+}
+
+test "no line is given the id of one that this page has had, however that one went" {
+  tab = open_tab("/")
+  var ids = Set.of(sample.workspace().outline.lines.map(it => it.id))
+  for way_out in ["Undo", "Delete line", "Reset", "Undo"] {
+    tab.click("Add line")
+    tab.click(role(:menuitem, "Goal"))
+    saved = json.decode<Workspace>(tab.stored(:local, "workspace") else "")
+    added = saved.outline.goals()[4].id
+    expect not ids.has(added)
+    ids.add(added)
+    tab.click(way_out)
+  }
 }
