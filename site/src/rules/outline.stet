@@ -115,7 +115,7 @@ pub fn Outline.add(edit self, step: Step, anchor: Int, past_ids: Set<Int> = Set(
   }
 
   if @is_full() { return none }
-  id = @unused_id()
+  id = unused_id(@lines.map(line => line.id) + past_ids.keys())
   var lines = @lines
   match lines.find_where(line => line.id == anchor) {
     none => lines.push(Line { id, parent: root_id, step })
@@ -128,11 +128,13 @@ pub fn Outline.add(edit self, step: Step, anchor: Int, past_ids: Set<Int> = Set(
 }
 
 // Ids count upward. A file can have the highest that there is, and then a gap is used.
-fn Outline.unused_id(self) -> Int {
-  highest: Int = max(@lines.map(line => line.id).max() else root_id, root_id)
+fn unused_id(used: [Int]) -> Int {
+  claim not used.has(result)
+
+  highest: Int = max(used.max() else root_id, root_id)
   if highest < Int.max_value() { return highest + 1 }
   var id = root_id + 1
-  while @line(id) is not none { id += 1 }
+  while used.has(id) { id += 1 }
   id
 }
 

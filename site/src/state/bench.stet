@@ -19,6 +19,9 @@ var last_gesture: Text? = none
 var previous: Outline? = none
 pub var pinned: Outline? = none
 
+// The ids of the lines in every outline that has been left, any of which may be compared again.
+pub var past_ids = Set<Int>()
+
 pub live is_unreadable = @saved.is_unreadable
 pub live workspace = @saved.value
 pub live outline = @workspace.outline
@@ -100,7 +103,11 @@ fn adopt(next: Workspace) {
     return
   }
 
-  if next.outline != @outline { @previous = @outline }
+  if next.outline != @outline {
+    @previous = @outline
+    for line in @outline.lines { @past_ids.add(line.id) }
+  }
+
   end_gesture()
 
   // A situation that changes is opened, so that Undo never does something out of sight.

@@ -27,7 +27,7 @@ pub fn select(id: Int?) { @selected_id = id }
 
 pub fn add(step: Step, anchor: Int) {
   var outline = copy bench.outline
-  id = outline.add(step, anchor) else return
+  id = outline.add(step, anchor, past_ids: bench.past_ids) else return
   set_outline(outline)
   select(id)
 }
