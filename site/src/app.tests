@@ -60,6 +60,24 @@ test "the outline shows who holds control, and what it interrupts" {
   expect lines_marked(tab, "succeeded at 0:13") == "Battery below 20%?"
 }
 
+// Recharge waits for the wheels at 0:13, and reaches the dock at 0:32.
+test "a goal is shown as interrupted even if none of its actions was working" {
+  (arrival, story, marked) = each(
+    (32, "Interrupts “Recharge”.", "Recharge"),
+    (
+      14,
+      "Interrupts “Drive to the dock by main aisle” in “Recharge”.",
+      "Recharge | Reach the dock | Drive to the dock by main aisle",
+    ),
+  )
+
+  tab = open_tab("/")
+  tab.type("Person nearby from", "{arrival}")
+  go_to(tab, arrival)
+  expect text_of(tab, ".interrupted .words") == marked
+  expect text_of(tab, ".story") == "{story} When this is done, it tries “Hold still for 4 s”."
+}
+
 test "an interruption near the end of the longest situation is shown with its stop" {
   outline = Outline([
     notation.sequence("Unload", [notation.when(:person_nearby), notation.chore(:pick_up, 9)]),
