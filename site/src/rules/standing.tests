@@ -1,9 +1,12 @@
 import random
+import ./decide { Visit }
 import ./drawn { drawn_outline, drawn_situation }
 import ./model { Edit, Script, sample_after }
 import ./notation { chore, sequence, when }
+import ./outline { Node }
 import ./replay { replay }
 import ./situation { Event, Situation }
+import ./steps { Branch }
 import ./wording { narrate }
 
 test "a line shows as interrupted until its motor has stopped" {
@@ -35,16 +38,51 @@ test "the lines in control lead to the chosen action, and every second has a sto
   }
 }
 
-test "at any second, an action that has just lost control is marked and named" (seed: u32) {
+fn node_of(node: Node, id: Int) -> Node? {
+  if node.id == id {
+    node
+  } else {
+    node.children.filter_map(child => node_of(child, id)).first()
+  }
+}
+
+fn without_rechecks(node: Node) -> Node {
+  :branch(branch) = node.step else return node
+  children = node.children.map(child => without_rechecks(child))
+  Node { ..node, step: :branch(Branch { ..branch, rechecks: false }), children }
+}
+
+// Returns how a line that held control a second ago would have gone on, had it been left alone.
+pub fn carried_on(played: Replay, second: Int, id: Int) -> Visit {
+  (before, frame) = (played.frames[second - 1], played.frames[second])
+  node = node_of(played.root, id) else panic("a line that held control is in the tree")
+  now = Now { second, world: frame.world, ended: frame.ended }
+  try_node(without_rechecks(node), before.visit.find(id), now)
+}
+
+fn has_more_to_do(visit: Visit, second: Int) -> Bool {
+  visit.outcome == :running
+    or visit.since == second
+    or visit.children.any(child => has_more_to_do(child, second))
+}
+
+test "at any second, just the lines that lose control with more to do are marked and named" (
+  seed: u32,
+) {
   var rng = random.new(seed)
   outline = drawn_outline(edit rng)
   played = replay(outline.root(), drawn_situation(edit rng))
   for second in 1..played.frames.size {
     (before, frame) = (played.frames[second - 1], played.frames[second])
+    dropped = before.visit.control().filter(id => frame.visit.find(id) is none)
+    cut_short = dropped.filter(id => has_more_to_do(carried_on(played, second, id), second))
+    expect dropped.filter(id => standing(outline, played, second, id) == :interrupted) == cut_short
+
+    story = narrate(outline, played, second)[0]
+    expect story.starts_with("Interrupts") == not cut_short.is_empty()
+    if cut_short.last() is some(id) { expect story.starts_with("Interrupts “{outline.label(id)}”") }
+
     has_lost = before.is_working and frame.ended is none and frame.choice != before.choice
-    expect narrate(outline, played, second)[0].starts_with("Interrupts") == has_lost
-    if has_lost and before.choice is some(choice) and frame.visit.find(choice.id) is none {
-      expect standing(outline, played, second, choice.id) == :interrupted
-    }
+    if has_lost { expect cut_short.last() == before.choice?.id }
   }
 }
