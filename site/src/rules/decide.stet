@@ -128,7 +128,7 @@ fn action_outcome(action: Action, is_resumed: Bool, now: Now) -> Outcome {
 }
 
 // The outcome of a child that sends its branch on to the next one.
-fn moves_on(flow: Flow) -> Outcome {
+pub fn moves_on(flow: Flow) -> Outcome {
   if flow == :fallback { :failed } else { :succeeded }
 }
 
@@ -168,8 +168,11 @@ fn attempt_number(resumed: read Visit?) -> Int {
 // next.
 fn branch_outcome(branch: Branch, visit: Visit) -> Outcome {
   outcome = visit.children.last()?.outcome else moves_on(branch.flow)
-  has_tries_left = branch.flow == :retry and visit.attempt < branch.tries
-  if outcome == :failed and has_tries_left { :running } else { outcome }
+  if outcome == :failed and has_tries_left(branch, visit) { :running } else { outcome }
+}
+
+pub fn has_tries_left(branch: Branch, visit: Visit) -> Bool {
+  branch.flow == :retry and visit.attempt < branch.tries
 }
 
 // Returns the ids of the lines that hold control, from a goal downward.

@@ -3,7 +3,7 @@ import ./decide { Visit }
 import ./drawn { drawn_outline, drawn_situation }
 import ./model { Edit, Script, sample_after }
 import ./notation { chore, sequence, when }
-import ./outline { Node }
+import ./outline { Outline }
 import ./replay { replay }
 import ./situation { Event, Situation }
 import ./steps { Branch }
@@ -18,7 +18,7 @@ test "a line shows as interrupted until its motor has stopped" {
   }
 
   played = replay(outline.root(), situation)
-  expect List.filled_by(4, second => standing(outline, played, second, 4))
+  expect List.filled_by(4, second => standing(played, second, 4))
     == [Standing.in_control, Standing.interrupted, Standing.interrupted, Standing.untried]
 }
 
@@ -31,8 +31,7 @@ test "the lines in control lead to the chosen action, and every second has a sto
   for second, frame in played.frames {
     expect not narrate(outline, played, second).is_empty()
     choice = frame.choice else continue
-    in_control =
-      outline.lines.filter(line => standing(outline, played, second, line.id) == :in_control)
+    in_control = outline.lines.filter(line => standing(played, second, line.id) == :in_control)
     expect in_control.map(line => line.id).sorted() == outline.path_to(choice.id).sorted()
     expect choice.goal == outline.path_to(choice.id)[0]
   }
@@ -76,7 +75,7 @@ test "at any second, just the lines that lose control with more to do are marked
     (before, frame) = (played.frames[second - 1], played.frames[second])
     dropped = before.visit.control().filter(id => frame.visit.find(id) is none)
     cut_short = dropped.filter(id => has_more_to_do(carried_on(played, second, id), second))
-    expect dropped.filter(id => standing(outline, played, second, id) == :interrupted) == cut_short
+    expect dropped.filter(id => standing(played, second, id) == :interrupted) == cut_short
 
     story = narrate(outline, played, second)[0]
     expect story.starts_with("Interrupts") == not cut_short.is_empty()

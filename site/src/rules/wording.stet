@@ -4,7 +4,7 @@ import ./outline { Outline }
 import ./record { Run }
 import ./replay { Frame, Replay }
 import ./robot { charge_per_second }
-import ./standing { Standing, interruptions, next_after }
+import ./standing { Standing, interrupted_lines, next_after }
 import ./steps { Action, Flow }
 
 pub fn clock(second: Int) -> Text { "{second / 60}:{(second % 60).zero_pad(2)}" }
@@ -72,13 +72,11 @@ pub fn describe_standing(standing: Standing) -> Text {
 
 // Returns a few sentences on what the robot is doing at this second.
 pub fn narrate(outline: Outline, played: Replay, second: Int) -> List<Text> {
-  var sentences = List<Text>()
-  for run in interruptions(played, second) {
-    (action, goal) = (run.choice.action.label(), outline.label(run.choice.goal))
-    if run.until == second { sentences.push("Interrupts “{action}” in “{goal}”.") }
-  }
-
-  sentences + [what_comes_next(outline, played, second)]
+  next = what_comes_next(outline, played, second)
+  id = interrupted_lines(played, second).last() else return [next]
+  goal = outline.path_to(id)[0]
+  place = if goal == id { "" } else { " in “{outline.label(goal)}”" }
+  ["Interrupts “{outline.label(id)}”{place}.", next]
 }
 
 fn what_comes_next(outline: Outline, played: Replay, second: Int) -> Text {

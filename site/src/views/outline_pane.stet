@@ -45,7 +45,7 @@ pub view OutlinePane() {
 
 view LineText(row: tree_view.Row) {
   line = bench.outline.line(editing.id_of(row.id)) else return
-  state = standing(bench.outline, bench.trial.played, playback.second, line.id)
+  state = standing(bench.trial.played, playback.second, line.id)
 
   <span
     class="line goal-{bench.hue(bench.outline.path_to(line.id).first()) else 0}"
