@@ -114,6 +114,13 @@ test "an action that can't fail says what follows it" {
   expect text_of(tab, ".story") == "When this is done, it tries “Hold still for 4 s”."
 }
 
+test "a goal's last action says that the goal will succeed" {
+  tab = open_tab("/")
+  go_to(tab, 73)
+  expect text_of(tab, ".story")
+    == "When this is done, “Give way” succeeds, and the robot rests for a second."
+}
+
 fn lines_marked(tab: BrowserTab, mark: Str) -> Text {
   text_of(tab, ".line:has([aria-label='{mark}']) .words")
 }
