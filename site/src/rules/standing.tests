@@ -3,7 +3,7 @@ import ./decide { Visit }
 import ./drawn { drawn_outline, drawn_situation }
 import ./model { Edit, Script, sample_after }
 import ./notation { chore, sequence, when }
-import ./outline { Outline }
+import ./outline { Outline, root_id }
 import ./replay { replay }
 import ./situation { Event, Situation }
 import ./steps { Branch }
@@ -83,5 +83,27 @@ test "at any second, just the lines that lose control with more to do are marked
 
     has_lost = before.is_working and frame.ended is none and frame.choice != before.choice
     if has_lost { expect cut_short.last() == before.choice?.id }
+  }
+}
+
+// The story supposes that the action ends in a world that stays as it is, so it's checked wherever
+// that's what happened.
+test "what the robot is said to try next is what it does" (seed: u32) {
+  var rng = random.new(seed)
+  outline = drawn_outline(edit rng)
+  played = replay(outline.root(), drawn_situation(edit rng))
+  for second in 1..played.frames.size {
+    (before, frame) = (played.frames[second - 1], played.frames[second])
+    story = narrate(outline, played, second - 1).last() else ""
+    supposed = if story.starts_with("If this fails") { Outcome.failed } else { Outcome.succeeded }
+    if frame.ended != supposed or frame.world != before.world { continue }
+
+    goal = frame.visit.children.last()?.id else root_id
+    holder = frame.visit.control().last() else root_id
+    expect story.contains(match frame.visit.outcome {
+      :running => "it tries “{outline.label(holder)}”"
+      :succeeded => "“{outline.label(goal)}” succeeds"
+      :failed => "it has no other action to try"
+    })
   }
 }
