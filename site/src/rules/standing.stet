@@ -60,9 +60,9 @@ fn unfinished_after(node: Node, visit: Visit, ended: Outcome) -> List<Int> {
   if has_next_line or has_next_try or not below.is_empty() { [node.id] + below } else { [] }
 }
 
-// Returns the line that would take control if the working action were to end in this same world.
-pub fn next_after(played: Replay, second: Int, ended: Outcome) -> Int? {
+// Returns the walk that would follow if the working action were to end in this same world.
+pub fn walk_after(played: Replay, second: Int, ended: Outcome) -> Visit {
   frame = played.frames[second]
   supposed = Now { second: second + 1, world: frame.world, ended }
-  try_node(played.root, frame.visit, supposed).control().last()
+  try_node(played.root, frame.visit, supposed)
 }

@@ -2,11 +2,11 @@ import random
 import ./decide { Visit }
 import ./drawn { drawn_outline, drawn_situation }
 import ./model { Edit, Script, sample_after }
-import ./notation { chore, sequence, when }
+import ./notation { chore, drive, fallback, sequence, when }
 import ./outline { Outline, root_id }
 import ./replay { replay }
 import ./situation { Event, Situation }
-import ./steps { Branch }
+import ./steps { Branch, Sensor }
 import ./wording { narrate }
 
 test "a line shows as interrupted until its motor has stopped" {
@@ -106,4 +106,14 @@ test "what the robot is said to try next is what it does" (seed: u32) {
       :failed => "it has no other action to try"
     })
   }
+}
+
+test "a failure is said to leave nothing to try only if every goal would fail" {
+  (sensor, ending) = each(
+    (Sensor.carrying, "it has no other action to try."),
+    (Sensor.order_waiting, "“Go” succeeds, and the robot rests for a second."),
+  )
+
+  outline = Outline([fallback("Go", [drive(:shelf), when(sensor)])])
+  expect narrate(outline, replay(outline.root(), Situation {}), 0) == ["If this fails, {ending}"]
 }

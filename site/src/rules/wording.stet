@@ -4,7 +4,7 @@ import ./outline { Outline }
 import ./record { Run }
 import ./replay { Frame, Replay }
 import ./robot { charge_per_second }
-import ./standing { Standing, interrupted_lines, next_after }
+import ./standing { Standing, interrupted_lines, walk_after }
 import ./steps { Action, Flow }
 
 pub fn clock(second: Int) -> Text { "{second / 60}:{(second % 60).zero_pad(2)}" }
@@ -86,9 +86,12 @@ fn what_comes_next(outline: Outline, played: Replay, second: Int) -> Text {
 
   can_fail = choice.action is not :chore(:hold_still | :sound_horn | :call_for_help, _)
   opening = if can_fail { "If this fails" } else { "When this is done" }
-  next = next_after(played, second, if can_fail { :failed } else { :succeeded })
-    else return "{opening}, it has no other action to try."
+  walk = walk_after(played, second, if can_fail { :failed } else { :succeeded })
+  if walk.children.last() is some(goal) and goal.outcome == :succeeded {
+    return "{opening}, “{outline.label(goal.id)}” succeeds, and the robot rests for a second."
+  }
 
+  next = walk.control().last() else return "{opening}, it has no other action to try."
   again = if outline.path_to(choice.id).has(next) { " again" } else { "" }
   "{opening}, it tries “{outline.label(next)}”{again}."
 }
