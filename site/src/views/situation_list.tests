@@ -44,3 +44,16 @@ test "a change inside a goal names the branch where the outlines part" {
   expect text_of(tab, ".reason")
     == "In “Reach the dock”: “Drive to the dock by back aisle” now gets a turn. “Drive to the dock by main aisle” is no longer tried."
 }
+
+// The pick-up succeeds, and in that same second Deliver takes over.
+test "an action that's cut off by an interruption isn't blamed on the lines before it" {
+  tab = open_tab("/")
+  tab.click("Slippery totes")
+  tab.click("Set up")
+  tab.click("Delete situation")
+  tab.click(line("Fetch"))
+  tab.click("Add line")
+  tab.click("Timed action")
+  expect tab.texts(css(".unreached small")).last()
+    == "“Fetch” is interrupted just as the lines before it have all succeeded."
+}
