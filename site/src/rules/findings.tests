@@ -1,7 +1,11 @@
+import random
+import ./drawn { drawn_outline, drawn_situation }
 import ./model { Edit, Script, sample_after }
 import ./notation { chore, drive, fallback, sequence, when }
 import ./replay { replay }
 import ./situation { Event, Situation }
+import ./standing { carried_on, has_more_to_do }
+import ./trial { Trial, never_reached }
 
 // Two goals take turns, and switch at the given seconds.
 fn alternating(switches: [Int]) -> List<Stretch> {
@@ -71,10 +75,34 @@ test "an action that's tried and fails was reached, and each other has its reaso
     fallback("Idle", [chore(:hold_still, 1), chore(:sound_horn, 1)]),
     sequence("Help", [chore(:call_for_help, 1)]),
   ])
-  found = unreached_actions(outline, reached_lines(replay(outline.root(), Situation {})))
+  found = never_reached(outline, [Trial(outline, Situation {})])
   expect found.map(it => "{it.id}: {it.reason}") == [
     "5: In “Unload”, the lines before it never all succeed.",
     "8: In “Idle”, the lines before it never all fail.",
     "10: The goals above “Help” never all fail.",
   ]
+}
+
+test "an interruption is blamed just when the branch would otherwise have got that far" (
+  seed: u32,
+) {
+  var rng = random.new(seed)
+  outline = drawn_outline(edit rng)
+  trial = Trial(outline, drawn_situation(edit rng))
+  frames = trial.played.frames
+  var missed = Set<Int>()
+  for second in 1..frames.size {
+    for id in frames[second - 1].visit.control() {
+      if frames[second].visit.find(id) is not none or frames[second].ended is none { continue }
+      place = frames[second - 1].visit.find(id)?.children.size else 0
+      goes_on = carried_on(trial.played, second, id).children
+      next = goes_on.get(place) else continue
+      if not has_more_to_do(goes_on[place - 1], second) { missed.add(next.id) }
+    }
+  }
+
+  for found in never_reached(outline, [trial]) {
+    first_untried = outline.path_to(found.id).first_where(id => not trial.reached.has(id))
+    expect found.reason.contains("is interrupted") == missed.has(first_untried else root_id)
+  }
 }

@@ -2,7 +2,7 @@
 // each line keeps its own state, which is wiped when the line ends or is passed over.
 import random
 import ./drawn { drawn_outline, drawn_situation }
-import ./findings { Tally, unreached_actions }
+import ./findings { Tally }
 import ./floor { Aisle, Place }
 import ./outline { Outline, root_id }
 import ./record { Ending }
@@ -11,7 +11,7 @@ import ./robot { Outcome, Robot, World }
 import ./sample
 import ./situation { Event, Situation, Trouble }
 import ./steps { Action, Branch, Chore, Condition, Flow, Motor, Sensor, Step }
-import ./trial { Trial }
+import ./trial { Trial, never_reached }
 
 data State { child: Int = 0, failures: Int = 0 }
 data Job { id: Int, action: Action, worked: Int = 0 }
@@ -144,7 +144,7 @@ fn expect_agreement(outline: Outline, situation: Situation) {
 
 fn expect_true_report(trial: Trial, model: Model, seen: [Sighting]) {
   never_tried = model.outline.lines.filter(it => it.step is :act(_) and not model.tried.has(it.id))
-  expect unreached_actions(trial.outline, trial.reached).map(it => it.id).sorted()
+  expect never_reached(trial.outline, [trial]).map(it => it.id).sorted()
     == never_tried.map(it => it.id).sorted()
 
   expect trial.tally == Tally {

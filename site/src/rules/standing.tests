@@ -59,7 +59,7 @@ pub fn carried_on(played: Replay, second: Int, id: Int) -> Visit {
   try_node(without_rechecks(node), before.visit.find(id), now)
 }
 
-fn has_more_to_do(visit: Visit, second: Int) -> Bool {
+pub fn has_more_to_do(visit: Visit, second: Int) -> Bool {
   visit.outcome == :running
     or visit.since == second
     or visit.children.any(child => has_more_to_do(child, second))

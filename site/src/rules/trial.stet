@@ -1,6 +1,6 @@
 // A trial is one situation replayed, with all that the page reports about it.
 import ./compare { Change, Side, decision, explain, first_change }
-import ./findings { Flurry, Stretch, Tally, flurries, reached_lines, stretches, tally }
+import ./findings { Flurry, Stretch, Tally, Unreached, flurries, reached_lines, stretches, tally, unreached_actions }
 import ./outline { Outline }
 import ./replay { Replay, replay }
 import ./situation { Situation }
@@ -28,6 +28,11 @@ pub fn Trial.new(outline: Outline, situation: Situation) -> Trial uses nothing {
     reached: reached_lines(played),
     played,
   }
+}
+
+// Returns the actions that none of these trials of the outline has tried.
+pub fn never_reached(outline: Outline, trials: [Trial]) -> List<Unreached> {
+  unreached_actions(outline, Set.of(trials.flat_map(trial => trial.reached.keys())))
 }
 
 // `earlier` is a trial of another outline in the same situation.

@@ -2,10 +2,9 @@
 import storage
 import extra/undo
 import widgets/toasts
-import ../rules/findings { unreached_actions }
 import ../rules/outline { Outline }
 import ../rules/sample
-import ../rules/trial { Trial }
+import ../rules/trial { Trial, never_reached }
 import ../rules/workspace { Workspace }
 
 pub const storage_key = "workspace"
@@ -28,8 +27,7 @@ pub live outline = @workspace.outline
 pub live situations = @workspace.situations
 pub live trials = @situations.map(situation => Trial(@outline, situation))
 
-pub live unreached =
-  unreached_actions(@outline, Set.of(@trials.flat_map(trial => trial.reached.keys())))
+pub live unreached = never_reached(@outline, @trials)
 
 pub live baseline = if @pinned is none { @previous } else { @pinned }
 
