@@ -1,7 +1,8 @@
 // What's worth telling an engineer about a replay.
-import ./decide { Visit }
+import ./decide { Visit, moves_on }
 import ./outline { Outline, root_id }
 import ./replay { Frame, Replay }
+import ./standing { interrupted_lines }
 
 // Switching is rapid when the goal changes this many times within this many seconds.
 pub const rapid_switches = 4
@@ -113,23 +114,46 @@ fn add_tried(edit ids: Set<Int>, visit: Visit) {
   for child in visit.children { add_tried(edit ids, child) }
 }
 
-pub fn unreached_actions(outline: Outline, reached: Set<Int>) -> List<Unreached> {
+// Returns the lines whose turn came in the very second that their branch was interrupted.
+pub fn cut_off_lines(outline: Outline, played: Replay) -> List<Int> {
+  var ids = List<Int>()
+  for second, frame in played.frames {
+    ended = frame.ended else continue
+    id = interrupted_lines(played, second).last() else continue
+    if outline.line(id)?.step is some(:branch(branch)) and ended == moves_on(branch.flow) {
+      visit = played.frames[second - 1].visit.find(id) else panic("it held control a second ago")
+      ids.push(outline.children(id)[visit.children.size].id)
+    }
+  }
+
+  ids
+}
+
+pub fn unreached_actions(
+  outline: Outline,
+  reached: Set<Int>,
+  cut_off: Set<Int>,
+) -> List<Unreached> {
   outline.lines_from(root_id)
     .filter(line => line.step is :act(_) and not reached.has(line.id))
-    .map(line => Unreached { id: line.id, reason: obstacle(outline, line.id, reached) })
+    .map(line => Unreached { id: line.id, reason: obstacle(outline, line.id, reached, cut_off) })
 }
 
 // Goes up to the branch that was tried but never got this far.
-fn obstacle(outline: Outline, id: Int, reached: Set<Int>) -> Text {
+fn obstacle(outline: Outline, id: Int, reached: Set<Int>, cut_off: Set<Int>) -> Text {
   parent = outline.line(outline.line(id)?.parent else root_id)
     else return "The goals above “{outline.label(id)}” never all fail."
 
-  if not reached.has(parent.id) { return obstacle(outline, parent.id, reached) }
+  if not reached.has(parent.id) { return obstacle(outline, parent.id, reached, cut_off) }
   needed = if parent.step is :branch(branch) and branch.flow == :fallback {
     "fail"
   } else {
     "succeed"
   }
 
-  "In “{parent.step.label()}”, the lines before it never all {needed}."
+  if cut_off.has(id) {
+    "“{parent.step.label()}” is interrupted just as the lines before it have all {needed}ed."
+  } else {
+    "In “{parent.step.label()}”, the lines before it never all {needed}."
+  }
 }

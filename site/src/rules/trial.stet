@@ -1,6 +1,6 @@
 // A trial is one situation replayed, with all that the page reports about it.
 import ./compare { Change, Side, decision, explain, first_change }
-import ./findings { Flurry, Stretch, Tally, Unreached, flurries, reached_lines, stretches, tally, unreached_actions }
+import ./findings { Flurry, Stretch, Tally, Unreached, cut_off_lines, flurries, reached_lines, stretches, tally, unreached_actions }
 import ./outline { Outline }
 import ./replay { Replay, replay }
 import ./situation { Situation }
@@ -32,7 +32,9 @@ pub fn Trial.new(outline: Outline, situation: Situation) -> Trial uses nothing {
 
 // Returns the actions that none of these trials of the outline has tried.
 pub fn never_reached(outline: Outline, trials: [Trial]) -> List<Unreached> {
-  unreached_actions(outline, Set.of(trials.flat_map(trial => trial.reached.keys())))
+  reached = Set.of(trials.flat_map(trial => trial.reached.keys()))
+  cut_off = Set.of(trials.flat_map(trial => cut_off_lines(outline, trial.played)))
+  unreached_actions(outline, reached, cut_off)
 }
 
 // `earlier` is a trial of another outline in the same situation.
