@@ -1,5 +1,5 @@
 import test_tabs { css, open_tab }
-import ../helpers { bars, go_to, text_of }
+import ../helpers { bars, go_to, move_line, text_of }
 
 with test_tabs
 
@@ -54,4 +54,12 @@ test "charging before driving to the dock leaves both of its drives unreached" {
     == "Drive to the dock by main aisle | Drive to the dock by back aisle"
   expect text_of(tab, ".reason")
     == "“Deliver” now gets a turn. “Recharge” now fails at “Charge for 20 s”."
+}
+
+test "the edits are offered again when a line is moved back" {
+  tab = open_tab("/")
+  move_line(tab, "Deliver", "up")
+  expect tab.count(css(".experiments")) == 0
+  move_line(tab, "Deliver", "down")
+  expect tab.count(css(".experiments")) == 1
 }
