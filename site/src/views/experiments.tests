@@ -1,5 +1,7 @@
+import json
 import test_tabs { css, open_tab }
 import ../helpers { bars, go_to, move_line, text_of }
+import ../rules/sample
 
 with test_tabs
 
@@ -62,4 +64,18 @@ test "the edits are offered again when a line is moved back" {
   expect tab.count(css(".experiments")) == 0
   move_line(tab, "Deliver", "down")
   expect tab.count(css(".experiments")) == 1
+}
+
+test "they're offered after just those moves that leave the outline reading as the sample's" {
+  original = sample.workspace()
+  tab = open_tab("/")
+  for (id, parent, before) in [
+    (11, 0, 17), (11, 0, 5), (4, 1, 99), (3, 1, 99), (7, 5, 10), (7, 1, 2),
+  ] {
+    var workspace = copy original
+    workspace.outline.move(id, parent, workspace.outline.line(before)?.id)
+    tab.store(:local, "workspace", json.encode(workspace))
+    expect tab.is_visible("Put Deliver above Recharge")
+      == (workspace.outline.text() == original.outline.text())
+  }
 }
