@@ -4,10 +4,11 @@ import ../rules/sample { Experiment }
 import ../state/bench
 import ../state/editing
 
-const sample_outline = sample.workspace().outline
+// Trees are compared, since the same tree can have its lines listed in several orders.
+const sample_tree = sample.workspace().outline.root()
 
 pub view Experiments() {
-  if bench.outline != sample_outline { return }
+  if bench.outline.root() != sample_tree { return }
 
   <section class="experiments" aria-label="Things to try">
     for experiment in Experiment.all {
