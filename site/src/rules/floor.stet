@@ -51,6 +51,8 @@ pub fn aisle_crossed(from: Tile, to: Tile) -> Aisle? {
 // Returns the next tile on the way to a place, or none if the robot is there. The way crosses the
 // floor only by the given aisle, and takes no notice of barriers, which the robot has yet to meet.
 pub fn next_tile(from: Tile, place: Place, aisle: Aisle) -> Tile? {
+  claim if result is some(next) { (next.x - from.x).abs() + (next.y - from.y).abs() == 1 }
+
   try signposts.get((place, aisle, from))
 }
 

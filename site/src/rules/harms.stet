@@ -55,6 +55,15 @@ pub proof fn no_move_is_impossible(played: Replay, second: Int) {
   require next != world.robot.tile
 
   claim world.robot.battery > 0 and not is_barred(world, next)
+
+  // It goes a tile at a time, so it can't jump a barrier either. Those stand in rows 2 and 0.
+  here = world.robot.tile
+  claim (next.x - here.x).abs() + (next.y - here.y).abs() == 1
+  claim if (here.x <= 4) != (next.x <= 4) {
+    not (here.y == 2 and world.troubles.has(:main_blocked))
+      and not (here.y == 0 and world.troubles.has(:back_blocked))
+  }
+
   claim any run in played.record.runs {
     run.choice.action is :drive(_, _) and run.from <= second < run.until
   }

@@ -140,6 +140,9 @@ pub fn World.robot_after(self, action: Action?) -> Robot {
   claim result.is_carrying == @robot.is_carrying and result.delivered == @robot.delivered
   claim if result.battery > @robot.battery { action is some(:chore(:charge, _)) }
   claim if action is not some(:drive(_, _)) { result.tile == @robot.tile }
+  claim if action is some(:drive(place, aisle)) {
+    result.tile == (next_tile(@robot.tile, place, aisle) else @robot.tile)
+  }
 
   var robot = @robot
   if action is some(:drive(place, aisle)) {
