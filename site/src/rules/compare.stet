@@ -8,6 +8,11 @@ import ./steps { Action }
 pub type Decision = nothing | start(Action) | continue_with(Action)
 
 pub fn decision(frame: Frame) -> Decision {
+  claim match result {
+    :nothing => frame.choice is none
+    :start(action) | :continue_with(action) => frame.choice?.action == action
+  }
+
   choice = frame.choice else return :nothing
   if choice.since == frame.visit.second {
     :start(choice.action)

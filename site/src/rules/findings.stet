@@ -37,7 +37,7 @@ pub fn stretches(frames: [Frame]) -> List<Stretch> {
 }
 
 // The stretches are in order, and cover just the seconds in which their goals hold control.
-spec fn covers_goals(held: [Stretch], frames: [Frame]) -> Bool {
+pub spec fn covers_goals(held: [Stretch], frames: [Frame]) -> Bool {
   (every it in held {
     0 <= it.from < it.until <= frames.size
       and every second in it.from..it.until { frames[second].goal() == it.goal }
@@ -103,7 +103,7 @@ pub fn reached_lines(played: Replay) -> Set<Int> {
   ids
 }
 
-spec fn has_tried(visit: Visit, id: Int) -> Bool {
+pub spec fn has_tried(visit: Visit, id: Int) -> Bool {
   visit.id == id or any child in visit.children { has_tried(child, id) }
 }
 

@@ -1,6 +1,9 @@
 // A trial is one situation replayed, with all that the page reports about it.
 import ./compare { Change, Side, decision, explain, first_change }
-import ./findings { Flurry, Stretch, Tally, Unreached, cut_off_lines, flurries, reached_lines, stretches, tally, unreached_actions }
+import ./findings {
+  Flurry, Stretch, Tally, Unreached, covers_goals, cut_off_lines, flurries, has_tried,
+  reached_lines, stretches, tally, unreached_actions,
+}
 import ./outline { Outline }
 import ./replay { Replay, replay }
 import ./situation { Situation }
@@ -17,6 +20,10 @@ pub data Trial {
 // All that the page reports comes from here, and depends on nothing but the arguments.
 pub fn Trial.new(outline: Outline, situation: Situation) -> Trial uses nothing {
   claim identical(result.played, replay(outline.root(), situation))
+  claim covers_goals(result.held, result.played.frames)
+  claim every id: Int {
+    result.reached.has(id) == any frame in result.played.frames { has_tried(frame.visit, id) }
+  }
 
   played = replay(outline.root(), situation)
   held = stretches(played.frames)
