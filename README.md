@@ -4,15 +4,24 @@ A workbench for a warehouse robot's behavior tree. You reorder the robot's outli
 
 It's written in Stet, whose web pages are experimental. It has no server, and has been tried only in Chromium. `stet run --watch` serves it at http://127.0.0.1:8080, and needs Node 22.15 or later.
 
+## Open questions for the owner
+
+- **Should dithering inside one goal be reported?** Only switches between goals count now. Make "Reach the dock" recheck, and in the first situation the robot shuttles at the barrier until it's flat, with no report of rapid switching. Counting interruptions would catch that.
+- **Is an action reached if it never gets to work?** It is now, even if it fails at once every time. The alternative is to count only those on the record.
+- **Is it a changed decision if another goal gives the very same action?** It isn't now, though the timeline shows the other goal.
+- **Should a fallback recheck unless it's told not to?** Now it carries on with a later child, even once an earlier one could work again.
+- **Should Reset and Open ask first?** Undo brings the work back, but not after a reload, and it doesn't bring back a pin.
+- **Must work outlast a browser that's killed?** It can lose the last minute now. Storage's `:unsent` area would keep it, but what's already saved would have to be moved there.
+
 ## Using it
 
 - **Begin with one of the three edits on the right.** One strands the robot a tile from its dock, one makes it dither, and one cuts off two of its actions.
 - **Arrange the outline.** Drag a line, or select it to move, edit or delete it. "Add line" has conditions, timed actions, sequences, fallbacks and retries.
 - **Play or scrub a situation.** The outline marks who holds control and what was interrupted, and the words under the floor say what the robot would try next.
-- **Script situations.** Add events on the timeline, such as a blocked aisle or a leaking battery, and drag their ends. "Set up" has the starting battery, place and length.
+- **Script situations.** Add events on the timeline, such as a blocked aisle or a leaking battery, and drag their ends. "Set up" has the starting battery, place and length, and keeps what's typed however it's closed.
 - **Read the report.** It has each situation's first changed decision, rapid switching between goals, and the actions never reached. Pin the earlier outline to compare several edits with it.
 
-Your work is kept in the browser, and can be downloaded as a file and opened again. Undo and the earlier outline last until the page is reloaded, and Undo is cleared if another tab makes a change.
+Your work is kept in the browser, and can be downloaded as a file and opened again. Undo and the earlier outline last until the page is reloaded, and Undo is cleared if another tab makes a change. A change that would overwrite another tab's is refused, unless the two are within a few milliseconds. If what's saved can't be read, the page says so, shows the sample, and offers the saved text as a file.
 
 ## The rules that it keeps
 
@@ -26,6 +35,7 @@ It leaves these open, so they were decided here.
 
 - Time goes in whole seconds. The top lines are the **goals**, which form a fallback that starts from the top every second.
 - Any other branch carries on with the child that was running, unless it's set to **recheck**. So in a fallback that doesn't recheck, the earlier children failed since the fallback took control, and perhaps not in this second. A branch that's interrupted starts afresh.
+- A line is **interrupted** if it loses control with more to do, even between two of its actions. The record has only the actions that were working.
 - A **retry** is a sequence that starts again a second after it fails, until its tries are used up. An empty sequence or retry succeeds, and an empty fallback fails.
 - When a goal succeeds, no later goal is tried in that second, so the robot rests for it.
 - One action works at a time, on the wheels, the lift or the siren. An interrupted drive takes one second to stop, and the lift takes two. An action on another motor can start meanwhile.
@@ -43,9 +53,10 @@ These hold at every second, for every outline and situation. They say nothing of
 - **Fallbacks** (decide.stet, harms.stet). Every child before the one that a fallback tries has failed, and the fallback fails just when all of them have. If it rechecks, they failed in that same second. Each of those failures really happened: the condition didn't hold, the action couldn't start, or the record has it failing at that second.
 - **Other branches** (decide.stet, outline.stet). Sequences keep the matching rule. A branch that doesn't recheck carries on with the child that was running, one that was interrupted starts afresh, and a retry starts again a second after it fails until its tries are used up. The tree that's run has the outline's lines in their order, and its goals are a fallback that rechecks.
 - **The chosen action** (choosing.stet). An action is chosen just when the walk through the outline has it running. It's never one that a fallback reached past a child that hadn't failed.
-- **The robot** (robot.stet, harms.stet). Each condition reads just its own sensor, and an action fails or is done just for the reasons that are listed in robot.stet. The robot never moves without a drive on record, with a flat battery or through a barrier, and gains charge only while it's charging. Its routes, which tiles a barrier stands between, and how fast the battery drains and fills are only tested.
-- **The first change** (compare.stet, trial.stet). At the second that's reported, the two replays' decisions are the ones that are reported, and they differ. They differ at no earlier second, and if no change is reported, they never do. Telling a start from a continuation, that equal decisions mean equal behavior, and the reason that's given are only tested.
-- **Reached lines and goals** (findings.stet). The lines that a replay is found to reach are just those that it tried, and the stretches that are found for a goal cover just the seconds in which it held control. Putting those into the report, and listing the actions that no situation reached, are only tested.
+- **The robot** (robot.stet, harms.stet). Each condition reads just its own sensor, and an action fails or is done just for the reasons that are listed in robot.stet. The robot moves a tile at a time, never without a drive on record, with a flat battery or through a barrier, and gains charge only while it's charging. That its routes keep to the floor and arrive, and how fast the battery drains and fills are only tested.
+- **The first change** (compare.stet, trial.stet). A decision names the action that was chosen, or none. At the second that's reported, the two replays' decisions are the ones that are reported, and they differ. They differ at no earlier second, and if no change is reported, they never do. Telling a start from a continuation, that equal decisions mean equal behavior, and the reason that's given are only tested.
+- **Reached lines and goals** (findings.stet, trial.stet). The lines that a replay is found to reach are just those that it tried, and the stretches that are found for a goal cover just the seconds in which it held control. Listing the actions that no situation reached, the reasons for those, and rapid switching are only tested.
+- **Edits** (situation.stet, outline.stet). Dragging one end of an event leaves the other as it was, even beyond the situation's end. A new line's id is none of the outline's, and none of the past ids that it's given. That the page gives it every id that it has had is only tested.
 
 The first rule is checked by the compiler: `replay` and `Trial.new` are declared `uses nothing`, so they can't read a clock, a random number or storage.
 
@@ -55,6 +66,7 @@ These are checked at run time: that the outline is a tree, on every edit and eve
 
 - Replays are compared with a second interpreter that works in another way: what's chosen and what works in each second, how each action ends, the unreached actions, rapid switching and the tallies. The outlines and situations are generated, up to 100 lines, 12 events and 240 seconds. The two share the floor and the robot's physics, which have example tests.
 - An interruption, and a drive that meets a barrier, are each tried at every second that they can happen in, against answers worked out by hand.
+- Which lines are marked as interrupted, and whether an interruption is why an action isn't reached, are compared with running each dropped branch on. What's said to come after an action is done is compared with what does.
 - Adding, moving, rewriting and removing lines have example tests, and generated edits must leave every line in the tree once.
 - Page tests read back the outline, floor, timeline, record and report, and try dragging, undo, files, two tabs, full or damaged storage, the end of the longest situation, and the largest workspace.
 
