@@ -114,6 +114,8 @@ pub fn Outline.add(edit self, step: Step, anchor: Int, past_ids: Set<Int> = Set(
     not past_ids.has(added) and (old @lines).all(line => line.id != added)
   }
 
+  claim if result is some(added) { @lines.any(line => line.id == added and line.step == step) }
+
   if @is_full() { return none }
   id = unused_id(@lines.map(line => line.id) + past_ids.keys())
   var lines = @lines
