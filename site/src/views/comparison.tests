@@ -131,6 +131,8 @@ test "Reset replaces that work too, and Undo brings it back" {
 
 test "editing goes on when the browser can't save" {
   tab = open_tab("/")
+  has_saved_before = each(false, true)
+  if has_saved_before { tab.click("Remove Person nearby") }
   tab.set_storage_full(true)
   move_line(tab, "Deliver", "up")
   expect goals(tab) == "Give way | Deliver | Recharge | Fetch"
