@@ -4,24 +4,23 @@ A workbench for a warehouse robot's behavior tree. You reorder the robot's outli
 
 It's written in Stet, whose web pages are experimental. It has no server, and has been tried only in Chromium. `stet run --watch` serves it at http://127.0.0.1:8080, and needs Node 22.15 or later.
 
-## Open questions for the owner
-
-- **Should dithering inside one goal be reported?** Only switches between goals count now. Make "Reach the dock" recheck, and in the first situation the robot shuttles at the barrier until it's flat, with no report of rapid switching. Counting interruptions would catch that.
-- **Is an action reached if it never gets to work?** It is now, even if it fails at once every time. The alternative is to count only those on the record.
-- **Is it a changed decision if another goal gives the very same action?** It isn't now, though the timeline shows the other goal.
-- **Should a fallback recheck unless it's told not to?** Now it carries on with a later child, even once an earlier one could work again.
-- **Should Reset and Open ask first?** Undo brings the work back, but not after a reload, and it doesn't bring back a pin.
-- **Must work outlast a browser that's killed?** It can lose the last minute now. Storage's `:unsent` area would keep it, but what's already saved would have to be moved there.
-
 ## Using it
 
 - **Begin with one of the three edits on the right.** One strands the robot a tile from its dock, one makes it dither, and one cuts off two of its actions.
 - **Arrange the outline.** Drag a line, or select it to move, edit or delete it. "Add line" has conditions, timed actions, sequences, fallbacks and retries.
 - **Play or scrub a situation.** The outline marks who holds control and what was interrupted, and the words under the floor say what the robot would try next.
 - **Script situations.** Add events on the timeline, such as a blocked aisle or a leaking battery, and drag their ends. "Set up" has the starting battery, place and length, and keeps what's typed however it's closed.
-- **Read the report.** It has each situation's first changed decision, rapid switching between goals, and the actions never reached. Pin the earlier outline to compare several edits with it.
+- **Read the report.** It has each situation's first changed decision, rapid switching between goals and inside one, the actions never reached, and those that are tried but never get to work. Pin the earlier outline to compare several edits with it.
 
 Your work is kept in the browser, and can be downloaded as a file and opened again. Undo and the earlier outline last until the page is reloaded, and Undo is cleared if another tab makes a change. A change that would overwrite another tab's is refused, unless the two are within a few milliseconds. If what's saved can't be read, the page says so, shows the sample, and offers the saved text as a file.
+
+Reset and Open ask before they replace a workspace that differs both from the sample and from what would replace it. Cancel or Escape changes nothing. A line that was moved and moved back is no difference.
+
+These limits are accepted:
+
+- A browser that's killed may lose its last minute of work.
+- An entry that's still being typed is lost on a reload.
+- The reason for a change may mismatch lines that came from another file or tab.
 
 ## The rules that it keeps
 
@@ -39,9 +38,11 @@ It leaves these open, so they were decided here.
 - A **retry** is a sequence that starts again a second after it fails, until its tries are used up. An empty sequence or retry succeeds, and an empty fallback fails.
 - When a goal succeeds, no later goal is tried in that second, so the robot rests for it.
 - One action works at a time, on the wheels, the lift or the siren. An interrupted drive takes one second to stop, and the lift takes two. An action on another motor can start meanwhile.
-- A **decision** is to start an action, to continue one, or to do nothing. Two lines with the very same action make the same decision.
-- An action is **reached** if it's tried in some situation, even if it fails at once.
+- A **decision** is to start an action, to continue one, or to do nothing. Two lines with the very same action make the same decision, even in different goals.
+- An action is **reached** if it's tried in some situation, even if it fails at once. If it's reached but is on no situation's record, it **never gets to work**. So every action is in just one of three states: on some record, never reached, or never getting to work.
 - Switching is **rapid** when the goal in control changes four times within fifteen seconds.
+- A **switch inside a goal** is a second at which the record has an action interrupted while its goal still holds control. Failures and retries aren't switches. Four in one goal, with at most fifteen seconds from first to last, are rapid too. They're counted apart from switches between goals, and spells that share a switch are one.
+- A **leak** takes an extra 1% a second, whatever the robot is doing.
 - An outline has up to 100 lines. There are up to 12 situations, each with up to 12 events and 20 to 240 seconds.
 
 ## What's proved
