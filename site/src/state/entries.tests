@@ -1,4 +1,4 @@
-import test_tabs { css, open_tab }
+import test_tabs { BrowserTab, css, open_tab, role, wait }
 import ../helpers { line, text_of }
 
 with test_tabs
@@ -13,4 +13,115 @@ test "a click on a card keeps the percent that was being typed, and opens the ca
   expect tab.is_visible(line("Battery below 40%?"))
   expect text_of(tab, ".stage h2") == "Slippery totes"
   expect text_of(tab, ".verdict h2") == "Decisions changed in 5 of 5 situations"
+}
+
+type Pointer = mouse | finger
+
+// These are all the page's typed fields. An entry with no line is made in Set up.
+table Typing | line: Text?          | field: Str                     | text: Str {
+  percent    | "Battery below 20%?" | "Percent"                      | "10"
+  seconds    | "Charge for 20 s"    | "Seconds"                      | "1"
+  name       | "Recharge"           | "Name"                         | "Top up at the dock"
+  tries      | "Grip"               | "Tries"                        | "1"
+  title      | none                 | "Situation name"               | "A name so long that it takes two lines"
+  battery    | none                 | "Starting battery, in percent" | "100"
+  length     | none                 | "Length, in seconds"           | "20"
+}
+
+fn start_typing(tab: BrowserTab, typing: Typing) {
+  tab.click(if typing.line is some(words) { line(words) } else { "Set up" })
+  tab.type(role(:field, typing.field), typing.text)
+}
+
+// Unlike `click`, this doesn't mind if the target is gone by the time that it's let go.
+fn press_and_let_go(tab: BrowserTab, pointer: Pointer, target: Str) {
+  tab.hover(target)
+  match pointer {
+    :mouse => tab.pointer_down()
+    :finger => tab.finger_down(target, 8.0, 8.0)
+  }
+
+  wait(100ms)
+  match pointer {
+    :mouse => tab.pointer_up()
+    :finger => tab.finger_up()
+  }
+}
+
+// The click has to do what it would after Enter, and nothing if its target is gone by then.
+fn expect_as_after_enter(
+  first_edit: Str?,
+  typing: Typing,
+  target: Str,
+  pointer: Pointer = :mouse,
+  width: Int = 1440,
+) {
+  (hasty, careful) = (open_tab("/"), open_tab("/", browser: "careful"))
+  for tab in [hasty, careful] {
+    tab.resize(width, 900)
+    if first_edit is some(label) { tab.click(label) }
+    start_typing(tab, typing)
+  }
+
+  press_and_let_go(hasty, pointer, target)
+  careful.press("enter")
+  press_and_let_go(careful, pointer, if careful.count(target) == 1 { target } else { css("h1") })
+  expect hasty.stored(:local, "workspace") == careful.stored(:local, "workspace")
+  expect outcome(hasty) == outcome(careful)
+}
+
+fn outcome(tab: BrowserTab) -> List<Text> {
+  [
+    ".stage h2",
+    ".clock",
+    ".line .words",
+    "[aria-selected=true] .words",
+    ".report",
+    ".details",
+    "[aria-label=Situation]",
+  ].map(selector => text_of(tab, selector))
+}
+
+const dithering = "Make Recharge recheck the battery"
+const stranding = "Put Deliver above Recharge"
+
+test "a click on a card ends typing in any field, and opens that card" {
+  set_time_limit(3m)
+  expect_as_after_enter(dithering, each(Typing.all), "Leaking battery")
+}
+
+test "a click that ends typing does the same as after Enter, on anything in the report" {
+  set_time_limit(5m)
+  (first_edit, target) = each<(Text?, Text)>(
+    (dithering, css(".verdict label")),
+    (dithering, "New situation"),
+    (dithering, css(".open .first-change")),
+    (dithering, css(".situation:last-child .first-change")),
+    (dithering, css(".finding.warning", showing: "in 1:05")),
+    (dithering, css(".unreached button", showing: "Drive to packing by back aisle")),
+    (stranding, css(".open button.finding.danger")),
+    (none, css(".experiments button", text: stranding)),
+  )
+
+  expect_as_after_enter(first_edit, each(Typing.percent, Typing.battery), target)
+}
+
+// There the report is under the timeline, which an entry can make taller or shorter.
+test "so it does in a narrow window, and with a finger" {
+  set_time_limit(5m)
+  (pointer, width) = each((Pointer.mouse, 820), (Pointer.finger, 1440), (Pointer.finger, 390))
+  target = each("Slippery totes", css(".situation:first-of-type button.finding.danger"))
+  expect_as_after_enter(
+    stranding,
+    each(Typing.percent, Typing.battery),
+    target,
+    pointer: pointer,
+    width: width,
+  )
+}
+
+test "so it does on the buttons that the timeline pushes down" {
+  set_time_limit(3m)
+  target = each("What was edited", "Go to 0:08")
+  expect_as_after_enter(none, :percent, target)
 }
