@@ -125,3 +125,40 @@ test "so it does on the buttons that the timeline pushes down" {
   target = each("What was edited", "Go to 0:08")
   expect_as_after_enter(none, :percent, target)
 }
+
+test "an entry stays in its field during a press, and is kept if that comes to no click" {
+  tab = open_tab("/")
+  start_typing(tab, :percent)
+  tab.hover("Slippery totes")
+  tab.pointer_down()
+  expect tab.value("Percent") == "10"
+  tab.point_at(css("h1"), 5.0, 5.0)
+  tab.pointer_up()
+  expect tab.is_visible(line("Battery below 10%?"))
+  expect text_of(tab, ".stage h2") == "Blocked aisle, low battery"
+}
+
+test "an entry in Set up is kept when a touch comes to no tap" {
+  tab = open_tab("/")
+  start_typing(tab, :battery)
+  if each(false, true) {
+    tab.finger_down("Slippery totes", 8.0, 8.0)
+    tab.cancel_touch()
+  } else {
+    // Undo is in the toolbar's corner, and is disabled.
+    tab.finger_down(css(".toolbar"), 12.0, 12.0)
+    tab.finger_up()
+    wait(tap_delay)
+  }
+
+  expect tab.texts(css(".readings li"))[0] == "Battery 100%"
+}
+
+test "a click that ends the typing of a number that's refused still does what it's aimed at" {
+  tab = open_tab("/")
+  tab.resize(1440, 900)
+  tab.click(line("Battery below 20%?"))
+  tab.type("Percent", "400")
+  tab.click(css(".unreached button"))
+  expect tab.value("Aisle") == "back" and tab.is_disabled("Undo")
+}

@@ -3,6 +3,7 @@ import icons { Icon }
 import extra/tree_view/movable
 import ../rules/outline { Line }
 import ../state/editing
+import ../state/entries
 import ./step_fields { ActionFields, BranchFields, ConditionFields }
 
 pub view Inspector(line: Line) {
@@ -26,18 +27,18 @@ pub view Inspector(line: Line) {
       <button class="small done" on.click={editing.select(none)}>"Done"</button>
     </div>
     <div class="fields">
-      match line.step {
+      match entries.entered_step(line) {
         :check(condition) => <ConditionFields
           condition={condition}
-          on.edit={editing.rewrite(line.id, :check(value))}
+          on.edit={entries.enter(:line(line.id, :check(value)))}
         />
         :act(action) => <ActionFields
           action={action}
-          on.edit={editing.rewrite(line.id, :act(value))}
+          on.edit={entries.enter(:line(line.id, :act(value)))}
         />
         :branch(branch) => <BranchFields
           branch={branch}
-          on.edit={editing.rewrite(line.id, :branch(value))}
+          on.edit={entries.enter(:line(line.id, :branch(value)))}
         />
       }
     </div>

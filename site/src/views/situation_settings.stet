@@ -4,7 +4,8 @@ import widgets/menus
 import ../rules/floor { Place }
 import ../rules/situation { Situation, max_seconds }
 import ../state/bench
-import ../state/scripting { set_situation }
+import ../state/entries
+import ../state/scripting
 
 pub fn open_settings() { menus.open_menu("situation-settings") }
 
@@ -48,11 +49,11 @@ view Fields() {
 
   // The popover can close while a field has the focus, and then that field gets no `on.change`.
   task keep_entry_on_closing {
-    on_exit(() => if bench.situation == @original { set_situation(@draft) })
+    on_exit(() => if bench.situation == @original { entries.enter(:situation(@draft)) })
     await sleep(forever)
   }
 
-  <div class="stack" on.change={set_situation(@draft)}>
+  <div class="stack" on.change={entries.enter(:situation(@draft))}>
     <label>"Situation name" <input maxlength="40" value={edit @draft.name}/></label>
     <label>
       "Starting battery, in percent"
