@@ -154,6 +154,20 @@ pub fn World.robot_after(self, action: Action?) -> Robot {
   robot
 }
 
+// Whatever the robot is doing, a second with a leak ends as a second without one would from 1%
+// less. An empty battery loses that 1% from what it gains.
+pub proof fn a_leak_takes_one_percent(world: World, action: Action?) {
+  require world.troubles.has(:battery_leak)
+
+  robot = world.robot
+  claim world.robot_after(action).battery
+    == if robot.battery > 0 {
+      World { robot: Robot { ..robot, battery: robot.battery - 1 } }.robot_after(action).battery
+    } else {
+      max(World { robot }.robot_after(action).battery - 1, 0)
+    }
+}
+
 fn battery_change(action: Action?) -> Int {
   match action {
     some(:chore(:charge, _)) => charge_per_second

@@ -1,3 +1,7 @@
+import ./replay { replay }
+import ./sample
+import ./situation { Event }
+
 fn world_at(place: Place, battery: Percent = 50, take troubles: List<Trouble> = []) -> World {
   World { robot: Robot { tile: place.tile(), battery }, troubles }
 }
@@ -54,4 +58,38 @@ test "charging needs a working dock, and stops when the battery is full" {
 test "a leak drains even a robot at rest" {
   expect world_at(:dock).robot_after(none).battery == 50
   expect world_at(:dock, troubles: [:battery_leak]).robot_after(none).battery == 49
+}
+
+test "a leak takes its 1% during every action, as well as what that action takes or gives" {
+  (action, left) = each(
+    (Action.drive(:shelf, :main), 48),
+    (Action.chore(:pick_up, 3), 48),
+    (Action.chore(:put_down, 3), 48),
+    (Action.chore(:charge, 3), 52),
+    (Action.chore(:hold_still, 3), 49),
+    (Action.chore(:sound_horn, 3), 49),
+    (Action.chore(:call_for_help, 3), 49),
+  )
+
+  expect world_at(:dock, troubles: [:battery_leak]).robot_after(action).battery == left
+}
+
+test "the sample's leaking battery charges from 14% at 0:23 to 38% at 0:35" {
+  workspace = sample.workspace()
+  played = replay(workspace.outline.root(), workspace.situations[4])
+  expect played.record.runs.first_where(run => run.choice.action is :chore(:charge, _))?.from == 23
+  expect [23, 35].map(second => Int(played.frames[second].world.robot.battery)) == [14, 38]
+}
+
+test "a leak goes on while the robot sounds its horn and holds still" {
+  events: List<Event> = [
+    Event { trouble: :battery_leak, from: 0, until: 30 },
+    Event { trouble: :person_nearby, from: 0, until: 2 },
+  ]
+
+  situation = Situation { seconds: 30, battery: 50, start: :packing, events }
+  played = replay(sample.workspace().outline.root(), situation)
+  expect played.record.runs[..2].map(run => "{run.choice.action.label()}, {run.from}–{run.until}")
+    == ["Sound horn for 2 s, 0–2", "Hold still for 4 s, 2–6"]
+  expect played.frames[6].world.robot.battery == 44
 }
