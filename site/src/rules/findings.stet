@@ -4,7 +4,7 @@ import ./outline { Outline, root_id }
 import ./replay { Frame, Replay }
 import ./standing { interrupted_lines }
 
-// Switching is rapid when the goal changes this many times within this many seconds.
+// Switching is rapid when there are this many switches within this many seconds.
 pub const rapid_switches = 4
 pub const rapid_seconds = 15
 
@@ -13,6 +13,9 @@ pub data Stretch { goal: Int, from: Int, until: Int }
 
 // A spell of rapid switching, from its first switch to its last.
 pub data Flurry { from: Int, to: Int, switches: Int, goals: List<Int> }
+
+// A spell of rapid switching between the actions of one goal.
+pub data InnerFlurry { goal: Int, from: Int, to: Int, switches: Int }
 
 // A close call is a second of driving with a person nearby.
 pub data Tally { delivered: Int, lowest_battery: Int, flat_at: Int?, close_calls: Int }
@@ -57,19 +60,27 @@ pub fn flurries(held: [Stretch]) -> List<Flurry> {
     if turns.last()?.goal != stretch.goal { turns.push(stretch) }
   }
 
-  // Every turn but the first begins with a switch. Windows that share a switch are one flurry.
-  var spans = List<(Int, Int)>()
-  for last in rapid_switches..turns.size {
+  // Every turn but the first begins with a switch.
+  if turns.is_empty() { return [] }
+  rapid_spells(turns[1..].map(turn => turn.from))
+    .map(((first, last)) => flurry(turns[first..last + 2]))
+}
+
+// `switches` has the second of each, in order. Returns the positions of each spell's first and
+// last. Windows that share a switch are one spell.
+fn rapid_spells(switches: [Int]) -> List<(Int, Int)> {
+  var spells = List<(Int, Int)>()
+  for last in rapid_switches - 1..switches.size {
     first = last - rapid_switches + 1
-    if turns[last].from - turns[first].from > rapid_seconds { continue }
-    if spans.last() is some((start, end)) and first <= end {
-      spans[spans.size - 1] = (start, last)
+    if switches[last] - switches[first] > rapid_seconds { continue }
+    if spells.last() is some((start, end)) and first <= end {
+      spells[spells.size - 1] = (start, last)
     } else {
-      spans.push((first, last))
+      spells.push((first, last))
     }
   }
 
-  spans.map(((first, last)) => flurry(turns[first - 1..last + 1]))
+  spells
 }
 
 fn flurry(turns: [Stretch]) -> Flurry {
@@ -79,6 +90,30 @@ fn flurry(turns: [Stretch]) -> Flurry {
   }
 
   Flurry { from: turns[1].from, to: turns[turns.size - 1].from, switches: turns.size - 1, goals }
+}
+
+// A switch inside a goal is an action that's interrupted while its goal still holds control.
+pub fn inner_flurries(played: Replay) -> List<InnerFlurry> {
+  var by_goal = Map<Int, List<Int>>()
+  for run in played.record.runs {
+    if run.ending == :interrupted and played.frames[run.until].goal() == run.choice.goal {
+      by_goal.get_or_insert(run.choice.goal, []).push(run.until)
+    }
+  }
+
+  var found = List<InnerFlurry>()
+  for goal, switches in by_goal {
+    for (first, last) in rapid_spells(switches) {
+      found.push(InnerFlurry {
+        goal,
+        from: switches[first],
+        to: switches[last],
+        switches: last - first + 1,
+      })
+    }
+  }
+
+  found.sorted_by(it => it.from)
 }
 
 pub fn tally(frames: [Frame]) -> Tally {

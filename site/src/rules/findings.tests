@@ -1,10 +1,12 @@
 import random
 import ./drawn { drawn_outline, drawn_situation }
 import ./model { Edit, Script, sample_after }
-import ./notation { chore, drive, fallback, sequence, when }
+import ./notation { chore, drive, fallback, retry, sequence, when }
+import ./outline { Node }
 import ./replay { replay }
-import ./situation { Event, Situation }
+import ./situation { Event, Name, Second, Situation }
 import ./standing { carried_on, has_more_to_do }
+import ./steps { Sensor }
 import ./trial { Trial, never_reached }
 
 // Two goals take turns, and switch at the given seconds.
@@ -43,6 +45,55 @@ test "a switch is in a flurry just when it's one of four within fifteen seconds"
     )
     expect found.count(it => it.from <= second <= it.to) == if is_rapid { 1 } else { 0 }
   }
+}
+
+// The goal holds still, and calls for help instead while a person is nearby.
+fn watchful(take name: Name, guard: Sensor) -> Node {
+  call = sequence("", [when(:person_nearby), chore(:call_for_help, 60)], rechecks: true)
+  sequence(
+    name,
+    [when(guard), fallback("", [call, chore(:hold_still, 60)], rechecks: true)],
+    rechecks: true,
+  )
+}
+
+// "Upper", whose id is 1, has control while the main aisle is blocked. Otherwise "Lower", 8, has.
+fn spells(
+  visits: [(Second, Second)],
+  blocked: (Second, Second) = (0, 0),
+) -> List<(Int, Int, Int, Int)> {
+  outline = Outline([watchful("Upper", :main_blocked), watchful("Lower", :order_waiting)])
+  events = visits.map(((from, until)) => Event { trouble: :person_nearby, from, until })
+    + [Event { trouble: :main_blocked, from: blocked.0, until: blocked.1 }]
+  inner_flurries(replay(outline.root(), Situation { seconds: 60, events }))
+    .map(it => (it.goal, it.from, it.to, it.switches))
+}
+
+test "four switches inside a goal are rapid in fifteen seconds, but not in sixteen" {
+  expect spells([(5, 6), (7, 20)]) == [(8, 5, 20, 4)]
+  expect spells([(5, 6), (7, 21)]).is_empty()
+}
+
+test "spells inside a goal are one if they share a switch, and not if they're only close" {
+  expect spells([(1, 2), (3, 16), (29, 30), (31, 60)]) == [(8, 1, 31, 7)]
+  expect spells([(1, 2), (3, 4), (19, 20), (21, 22)]) == [(8, 1, 4, 4), (8, 19, 22, 4)]
+}
+
+test "each goal's switches are counted by themselves, and losing control isn't one" {
+  expect spells([(1, 2), (4, 5)], blocked: (3, 60)).is_empty()
+  expect spells([(1, 2), (4, 5), (6, 7), (10, 11)], blocked: (3, 9))
+    == [(8, 1, 11, 4), (1, 4, 7, 4)]
+}
+
+test "failures and retries aren't switches" {
+  situation = Situation {
+    start: :shelf,
+    events: [Event { trouble: :slippery_tote, from: 0, until: 90 }],
+  }
+
+  played = replay(Outline([retry("Grip", 9, [chore(:pick_up, 1)])]).root(), situation)
+  expect played.record.runs.count(run => run.ending == :failed and run.until <= 15) >= 4
+  expect inner_flurries(played).is_empty()
 }
 
 test "the stretches cover just the seconds at which their goals hold control" (

@@ -2,7 +2,7 @@
 // each line keeps its own state, which is wiped when the line ends or is passed over.
 import random
 import ./drawn { drawn_outline, drawn_situation }
-import ./findings { Tally }
+import ./findings { InnerFlurry, Tally }
 import ./floor { Aisle, Place }
 import ./outline { Outline, root_id }
 import ./record { Ending }
@@ -27,6 +27,7 @@ data Model {
   busy_until: Map<Motor, Int> = Map(),
   log: List<(Int, Int, Ending)> = [],
   tried: Set<Int> = Set(),
+  inner_switches: List<(Int, Int)> = [],
 }
 
 fn Model.tick(edit self, id: Int, step: Step) -> Outcome {
@@ -96,6 +97,8 @@ fn Model.live(edit self, second: Int) -> Int? {
 
     @busy_until[job.action.motor()] = second + braking
     @end_job(:interrupted)
+    goal = @outline.path_to(job.id)[0]
+    if @goal() == goal { @inner_switches.push((goal, second)) }
   }
 
   if @job is none
@@ -167,6 +170,28 @@ fn expect_true_report(trial: Trial, model: Model, seen: [Sighting]) {
   expect trial.flurries.flat_map(flurry => switches.filter(it => flurry.from <= it <= flurry.to))
     == rapid
   expect trial.flurries.sum(flurry => flurry.switches) == rapid.size
+  expect trial.inner_flurries == spells_inside_goals(model.inner_switches)
+}
+
+// Each switch has its goal and its second. One continues a spell if some rapid window has both it
+// and that spell's last switch.
+fn spells_inside_goals(switches: [(Int, Int)]) -> List<InnerFlurry> {
+  var spells = List<InnerFlurry>()
+  for (goal, second) in switches {
+    own = switches.filter(it => it.0 == goal).map(it => it.1)
+    windows = own.filter(
+      start => start <= second <= start + 15 and own.count(it => start <= it <= start + 15) >= 4
+    )
+    if spells.find_last_where(it => it.goal == goal and windows.any(start => start <= it.to))
+        is some(at) {
+      spells[at].to = second
+      spells[at].switches += 1
+    } else if not windows.is_empty() {
+      spells.push(InnerFlurry { goal, from: second, to: second, switches: 1 })
+    }
+  }
+
+  spells
 }
 
 // Generated events are kept close together, so that they overlap.
@@ -224,6 +249,25 @@ test "outlines and situations of every size agree with the model" (seed: u32) {
   situation = drawn_situation(edit rng)
   expect_agreement(drawn_outline(edit rng), situation)
   expect_agreement(sample.workspace().outline, situation)
+}
+
+// Drawn outlines seldom dither inside a goal. The sample does, once its fallbacks recheck.
+test "so does the sample with every fallback rechecking, in many situations" {
+  var outline = sample.workspace().outline
+  for line in copy outline.lines {
+    if line.step is :branch(branch) and branch.flow == :fallback {
+      outline.rewrite(line.id, :branch(Branch { ..branch, rechecks: true }))
+    }
+  }
+
+  var rng = random.new(1), goals = Set<Int>()
+  for _ in 0..60 {
+    situation = drawn_situation(edit rng)
+    expect_agreement(outline, situation)
+    for flurry in Trial(outline, situation).inner_flurries { goals.add(flurry.goal) }
+  }
+
+  expect goals.size == 3
 }
 
 // A robot that was stuck or flat by then would agree with the model, and show nothing.

@@ -1,7 +1,7 @@
 // A trial is one situation replayed, with all that the page reports about it.
 import ./compare { Change, Side, decision, explain, first_change }
 import ./findings {
-  Flurry, Stretch, Tally, Unreached, covers_goals, cut_off_lines, flurries, has_tried,
+  Flurry, InnerFlurry, Stretch, Tally, Unreached, covers_goals, cut_off_lines, flurries, has_tried, inner_flurries,
   reached_lines, stretches, tally, unreached_actions,
 }
 import ./outline { Outline }
@@ -13,6 +13,7 @@ pub data Trial {
   played: Replay,
   held: List<Stretch>,
   flurries: List<Flurry>,
+  inner_flurries: List<InnerFlurry>,
   tally: Tally,
   reached: Set<Int>,
 }
@@ -31,10 +32,15 @@ pub fn Trial.new(outline: Outline, situation: Situation) -> Trial uses nothing {
     outline,
     held,
     flurries: flurries(held),
+    inner_flurries: inner_flurries(played),
     tally: tally(played.frames),
     reached: reached_lines(played),
     played,
   }
+}
+
+pub fn Trial.has_rapid_switching(self) -> Bool {
+  not @flurries.is_empty() or not @inner_flurries.is_empty()
 }
 
 // Returns the actions that none of these trials of the outline has tried.

@@ -1,5 +1,5 @@
 // Puts a replay into words.
-import ./findings { Flurry }
+import ./findings { Flurry, InnerFlurry }
 import ./outline { Outline }
 import ./record { Run }
 import ./replay { Frame, Replay }
@@ -58,6 +58,11 @@ pub fn describe_ending(run: Run) -> Text {
 pub fn describe_flurry(outline: Outline, flurry: Flurry) -> Text {
   goals = flurry.goals.map(id => outline.label(id)).join(" ⇄ ")
   "{goals}: {flurry.switches} switches in {span(flurry.from, flurry.to)}"
+}
+
+pub fn describe_inner_flurry(outline: Outline, flurry: InnerFlurry) -> Text {
+  goal = outline.label(flurry.goal)
+  "Inside {goal}: {flurry.switches} switches in {span(flurry.from, flurry.to)}"
 }
 
 pub fn describe_standing(standing: Standing) -> Text {

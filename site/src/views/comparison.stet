@@ -42,7 +42,7 @@ pub view Verdict() {
 }
 
 view Problems() {
-  live dithering = bench.trials.count(trial => not trial.flurries.is_empty())
+  live dithering = bench.trials.count(trial => trial.has_rapid_switching())
 
   <ul class="problems">
     if not bench.unreached.is_empty() {

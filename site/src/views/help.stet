@@ -30,6 +30,11 @@ pub view Help(on.close) {
     <p>
       "Switching is rapid when the goal changes {rapid_switches} times within {rapid_seconds} seconds."
     </p>
+    <p>
+      "A switch inside a goal is an action that's interrupted while its goal still holds control. "
+      "Failures and retries aren't switches. It's rapid too when one goal has {rapid_switches} within "
+      "{rapid_seconds} seconds, and these are counted apart from switches between goals."
+    </p>
     <h3>"Keys"</h3>
     <p>"In the outline, Alt, Shift and an arrow move a line."</p>
     <shortcuts.Sheet commands={commands.all}/>

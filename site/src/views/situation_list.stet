@@ -3,7 +3,7 @@ import icons { Icon }
 import ../rules/findings { Stretch }
 import ../rules/situation { Situation }
 import ../rules/trial { Trial }
-import ../rules/wording { clock, describe_flurry }
+import ../rules/wording { clock, describe_flurry, describe_inner_flurry }
 import ../state/bench
 import ../state/playback
 import ../state/scripting
@@ -59,6 +59,11 @@ view Card(index: Int, trial: Trial) {
     for flurry in trial.flurries key flurry.from {
       <button class="plain finding warning" on.click={playback.show(index, flurry.from)}>
         {describe_flurry(trial.outline, flurry)}
+      </button>
+    }
+    for flurry in trial.inner_flurries key (flurry.goal, flurry.from) {
+      <button class="plain finding warning" on.click={playback.show(index, flurry.from)}>
+        {describe_inner_flurry(trial.outline, flurry)}
       </button>
     }
     if trial.tally.flat_at is some(second) {

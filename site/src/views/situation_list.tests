@@ -57,3 +57,48 @@ test "an action that's cut off by an interruption isn't blamed on the lines befo
   expect tab.texts(css(".unreached small")).last()
     == "“Fetch” is interrupted just as the lines before it have all succeeded."
 }
+
+fn recheck(tab: BrowserTab, branch: Str) {
+  tab.click(line(branch))
+  tab.click("Recheck from the top every second")
+}
+
+test "shuttling at a barrier is reported as switching inside its goal" {
+  tab = open_tab("/")
+  expect tab.count(css(".report .warning")) == 0
+  recheck(tab, "Reach the dock")
+  expect text_of(tab, ".open .finding")
+    == "Inside Recharge: 9 switches in 0:16–0:40 | Battery flat at 0:42"
+  expect text_of(tab, ".problems .warning") == "Rapid switching in 1 situation"
+  tab.click("Ordinary shift")
+  tab.click("Inside Recharge: 9 switches in 0:16–0:40")
+  expect text_of(tab, ".stage h2") == "Blocked aisle, low battery"
+    and text_of(tab, ".clock") == "0:16"
+}
+
+test "the blockage has to last for four of those switches" {
+  tab = open_tab("/")
+  recheck(tab, "Reach the dock")
+  tab.type("Main aisle blocked until", "25")
+  expect text_of(tab, ".finding.warning") == "Inside Recharge: 4 switches in 0:16–0:25"
+  tab.type("Main aisle blocked until", "24")
+  expect tab.count(css(".report .warning")) == 0
+}
+
+test "a situation with both kinds of switching has both notes, and counts once" {
+  tab = open_tab("/")
+  recheck(tab, "Reach the dock")
+  recheck(tab, "Recharge")
+  tab.type("Main aisle blocked until", "25")
+  expect tab.texts(css(".open .finding.warning")) == [
+    "Recharge ⇄ Deliver ⇄ Give way: 22 switches in 0:40–1:29",
+    "Inside Recharge: 4 switches in 0:16–0:25",
+  ]
+  expect text_of(tab, ".problems .warning") == "Rapid switching in 3 situations"
+}
+
+test "the help explains switching inside a goal" {
+  tab = open_tab("/")
+  tab.click("Help")
+  expect tab.has_text(css(".help"), "A switch inside a goal is an action that's interrupted")
+}
