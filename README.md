@@ -67,7 +67,7 @@ These are checked at run time: that the outline is a tree, on every edit and eve
 
 ## What's only tested
 
-- Replays are compared with a second interpreter that works in another way: what's chosen and what works in each second, how each action ends, the unreached actions, rapid switching of both kinds and the tallies. The outlines and situations are generated, up to 100 lines, 12 events and 240 seconds. The two share the floor and the robot's physics, which have example tests.
+- Replays are compared with a second interpreter that works in another way: what's chosen and what works in each second, how each action ends, the actions that are never reached or never work, rapid switching of both kinds and the tallies. The outlines and situations are generated, up to 100 lines, 12 events and 240 seconds. The two share the floor and the robot's physics, which have example tests.
 - An interruption, and a drive that meets a barrier, are each tried at every second that they can happen in, against answers worked out by hand.
 - Which lines are marked as interrupted, and whether an interruption is why an action isn't reached, are compared with running each dropped branch on. What's said to come after an action is done is compared with what does.
 - Adding, moving, rewriting and removing lines have example tests, and generated edits must leave every line in the tree once.

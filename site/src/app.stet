@@ -15,7 +15,7 @@ import ./views/situation_settings { SituationSettings }
 import ./views/timeline { Timeline }
 import ./views/toolbar { Toolbar }
 import ./views/transport { Transport }
-import ./views/unreached { UnreachedList }
+import ./views/unreached { UnreachedList, WorklessList }
 
 view Page() {
   <div class="app" on.keydown={commands.press(event)}>
@@ -34,7 +34,7 @@ view Page() {
       <Timeline/>
       <Details/>
     </main>
-    <aside class="report"><Verdict/> <Experiments/> <SituationList/> <UnreachedList/></aside>
+    <aside class="report"><Verdict/> <Experiments/> <SituationList/> <UnreachedList/> <WorklessList/></aside>
     if commands.shows_help { <Help on.close={commands.show_help(false)}/> }
     <toasts.ToastList/>
     <tooltips.Tooltips/>

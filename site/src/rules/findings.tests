@@ -7,7 +7,7 @@ import ./replay { replay }
 import ./situation { Event, Name, Second, Situation }
 import ./standing { carried_on, has_more_to_do }
 import ./steps { Sensor }
-import ./trial { Trial, never_reached }
+import ./trial { Trial, never_reached, never_working }
 
 // Two goals take turns, and switch at the given seconds.
 fn alternating(switches: [Int]) -> List<Stretch> {
@@ -156,4 +156,34 @@ test "an interruption is blamed just when the branch would otherwise have got th
     first_untried = outline.path_to(found.id).first_where(id => not trial.reached.has(id))
     expect found.reason.contains("is interrupted") == missed.has(first_untried else root_id)
   }
+}
+
+test "an action never gets to work if it always fails at once, or has nothing to do" {
+  var outline = Outline([
+    chore(:put_down, 1),
+    sequence("Park", [drive(:packing), chore(:charge, 5)]),
+    chore(:hold_still, 1),
+  ])
+
+  // They're given in the order that they're read in, which a move makes unlike that of their ids.
+  outline.move(2, root_id, 1)
+  at_packing = Trial(outline, Situation {})
+  expect never_working(outline, [at_packing]).map(it => it.id) == [3, 4, 1]
+
+  // Working in one situation is enough.
+  from_the_shelf = Trial(outline, Situation { start: :shelf })
+  expect never_working(outline, [at_packing, from_the_shelf]).map(it => it.id) == [4, 1]
+}
+
+test "every action is on some record, never reached or never working, and only one of those" (
+  seed: u32,
+) {
+  var rng = random.new(seed)
+  outline = drawn_outline(edit rng)
+  trials = List.filled_by(1 + rng.below(3), _ => Trial(outline, drawn_situation(edit rng)))
+  recorded = Set.of(trials.flat_map(trial => trial.played.record.runs.map(run => run.choice.id)))
+  listed = never_reached(outline, trials).map(it => it.id)
+    + never_working(outline, trials).map(it => it.id)
+  expect (recorded.keys() + listed).sorted()
+    == outline.lines.filter(it => it.step is :act(_)).map(it => it.id).sorted()
 }

@@ -11,7 +11,7 @@ import ./robot { Outcome, Robot, World }
 import ./sample
 import ./situation { Event, Situation, Trouble }
 import ./steps { Action, Branch, Chore, Condition, Flow, Motor, Sensor, Step }
-import ./trial { Trial, never_reached }
+import ./trial { Trial, never_reached, never_working }
 
 data State { child: Int = 0, failures: Int = 0 }
 data Job { id: Int, action: Action, worked: Int = 0 }
@@ -149,6 +149,11 @@ fn expect_true_report(trial: Trial, model: Model, seen: [Sighting]) {
   never_tried = model.outline.lines.filter(it => it.step is :act(_) and not model.tried.has(it.id))
   expect never_reached(trial.outline, [trial]).map(it => it.id).sorted()
     == never_tried.map(it => it.id).sorted()
+  never_worked = model.outline.lines.filter(
+    it => it.step is :act(_) and model.tried.has(it.id) and model.log.all(job => job.0 != it.id)
+  )
+  expect never_working(trial.outline, [trial]).map(it => it.id).sorted()
+    == never_worked.map(it => it.id).sorted()
 
   expect trial.tally == Tally {
     delivered: model.world.robot.delivered,

@@ -4,7 +4,7 @@ import ./findings {
   Flurry, InnerFlurry, Stretch, Tally, Unreached, covers_goals, cut_off_lines, flurries, has_tried, inner_flurries,
   reached_lines, stretches, tally, unreached_actions,
 }
-import ./outline { Outline }
+import ./outline { Line, Outline, root_id }
 import ./replay { Replay, replay }
 import ./situation { Situation }
 
@@ -48,6 +48,15 @@ pub fn never_reached(outline: Outline, trials: [Trial]) -> List<Unreached> {
   reached = Set.of(trials.flat_map(trial => trial.reached.keys()))
   cut_off = Set.of(trials.flat_map(trial => cut_off_lines(outline, trial.played)))
   unreached_actions(outline, reached, cut_off)
+}
+
+// Returns the actions that one of these trials has tried and none has on its record, in the
+// outline's order.
+pub fn never_working(outline: Outline, trials: [Trial]) -> List<Line> {
+  recorded = Set.of(trials.flat_map(trial => trial.played.record.runs.map(run => run.choice.id)))
+  outline.lines_from(root_id).filter(line => {
+    line.step is :act(_) and not recorded.has(line.id) and trials.any(trial => trial.reached.has(line.id))
+  })
 }
 
 // `earlier` is a trial of another outline in the same situation.

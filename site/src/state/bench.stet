@@ -4,7 +4,7 @@ import extra/undo
 import widgets/toasts
 import ../rules/outline { Outline }
 import ../rules/sample
-import ../rules/trial { Trial, never_reached }
+import ../rules/trial { Trial, never_reached, never_working }
 import ../rules/workspace { Workspace }
 
 pub const storage_key = "workspace"
@@ -28,6 +28,7 @@ pub live situations = @workspace.situations
 pub live trials = @situations.map(situation => Trial(@outline, situation))
 
 pub live unreached = never_reached(@outline, @trials)
+pub live workless = never_working(@outline, @trials)
 
 pub live baseline = if @pinned is none { @previous } else { @pinned }
 

@@ -100,6 +100,7 @@ test "a click that ends typing does the same as after Enter, on anything in the 
     (dithering, css(".finding.warning", showing: "in 1:05")),
     (dithering, css(".unreached button", showing: "Drive to packing by back aisle")),
     (stranding, css(".open button.finding.danger")),
+    ("Charge before reaching the dock", css(".workless button", text: "Charge for 20 s")),
     (none, css(".experiments button", text: stranding)),
   )
 

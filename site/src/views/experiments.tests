@@ -58,6 +58,17 @@ test "charging before driving to the dock leaves both of its drives unreached" {
     == "“Deliver” now gets a turn. “Recharge” now fails at “Charge for 20 s”."
 }
 
+test "it also leaves two actions that are tried but never get to work" {
+  tab = open_tab("/")
+  expect not tab.is_visible("Tried, but never gets to work")
+  tab.click("Charge before reaching the dock")
+  expect text_of(tab, ".problems li") == "2 actions never reached"
+  expect text_of(tab, ".unreached + .workless h2") == "Tried, but never gets to work"
+  expect text_of(tab, ".workless button") == "Charge for 20 s | Drive to the shelf by back aisle"
+  tab.click(css(".workless button", text: "Drive to the shelf by back aisle"))
+  expect text_of(tab, "[aria-selected=true] .words") == "Drive to the shelf by back aisle"
+}
+
 test "the edits are offered again when a line is moved back" {
   tab = open_tab("/")
   move_line(tab, "Deliver", "up")

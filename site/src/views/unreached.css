@@ -1,4 +1,4 @@
-.unreached { display: grid; gap: 8px; margin-top: 4px; }
+.unreached, .workless { display: grid; gap: 8px; margin-top: 4px; }
 p { margin: 0; }
 
 button {

@@ -1,4 +1,4 @@
-// The actions that no situation gets to.
+// The actions that no situation gets to, and those that are tried but never get to work.
 import ../state/bench
 import ../state/editing
 
@@ -12,6 +12,19 @@ pub view UnreachedList() {
       <button class="plain" on.click={editing.select(found.id)}>
         <strong>{bench.outline.label(found.id)}</strong>
         <small>{found.reason}</small>
+      </button>
+    }
+  </section>
+}
+
+pub view WorklessList() {
+  if bench.workless.is_empty() { return }
+
+  <section class="workless" aria-label="Tried, but never gets to work">
+    <h2>"Tried, but never gets to work"</h2>
+    for line in bench.workless {
+      <button class="plain" on.click={editing.select(line.id)}>
+        <strong>{line.step.label()}</strong>
       </button>
     }
   </section>
