@@ -60,6 +60,7 @@ These hold at every second, for every outline and situation. They say nothing of
 - **The first change** (compare.stet, trial.stet). A decision names the action that was chosen, or none. At the second that's reported, the two replays' decisions are the ones that are reported, and they differ. They differ at no earlier second, and if no change is reported, they never do. Telling a start from a continuation, that equal decisions mean equal behavior, and the reason that's given are only tested.
 - **Reached lines and goals** (findings.stet, trial.stet). The lines that a replay is found to reach are just those that it tried, and the stretches that are found for a goal cover just the seconds in which it held control. Listing the actions that no situation reached, the reasons for those, and rapid switching are only tested.
 - **Edits** (situation.stet, outline.stet). Dragging one end of an event leaves the other as it was, even beyond the situation's end. A new line's id is none of the outline's, and none of the past ids that it's given. That the page gives it every id that it has had is only tested.
+- **Reset and Open** (app.stet). They replace the workspace only after a yes, or after finding that none of your work would be lost. That finding is only tested, and the proof rests on Stet's experimental model of a page.
 
 The first rule is checked by the compiler: `replay` and `Trial.new` are declared `uses nothing`, so they can't read a clock, a random number or storage.
 
@@ -72,6 +73,7 @@ These are checked at run time: that the outline is a tree, on every edit and eve
 - Which lines are marked as interrupted, and whether an interruption is why an action isn't reached, are compared with running each dropped branch on. What's said to come after an action is done is compared with what does.
 - Adding, moving, rewriting and removing lines have example tests, and generated edits must leave every line in the tree once.
 - Page tests read back the outline, floor, timeline, record and report, and try dragging, undo, files, two tabs, full or damaged storage, the end of the longest situation, and the largest workspace.
+- A click that ends typing is compared with the same click after Enter: from each typed field to a card, and from a line's field and Set up to each kind of control in the report. Some are tried in narrow windows and with a finger.
 
 Run `stet prove --thorough` and `stet test --thorough --scripts`. The page tests need Chromium.
 

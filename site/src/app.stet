@@ -1,8 +1,10 @@
 import icons { Icon }
+import widgets/dialog
 import widgets/toasts
 import widgets/tooltips
 import ./state/bench
 import ./state/commands
+import ./state/files
 import ./views/comparison { Verdict }
 import ./views/details { Details }
 import ./views/experiments { Experiments }
@@ -16,6 +18,11 @@ import ./views/timeline { Timeline }
 import ./views/toolbar { Toolbar }
 import ./views/transport { Transport }
 import ./views/unreached { UnreachedList, WorklessList }
+
+// Reset and Open never replace a person's own work without their saying so.
+claim before files.replace_with(workspace, _) {
+  files.would_lose_work(workspace) returned false or dialog.confirm returned true
+}
 
 view Page() {
   <div class="app" on.keydown={commands.press(event)}>
@@ -36,6 +43,7 @@ view Page() {
     </main>
     <aside class="report"><Verdict/> <Experiments/> <SituationList/> <UnreachedList/> <WorklessList/></aside>
     if commands.shows_help { <Help on.close={commands.show_help(false)}/> }
+    <dialog.ConfirmDialog/>
     <toasts.ToastList/>
     <tooltips.Tooltips/>
   </div>

@@ -17,3 +17,8 @@ pub fn Workspace.first_changed_situation(self, before: Workspace) -> Int? {
 
   none
 }
+
+// Trees are compared, since the same tree can have its lines listed in several orders.
+pub fn Workspace.differs_from(self, other: Workspace) -> Bool {
+  @outline.root() != other.outline.root() or @situations != other.situations
+}

@@ -1,6 +1,7 @@
 // Takes the workspace to and from a file.
 import browser
 import json
+import widgets/dialog
 import widgets/toasts
 import ../rules/sample
 import ../rules/workspace { Workspace }
@@ -21,7 +22,7 @@ pub action open(file: File) {
     return
   }
 
-  replace_with(workspace, "The file is open.")
+  await offer(workspace, "Replace your work with this file?", "The file is open.")
 }
 
 task watch_for_damage {
@@ -40,10 +41,29 @@ action offer_damaged(text: Text) {
   }
 }
 
-pub fn restore_sample() { replace_with(sample.workspace(), "The sample is back.") }
+pub action restore_sample() {
+  skip if running
 
-fn replace_with(workspace: Workspace, notice: Str) {
+  await offer(sample.workspace(), "Replace your work with the sample?", "The sample is back.")
+}
+
+// Another tab may have saved before the question, or while it was open.
+fn offer(workspace: Workspace, question: Str, notice: Str) {
   bench.catch_up()
+  if would_lose_work(workspace) {
+    detail = "Undo can bring back your outline and situations, but not after a reload."
+    if not await dialog.confirm(question, detail: detail, accept: "Replace", is_destructive: true) { return }
+    bench.catch_up()
+  }
+
+  replace_with(workspace, notice)
+}
+
+pub fn would_lose_work(next: Workspace) -> Bool {
+  bench.workspace.differs_from(sample.workspace()) and bench.workspace.differs_from(next)
+}
+
+pub fn replace_with(workspace: Workspace, notice: Str) {
   is_different = workspace != bench.workspace
   bench.commit(workspace)
   bench.forget_baseline()

@@ -119,11 +119,24 @@ test "nor can any other change, and the person is told that it wasn't made" {
   expect tab.is_visible("Another tab had changed this robot, so your last change wasn't made.")
 }
 
-test "Reset replaces that work too, and Undo brings it back" {
+test "Reset asks about that work too, and Undo brings it back" {
   tab = open_tab("/")
-  move_line(tab, "Deliver", "up")
+  if each(true, false) { move_line(tab, "Deliver", "up") }
   saved = save_unheard(tab)
   tab.click("Reset")
+  expect tab.stored(:local, "workspace") == saved
+  tab.click("Replace")
+  expect tab.is_visible("Ordinary shift")
+  tab.click("Undo")
+  expect tab.stored(:local, "workspace") == saved
+}
+
+test "Undo also brings back what another tab saved while Reset was asking" {
+  tab = open_tab("/")
+  move_line(tab, "Deliver", "up")
+  tab.click("Reset")
+  saved = save_unheard(tab)
+  tab.click("Replace")
   expect tab.is_visible("Ordinary shift")
   tab.click("Undo")
   expect tab.stored(:local, "workspace") == saved
@@ -166,5 +179,6 @@ test "no line is given the id of one that this page has had, however that one we
     expect not ids.has(added)
     ids.add(added)
     tab.click(way_out)
+    if way_out == "Reset" { tab.click("Replace") }
   }
 }
