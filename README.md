@@ -58,7 +58,7 @@ These hold at every second, for every outline and situation. They say nothing of
 - **The chosen action** (choosing.stet). An action is chosen just when the walk through the outline has it running. It's never one that a fallback reached past a child that hadn't failed.
 - **The robot** (robot.stet, harms.stet). Each condition reads just its own sensor, and an action fails or is done just for the reasons that are listed in robot.stet. The robot moves a tile at a time, never without a drive on record, with a flat battery or through a barrier, and gains charge only while it's charging. A leak takes an extra 1% a second whatever the robot is doing, as far as the battery's 0 to 100% allows. That its routes keep to the floor and arrive, and how fast its actions drain and fill the battery are only tested.
 - **The first change** (compare.stet, trial.stet). A decision names the action that was chosen, or none. At the second that's reported, the two replays' decisions are the ones that are reported, and they differ. They differ at no earlier second, and if no change is reported, they never do. Telling a start from a continuation, that equal decisions mean equal behavior, and the reason that's given are only tested.
-- **Reached lines and goals** (findings.stet, trial.stet). The lines that a replay is found to reach are just those that it tried, and the stretches that are found for a goal cover just the seconds in which it held control. Listing the actions that no situation reached, the reasons for those, and rapid switching are only tested.
+- **Reached lines and goals** (findings.stet, trial.stet). The lines that a replay is found to reach are just those that it tried, and the stretches that are found for a goal cover just the seconds in which it held control. An action on a record was tried. The actions that are listed as never reached are just those that no replay tried, and those that never get to work are just the tried ones on no record, so none is in two states or in none. That the lists go through every line of the outline, in its order, the reasons that are given, and rapid switching of both kinds are only tested.
 - **Edits** (situation.stet, outline.stet). Dragging one end of an event leaves the other as it was, even beyond the situation's end. A new line's id is none of the outline's, and none of the past ids that it's given. That the page gives it every id that it has had is only tested.
 - **Reset and Open** (app.stet). They replace the workspace only after a yes, or after finding that none of your work would be lost. That finding is only tested, and the proof rests on Stet's experimental model of a page.
 

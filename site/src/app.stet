@@ -41,7 +41,9 @@ view Page() {
       <Timeline/>
       <Details/>
     </main>
-    <aside class="report"><Verdict/> <Experiments/> <SituationList/> <UnreachedList/> <WorklessList/></aside>
+    <aside class="report">
+      <Verdict/> <Experiments/> <SituationList/> <UnreachedList/> <WorklessList/>
+    </aside>
     if commands.shows_help { <Help on.close={commands.show_help(false)}/> }
     <dialog.ConfirmDialog/>
     <toasts.ToastList/>

@@ -1,6 +1,8 @@
 // What's worth telling an engineer about a replay.
-import ./decide { Visit, moves_on }
-import ./outline { Outline, root_id }
+import ./choosing { has_right_of_way }
+import ./decide { Visit, follows_rules, moves_on }
+import ./outline { Node, Outline, root_id }
+import ./record { Choice }
 import ./replay { Frame, Replay }
 import ./standing { interrupted_lines }
 
@@ -140,6 +142,19 @@ pub fn reached_lines(played: Replay) -> Set<Int> {
 
 pub spec fn has_tried(visit: Visit, id: Int) -> Bool {
   visit.id == id or any child in visit.children { has_tried(child, id) }
+}
+
+pub proof fn choice_was_tried(node: Node, visit: Visit, choice: Choice) {
+  require follows_rules(node, visit)
+  claim if has_right_of_way(node, visit, choice) { has_tried(visit, choice.id) }
+
+  prove every i in 0..visit.children.size {
+    if has_right_of_way(node.children[i], visit.children[i], choice) {
+      has_tried(visit.children[i], choice.id)
+    }
+  } by {
+    choice_was_tried(node.children[i], visit.children[i], choice)
+  }
 }
 
 fn add_tried(edit ids: Set<Int>, visit: Visit) {

@@ -1,8 +1,8 @@
 // A trial is one situation replayed, with all that the page reports about it.
 import ./compare { Change, Side, decision, explain, first_change }
 import ./findings {
-  Flurry, InnerFlurry, Stretch, Tally, Unreached, covers_goals, cut_off_lines, flurries, has_tried, inner_flurries,
-  reached_lines, stretches, tally, unreached_actions,
+  Flurry, InnerFlurry, Stretch, Tally, Unreached, choice_was_tried, covers_goals, cut_off_lines,
+  flurries, has_tried, inner_flurries, reached_lines, stretches, tally, unreached_actions,
 }
 import ./outline { Line, Outline, root_id }
 import ./replay { Replay, replay }
@@ -26,7 +26,15 @@ pub fn Trial.new(outline: Outline, situation: Situation) -> Trial uses nothing {
     result.reached.has(id) == any frame in result.played.frames { has_tried(frame.visit, id) }
   }
 
+  claim every run in result.played.record.runs { result.reached.has(run.choice.id) }
+
   played = replay(outline.root(), situation)
+  prove every run in played.record.runs {
+    has_tried(played.frames[run.from].visit, run.choice.id)
+  } by {
+    choice_was_tried(played.root, played.frames[run.from].visit, run.choice)
+  }
+
   held = stretches(played.frames)
   Trial {
     outline,
@@ -43,8 +51,26 @@ pub fn Trial.has_rapid_switching(self) -> Bool {
   not @flurries.is_empty() or not @inner_flurries.is_empty()
 }
 
+spec fn is_action(outline: Outline, id: Int) -> Bool {
+  any line in outline.lines_from(root_id) { line.id == id and line.step is :act(_) }
+}
+
+spec fn is_reached(id: Int, trials: [Trial]) -> Bool {
+  any trial in trials { trial.reached.has(id) }
+}
+
+spec fn is_recorded(id: Int, trials: [Trial]) -> Bool {
+  any trial in trials {
+    any run in trial.played.record.runs { run.choice.id == id }
+  }
+}
+
 // Returns the actions that none of these trials of the outline has tried.
 pub fn never_reached(outline: Outline, trials: [Trial]) -> List<Unreached> {
+  claim every id: Int {
+    result.any(it => it.id == id) == (is_action(outline, id) and not is_reached(id, trials))
+  }
+
   reached = Set.of(trials.flat_map(trial => trial.reached.keys()))
   cut_off = Set.of(trials.flat_map(trial => cut_off_lines(outline, trial.played)))
   unreached_actions(outline, reached, cut_off)
@@ -53,9 +79,16 @@ pub fn never_reached(outline: Outline, trials: [Trial]) -> List<Unreached> {
 // Returns the actions that one of these trials has tried and none has on its record, in the
 // outline's order.
 pub fn never_working(outline: Outline, trials: [Trial]) -> List<Line> {
+  claim every id: Int {
+    result.any(it => it.id == id)
+      == (is_action(outline, id) and is_reached(id, trials) and not is_recorded(id, trials))
+  }
+
   recorded = Set.of(trials.flat_map(trial => trial.played.record.runs.map(run => run.choice.id)))
   outline.lines_from(root_id).filter(line => {
-    line.step is :act(_) and not recorded.has(line.id) and trials.any(trial => trial.reached.has(line.id))
+    line.step is :act(_)
+      and not recorded.has(line.id)
+      and trials.any(trial => trial.reached.has(line.id))
   })
 }
 

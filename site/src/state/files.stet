@@ -52,7 +52,10 @@ fn offer(workspace: Workspace, question: Str, notice: Str) {
   bench.catch_up()
   if would_lose_work(workspace) {
     detail = "Undo can bring back your outline and situations, but not after a reload."
-    if not await dialog.confirm(question, detail: detail, accept: "Replace", is_destructive: true) { return }
+    if not await dialog.confirm(question, detail: detail, accept: "Replace", is_destructive: true) {
+      return
+    }
+
     bench.catch_up()
   }
 
