@@ -15,6 +15,7 @@
 .goal-7 { --goal: light-dark(#80634d, #c7a58b); }
 
 h2 { margin: 0; font-size: 1.05rem; }
+dialog h2 { margin-bottom: 1rem; }
 
 .app {
   display: grid;

@@ -190,6 +190,9 @@ test "the largest workspace opens, and can be edited" {
   tab.click("Undo")
   go_to(tab, 239)
   expect text_of(tab, ".clock") == "3:59" and tab.is_disabled("Full at 100 lines")
+  tab.click("Reset")
+  tab.click("Replace")
+  expect goals(tab) == "Give way | Recharge | Deliver | Fetch"
 }
 
 test "no run of clicks and keys breaks the page" {

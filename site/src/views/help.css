@@ -1,5 +1,5 @@
 .help { width: min(40rem, 100vw - 2rem); }
-h2 { margin-bottom: 1rem; outline: none; }
+h2 { outline: none; }
 h2 + p { color: inherit; }
 
 .kinds { display: grid; grid-template-columns: auto 1fr; align-items: center; gap: 6px 16px; }

@@ -3,6 +3,7 @@ p { margin: 0; }
 
 button {
   display: grid;
+  justify-content: start;
   gap: 0;
   padding: 7px 12px;
   border: 1px dashed var(--input);
