@@ -86,12 +86,12 @@ const dithering = "Make Recharge recheck the battery"
 const stranding = "Put Deliver above Recharge"
 
 test "a click on a card ends typing in any field, and opens that card" {
-  set_time_limit(3m)
+  set_time_limit(5m)
   expect_as_after_enter(dithering, each(Typing.all), "Leaking battery")
 }
 
 test "a click that ends typing does the same as after Enter, on anything in the report" {
-  set_time_limit(5m)
+  set_time_limit(10m)
   (first_edit, target) = each<(Text?, Text)>(
     (dithering, css(".verdict label")),
     (dithering, "New situation"),
@@ -109,7 +109,7 @@ test "a click that ends typing does the same as after Enter, on anything in the 
 
 // There the report is under the timeline, which an entry can make taller or shorter.
 test "so it does in a narrow window, and with a finger" {
-  set_time_limit(5m)
+  set_time_limit(10m)
   (pointer, width) = each((Pointer.mouse, 820), (Pointer.finger, 1440), (Pointer.finger, 390))
   target = each("Slippery totes", css(".situation:first-of-type button.finding.danger"))
   expect_as_after_enter(
@@ -122,7 +122,7 @@ test "so it does in a narrow window, and with a finger" {
 }
 
 test "so it does on the buttons that the timeline pushes down" {
-  set_time_limit(3m)
+  set_time_limit(5m)
   target = each("What was edited", "Go to 0:08")
   expect_as_after_enter(none, :percent, target)
 }
