@@ -12,7 +12,7 @@ It's written in Stet, whose web pages are experimental. It has no server, and ha
 - **Script situations.** Add events on the timeline, such as a blocked aisle or a leaking battery, and drag their ends. "Set up" has the starting battery, place and length, and keeps what's typed however it's closed.
 - **Read the report.** It has each situation's first changed decision, rapid switching between goals and inside one, the actions never reached, and those that are tried but never get to work. Pin the earlier outline to compare several edits with it.
 
-A click that ends typing keeps the entry, and then does what it would have done after Enter. If the entry takes away what was pressed, the click does nothing. A note of switching counts as taken away if its spell no longer starts at that second.
+A click on a button, or anywhere in the report, that ends typing keeps the entry, and then does what it would have done after Enter. If the entry takes away what was pressed, the click does nothing. A note of switching counts as taken away if its spell no longer starts at that second.
 
 Your work is kept in the browser, and can be downloaded as a file and opened again. Undo and the earlier outline last until the page is reloaded, and Undo is cleared if another tab makes a change. A change that would overwrite another tab's is refused, unless the two are within a few milliseconds. If what's saved can't be read, the page says so, shows the sample, and offers the saved text as a file.
 
