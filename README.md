@@ -10,6 +10,8 @@ It's written in Stet, whose web pages are experimental. It has no server, and ha
 - **Arrange the outline.** Drag a line, or select it to move, edit or delete it. "Add line" has conditions, timed actions, sequences, fallbacks and retries.
 - **Play or scrub a situation.** The outline marks who holds control and what was interrupted, and the words under the floor say what the robot would try next.
 - **Script situations.** Add events on the timeline, such as a blocked aisle or a leaking battery, and drag their ends. "Set up" has the starting battery, place and length, and keeps what's typed however it's closed.
+- **Say what a situation expects.** The open card adds, edits and removes expectations, and every card gives their verdicts.
+- **Sweep it** over a range of starting batteries, or of one event's starts. Choose a value on the card's strip to see that variant.
 - **Read the report.** It has each situation's first changed decision, rapid switching between goals and inside one, the actions never reached, and those that are tried but never get to work. Pin the earlier outline to compare several edits with it.
 
 A click on a button, or anywhere in the report, that ends typing keeps the entry, and then does what it would have done after Enter. If the entry takes away what was pressed, the click does nothing. A note of switching counts as taken away if its spell no longer starts at that second.
@@ -32,7 +34,13 @@ The brief gives three.
 2. An interrupted action is stopped before another takes over its motor.
 3. A fallback tries a later child only when every earlier one has failed.
 
-It leaves these open, so they were decided here.
+Expectations and sweeps add three.
+
+4. An expectation is shown as broken just when the replay breaks it.
+5. Each value of a sweep gets the verdict that it would get if the situation were set up that way by hand. A result for an outline or script that has since changed is never shown as current.
+6. Expectations and sweeps never change a record of actions.
+
+The brief leaves these open, so they were decided here.
 
 - Time goes in whole seconds. The top lines are the **goals**, which form a fallback that starts from the top every second.
 - Any other branch carries on with the child that was running, unless it's set to **recheck**. So in a fallback that doesn't recheck, the earlier children failed since the fallback took control, and perhaps not in this second. A branch that's interrupted starts afresh.
@@ -46,6 +54,35 @@ It leaves these open, so they were decided here.
 - A **switch inside a goal** is a second at which the record has an action interrupted while its goal still holds control. Failures and retries aren't switches. Four in one goal, with at most fifteen seconds from first to last, are rapid too. They're counted apart from switches between goals, and spells that share a switch are one.
 - A **leak** takes an extra 1% a second, whatever the robot is doing.
 - An outline has up to 100 lines. There are up to 12 situations, each with up to 12 events and 20 to 240 seconds.
+
+### Expectations
+
+A situation has up to six. Work that was saved before there were any opens with none.
+
+| Expectation | It's broken at |
+|-|-|
+| Delivers at least N (1–20) | the last second, if the card counts fewer |
+| Battery stays above N% (0–99) | the first second that shows N% or less |
+| Never drives near a person | the first close call |
+| ACTION within N s of TROUBLE (0–60), for any action but a drive | the first missed deadline |
+
+- Each time the trouble begins, the action has to work in that second or one of the next N, on any line and with any length. Waiting for a motor isn't working. Events that overlap or touch begin once, and one with no length never begins.
+- An unanswered wait whose deadline is past the last second isn't judged. With nothing judged, the verdict is "Not tested", which isn't broken.
+- "Newly broken" and "Mended" compare with the earlier outline, pinned or not. Both outlines are judged by the present expectations.
+
+### Sweeps
+
+- A situation has at most one, over up to 101 consecutive values of its starting battery or of one event's start. A range is refused if it's backward or oversized, or goes beyond 100% or the situation's end.
+- The swept event keeps its length, cut off at the situation's end. If the situation is shortened later, the sweep keeps its range, and an event that starts past the end doesn't happen. Removing that event removes the sweep, and removing another doesn't disturb it.
+- A value breaks if any expectation is broken there. A sweep that breaks counts its situation, once, under "Expectations broken". The other counts and lists ignore sweeps.
+- Sweeps rerun after every edit, which doesn't wait for them. Until one is finished it says "Checking…", and isn't counted.
+- A **variant** is the situation at one value. It opens at its earliest broken second, or else 0:00. It isn't saved, and its script can't be edited. The stage and the outline show the variant, and the report goes on showing the saved situations.
+- A variant stays open through edits of the outline. Back leaves it, and so does choosing a situation, any change to the situations, or a change in another tab. "Keep as a situation" adds it, if there's room, with the expectations and no sweep.
+
+### After an edit of the outline
+
+- The page goes to the open situation's first change. If the edit, or its Undo or Redo, changed decisions only in other situations, it opens the first of those at its change, unless a variant is open. That goes by what this one edit changed, even while an older outline is pinned.
+- A report that's beside the floor shows both its headline and the open card. Of a card that's too tall, it shows the top.
 
 ## What's proved
 
