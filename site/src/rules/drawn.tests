@@ -1,6 +1,7 @@
 // Outlines and situations that are drawn from a seed. Generated values are mostly small, and these
 // go up to the limits: a hundred lines, twelve events and 240 seconds.
 import random { Rng }
+import ./expectation { Expectation, Response }
 import ./floor { Aisle, Place }
 import ./notation { chore, drive, fallback, sequence, when }
 import ./outline { Outline, max_lines, root_id }
@@ -20,6 +21,24 @@ pub fn drawn_situation(edit rng: Rng) -> Situation {
   }
 
   Situation { seconds, battery: rng.below(101), start: pick(edit rng, Place.all), events }
+}
+
+// There's one of each kind, and two more with a deadline.
+pub fn drawn_expectations(edit rng: Rng) -> List<Expectation> {
+  var drawn: List<Expectation> = [
+    :delivers(1 + rng.below(6)),
+    :battery_above(rng.below(30)),
+    :no_close_call,
+  ]
+  for longest in [3, 20, 60] {
+    drawn.push(:responds(Response {
+      chore: pick(edit rng, Chore.all),
+      seconds: rng.below(longest + 1),
+      trouble: pick(edit rng, Trouble.all),
+    }))
+  }
+
+  drawn
 }
 
 // Most outlines begin by recharging, or the robot would be flat long before the end. Each other

@@ -123,9 +123,7 @@ pub fn tally(frames: [Frame]) -> Tally {
     delivered: frames.last()?.world.robot.delivered else 0,
     lowest_battery: frames.map(frame => Int(frame.world.robot.battery)).min() else 0,
     flat_at: frames.find_where(frame => frame.world.robot.battery == 0).map(it => Int(it)),
-    close_calls: frames.count(
-      frame => frame.is_driving() and frame.world.troubles.has(:person_nearby)
-    ),
+    close_calls: frames.count(frame => frame.is_close_call()),
   }
 }
 

@@ -1,7 +1,8 @@
 // Compares replays with a second interpreter that's written in the usual way for behavior trees:
 // each line keeps its own state, which is wiped when the line ends or is passed over.
 import random
-import ./drawn { drawn_outline, drawn_situation }
+import ./drawn { drawn_expectations, drawn_outline, drawn_situation }
+import ./expectation { Expectation, Response, Verdict }
 import ./findings { InnerFlurry, Tally }
 import ./floor { Aisle, Place }
 import ./outline { Outline, root_id }
@@ -115,7 +116,7 @@ fn Model.live(edit self, second: Int) -> Int? {
 fn Model.goal(self) -> Int? { @outline.goals()[(try @states.get(root_id)).child].id }
 
 // What the model did in one second, for the report.
-data Sighting { goal: Int?, battery: Int, is_close_call: Bool }
+data Sighting { goal: Int?, battery: Int, is_close_call: Bool, work: Action? }
 
 fn expect_agreement(outline: Outline, situation: Situation) {
   trial = Trial(outline, situation)
@@ -129,7 +130,7 @@ fn expect_agreement(outline: Outline, situation: Situation) {
     working = model.live(second)
     is_close_call =
       model.job?.action is some(:drive(_, _)) and model.world.troubles.has(:person_nearby)
-    seen.push(Sighting { goal: model.goal(), battery, is_close_call })
+    seen.push(Sighting { goal: model.goal(), battery, is_close_call, work: model.job?.action })
 
     recorded = played.record.runs.filter(run => run.from <= second < run.until)
     expect recorded.map(run => run.choice.id) == if working is some(id) { [id] } else { [] }
@@ -143,6 +144,45 @@ fn expect_agreement(outline: Outline, situation: Situation) {
   expect model.log
     == played.record.runs.map(run => (run.choice.id, run.until - run.from, run.ending))
   expect_true_report(trial, model, seen)
+  expect trial.verdicts
+    == situation.expectations.map(it => model_verdict(it, situation, model.world.robot, seen))
+}
+
+fn model_verdict(
+  expected: Expectation,
+  script: Situation,
+  last: Robot,
+  seen: [Sighting],
+) -> Verdict {
+  seconds = List.filled_by(seen.size, second => Int(second))
+  breaches: List<Int> = match expected {
+    :delivers(totes) => if last.delivered >= totes { [] } else { [script.seconds - 1] }
+    :battery_above(percent) => seconds.filter(second => not (seen[second].battery > percent))
+    :no_close_call => seconds.filter(second => seen[second].is_close_call)
+    :responds(response) => return watch_deadlines(response, script.events, seen)
+  }
+
+  :broken(breaches.min() else return :met)
+}
+
+// Each beginning that's in the script sets an alarm, and the action turns them all off.
+fn watch_deadlines(response: Response, events: [Event], seen: [Sighting]) -> Verdict {
+  own = events.filter(it => it.trouble == response.trouble and it.from < it.until)
+  beginnings = own.map(it => it.from).filter(at => not own.any(it => it.from < at <= it.until))
+  var alarms = List<Int>(), has_answered = false
+  for second, sighting in seen {
+    if beginnings.any(at => at == second) { alarms.push(second + response.seconds) }
+    if sighting.work is some(:chore(chore, _))
+        and chore == response.chore
+        and not alarms.is_empty() {
+      has_answered = true
+      alarms.clear()
+    }
+
+    if alarms.has(second) { return :broken(second) }
+  }
+
+  if has_answered { :met } else { :not_tested }
 }
 
 fn expect_true_report(trial: Trial, model: Model, seen: [Sighting]) {
@@ -251,7 +291,7 @@ test "any outline in any situation agrees with the model" (edits: List<Edit>, sc
 
 test "outlines and situations of every size agree with the model" (seed: u32) {
   var rng = random.new(seed)
-  situation = drawn_situation(edit rng)
+  situation = Situation { ..drawn_situation(edit rng), expectations: drawn_expectations(edit rng) }
   expect_agreement(drawn_outline(edit rng), situation)
   expect_agreement(sample.workspace().outline, situation)
 }

@@ -136,3 +136,5 @@ pub fn Frame.goal(self) -> Int? {
 }
 
 pub fn Frame.is_driving(self) -> Bool { @is_working and @choice?.action is some(:drive(_, _)) }
+
+pub fn Frame.is_close_call(self) -> Bool { @is_driving() and @world.troubles.has(:person_nearby) }

@@ -1,4 +1,5 @@
 // The robot and the situations that the page starts with.
+import ./expectation { Response }
 import ./floor { Place }
 import ./notation { chore, drive, fallback, retry, sequence, when }
 import ./outline { Node, Outline, root_id }
@@ -41,11 +42,20 @@ fn situations() -> List<Situation> {
       name: "Blocked aisle, low battery",
       battery: 32,
       events: [event(:main_blocked, 10, 44), event(:person_nearby, 70, 74)],
+      expectations: [:battery_above(0)],
     },
-    Situation { name: "Ordinary shift", events: [event(:no_orders, 40, 55)] },
+    Situation {
+      name: "Ordinary shift",
+      events: [event(:no_orders, 40, 55)],
+      expectations: [:delivers(3)],
+    },
     Situation {
       name: "People on the floor",
       events: [event(:person_nearby, 15, 19), event(:person_nearby, 58, 64)],
+      expectations: [
+        :no_close_call,
+        :responds(Response { chore: :hold_still, seconds: 2, trouble: :person_nearby }),
+      ],
     },
     Situation { name: "Slippery totes", battery: 75, events: [event(:slippery_tote, 0, 30)] },
     Situation {

@@ -1,9 +1,11 @@
 // A situation is a script: how the robot starts, and what goes wrong when.
 import json { Json }
+import ./expectation { Expectation }
 import ./floor { Place }
 
 pub const max_seconds = 240
 pub const max_events = 12
+pub const max_expectations = 6
 pub const max_name_length = 40
 
 pub type Percent = Int where 0 <= it <= 100, "must be from 0 to 100"
@@ -30,7 +32,8 @@ pub data Situation {
   battery: Percent = 100,
   start: Place = :packing,
   events: List<Event> = [],
-} where events.size <= max_events
+  expectations: List<Expectation> = [],
+} where events.size <= max_events and expectations.size <= max_expectations
 
 pub Trouble is Json
 pub Event is Json

@@ -1,5 +1,6 @@
 // A trial is one situation replayed, with all that the page reports about it.
 import ./compare { Change, Side, decision, explain, first_change }
+import ./expectation { Verdict }
 import ./findings {
   Flurry, InnerFlurry, Stretch, Tally, Unreached, choice_was_tried, covers_goals, cut_off_lines,
   flurries, has_tried, inner_flurries, reached_lines, stretches, tally, unreached_actions,
@@ -16,6 +17,7 @@ pub data Trial {
   inner_flurries: List<InnerFlurry>,
   tally: Tally,
   reached: Set<Int>,
+  verdicts: List<Verdict>,
 }
 
 // All that the page reports comes from here, and depends on nothing but the arguments.
@@ -27,6 +29,7 @@ pub fn Trial.new(outline: Outline, situation: Situation) -> Trial uses nothing {
   }
 
   claim every run in result.played.record.runs { result.reached.has(run.choice.id) }
+  claim result.verdicts == situation.expectations.map(it => it.judge(result.played.frames))
 
   played = replay(outline.root(), situation)
   prove every run in played.record.runs {
@@ -43,6 +46,7 @@ pub fn Trial.new(outline: Outline, situation: Situation) -> Trial uses nothing {
     inner_flurries: inner_flurries(played),
     tally: tally(played.frames),
     reached: reached_lines(played),
+    verdicts: situation.expectations.map(it => it.judge(played.frames)),
     played,
   }
 }
