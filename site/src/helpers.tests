@@ -23,3 +23,16 @@ pub fn enter(tab: BrowserTab, field: Str, text: Str) {
   tab.type(field, text)
   tab.press("enter")
 }
+
+// The selector of a situation's card, counting from 1.
+pub fn card(number: Int) -> Text { ".situation:nth-of-type({number})" }
+
+// Returns each expectation inside this selector, with its verdict.
+pub fn verdicts(tab: BrowserTab, inside: Str) -> List<Text> {
+  labels = tab.texts(css("{inside} .expected"))
+  outcomes = tab.texts(css("{inside} .outcome"))
+  List.filled_by(labels.size, i => {
+    outcome = outcomes[i].replace("Newly broken", ", Newly broken").replace("Mended", ", Mended")
+    "{labels[i]}: {outcome.replace(" ,", ",")}"
+  })
+}

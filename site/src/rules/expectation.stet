@@ -31,6 +31,15 @@ pub fn Verdict.broken_at(self) -> Int? {
   if self is :broken(second) { second } else { none }
 }
 
+pub fn earliest_break(verdicts: [Verdict]) -> Int? {
+  claim if result is some(second) { verdicts.has(:broken(second)) }
+  claim every verdict in verdicts {
+    if verdict is :broken(second) { result is some(earliest) and earliest <= second }
+  }
+
+  verdicts.filter_map(verdict => verdict.broken_at()).min()
+}
+
 // The replay breaks the expectation at this second, though perhaps not for the first time.
 pub spec fn is_broken_at(expectation: Expectation, frames: [Frame], second: Int) -> Bool {
   frame = frames.get(second) else return false

@@ -1,6 +1,6 @@
 // A trial is one situation replayed, with all that the page reports about it.
 import ./compare { Change, Side, decision, explain, first_change }
-import ./expectation { Verdict }
+import ./expectation { Verdict, earliest_break }
 import ./findings {
   Flurry, InnerFlurry, Stretch, Tally, Unreached, choice_was_tried, covers_goals, cut_off_lines,
   flurries, has_tried, inner_flurries, reached_lines, stretches, tally, unreached_actions,
@@ -50,6 +50,8 @@ pub fn Trial.new(outline: Outline, situation: Situation) -> Trial uses nothing {
     played,
   }
 }
+
+pub fn Trial.broken_at(self) -> Int? { earliest_break(@verdicts) }
 
 pub fn Trial.has_rapid_switching(self) -> Bool {
   not @flurries.is_empty() or not @inner_flurries.is_empty()

@@ -43,8 +43,14 @@ pub view Verdict() {
 
 view Problems() {
   live dithering = bench.trials.count(trial => trial.has_rapid_switching())
+  live broken = bench.trials.count(trial => trial.broken_at() is not none)
 
   <ul class="problems">
+    if @broken > 0 {
+      <li class="badge danger">
+        "Expectations broken in {@broken.with_noun("situation", "situations")}"
+      </li>
+    }
     if not bench.unreached.is_empty() {
       <li class="badge">"{bench.unreached.size.with_noun("action", "actions")} never reached"</li>
     }

@@ -62,7 +62,8 @@ test "it also leaves two actions that are tried but never get to work" {
   tab = open_tab("/")
   expect not tab.is_visible("Tried, but never gets to work")
   tab.click("Charge before reaching the dock")
-  expect text_of(tab, ".problems li") == "2 actions never reached"
+  expect text_of(tab, ".problems li")
+    == "Expectations broken in 1 situation | 2 actions never reached"
   expect text_of(tab, ".unreached + .workless h2") == "Tried, but never gets to work"
   expect text_of(tab, ".workless button") == "Charge for 20 s | Drive to the shelf by back aisle"
   tab.click(css(".workless button", text: "Drive to the shelf by back aisle"))

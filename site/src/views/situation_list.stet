@@ -8,6 +8,7 @@ import ../state/bench
 import ../state/playback
 import ../state/scripting
 import ./comparison { FirstChange }
+import ./expectations { ExpectationList }
 import ./situation_settings { open_settings }
 
 pub view SituationList() {
@@ -56,6 +57,12 @@ view Card(index: Int, trial: Trial) {
         on.show={playback.show(index, change.second)}
       />
     }
+    <ExpectationList
+      expectations={@situation.expectations}
+      verdicts={trial.verdicts}
+      earlier={bench.baseline_trials.get(index)?.verdicts else []}
+      on.show={playback.show(index, value)}
+    />
     for flurry in trial.flurries key flurry.from {
       <button class="plain finding warning" on.click={playback.show(index, flurry.from)}>
         {describe_flurry(trial.outline, flurry)}
