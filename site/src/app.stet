@@ -5,8 +5,10 @@ import widgets/tooltips
 import ./state/bench
 import ./state/commands
 import ./state/files
+import ./state/scripting
 import ./views/comparison { Verdict }
 import ./views/details { Details }
+import ./views/expectation_form { ExpectationForm }
 import ./views/experiments { Experiments }
 import ./views/floor_map { FloorMap }
 import ./views/help { Help }
@@ -45,6 +47,7 @@ view Page() {
       <Verdict/> <Experiments/> <SituationList/> <UnreachedList/> <WorklessList/>
     </aside>
     if commands.shows_help { <Help on.close={commands.show_help(false)}/> }
+    if scripting.form is some(:expectation(index)) { <ExpectationForm index={index}/> }
     <dialog.ConfirmDialog/>
     <toasts.ToastList/>
     <tooltips.Tooltips/>

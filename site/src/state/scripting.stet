@@ -1,5 +1,6 @@
 // What a person does to the situations.
-import ../rules/situation { Event, Situation, Trouble, max_events }
+import ../rules/expectation { Expectation }
+import ../rules/situation { Event, Situation, Trouble, max_events, max_expectations }
 import ../rules/workspace { Workspace, max_situations }
 import ./bench
 import ./playback
@@ -9,6 +10,23 @@ const usual_event_seconds = 15
 pub live can_add_situation = bench.situations.size < max_situations
 pub live can_remove_situation = bench.situations.size > 1
 pub live can_add_event = bench.situation.events.size < max_events
+pub live can_add_expectation = bench.situation.expectations.size < max_expectations
+
+pub type Form = expectation(index: Int)
+
+// The dialog that's open, which is about the open situation.
+pub var form: Form? = none
+
+// Another tab can change the situation under a form.
+task close_stale_form {
+  restart on bench.situation
+
+  close_form()
+}
+
+pub fn open_form(form: Form) { @form = form }
+
+pub fn close_form() { @form = none }
 
 pub fn add_situation(situation: Situation) {
   if not @can_add_situation { return }
@@ -50,4 +68,18 @@ pub fn remove_event(index: Int) {
   var events = bench.situation.events
   _ = events.remove(index)
   set_situation(Situation { ..bench.situation, events })
+}
+
+// An `index` just past the last expectation adds one.
+pub fn set_expectation(index: Int, expected: Expectation) {
+  var expectations = bench.situation.expectations
+  if index < expectations.size { expectations[index] = expected } else { expectations.push(expected) }
+  set_situation(Situation { ..bench.situation, expectations })
+  close_form()
+}
+
+pub fn remove_expectation(index: Int) {
+  var expectations = bench.situation.expectations
+  _ = expectations.remove(index)
+  set_situation(Situation { ..bench.situation, expectations })
 }

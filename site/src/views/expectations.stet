@@ -2,12 +2,14 @@
 import icons { Icon }
 import ../rules/expectation { Expectation, Verdict }
 import ../rules/wording { clock }
+import ../state/scripting
 
 // `earlier` has the earlier outline's verdicts, and is empty if there's no such outline.
 pub view ExpectationList(
   expectations: [Expectation],
   verdicts: [Verdict],
   earlier: [Verdict],
+  can_edit: Bool = false,
   on.show: Int,
 ) {
   if expectations.is_empty() { return }
@@ -15,11 +17,31 @@ pub view ExpectationList(
   <ul class="expectations" aria-label="Expectations">
     for index, expected in expectations key index {
       <li>
-        <span class="expected">{expected.label()}</span>
-        <Outcome verdict={verdicts[index]} earlier={earlier.get(index)} on.show={on.show(value)}/>
+        <div class="judged">
+          <span class="expected">{expected.label()}</span>
+          <Outcome verdict={verdicts[index]} earlier={earlier.get(index)} on.show={on.show(value)}/>
+        </div>
+        if can_edit {
+          <EditButtons
+            name={expected.label()}
+            on.edit={scripting.open_form(:expectation(index))}
+            on.remove={scripting.remove_expectation(index)}
+          />
+        }
       </li>
     }
   </ul>
+}
+
+pub view EditButtons(name: Str, on.edit, on.remove) {
+  <span class="edit-buttons">
+    <button class="ghost icon small" aria-label="Edit {name}" on.click={on.edit()}>
+      <Icon name={icons.pencil}/>
+    </button>
+    <button class="ghost icon small" aria-label="Remove {name}" on.click={on.remove()}>
+      <Icon name={icons.x}/>
+    </button>
+  </span>
 }
 
 view Outcome(verdict: Verdict, earlier: Verdict?, on.show: Int) {

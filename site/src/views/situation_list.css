@@ -38,3 +38,6 @@ button.finding:hover { filter: brightness(0.96); text-decoration: underline; }
 
 .strip { display: block; width: 100%; height: 6px; border-radius: 3px; background: var(--secondary); }
 .strip rect { fill: var(--goal); }
+
+.add-buttons { display: flex; flex-wrap: wrap; margin: 0 -8px -4px; }
+.add-buttons button { position: relative; }

@@ -61,6 +61,7 @@ view Card(index: Int, trial: Trial) {
       expectations={@situation.expectations}
       verdicts={trial.verdicts}
       earlier={bench.baseline_trials.get(index)?.verdicts else []}
+      can_edit={index == bench.situation_index}
       on.show={playback.show(index, value)}
     />
     for flurry in trial.flurries key flurry.from {
@@ -81,7 +82,21 @@ view Card(index: Int, trial: Trial) {
     if trial.tally.close_calls > 0 {
       <p class="finding danger">"Drives near a person for {trial.tally.close_calls} s"</p>
     }
+    if index == bench.situation_index { <AddButtons/> }
   </article>
+}
+
+view AddButtons() {
+  <div class="add-buttons">
+    <button
+      class="ghost small"
+      aria-label="Add expectation"
+      disabled={not scripting.can_add_expectation}
+      on.click={scripting.open_form(:expectation(bench.situation.expectations.size))}
+    >
+      <Icon name={icons.plus}/> "Expectation"
+    </button>
+  </div>
 }
 
 view Was(now: Int, before: Int?, unit: Str = "") {
