@@ -2,6 +2,7 @@
 import json { Json }
 import ./expectation { Expectation }
 import ./floor { Place }
+import ./sweep { Sweep }
 
 pub const max_seconds = 240
 pub const max_events = 12
@@ -33,7 +34,11 @@ pub data Situation {
   start: Place = :packing,
   events: List<Event> = [],
   expectations: List<Expectation> = [],
-} where events.size <= max_events and expectations.size <= max_expectations
+  sweep: Sweep? = none,
+}
+  where events.size <= max_events
+    and expectations.size <= max_expectations
+    and not (sweep?.subject is some(:event(index)) and index >= events.size)
 
 pub Trouble is Json
 pub Event is Json

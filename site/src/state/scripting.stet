@@ -1,6 +1,7 @@
 // What a person does to the situations.
 import ../rules/expectation { Expectation }
 import ../rules/situation { Event, Situation, Trouble, max_events, max_expectations }
+import ../rules/sweep { without_event }
 import ../rules/workspace { Workspace, max_situations }
 import ./bench
 import ./playback
@@ -64,11 +65,7 @@ pub fn drag_event(index: Int, from: Int, until: Int) {
   )
 }
 
-pub fn remove_event(index: Int) {
-  var events = bench.situation.events
-  _ = events.remove(index)
-  set_situation(Situation { ..bench.situation, events })
-}
+pub fn remove_event(index: Int) { set_situation(without_event(bench.situation, index)) }
 
 // An `index` just past the last expectation adds one.
 pub fn set_expectation(index: Int, expected: Expectation) {
