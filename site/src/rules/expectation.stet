@@ -41,7 +41,7 @@ pub fn earliest_break(verdicts: [Verdict]) -> Int? {
 }
 
 // The replay breaks the expectation at this second, though perhaps not for the first time.
-pub spec fn is_broken_at(expectation: Expectation, frames: [Frame], second: Int) -> Bool {
+spec fn is_broken_at(expectation: Expectation, frames: [Frame], second: Int) -> Bool {
   frame = frames.get(second) else return false
   match expectation {
     :delivers(totes) => second == frames.size - 1 and frame.world.robot.delivered < totes
@@ -80,7 +80,7 @@ spec fn is_judged(response: Response, frames: [Frame], start: Int) -> Bool {
     and (is_answered(response, frames, start) or start + response.seconds < frames.size)
 }
 
-pub spec fn is_true_verdict(verdict: Verdict, expectation: Expectation, frames: [Frame]) -> Bool {
+spec fn is_true_verdict(verdict: Verdict, expectation: Expectation, frames: [Frame]) -> Bool {
   (if verdict is :broken(second) { is_broken_at(expectation, frames, second) })
     and (every second in 0..(verdict.broken_at() else frames.size) {
       not is_broken_at(expectation, frames, second)
@@ -88,7 +88,29 @@ pub spec fn is_true_verdict(verdict: Verdict, expectation: Expectation, frames: 
     and (verdict != :not_tested) == is_tested(expectation, frames)
 }
 
-pub fn Expectation.judge(self, frames: [Frame]) -> Verdict {
+pub spec fn are_true_verdicts(
+  verdicts: [Verdict],
+  expectations: [Expectation],
+  frames: [Frame],
+) -> Bool {
+  verdicts.size == expectations.size
+    and every i, expected in expectations { is_true_verdict(verdicts[i], expected, frames) }
+}
+
+pub spec fn breaks_any(expectations: [Expectation], frames: [Frame]) -> Bool {
+  any expected in expectations {
+    any second in 0..frames.size { is_broken_at(expected, frames, second) }
+  }
+}
+
+pub fn judge_all(expectations: [Expectation], frames: [Frame]) -> List<Verdict> {
+  claim are_true_verdicts(result, expectations, frames)
+  claim (earliest_break(result) is not none) == breaks_any(expectations, frames)
+
+  expectations.map(expected => expected.judge(frames))
+}
+
+fn Expectation.judge(self, frames: [Frame]) -> Verdict {
   claim is_true_verdict(result, self, frames)
 
   breach: Int? = match self {

@@ -3,8 +3,9 @@
 import ./choosing { runs_only }
 import ./decide { Now, Visit, follows_rules, is_fair_try }
 import ./outline { Node }
-import ./replay { Frame, Replay }
+import ./replay { Frame, Replay, replay }
 import ./robot { is_barred }
+import ./situation { Situation }
 import ./steps { Action }
 
 // The action was working, and lost control at this second without having ended by itself.
@@ -140,4 +141,10 @@ proof fn fair_try_fails_for_real(
       }
     }
   }
+}
+
+// Saying what's expected, or sweeping, can't make the robot act differently.
+pub proof fn watching_changes_nothing(root: Node, situation: Situation) {
+  unwatched = Situation { ..situation, expectations: [], sweep: none }
+  claim identical(replay(root, situation), replay(root, unwatched))
 }

@@ -1,6 +1,6 @@
 // A trial is one situation replayed, with all that the page reports about it.
 import ./compare { Change, Side, decision, explain, first_change }
-import ./expectation { Verdict, earliest_break }
+import ./expectation { Verdict, are_true_verdicts, breaks_any, earliest_break, judge_all }
 import ./findings {
   Flurry, InnerFlurry, Stretch, Tally, Unreached, choice_was_tried, covers_goals, cut_off_lines,
   flurries, has_tried, inner_flurries, reached_lines, stretches, tally, unreached_actions,
@@ -29,7 +29,8 @@ pub fn Trial.new(outline: Outline, situation: Situation) -> Trial uses nothing {
   }
 
   claim every run in result.played.record.runs { result.reached.has(run.choice.id) }
-  claim result.verdicts == situation.expectations.map(it => it.judge(result.played.frames))
+  claim are_true_verdicts(result.verdicts, situation.expectations, result.played.frames)
+  claim (result.broken_at() is not none) == breaks_any(situation.expectations, result.played.frames)
 
   played = replay(outline.root(), situation)
   prove every run in played.record.runs {
@@ -46,7 +47,7 @@ pub fn Trial.new(outline: Outline, situation: Situation) -> Trial uses nothing {
     inner_flurries: inner_flurries(played),
     tally: tally(played.frames),
     reached: reached_lines(played),
-    verdicts: situation.expectations.map(it => it.judge(played.frames)),
+    verdicts: judge_all(situation.expectations, played.frames),
     played,
   }
 }

@@ -6,12 +6,39 @@ import ./replay { Frame, Replay }
 import ./robot { charge_per_second }
 import ./standing { Standing, interrupted_lines, walk_after }
 import ./steps { Action, Flow }
+import ./sweep { Subject }
 
 pub fn clock(second: Int) -> Text { "{second / 60}:{(second % 60).zero_pad(2)}" }
 
 expect clock(7) == "0:07" and clock(125) == "2:05"
 
 pub fn span(from: Int, until: Int) -> Text { "{clock(from)}–{clock(until)}" }
+
+pub fn describe_value(subject: Subject, value: Int) -> Text {
+  if subject == :battery { "{value}%" } else { clock(value) }
+}
+
+pub fn describe_range(subject: Subject, from: Int, to: Int) -> Text {
+  if from == to { return describe_value(subject, from) }
+  if subject == :battery { "{from}–{to}%" } else { span(from, to) }
+}
+
+// The values are in order. Neighbors are joined into a range.
+pub fn describe_values(subject: Subject, values: [Int]) -> Text {
+  var ranges = List<(Int, Int)>()
+  for value in values {
+    if ranges.last() is some((from, to)) and to + 1 == value {
+      ranges[ranges.size - 1] = (from, value)
+    } else {
+      ranges.push((value, value))
+    }
+  }
+
+  ranges.map(((from, to)) => describe_range(subject, from, to)).join(", ")
+}
+
+expect describe_values(:battery, [0, 2, 3, 100]) == "0%, 2–3%, 100%"
+expect describe_values(:event(0), [21, 59, 60, 61]) == "0:21, 0:59–1:01"
 
 // A word or two that fit on a bar of the timeline.
 pub fn short_label(action: Action) -> Text {

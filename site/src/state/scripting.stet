@@ -70,7 +70,12 @@ pub fn remove_event(index: Int) { set_situation(without_event(bench.situation, i
 // An `index` just past the last expectation adds one.
 pub fn set_expectation(index: Int, expected: Expectation) {
   var expectations = bench.situation.expectations
-  if index < expectations.size { expectations[index] = expected } else { expectations.push(expected) }
+  if index < expectations.size {
+    expectations[index] = expected
+  } else {
+    expectations.push(expected)
+  }
+
   set_situation(Situation { ..bench.situation, expectations })
   close_form()
 }

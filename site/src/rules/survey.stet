@@ -1,0 +1,96 @@
+// A survey finds the values of one sweep at which one outline breaks an expectation.
+import ./expectation { breaks_any, earliest_break, judge_all }
+import ./outline { Outline }
+import ./replay { replay }
+import ./situation { Situation }
+import ./sweep { variant }
+
+// All that a survey's answer depends on.
+pub data Question { situation: Situation, outline: Outline }
+
+// The values below `next` have been tried.
+pub type Survey { pub readonly question: Question, next: Int, breaking: List<Int> }
+  claim every value: Int {
+    @breaking.has(value) == (value < @next and breaks(@question, value))
+  }
+  claim every i in 1..@breaking.size { @breaking[i - 1] < @breaking[i] }
+
+// A trial of a situation that's set up for the value is broken on just the same terms.
+spec fn breaks(question: Question, value: Int) -> Bool {
+  variant(question.situation, value) is some(by_hand)
+    and breaks_any(by_hand.expectations, replay(question.outline.root(), by_hand).frames)
+}
+
+pub fn Survey.new(question: Question) -> Survey {
+  Survey { question, next: question.situation.sweep?.from else 0, breaking: [] }
+}
+
+pub fn Survey.is_finished(self) -> Bool {
+  sweep = @question.situation.sweep else return true
+  @next > sweep.to
+}
+
+pub fn Survey.try_next_value(edit self) {
+  situation = variant(@question.situation, @next) else return
+  frames = replay(@question.outline.root(), situation).frames
+  if earliest_break(judge_all(situation.expectations, frames)) is not none { @breaking.push(@next) }
+
+  @next += 1
+}
+
+pub fn finished_survey(question: Question) -> Survey uses nothing {
+  var survey = Survey(question)
+  while not survey.is_finished() { survey.try_next_value() }
+  survey
+}
+
+// Returns the values that break, if one of these surveys has answered this very question.
+fn answer(surveys: [Survey], question: Question) -> List<Int>? {
+  claim if result is some(values) {
+    every value: Int { values.has(value) == breaks(question, value) }
+  }
+
+  surveys.first_where(it => it.question == question and it.is_finished())?.breaking
+}
+
+// `newly` has the values that break now, and didn't with the earlier outline.
+pub data Findings { breaking: List<Int>, newly: List<Int> }
+
+pub type Progress = no_sweep | needs_expectation | checking(Question) | done(Findings)
+
+// Says where a situation's sweep stands, whatever the surveys are of. If it's still checking, this
+// says which survey it needs next.
+pub fn progress(
+  surveys: [Survey],
+  situation: Situation,
+  outline: Outline,
+  earlier: Outline?,
+) -> Progress {
+  claim (result == :no_sweep) == (situation.sweep is none)
+  claim (result == :needs_expectation)
+    == (situation.sweep is not none and situation.expectations.is_empty())
+  claim if result is :checking(question) {
+    not surveys.any(it => it.question == question and it.is_finished())
+  }
+
+  claim if result is :done(found) {
+    every value: Int {
+      breaks_now = breaks(Question { situation, outline }, value)
+      held_before = earlier is some(was) and not breaks(Question { situation, outline: was }, value)
+      found.breaking.has(value) == breaks_now
+        and found.newly.has(value) == (breaks_now and held_before)
+    }
+  }
+
+  if situation.sweep is none { return :no_sweep }
+  if situation.expectations.is_empty() { return :needs_expectation }
+  now = Question { situation, outline }
+  breaking = answer(surveys, now) else return :checking(now)
+  if earlier is some(was) and not breaking.is_empty() {
+    before = Question { situation, outline: was }
+    broke = answer(surveys, before) else return :checking(before)
+    return :done(Findings { breaking, newly: breaking.filter(value => not broke.has(value)) })
+  }
+
+  :done(Findings { breaking, newly: [] })
+}
