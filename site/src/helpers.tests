@@ -1,4 +1,9 @@
-import test_tabs { BrowserTab, css }
+import json
+import test_tabs { BrowserTab, becomes_true, css, open_tab }
+import ./rules/sample
+import ./rules/situation { Second }
+import ./rules/sweep { Subject, Sweep }
+import ./rules/workspace { Workspace }
 
 pub fn go_to(tab: BrowserTab, second: Int) { tab.type("Time", "{second}") }
 
@@ -35,4 +40,26 @@ pub fn verdicts(tab: BrowserTab, inside: Str) -> List<Text> {
     outcome = outcomes[i].replace("Newly broken", ", Newly broken").replace("Mended", ", Mended")
     "{labels[i]}: {outcome.replace(" ,", ",")}"
   })
+}
+
+pub fn set_threshold(tab: BrowserTab, from: Int, to: Int) {
+  tab.click(line("Battery below {from}%?"))
+  enter(tab, "Percent", "{to}")
+}
+
+pub fn open_with(workspace: Workspace) -> BrowserTab {
+  tab = open_tab("/")
+  tab.store(:local, "workspace", json.encode(workspace))
+  tab
+}
+
+// The sample, with a sweep in one of its situations.
+pub fn with_sweep(index: Int, subject: Subject, from: Second, to: Second) -> Workspace {
+  var workspace = sample.workspace()
+  workspace.situations[index].sweep = Sweep { subject, from, to }
+  workspace
+}
+
+pub fn finish_sweeps(tab: BrowserTab) {
+  expect becomes_true(10s, () => not tab.has_text(css(".report"), "Checking…"))
 }

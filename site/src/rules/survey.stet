@@ -58,6 +58,8 @@ pub data Findings { breaking: List<Int>, newly: List<Int> }
 
 pub type Progress = no_sweep | needs_expectation | checking(Question) | done(Findings)
 
+pub fn Progress.breaks(self) -> Bool { self is :done(found) and not found.breaking.is_empty() }
+
 // Says where a situation's sweep stands, whatever the surveys are of. If it's still checking, this
 // says which survey it needs next.
 pub fn progress(

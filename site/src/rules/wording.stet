@@ -4,6 +4,7 @@ import ./outline { Outline }
 import ./record { Run }
 import ./replay { Frame, Replay }
 import ./robot { charge_per_second }
+import ./situation { Situation }
 import ./standing { Standing, interrupted_lines, walk_after }
 import ./steps { Action, Flow }
 import ./sweep { Subject }
@@ -13,6 +14,12 @@ pub fn clock(second: Int) -> Text { "{second / 60}:{(second % 60).zero_pad(2)}" 
 expect clock(7) == "0:07" and clock(125) == "2:05"
 
 pub fn span(from: Int, until: Int) -> Text { "{clock(from)}–{clock(until)}" }
+
+pub fn describe_subject(situation: Situation, subject: Subject) -> Text {
+  :event(index) = subject else return "Starting battery"
+  event = situation.events[index]
+  "Start of {event.trouble.label} ({span(event.from, event.until)})"
+}
 
 pub fn describe_value(subject: Subject, value: Int) -> Text {
   if subject == :battery { "{value}%" } else { clock(value) }

@@ -18,7 +18,7 @@ const tap_delay = 500ms
 
 pub type Entry = line(id: Int, step: Step) | situation(Situation)
 
-var is_pressed = false
+pub var is_pressed = false
 var held: Entry? = none
 
 pub fn enter(entry: Entry) {

@@ -3,6 +3,7 @@ import ../rules/compare { Change }
 import ../rules/outline { root_id }
 import ../rules/wording { clock }
 import ../state/bench
+import ../state/sweeps
 
 pub view Verdict() {
   live changed = bench.changes.count(change => change is not none)
@@ -41,9 +42,13 @@ pub view Verdict() {
   </section>
 }
 
+fn is_broken(index: Int) -> Bool {
+  bench.trials[index].broken_at() is not none or sweeps.standings[index].breaks()
+}
+
 view Problems() {
   live dithering = bench.trials.count(trial => trial.has_rapid_switching())
-  live broken = bench.trials.count(trial => trial.broken_at() is not none)
+  live broken = List.filled_by(bench.trials.size, i => is_broken(i)).count(it => it)
 
   <ul class="problems">
     if @broken > 0 {
@@ -51,6 +56,7 @@ view Problems() {
         "Expectations broken in {@broken.with_noun("situation", "situations")}"
       </li>
     }
+    if sweeps.is_checking { <li class="badge">"Checking…"</li> }
     if not bench.unreached.is_empty() {
       <li class="badge">"{bench.unreached.size.with_noun("action", "actions")} never reached"</li>
     }

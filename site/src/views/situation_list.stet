@@ -10,6 +10,7 @@ import ../state/scripting
 import ./comparison { FirstChange }
 import ./expectations { ExpectationList }
 import ./situation_settings { open_settings }
+import ./sweep_strip { SweepStrip }
 
 pub view SituationList() {
   <section class="situations" aria-label="Situations">
@@ -82,6 +83,7 @@ view Card(index: Int, trial: Trial) {
     if trial.tally.close_calls > 0 {
       <p class="finding danger">"Drives near a person for {trial.tally.close_calls} s"</p>
     }
+    if @situation.sweep is some(sweep) { <SweepStrip index={index} sweep={sweep}/> }
     if index == bench.situation_index { <AddButtons/> }
   </article>
 }

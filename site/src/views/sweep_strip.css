@@ -1,0 +1,10 @@
+.sweep { display: grid; gap: 3px; padding-top: 5px; border-top: 1px solid var(--border); font-size: 0.9em; }
+p { margin: 0; }
+.newly { color: var(--primary-text); font-weight: 600; }
+
+.values { position: relative; display: flex; align-items: end; height: 22px; }
+
+/* A value that breaks is taller as well as red. */
+.value { --fill: var(--input); flex: 1; height: 100%; background: linear-gradient(transparent 45%, var(--fill) 0); }
+.done .value { --fill: color-mix(in oklab, var(--success) 45%, var(--card)); }
+.done .value.breaks { background: var(--destructive); }

@@ -1,0 +1,78 @@
+import test_tabs { BrowserTab, css, open_tab, wait }
+import ../helpers {
+  card, finish_sweeps, line, open_with, set_threshold, text_of, verdicts, with_sweep,
+}
+import ../rules/sample
+
+with test_tabs
+
+fn findings(tab: BrowserTab) -> Text {
+  finish_sweeps(tab)
+  text_of(tab, ".summary, .newly")
+}
+
+test "a sweep says where it breaks, and is run again after each edit" {
+  tab = open_with(with_sweep(0, :battery, 20, 50))
+  expect findings(tab) == "Breaks at 13 of 31: 26–31%, 35–41%"
+  expect text_of(tab, ".swept") == "Starting battery, 20–50%"
+  expect (tab.count(css(".value")), tab.count(css(".value.breaks"))) == (31, 13)
+  expect tab.count(css(".value.breaks:nth-child(7)")) == 1
+  expect verdicts(tab, card(1)) == ["Battery stays above 0%: Met"]
+  expect text_of(tab, ".problems li")
+    == "Expectations broken in 1 situation | 1 action never reached"
+
+  set_threshold(tab, 20, 25)
+  expect findings(tab) == "Breaks at 2 of 31: 45–46% | Newly breaking: 45–46%"
+  set_threshold(tab, 25, 30)
+  expect findings(tab) == "Holds at all 31" and tab.count(css(".value.breaks")) == 0
+}
+
+test "an unfinished sweep says so, and shows nothing of its last result" {
+  tab = open_with(with_sweep(0, :battery, 20, 50))
+  finish_sweeps(tab)
+  if each(true, false) {
+    set_threshold(tab, 20, 25)
+  } else {
+    tab.click("Remove Main aisle blocked")
+  }
+
+  expect text_of(tab, ".summary, .newly") == "Checking…" and tab.count(css(".value.breaks")) == 0
+  expect tab.texts(css(".problems li")).has("Checking…")
+    and tab.count(css(".problems .danger")) == 0
+}
+
+test "values are newly breaking against the pinned outline, if there is one" {
+  is_pinned = each(false, true)
+  tab = open_with(with_sweep(0, :battery, 20, 50))
+  set_threshold(tab, 20, 25)
+  if is_pinned { tab.click("Pin the earlier outline") }
+  set_threshold(tab, 25, 20)
+  expect findings(tab)
+    == "Breaks at 13 of 31: 26–31%, 35–41%"
+      + if is_pinned { "" } else { " | Newly breaking: 26–31%, 35–41%" }
+}
+
+test "a situation that's broken and whose sweep breaks counts once" {
+  tab = open_with(with_sweep(0, :battery, 20, 50))
+  tab.click("Put Deliver above Recharge")
+  finish_sweeps(tab)
+  expect tab.is_visible("Broken at 0:33") and tab.count(css(".summary.danger")) == 1
+  expect text_of(tab, ".problems li") == "Expectations broken in 1 situation"
+}
+
+test "a sweep with no expectation says that it needs one" {
+  tab = open_with(with_sweep(3, :battery, 0, 100))
+  expect text_of(tab, ".summary") == "The sweep needs an expectation."
+  expect text_of(tab, ".problems li") == "1 action never reached"
+}
+
+test "a result doesn't move the report during a press" {
+  tab = open_with(with_sweep(0, :battery, 20, 50))
+  set_threshold(tab, 20, 25)
+  tab.hover("Ordinary shift")
+  tab.pointer_down()
+  wait(1s)
+  expect text_of(tab, ".summary") == "Checking…"
+  tab.pointer_up()
+  expect text_of(tab, ".stage h2") == "Ordinary shift" and findings(tab).starts_with("Breaks at 2 ")
+}
