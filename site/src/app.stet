@@ -16,6 +16,7 @@ import ./views/narration { Narration }
 import ./views/outline_pane { OutlinePane }
 import ./views/situation_list { SituationList }
 import ./views/situation_settings { SituationSettings }
+import ./views/sweep_form { SweepForm }
 import ./views/timeline { Timeline }
 import ./views/toolbar { Toolbar }
 import ./views/transport { Transport }
@@ -47,7 +48,11 @@ view Page() {
       <Verdict/> <Experiments/> <SituationList/> <UnreachedList/> <WorklessList/>
     </aside>
     if commands.shows_help { <Help on.close={commands.show_help(false)}/> }
-    if scripting.form is some(:expectation(index)) { <ExpectationForm index={index}/> }
+    match scripting.form {
+      none => {}
+      some(:expectation(index)) => <ExpectationForm index={index}/>
+      some(:sweep) => <SweepForm/>
+    }
     <dialog.ConfirmDialog/>
     <toasts.ToastList/>
     <tooltips.Tooltips/>

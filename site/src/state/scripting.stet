@@ -1,7 +1,7 @@
 // What a person does to the situations.
 import ../rules/expectation { Expectation }
 import ../rules/situation { Event, Situation, Trouble, max_events, max_expectations }
-import ../rules/sweep { without_event }
+import ../rules/sweep { Sweep, without_event }
 import ../rules/workspace { Workspace, max_situations }
 import ./bench
 import ./playback
@@ -13,7 +13,7 @@ pub live can_remove_situation = bench.situations.size > 1
 pub live can_add_event = bench.situation.events.size < max_events
 pub live can_add_expectation = bench.situation.expectations.size < max_expectations
 
-pub type Form = expectation(index: Int)
+pub type Form = expectation(index: Int) | sweep
 
 // The dialog that's open, which is about the open situation.
 pub var form: Form? = none
@@ -84,4 +84,9 @@ pub fn remove_expectation(index: Int) {
   var expectations = bench.situation.expectations
   _ = expectations.remove(index)
   set_situation(Situation { ..bench.situation, expectations })
+}
+
+pub fn set_sweep(sweep: Sweep?) {
+  set_situation(Situation { ..bench.situation, sweep })
+  close_form()
 }

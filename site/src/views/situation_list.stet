@@ -98,6 +98,11 @@ view AddButtons() {
     >
       <Icon name={icons.plus}/> "Expectation"
     </button>
+    if bench.situation.sweep is none {
+      <button class="ghost small" aria-label="Add sweep" on.click={scripting.open_form(:sweep)}>
+        <Icon name={icons.plus}/> "Sweep"
+      </button>
+    }
   </div>
 }
 

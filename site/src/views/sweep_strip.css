@@ -1,4 +1,5 @@
 .sweep { display: grid; gap: 3px; padding-top: 5px; border-top: 1px solid var(--border); font-size: 0.9em; }
+header { display: flex; align-items: center; justify-content: space-between; }
 p { margin: 0; }
 .newly { color: var(--primary-text); font-weight: 600; }
 

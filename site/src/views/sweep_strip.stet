@@ -1,17 +1,23 @@
 // A situation's sweep, on its card.
-import ../rules/situation { Situation }
-import ../rules/survey { Findings, Progress }
+import ../rules/survey { Findings }
 import ../rules/sweep { Sweep }
 import ../rules/wording { describe_range, describe_subject, describe_value, describe_values }
 import ../state/bench
+import ../state/scripting
 import ../state/sweeps
+import ./expectations { EditButtons }
 
 pub view SweepStrip(index: Int, sweep: Sweep) {
   live standing = sweeps.standings[index]
   live subject = describe_subject(bench.situations[index], sweep.subject)
 
   <div class="sweep">
-    <p class="swept">"{@subject}, {describe_range(sweep.subject, sweep.from, sweep.to)}"</p>
+    <header>
+      <p class="swept">"{@subject}, {describe_range(sweep.subject, sweep.from, sweep.to)}"</p>
+      if index == bench.situation_index {
+        <EditButtons name="sweep" on.edit={scripting.open_form(:sweep)} on.remove={scripting.set_sweep(none)}/>
+      }
+    </header>
     <div class="values" class.done={@standing is :done(_)}>
       for value in sweep.from..=sweep.to {
         <span
