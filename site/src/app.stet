@@ -21,6 +21,7 @@ import ./views/timeline { Timeline }
 import ./views/toolbar { Toolbar }
 import ./views/transport { Transport }
 import ./views/unreached { UnreachedList, WorklessList }
+import ./views/variant { VariantPanel }
 
 // Reset and Open never replace a person's own work without their saying so.
 claim before files.replace_with(workspace, _) {
@@ -37,7 +38,10 @@ view Page() {
     <OutlinePane/>
     <main class="stage">
       <header id="stage-title">
-        <h2>{bench.situation.title()}</h2> <SituationSettings/> <Transport/>
+        <h2>{bench.situation.title()}</h2>
+        if bench.variant is none { <SituationSettings/> }
+        <Transport/>
+        <VariantPanel/>
       </header>
       <FloorMap/>
       <Narration/>

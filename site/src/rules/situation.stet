@@ -70,6 +70,13 @@ pub fn Situation.duplicate(self) -> Situation {
   Situation { ..self, name: Name.of("Copy of {@title()}") else @name }
 }
 
+// The value is what tells a variant from its situation, so a long name makes room for it.
+pub fn Situation.renamed_for(self, value: Str) -> Situation {
+  ending = " at {value}"
+  name = Name.of(@title() + ending) else (@title().first_bytes(max_name_length - ending.size) + ending)
+  Situation { ..self, name }
+}
+
 pub fn Situation.troubles_at(self, second: Int) -> List<Trouble> {
   claim every trouble: Trouble {
     result.has(trouble) == any event in @events {

@@ -33,6 +33,12 @@ pub fn describe_subject(situation: Situation, subject: Subject) -> Text {
   "Start of {event.trouble.label} ({span(event.from, event.until)})"
 }
 
+pub fn describe_variant(varied: Situation, subject: Subject) -> Text {
+  :event(index) = subject else return "starting battery {varied.battery}%"
+  event = varied.events[index]
+  "{event.trouble.label} at {span(event.from, event.until)}"
+}
+
 pub fn describe_value(subject: Subject, value: Int) -> Text {
   if subject == :battery { "{value}%" } else { clock(value) }
 }

@@ -4,6 +4,7 @@ import extra/undo
 import widgets/toasts
 import ../rules/outline { Outline }
 import ../rules/sample
+import ../rules/sweep
 import ../rules/trial { Trial, never_reached, never_working }
 import ../rules/workspace { Workspace }
 
@@ -12,6 +13,9 @@ pub const storage_key = "workspace"
 live saved = storage.slot(storage_key, sample.workspace(), on.outside_change: forget_the_past())
 var history = undo.History<Workspace>.new(max_steps: 200)
 var chosen = 0
+
+// The value of the open situation's sweep whose variant is showing.
+pub var chosen_value: Int? = none
 var last_gesture: Text? = none
 
 // The outline as it was before its last change, and one that the person chose to keep instead.
@@ -43,9 +47,19 @@ pub live changes =
 
 pub live situation_index = min(@chosen, @situations.size - 1)
 pub live situation = @situations[@situation_index]
-pub live trial = @trials[@situation_index]
-pub live baseline_trial = @baseline_trials.get(@situation_index)
-pub live change = @changes[@situation_index]
+pub live variant = sweep.variant(@situation, try @chosen_value)
+
+// These are what the stage shows: the variant if one is open, and otherwise the open situation.
+pub live shown = @variant else @situation
+pub live trial = if @variant is none { @trials[@situation_index] } else { Trial(@outline, @shown) }
+
+pub live baseline_trial = if @variant is some(varied) and @baseline is some(earlier) {
+  Trial(earlier, varied)
+} else {
+  @baseline_trials.get(@situation_index)
+}
+
+pub live change = @trial.change_from(try @baseline_trial)
 
 pub live can_undo = @history.can_undo()
 pub live can_redo = @history.can_redo()
@@ -56,7 +70,10 @@ live goal_ids =
 
 pub fn hue(goal: Int?) -> Int? { try @goal_ids.find(try goal) % 8 }
 
-pub fn choose_situation(index: Int) { @chosen = index }
+pub fn choose_situation(index: Int, value: Int? = none) {
+  @chosen = index
+  @chosen_value = value
+}
 
 pub fn set_pinned(is_pinned: Bool) {
   @pinned = if is_pinned { @baseline } else { none }
@@ -111,6 +128,7 @@ fn adopt(next: Workspace) {
 
   // A situation that changes is opened, so that Undo never does something out of sight.
   @chosen = next.first_changed_situation(@workspace) else @situation_index
+  if next.situations != @situations { @chosen_value = none }
   @saved.set(next)
 }
 
@@ -119,4 +137,5 @@ fn forget_the_past() {
   @history.clear()
   end_gesture()
   @previous = none
+  @chosen_value = none
 }

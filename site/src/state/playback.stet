@@ -33,6 +33,12 @@ pub fn show(situation_index: Int, second: Int) {
   Window.scroll_into_view("stage-title")
 }
 
+pub fn show_variant(situation_index: Int, value: Int) {
+  bench.choose_situation(situation_index, value: value)
+  go_to(bench.trial.broken_at() else 0)
+  Window.scroll_into_view("stage-title")
+}
+
 pub fn play_or_pause() {
   if not @is_playing and @second == @last_second { @cursor = 0 }
   @is_playing = not @is_playing

@@ -2,6 +2,7 @@
 import ../rules/expectation { Expectation }
 import ../rules/situation { Event, Situation, Trouble, max_events, max_expectations }
 import ../rules/sweep { Sweep, without_event }
+import ../rules/wording { describe_value }
 import ../rules/workspace { Workspace, max_situations }
 import ./bench
 import ./playback
@@ -33,6 +34,12 @@ pub fn add_situation(situation: Situation) {
   if not @can_add_situation { return }
   bench.commit(Workspace { ..bench.workspace, situations: bench.situations + [situation] })
   playback.go_to(0)
+}
+
+pub fn keep_variant() {
+  subject = bench.situation.sweep?.subject else return
+  value = bench.chosen_value else return
+  add_situation(bench.shown.renamed_for(describe_value(subject, value)))
 }
 
 pub fn remove_situation() {

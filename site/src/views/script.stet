@@ -12,22 +12,26 @@ import ./lanes { percent }
 pub view Script() {
   <div class="heading">
     <h3>"Script"</h3>
-    <menus.Menu class="ghost small" aria-label="Add event" disabled={not scripting.can_add_event}>
-      view label() {
-        <Icon name={icons.plus}/> <span>"Add" <span class="wide-only">" event"</span></span>
-      }
-      <small class="menu-note">"From {clock(playback.second)}"</small>
-      for trouble in Trouble.all {
-        <menus.MenuItem aria-label={trouble.label} on.click={scripting.add_event(trouble)}>
-          <span class="choice">{trouble.label} <small>{trouble.effect}</small></span>
-        </menus.MenuItem>
-      }
-    </menus.Menu>
+    if bench.variant is none { <AddMenu/> }
   </div>
-  for index, event in bench.situation.events key index {
+  for index, event in bench.shown.events key index {
     <EventRow index={index} scripted={event}/>
   }
-  if bench.situation.events.is_empty() { <p class="calm">"Nothing goes wrong yet."</p> }
+  if bench.shown.events.is_empty() { <p class="calm">"Nothing goes wrong yet."</p> }
+}
+
+view AddMenu() {
+  <menus.Menu class="ghost small" aria-label="Add event" disabled={not scripting.can_add_event}>
+    view label() {
+      <Icon name={icons.plus}/> <span>"Add" <span class="wide-only">" event"</span></span>
+    }
+    <small class="menu-note">"From {clock(playback.second)}"</small>
+    for trouble in Trouble.all {
+      <menus.MenuItem aria-label={trouble.label} on.click={scripting.add_event(trouble)}>
+        <span class="choice">{trouble.label} <small>{trouble.effect}</small></span>
+      </menus.MenuItem>
+    }
+  </menus.Menu>
 }
 
 view EventRow(index: Int, scripted: Event) {
@@ -47,25 +51,29 @@ view EventRow(index: Int, scripted: Event) {
   <div class="event">
     <span class="event-label">
       <span>{@name}</span>
-      <button
-        class="ghost icon small"
-        aria-label="Remove {@name}"
-        on.click={scripting.remove_event(index)}
-      >
-        <Icon name={icons.x}/>
-      </button>
+      if bench.variant is none {
+        <button
+          class="ghost icon small"
+          aria-label="Remove {@name}"
+          on.click={scripting.remove_event(index)}
+        >
+          <Icon name={icons.x}/>
+        </button>
+      }
     </span>
     <Band range={@visible} times={span(scripted.from, scripted.until)}/>
-    <range_slider.Slider
-      aria-label={@name}
-      low_label="{@name} from"
-      high_label="{@name} until"
-      max={@seconds}
-      value={edit @range}
-      class="span"
-      on.input={scripting.drag_event(index, @range.low, @range.high)}
-      on.change={bench.end_gesture()}
-    />
+    if bench.variant is none {
+      <range_slider.Slider
+        aria-label={@name}
+        low_label="{@name} from"
+        high_label="{@name} until"
+        max={@seconds}
+        value={edit @range}
+        class="span"
+        on.input={scripting.drag_event(index, @range.low, @range.high)}
+        on.change={bench.end_gesture()}
+      />
+    }
   </div>
 }
 

@@ -1,6 +1,6 @@
 // A card for each situation, with how it turned out.
 import icons { Icon }
-import ../rules/findings { Stretch }
+import ../rules/findings { Stretch, Tally }
 import ../rules/situation { Situation }
 import ../rules/trial { Trial }
 import ../rules/wording { clock, describe_flurry, describe_inner_flurry }
@@ -34,7 +34,6 @@ pub view SituationList() {
 
 view Card(index: Int, trial: Trial) {
   live situation = bench.situations[index]
-  live before = bench.baseline_trials.get(index)?.tally
 
   <article class="situation" class.open={index == bench.situation_index}>
     <button
@@ -45,12 +44,7 @@ view Card(index: Int, trial: Trial) {
       {@situation.title()}
     </button>
     <Strip held={trial.held} seconds={@situation.seconds}/>
-    <p class="tally">
-      "{trial.tally.delivered} delivered"
-      <Was now={trial.tally.delivered} before={@before?.delivered}/>
-      " · lowest battery {trial.tally.lowest_battery}%"
-      <Was now={trial.tally.lowest_battery} before={@before?.lowest_battery} unit="%"/>
-    </p>
+    <TallyLine now={trial.tally} before={bench.baseline_trials.get(index)?.tally}/>
     if bench.changes[index] is some(change) {
       <FirstChange
         change={change}
@@ -104,6 +98,15 @@ view AddButtons() {
       </button>
     }
   </div>
+}
+
+pub view TallyLine(now: Tally, before: Tally?) {
+  <p class="tally">
+    "{now.delivered} delivered"
+    <Was now={now.delivered} before={before?.delivered}/>
+    " · lowest battery {now.lowest_battery}%"
+    <Was now={now.lowest_battery} before={before?.lowest_battery} unit="%"/>
+  </p>
 }
 
 view Was(now: Int, before: Int?, unit: Str = "") {

@@ -6,6 +6,24 @@ p { margin: 0; }
 .values { position: relative; display: flex; align-items: end; height: 22px; }
 
 /* A value that breaks is taller as well as red. */
-.value { --fill: var(--input); flex: 1; height: 100%; background: linear-gradient(transparent 45%, var(--fill) 0); }
+.value {
+  --fill: var(--input);
+  flex: 1;
+  width: 0;
+  min-width: 0;
+  height: 100%;
+  margin: 0;
+  border: 0;
+  border-radius: 0;
+  background: linear-gradient(transparent 45%, var(--fill) 0);
+  box-shadow: none;
+  cursor: pointer;
+  transition: none;
+}
+
+.value::before, .value::after { content: none; }
+.value:is(:hover, :checked, :focus-visible) { z-index: 1; }
+.value:is(:hover, :checked) { box-shadow: 0 0 0 2px var(--foreground); }
+
 .done .value { --fill: color-mix(in oklab, var(--success) 45%, var(--card)); }
 .done .value.breaks { background: var(--destructive); }

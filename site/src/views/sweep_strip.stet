@@ -3,6 +3,7 @@ import ../rules/survey { Findings }
 import ../rules/sweep { Sweep }
 import ../rules/wording { describe_range, describe_subject, describe_value, describe_values }
 import ../state/bench
+import ../state/playback
 import ../state/scripting
 import ../state/sweeps
 import ./expectations { EditButtons }
@@ -10,6 +11,7 @@ import ./expectations { EditButtons }
 pub view SweepStrip(index: Int, sweep: Sweep) {
   live standing = sweeps.standings[index]
   live subject = describe_subject(bench.situations[index], sweep.subject)
+  live chosen = if index == bench.situation_index { bench.chosen_value } else { none }
 
   <div class="sweep">
     <header>
@@ -18,13 +20,21 @@ pub view SweepStrip(index: Int, sweep: Sweep) {
         <EditButtons name="sweep" on.edit={scripting.open_form(:sweep)} on.remove={scripting.set_sweep(none)}/>
       }
     </header>
-    <div class="values" class.done={@standing is :done(_)}>
-      for value in sweep.from..=sweep.to {
-        <span
+    <div class="values" role="radiogroup" aria-label={@subject} class.done={@standing is :done(_)}>
+      for number in sweep.from..=sweep.to {
+        breaks: Bool? = if @standing is :done(found) { found.breaking.has(number) } else { none }
+        label = describe_value(sweep.subject, number) + ending(breaks)
+        <input
+          type="radio"
+          name="sweep-{index}"
+          value="{number}"
           class="value"
-          class.breaks={@standing is :done(found) and found.breaking.has(value)}
-          data-tip={describe_value(sweep.subject, value)}
-        ></span>
+          class.breaks={breaks == true}
+          aria-label={label}
+          data-tip={label}
+          checked={@chosen == number}
+          on.click={playback.show_variant(index, number)}
+        />
       }
     </div>
     match @standing {
@@ -34,6 +44,12 @@ pub view SweepStrip(index: Int, sweep: Sweep) {
       :done(found) => <Summary sweep={sweep} found={found}/>
     }
   </div>
+}
+
+table ending(breaks: Bool?) -> Str {
+  none => ""
+  some(true) => ", breaks"
+  some(false) => ", holds"
 }
 
 view Summary(sweep: Sweep, found: Findings) {

@@ -1,0 +1,123 @@
+import json
+import test_tabs { BrowserTab, css, open_tab }
+import ../helpers {
+  card, finish_sweeps, move_line, open_with, set_threshold, text_of, verdicts, with_sweep,
+}
+import ../rules/workspace { Workspace }
+
+with test_tabs
+
+const battery_sweep = with_sweep(0, :battery, 20, 50)
+
+fn value(number: Int) -> Text { css(".value[value='{number}']") }
+
+fn open_variant(workspace: Workspace, number: Int) -> BrowserTab {
+  tab = open_with(workspace)
+  finish_sweeps(tab)
+  tab.click(value(number))
+  tab
+}
+
+test "a variant opens at its earliest broken second, and saves nothing" {
+  tab = open_variant(battery_sweep, 35)
+  expect text_of(tab, ".variant h3") == "Variant: starting battery 35%"
+  expect text_of(tab, ".clock") == "0:36" and tab.texts(css(".readings li"))[0] == "Battery 0%"
+  expect verdicts(tab, ".variant") == ["Battery stays above 0%: Broken at 0:36"]
+  expect text_of(tab, ".variant .tally") == "1 delivered · lowest battery 0%"
+  expect verdicts(tab, card(1)) == ["Battery stays above 0%: Met"]
+  expect tab.stored(:local, "workspace") == json.encode(battery_sweep) and tab.is_disabled("Undo")
+
+  tab.click(value(42))
+  expect text_of(tab, ".clock") == "0:00" and tab.texts(css(".readings li"))[0] == "Battery 42%"
+}
+
+test "it shows what the situation would if it were set up by hand, with its own first change" {
+  var by_hand = battery_sweep
+  by_hand.situations[0].battery = 34
+  (tab, other) = (open_variant(battery_sweep, 34), open_tab("/", browser: "other"))
+  other.store(:local, "workspace", json.encode(by_hand))
+  for it in [tab, other] { it.click("Put Deliver above Recharge") }
+  expect text_of(tab, ".clock") == "0:15"
+  for selector in [".readings", ".narration", ".lane", ".change-badge", "tbody td"] {
+    expect text_of(tab, selector) == text_of(other, selector)
+  }
+
+  for part in [".first-change", ".tally", ".judged"] {
+    expect text_of(tab, ".variant {part}") == text_of(other, "{card(1)} {part}")
+  }
+}
+
+test "Keep as a situation adds it with its expectations and no sweep, as one step" {
+  tab = open_variant(battery_sweep, 35)
+  tab.click("Keep as a situation")
+  expect text_of(tab, ".stage h2") == "Blocked aisle, low battery at 35%"
+  expect tab.texts(css(".readings li"))[0] == "Battery 35%" and tab.count(css(".variant")) == 0
+  expect verdicts(tab, card(6)) == ["Battery stays above 0%: Broken at 0:36"]
+  expect tab.count(css("{card(6)} .sweep")) == 0
+  tab.click("Undo")
+  expect tab.stored(:local, "workspace") == json.encode(battery_sweep) and tab.is_disabled("Undo")
+}
+
+test "it's kept under the longest name too, but not as a thirteenth situation" {
+  var workspace = battery_sweep
+  workspace.situations[0].name = "x".repeat(40)
+  workspace.situations += List.filled(6, battery_sweep.situations[1])
+  tab = open_variant(workspace, 35)
+  tab.click("Keep as a situation")
+  expect text_of(tab, ".stage h2") == "{"x".repeat(33)} at 35%"
+  tab.click(value(36))
+  expect tab.is_disabled("Keep as a situation")
+}
+
+test "an event's variant has that event moved, in a script that can't be edited" {
+  tab = open_variant(with_sweep(2, :event(1), 0, 89), 21)
+  expect text_of(tab, ".variant h3") == "Variant: Person nearby at 0:21–0:27"
+  expect text_of(tab, ".times") == "0:15–0:19 | 0:21–0:27" and text_of(tab, ".clock") == "0:23"
+  expect verdicts(tab, ".variant")[1] == "Hold still within 2 s of Person nearby: Broken at 0:23"
+  controls = css(".event :is(button, input), [aria-label='Add event'], #situation-settings")
+  expect tab.count(controls) == 0
+
+  tab.click("Back")
+  expect text_of(tab, ".times") == "0:15–0:19 | 0:58–1:04" and tab.count(controls) == 8
+}
+
+test "it stays open while the outline is edited, and that's undone" {
+  tab = open_variant(battery_sweep, 35)
+  set_threshold(tab, 20, 30)
+  expect verdicts(tab, ".variant") == ["Battery stays above 0%: Met, Mended"]
+  tab.click("Undo")
+  expect verdicts(tab, ".variant") == ["Battery stays above 0%: Broken at 0:36, Newly broken"]
+}
+
+test "it's left by Back, by choosing a situation, and by a change to the situations" {
+  set_time_limit(3m)
+  tab = open_with(battery_sweep)
+  for way_out in ["Back", "Blocked aisle, low battery", "Ordinary shift", "Remove sweep"] {
+    tab.click(value(35))
+    expect tab.is_checked(value(35)) and tab.count(css(".variant")) == 1
+    tab.click(way_out)
+    expect tab.count(css(".variant, .value:checked")) == 0
+  }
+
+  tab.click("Undo")
+  expect tab.count(css(".variant")) == 0
+  tab.click(value(35))
+  tab.store(:local, "workspace", json.encode(with_sweep(0, :event(0), 20, 50)))
+  expect tab.count(css(".variant")) == 0
+}
+
+test "a value is chosen by the keys, or from its neighbor" {
+  tab = open_with(battery_sweep)
+  finish_sweeps(tab)
+  tab.press_in("Remove sweep", "tab")
+  tab.press("space")
+  expect text_of(tab, ".variant h3") == "Variant: starting battery 20%"
+  expect tab.is_disabled("Previous value")
+  for _ in 0..6 { tab.press("right") }
+  expect text_of(tab, ".variant h3") == "Variant: starting battery 26%"
+  expect tab.is_focused(value(26)) and tab.name_of(value(26)) == "26%, breaks"
+  tab.click("Previous value")
+  expect tab.is_checked(value(25)) and tab.name_of(value(25)) == "25%, holds"
+  tab.click("Next value")
+  expect tab.is_checked(value(26))
+}
