@@ -8,7 +8,7 @@ fn summary(tab: BrowserTab) -> Text {
   text_of(tab, ".swept, .summary")
 }
 
-const battery_sweep = "Starting battery, 20–50% | Breaks at 13 of 31: 26–31%, 35–41%"
+const battery_sweep = "Sweep 20–50%: Starting battery | Breaks at 13 of 31: 26–31%, 35–41%"
 
 test "a sweep is added, changed and removed, each as one step, and the record stays as it was" {
   tab = open_tab("/")
@@ -21,7 +21,7 @@ test "a sweep is added, changed and removed, each as one step, and the record st
 
   tab.click("Edit sweep")
   enter(tab, "To, in percent", "26")
-  expect summary(tab) == "Starting battery, 20–26% | Breaks at 1 of 7: 26%"
+  expect summary(tab) == "Sweep 20–26%: Starting battery | Breaks at 1 of 7: 26%"
   tab.click("Remove sweep")
   expect summary(tab) == "" and tab.is_visible("Add sweep")
   for _ in 0..2 { tab.click("Undo") }
@@ -37,7 +37,7 @@ test "an event's sweep stays with it when another is removed, and goes and comes
   tab.type("Vary", "Start of Person nearby (0:58–1:04)")
   expect (tab.value("From, as a time"), tab.value("To, as a time")) == ("0:00", "1:29")
   tab.click("Save")
-  swept = "Start of Person nearby (0:58–1:04), 0:00–1:29"
+  swept = "Sweep 0:00–1:29: Start of Person nearby (0:58–1:04)"
   expect summary(tab) == "{swept} | Breaks at 1 of 90: 0:21"
 
   tab.click(css(".event:has(+ .event) button"))
@@ -67,7 +67,7 @@ test "a range that's backward, oversized or unreadable is refused, with the reas
   enter(tab, "To, in percent", "101")
   expect text_of(tab, "dialog .alert") == "Keep within 0–100%."
   tab.press("escape")
-  expect tab.is_disabled("Undo") and text_of(tab, ".swept").ends_with("0:10–0:20")
+  expect tab.is_disabled("Undo") and text_of(tab, ".swept").starts_with("Sweep 0:10–0:20")
 }
 
 test "expectations and a sweep are duplicated and downloaded" {

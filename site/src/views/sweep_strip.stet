@@ -15,9 +15,15 @@ pub view SweepStrip(index: Int, sweep: Sweep) {
 
   <div class="sweep">
     <header>
-      <p class="swept">"{@subject}, {describe_range(sweep.subject, sweep.from, sweep.to)}"</p>
+      <p class="swept">
+        <strong>"Sweep {describe_range(sweep.subject, sweep.from, sweep.to)}: "</strong> {@subject}
+      </p>
       if index == bench.situation_index {
-        <EditButtons name="sweep" on.edit={scripting.open_form(:sweep)} on.remove={scripting.set_sweep(none)}/>
+        <EditButtons
+          name="sweep"
+          on.edit={scripting.open_form(:sweep)}
+          on.remove={scripting.set_sweep(none)}
+        />
       }
     </header>
     <div class="values" role="radiogroup" aria-label={@subject} class.done={@standing is :done(_)}>
@@ -47,8 +53,8 @@ pub view SweepStrip(index: Int, sweep: Sweep) {
 }
 
 table ending(breaks: Bool?) -> Str {
-  none => ""
-  some(true) => ", breaks"
+  none        => ""
+  some(true)  => ", breaks"
   some(false) => ", holds"
 }
 

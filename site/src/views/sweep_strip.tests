@@ -14,7 +14,7 @@ fn findings(tab: BrowserTab) -> Text {
 test "a sweep says where it breaks, and is run again after each edit" {
   tab = open_with(with_sweep(0, :battery, 20, 50))
   expect findings(tab) == "Breaks at 13 of 31: 26–31%, 35–41%"
-  expect text_of(tab, ".swept") == "Starting battery, 20–50%"
+  expect text_of(tab, ".swept") == "Sweep 20–50%: Starting battery"
   expect (tab.count(css(".value")), tab.count(css(".value.breaks"))) == (31, 13)
   expect tab.count(css(".value.breaks:nth-child(7)")) == 1
   expect verdicts(tab, card(1)) == ["Battery stays above 0%: Met"]
