@@ -73,7 +73,8 @@ pub fn Situation.duplicate(self) -> Situation {
 // The value is what tells a variant from its situation, so a long name makes room for it.
 pub fn Situation.renamed_for(self, value: Str) -> Situation {
   ending = " at {value}"
-  name = Name.of(@title() + ending) else (@title().first_bytes(max_name_length - ending.size) + ending)
+  name =
+    Name.of(@title() + ending) else (@title().first_bytes(max_name_length - ending.size) + ending)
   Situation { ..self, name }
 }
 

@@ -3,6 +3,7 @@ import extra/tree_view/movable
 import extra/viewers/trees
 import ../rules/outline { Line, Outline, parent_key, root_id }
 import ../rules/steps { Step }
+import ../rules/trial { Trial }
 import ../rules/workspace { Workspace }
 import ./bench
 import ./playback
@@ -66,7 +67,25 @@ pub fn undo() { pinpointing(() => bench.undo()) }
 pub fn redo() { pinpointing(() => bench.redo()) }
 
 fn pinpointing(make_change: fn()) {
-  before = copy bench.outline
+  (before, trials) = (copy bench.workspace, copy bench.trials)
   make_change()
-  if bench.outline != before and bench.change is some(change) { playback.go_to(change.second) }
+  if bench.outline == before.outline { return }
+  if bench.variant is none and bench.situations == before.situations {
+    open_changed_situation(trials)
+  }
+
+  if bench.change is some(change) { playback.go_to(change.second) }
+}
+
+// This goes by the trials from just before the edit, since the report may be about a pinned
+// outline.
+fn open_changed_situation(earlier: [Trial]) {
+  open = bench.situation_index
+  if bench.trial.change_from(earlier[open]) is not none { return }
+  for index, trial in bench.trials {
+    change = trial.change_from(earlier[index]) else continue
+    bench.choose_situation(index)
+    playback.go_to(change.second)
+    return
+  }
 }

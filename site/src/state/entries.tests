@@ -99,7 +99,7 @@ test "a click that ends typing does the same as after Enter, on anything in the 
     (dithering, css(".situation:last-child .first-change")),
     (dithering, css(".finding.warning", showing: "in 1:05")),
     (dithering, css(".unreached button", showing: "Drive to packing by back aisle")),
-    (stranding, css(".open button.finding.danger")),
+    (stranding, css(".situation:first-of-type button.finding.danger")),
     ("Charge before reaching the dock", css(".workless button", text: "Charge for 20 s")),
     (none, css(".experiments button", text: stranding)),
   )
@@ -162,4 +162,24 @@ test "a click that ends the typing of a number that's refused still does what it
   tab.type("Percent", "400")
   tab.click(css(".unreached button"))
   expect tab.value("Aisle") == "back" and tab.is_disabled("Undo")
+}
+
+// This entry changes nothing in the ordinary shift, so it opens another situation.
+test "a press on an event doesn't reach another situation's, when the entry opens that one" {
+  tab = open_tab("/")
+  tab.click("Ordinary shift")
+  start_typing(tab, :percent)
+  if each(true, false) {
+    press_and_let_go(tab, :mouse, "Remove No orders")
+  } else {
+    slider = css(".span[aria-label='No orders']")
+    box = tab.bounding_box(slider)
+    tab.point_at(slider, 5.0 + 40.0 * (box.width - 20.0) / 90.0, 12.0)
+    tab.pointer_down()
+    tab.point_at(css(".stage h2"), 5.0, 5.0)
+    tab.pointer_up()
+  }
+
+  expect text_of(tab, ".stage h2") == "Blocked aisle, low battery"
+  expect text_of(tab, ".times") == "0:10–0:44 | 1:10–1:14"
 }

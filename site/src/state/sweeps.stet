@@ -11,7 +11,8 @@ var surveys = List<Survey>()
 pub live standings =
   bench.situations.map(situation => progress(@surveys, situation, bench.outline, bench.baseline))
 
-live questions = @standings.filter_map(it => if it is :checking(question) { question } else { none })
+live questions =
+  @standings.filter_map(it => if it is :checking(question) { question } else { none })
 
 pub live is_checking = not @questions.is_empty()
 

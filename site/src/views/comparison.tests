@@ -1,6 +1,8 @@
 import json
 import test_tabs { BrowserTab, css, open_tab, role }
-import ../helpers { bars, go_to, goals, line, move_line, text_of }
+import ../helpers {
+  bars, enter, go_to, goals, line, move_line, open_with, set_threshold, text_of, with_sweep,
+}
 import ../rules/sample
 import ../rules/workspace { Workspace }
 
@@ -41,12 +43,55 @@ test "the outline, the timeline and the floor all show how it went before" {
 
 test "a change in another situation is a click away" {
   tab = open_tab("/")
-  tab.click("Ordinary shift")
   move_line(tab, "Deliver", "up")
-  expect text_of(tab, ".clock") == "0:00"
   tab.click(css(".situation:last-child .first-change"))
   expect text_of(tab, ".stage h2") == "Leaking battery" and text_of(tab, ".clock") == "0:21"
   expect text_of(tab, ".reason") == "“Deliver” succeeds first. “Recharge” is no longer tried."
+}
+
+fn place(tab: BrowserTab) -> Text { text_of(tab, ".stage h2, .clock") }
+
+test "an edit or its Undo that changes only other situations opens the first of them" {
+  tab = open_tab("/")
+  tab.click("Ordinary shift")
+  set_threshold(tab, 20, 22)
+  expect place(tab) == "Blocked aisle, low battery | 0:11"
+  for button in ["Undo", "Redo"] {
+    tab.click("Ordinary shift")
+    tab.click(button)
+    expect place(tab) == "Blocked aisle, low battery | 0:11"
+  }
+}
+
+test "the open situation stays if it changes too, or if none does" {
+  tab = open_tab("/")
+  tab.click("Leaking battery")
+  move_line(tab, "Deliver", "up")
+  expect place(tab) == "Leaking battery | 0:21"
+  tab.click("Ordinary shift")
+  tab.click(line("Fetch"))
+  enter(tab, "Name", "Collect")
+  expect place(tab) == "Ordinary shift | 0:00"
+}
+
+test "a variant stays open though the edit changes only other situations" {
+  tab = open_with(with_sweep(1, :battery, 99, 100))
+  tab.click(css(".value[value='99']"))
+  move_line(tab, "Deliver", "up")
+  expect place(tab) == "Ordinary shift | 0:00" and tab.count(css(".variant")) == 1
+}
+
+test "with an outline pinned, it's still this edit's own change that opens a situation" {
+  tab = open_tab("/")
+  move_line(tab, "Deliver", "up")
+  tab.click("Pin the earlier outline")
+  tab.click("Ordinary shift")
+  tab.click(line("Fetch"))
+  enter(tab, "Name", "Collect")
+  expect place(tab) == "Ordinary shift | 0:00"
+  move_line(tab, "Deliver", "down")
+  expect text_of(tab, ".verdict h2") == "No decision has changed"
+  expect place(tab) == "Blocked aisle, low battery | 0:13"
 }
 
 test "a line can be dragged into another branch, and Escape calls a drag off" {
@@ -111,6 +156,7 @@ test "nor can any other change, and the person is told that it wasn't made" {
   move_line(tab, "Fetch", "up")
   move_line(tab, "Fetch", "up")
   tab.click("Undo")
+  tab.click("Blocked aisle, low battery")
   tab.click(line("Give way"))
   saved = save_unheard(tab)
   tab.click(each("Undo", "Redo", "Delete line", "New situation", "Remove Person nearby"))

@@ -14,7 +14,9 @@ pub view Script() {
     <h3>"Script"</h3>
     if bench.variant is none { <AddMenu/> }
   </div>
-  for index, event in bench.shown.events key index {
+
+  // An entry can open another situation during a press, which mustn't land on that one's events.
+  for index, event in bench.shown.events key (bench.situation_index, index) {
     <EventRow index={index} scripted={event}/>
   }
   if bench.shown.events.is_empty() { <p class="calm">"Nothing goes wrong yet."</p> }

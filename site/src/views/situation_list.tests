@@ -89,6 +89,7 @@ test "a situation with both kinds of switching has both notes, and counts once" 
   tab = open_tab("/")
   recheck(tab, "Reach the dock")
   recheck(tab, "Recharge")
+  tab.click("Blocked aisle, low battery")
   tab.type("Main aisle blocked until", "25")
   expect tab.texts(css(".open .finding.warning")) == [
     "Recharge ⇄ Deliver ⇄ Give way: 22 switches in 0:40–1:29",

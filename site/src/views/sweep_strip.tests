@@ -2,7 +2,6 @@ import test_tabs { BrowserTab, css, open_tab, wait }
 import ../helpers {
   card, finish_sweeps, line, open_with, set_threshold, text_of, verdicts, with_sweep,
 }
-import ../rules/sample
 
 with test_tabs
 
