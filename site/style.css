@@ -39,7 +39,7 @@ dialog h2 { margin-bottom: 1rem; }
 .top h1 { display: flex; align-items: center; gap: 8px; margin: 0; font-size: 1.2rem; }
 .top p { margin: 0; }
 
-.stage, .report {
+.stage, .report-body {
   position: relative;
   display: flex;
   flex-direction: column;
@@ -49,7 +49,7 @@ dialog h2 { margin-bottom: 1rem; }
 }
 
 .stage { grid-area: stage; }
-.stage > *, .report > * { flex: none; }
+.stage > *, .report-body > * { flex: none; }
 
 .stage > header {
   display: flex;
@@ -62,7 +62,15 @@ dialog h2 { margin-bottom: 1rem; }
 /* The name's length doesn't size it, or renaming would move "Set up" from under the pointer. */
 .stage > header h2 { flex: 1 1 12rem; overflow: hidden; text-overflow: ellipsis; white-space: nowrap; }
 
-.report { grid-area: report; border-inline-start: 1px solid var(--border); background: var(--sidebar); }
+/* Its headline stays in place, and the rest scrolls. */
+.report {
+  grid-area: report;
+  display: grid;
+  grid-template: auto minmax(0, 1fr) / minmax(0, 1fr);
+  border-inline-start: 1px solid var(--border);
+  background: var(--sidebar);
+}
+
 .menu-note { display: block; padding: 2px 8px; color: var(--muted-foreground); }
 
 /* The timeline draws its own tracks, so its sliders are only their thumbs. */
@@ -100,7 +108,8 @@ dialog h2 { margin-bottom: 1rem; }
   .top p { display: none; }
   .stage { display: contents; }
   .stage > * { margin: 12px 16px 0; }
-  .report { grid-area: auto; margin-top: 16px; border-inline-start: 0; overflow: visible; }
+  .report { grid-area: auto; margin-top: 16px; border-inline-start: 0; }
+  .report-body { overflow: visible; }
 }
 
 @media (width < 800px) {

@@ -5,6 +5,7 @@ import widgets/tooltips
 import ./state/bench
 import ./state/commands
 import ./state/files
+import ./state/following
 import ./state/scripting
 import ./views/comparison { Verdict }
 import ./views/details { Details }
@@ -48,8 +49,16 @@ view Page() {
       <Timeline/>
       <Details/>
     </main>
-    <aside class="report">
-      <Verdict/> <Experiments/> <SituationList/> <UnreachedList/> <WorklessList/>
+    <aside
+      class="report"
+      on.wheel={following.stop()}
+      on.pointerdown={following.stop()}
+      on.keydown={following.stop()}
+    >
+      <Verdict/>
+      <div class="report-body">
+        <Experiments/> <SituationList/> <UnreachedList/> <WorklessList/>
+      </div>
     </aside>
     if commands.shows_help { <Help on.close={commands.show_help(false)}/> }
     match scripting.form {

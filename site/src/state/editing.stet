@@ -6,6 +6,7 @@ import ../rules/steps { Step }
 import ../rules/trial { Trial }
 import ../rules/workspace { Workspace }
 import ./bench
+import ./following
 import ./playback
 
 var selected_id: Int? = none
@@ -75,6 +76,7 @@ fn pinpointing(make_change: fn()) {
   }
 
   if bench.change is some(change) { playback.go_to(change.second) }
+  following.start()
 }
 
 // This goes by the trials from just before the edit, since the report may be about a pinned

@@ -1,4 +1,4 @@
-.verdict { display: grid; gap: 6px; }
+.verdict { display: grid; gap: 6px; padding: 12px 16px 8px; border-bottom: 1px solid var(--border); }
 .verdict p { margin: 0; color: var(--muted-foreground); font-size: 0.9em; }
 .verdict.changed h2 { color: var(--primary-text); }
 

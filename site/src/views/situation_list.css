@@ -9,12 +9,13 @@ header { display: flex; align-items: center; justify-content: space-between; }
   border: 1px solid var(--border);
   border-radius: 10px;
   background: var(--card);
+  scroll-margin-block: 4px;
 }
 
 .situation:hover { border-color: var(--input); }
 .situation.open { border-color: var(--foreground); box-shadow: 0 0 0 1px var(--foreground); }
 
-.name { position: static; padding: 0; font-weight: 600; text-align: start; overflow-wrap: anywhere; }
+.name { position: static; padding: 0; font-weight: 600; text-align: start; overflow-wrap: anywhere; scroll-margin-top: 14px; }
 
 /* The name's button covers its card, under the card's other buttons. */
 .name::after { content: ""; position: absolute; inset: 0; }

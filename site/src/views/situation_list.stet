@@ -35,8 +35,9 @@ pub view SituationList() {
 view Card(index: Int, trial: Trial) {
   live situation = bench.situations[index]
 
-  <article class="situation" class.open={index == bench.situation_index}>
+  <article id="card-{index}" class="situation" class.open={index == bench.situation_index}>
     <button
+      id="card-name-{index}"
       class="plain name"
       aria-current={index == bench.situation_index}
       on.click={playback.show(index, 0)}
