@@ -4,6 +4,7 @@ import ../helpers {
   bars, enter, go_to, goals, line, move_line, open_with, set_threshold, text_of, with_sweep,
 }
 import ../rules/sample
+import ../rules/steps { Branch }
 import ../rules/workspace { Workspace }
 
 with test_tabs
@@ -39,6 +40,38 @@ test "the outline, the timeline and the floor all show how it went before" {
   expect (tab.attribute(css(".ghost-robot"), "style") else "").contains("110px 246px")
   expect (tab.attribute(css(".robot"), "style") else "").contains("110px 194px")
   expect text_of(tab, ".change-badge") == ""
+}
+
+// The deeper a line is, the less room it has.
+test "a badge leaves all of its line's words to be read" {
+  set_time_limit(3m)
+  (width, extra_depth) = each((1280, 0), (1280, 3), (360, 0), (360, 6))
+  var workspace = sample.workspace()
+  drive = workspace.outline.lines.first_where(
+    it => it.step.label() == "Drive to the dock by main aisle"
+  ) else panic("the sample has this line")
+  var parent = copy drive.parent
+  for _ in 0..extra_depth {
+    inner =
+      workspace.outline.add(:branch(Branch { flow: :sequence }), parent) else panic("there's room")
+    workspace.outline.move(inner, parent, drive.id)
+    workspace.outline.move(drive.id, inner, none)
+    parent = inner
+  }
+
+  tab = open_with(workspace)
+  tab.resize(width, 720)
+  tab.click("Leaking battery")
+  move_line(tab, "Deliver", "up")
+  row = "[role=treeitem]:has(.change-badge.was)"
+  expect text_of(tab, "{row} .words") == "Drive to the dock by main aisle"
+  for is_hovered in [false, true] {
+    if is_hovered { tab.hover(css("{row} .words")) }
+    (words, around) = (tab.bounding_box(css("{row} .words")), tab.bounding_box(css(row)))
+    expect not tab.overflows_horizontally(css("{row} .words"))
+    expect not words.overlaps(tab.bounding_box(css("{row} .change-badge")))
+    expect around.y <= words.y and words.y + words.height <= around.y + around.height
+  }
 }
 
 test "a change in another situation is a click away" {

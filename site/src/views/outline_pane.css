@@ -42,6 +42,7 @@ header p { grid-column: 1 / -1; margin: 2px 0 0; font-size: 0.9em; }
 }
 
 .change-badge {
+  flex: none;
   padding: 0 7px;
   border: 1px solid var(--primary-text);
   border-radius: 99px;
@@ -52,6 +53,19 @@ header p { grid-column: 1 / -1; margin: 2px 0 0; font-size: 0.9em; }
 }
 
 .change-badge.was { border-style: dashed; background: none; color: var(--primary-text); }
+
+/* A line with a badge wraps, so that it loses no words. Its row grows only beyond two lines. */
+.lines :global([role="treeitem"]:has(.change-badge)) { height: auto; min-height: 28px; }
+.line:has(.change-badge) { flex-wrap: wrap; row-gap: 0; padding-block: 0; }
+
+.line:has(.change-badge) .words {
+  flex: 1 1 5rem;
+  max-width: max-content;
+  overflow: visible;
+  overflow-wrap: anywhere;
+  line-height: 1;
+  white-space: normal;
+}
 
 .never { color: var(--muted-foreground); }
 .line:has(.never) .words { text-decoration: underline dashed var(--input); text-underline-offset: 3px; }

@@ -1,4 +1,4 @@
-.heading { display: flex; align-items: center; justify-content: space-between; width: var(--label-width); min-height: 26px; padding-inline-end: 8px; }
+.heading { display: flex; align-items: center; justify-content: space-between; width: var(--label-width); min-height: 24px; padding-inline-end: 8px; }
 .heading h3 { margin: 0; }
 .choice { display: grid; padding-block: 4px; line-height: 1.3; }
 .choice small, .calm { color: var(--muted-foreground); }
