@@ -4,12 +4,15 @@ p { margin: 0; }
 strong { font-weight: 600; }
 .newly { color: var(--primary-text); font-weight: 600; }
 
-.values { position: relative; display: flex; align-items: end; height: 22px; }
+.values { position: relative; display: flex; height: 22px; }
+.values svg { position: absolute; width: 100%; height: 100%; }
+.values rect { fill: var(--input); }
+.values rect.holds { fill: color-mix(in oklab, var(--success) 45%, var(--card)); }
+.values path { fill: var(--destructive); }
 
-/* A value that breaks is taller as well as red. */
+/* All that a choice draws is the gap before the next bar. */
 .value {
-  --fill: var(--input);
-  --height: 55%;
+  position: relative;
   flex: 1;
   width: 0;
   min-width: 0;
@@ -17,7 +20,7 @@ strong { font-weight: 600; }
   margin: 0;
   border: 0;
   border-radius: 0;
-  background: linear-gradient(var(--fill) 0 0) bottom / max(100% - 1px, 85%) var(--height) no-repeat;
+  background: linear-gradient(var(--card) 0 0) right / min(1px, 15%) 100% no-repeat;
   box-shadow: none;
   cursor: pointer;
   transition: none;
@@ -26,6 +29,3 @@ strong { font-weight: 600; }
 .value::before, .value::after { content: none; }
 .value:is(:hover, :checked, :focus-visible) { z-index: 1; }
 .value:is(:hover, :checked) { box-shadow: 0 0 0 2px var(--foreground); }
-
-.done .value { --fill: color-mix(in oklab, var(--success) 45%, var(--card)); }
-.done .value.breaks { --fill: var(--destructive); --height: 100%; }

@@ -11,7 +11,6 @@ import ./expectations { EditButtons }
 pub view SweepStrip(index: Int, sweep: Sweep) {
   live standing = sweeps.standings[index]
   live subject = describe_subject(bench.situations[index], sweep.subject)
-  live chosen = if index == bench.situation_index { bench.chosen_value } else { none }
 
   <div class="sweep">
     <header>
@@ -26,22 +25,9 @@ pub view SweepStrip(index: Int, sweep: Sweep) {
         />
       }
     </header>
-    <div class="values" role="radiogroup" aria-label={@subject} class.done={@standing is :done(_)}>
-      for number in sweep.from..=sweep.to {
-        breaks: Bool? = if @standing is :done(found) { found.breaking.has(number) } else { none }
-        label = describe_value(sweep.subject, number) + ending(breaks)
-        <input
-          type="radio"
-          name="sweep-{index}"
-          value="{number}"
-          class="value"
-          class.breaks={breaks == true}
-          aria-label={label}
-          data-tip={label}
-          checked={@chosen == number}
-          on.click={playback.show_variant(index, number)}
-        />
-      }
+    <div class="values" role="radiogroup" aria-label={@subject}>
+      <Bars sweep={sweep} breaking={if @standing is :done(found) { found.breaking } else { none }}/>
+      <Choices index={index} sweep={sweep}/>
     </div>
     match @standing {
       :no_sweep => {}
@@ -52,10 +38,30 @@ pub view SweepStrip(index: Int, sweep: Sweep) {
   </div>
 }
 
-table ending(breaks: Bool?) -> Str {
-  none        => ""
-  some(true)  => ", breaks"
-  some(false) => ", holds"
+// A value that breaks is taller as well as red.
+view Bars(sweep: Sweep, breaking: List<Int>?) {
+  <svg viewBox="{sweep.from} 0 {sweep.size()} 2" preserveAspectRatio="none" aria-hidden="true">
+    <rect class.holds={breaking is not none} x={sweep.from} y="1" width={sweep.size()} height="1"/>
+    <path d={(breaking else []).map(number => "M{number} 0h1v2h-1z").join("")}/>
+  </svg>
+}
+
+// These lie over the bars and know nothing of the result, so an edit redraws none of them.
+view Choices(index: Int, sweep: Sweep) {
+  live chosen = if index == bench.situation_index { bench.chosen_value } else { none }
+
+  for number in sweep.from..=sweep.to {
+    <input
+      type="radio"
+      name="sweep-{index}"
+      value="{number}"
+      class="value"
+      aria-label={describe_value(sweep.subject, number)}
+      data-tip={describe_value(sweep.subject, number)}
+      checked={@chosen == number}
+      on.click={playback.show_variant(index, number)}
+    />
+  }
 }
 
 view Summary(sweep: Sweep, found: Findings) {

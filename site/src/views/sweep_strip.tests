@@ -14,16 +14,18 @@ test "a sweep says where it breaks, and is run again after each edit" {
   tab = open_with(with_sweep(0, :battery, 20, 50))
   expect findings(tab) == "Breaks at 13 of 31: 26–31%, 35–41%"
   expect text_of(tab, ".swept") == "Sweep 20–50%: Starting battery"
-  expect (tab.count(css(".value")), tab.count(css(".value.breaks"))) == (31, 13)
-  expect tab.count(css(".value.breaks:nth-child(7)")) == 1
+  expect tab.count(css(".value")) == 31
   expect verdicts(tab, card(1)) == ["Battery stays above 0%: Met"]
   expect text_of(tab, ".problems li")
     == "Expectations broken in 1 situation | 1 action never reached"
 
   set_threshold(tab, 20, 25)
   expect findings(tab) == "Breaks at 2 of 31: 45–46% | Newly breaking: 45–46%"
+  (red, cells) = (tab.bounding_box(css(".values path")), tab.bounding_boxes(css(".value")))
+  expect (red.x - cells[25].x).abs() < 1.0 and (red.x + red.width - cells[27].x).abs() < 1.0
+
   set_threshold(tab, 25, 30)
-  expect findings(tab) == "Holds at all 31" and tab.count(css(".value.breaks")) == 0
+  expect findings(tab) == "Holds at all 31" and tab.attribute(css(".values path"), "d") == ""
 }
 
 test "an unfinished sweep says so, and shows nothing of its last result" {
@@ -35,7 +37,8 @@ test "an unfinished sweep says so, and shows nothing of its last result" {
     tab.click("Remove Main aisle blocked")
   }
 
-  expect text_of(tab, ".summary, .newly") == "Checking…" and tab.count(css(".value.breaks")) == 0
+  expect text_of(tab, ".summary, .newly") == "Checking…"
+    and tab.attribute(css(".values path"), "d") == ""
   expect tab.texts(css(".problems li")).has("Checking…")
     and tab.count(css(".problems .danger")) == 0
 }

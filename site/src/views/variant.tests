@@ -115,9 +115,9 @@ test "a value is chosen by the keys, or from its neighbor" {
   expect tab.is_disabled("Previous value")
   for _ in 0..6 { tab.press("right") }
   expect text_of(tab, ".variant h3") == "Variant: starting battery 26%"
-  expect tab.is_focused(value(26)) and tab.name_of(value(26)) == "26%, breaks"
+  expect tab.is_focused(value(26)) and tab.name_of(value(26)) == "26%"
   tab.click("Previous value")
-  expect tab.is_checked(value(25)) and tab.name_of(value(25)) == "25%, holds"
+  expect tab.is_checked(value(25))
   tab.click("Next value")
   expect tab.is_checked(value(26))
 }
