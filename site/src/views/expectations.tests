@@ -64,3 +64,10 @@ test "work that was saved before there were expectations opens with none" {
   tab.reload()
   expect text_of(tab, ".situation .name") == "Old" and verdicts(tab, ".report").is_empty()
 }
+
+test "the help explains expectations and sweeps" {
+  tab = open_tab("/")
+  tab.click("Help")
+  expect text_of(tab, ".help h3") == "Expectations | Sweeps | Keys"
+  expect tab.has_text(css(".help"), "A value breaks if any expectation is broken there")
+}

@@ -1,7 +1,9 @@
 import widgets/dialog
 import widgets/shortcuts
 import ../rules/findings { rapid_seconds, rapid_switches }
+import ../rules/situation { max_expectations }
 import ../rules/steps { Branch, Flow }
+import ../rules/sweep { max_values }
 import ../rules/wording { describe_branch }
 import ../state/commands
 import ./step_icon { StepIcon }
@@ -34,6 +36,26 @@ pub view Help(on.close) {
       "A switch inside a goal is an action that's interrupted while its goal still holds control. "
       "Failures and retries aren't switches. It's rapid too when one goal has {rapid_switches} within "
       "{rapid_seconds} seconds, and these are counted apart from switches between goals."
+    </p>
+    <h3>"Expectations"</h3>
+    <p>
+      "A situation can expect up to {max_expectations} things, which you add on its card: enough totes "
+      "delivered, a battery that stays above some level, no driving near a person, or an action soon "
+      "after a trouble begins. Click “Broken at” to go to that second. “Newly broken” and “Mended” "
+      "compare with the earlier outline."
+    </p>
+    <p>
+      "The action has to be working by its deadline, and waiting for a motor isn't working. An "
+      "unanswered wait whose deadline is past the end isn't judged. With nothing judged, it's “Not tested”."
+    </p>
+    <h3>"Sweeps"</h3>
+    <p>
+      "A sweep tries a situation at up to {max_values} starting batteries, or starts of one event. A "
+      "value breaks if any expectation is broken there, and is a tall red bar on the card's strip."
+    </p>
+    <p>
+      "Choose a value, by a click or the arrow keys, to see that variant. It stays open while you edit "
+      "the outline, and isn't saved unless you keep it as a situation."
     </p>
     <h3>"Keys"</h3>
     <p>"In the outline, Alt, Shift and an arrow move a line."</p>
