@@ -1,5 +1,5 @@
 import test_tabs { BrowserTab, css, open_tab, role, wait }
-import ../helpers { line, text_of }
+import ../helpers { finish_sweeps, line, open_with, text_of, with_sweep }
 
 with test_tabs
 
@@ -79,6 +79,7 @@ fn outcome(tab: BrowserTab) -> List<Text> {
     ".report",
     ".details",
     "[aria-label=Situation]",
+    "dialog",
   ].map(selector => text_of(tab, selector))
 }
 
@@ -105,6 +106,27 @@ test "a click that ends typing does the same as after Enter, on anything in the 
   )
 
   expect_as_after_enter(first_edit, each(Typing.percent, Typing.battery), target)
+}
+
+test "so it does on a card's verdict, and on the buttons that edit what it expects" {
+  set_time_limit(5m)
+  (typing, target) = each<(Typing, Text)>(
+    (:percent, css(".situation:first-of-type .broken")),
+    (:battery, "Remove Battery stays above 0%"),
+    (:battery, "Add sweep"),
+  )
+
+  expect_as_after_enter(stranding, typing, target)
+}
+
+test "a click on a sweep's value keeps the entry, and opens the variant" {
+  tab = open_with(with_sweep(0, :battery, 20, 50))
+  finish_sweeps(tab)
+  start_typing(tab, each(Typing.length, Typing.percent))
+  press_and_let_go(tab, :mouse, css(".value[value='35']"))
+  expect text_of(tab, ".variant h3") == "Variant: starting battery 35%"
+  tab.click("Undo")
+  expect tab.is_disabled("Undo") and tab.is_enabled("Redo")
 }
 
 // There the report is under the timeline, which an entry can make taller or shorter.

@@ -1,8 +1,6 @@
 import json
 import test_tabs { BrowserTab, css, open_tab }
-import ../helpers {
-  card, finish_sweeps, move_line, open_with, set_threshold, text_of, verdicts, with_sweep,
-}
+import ../helpers { card, finish_sweeps, open_with, set_threshold, text_of, verdicts, with_sweep }
 import ../rules/workspace { Workspace }
 
 with test_tabs
@@ -120,4 +118,11 @@ test "a value is chosen by the keys, or from its neighbor" {
   expect tab.is_checked(value(25))
   tab.click("Next value")
   expect tab.is_checked(value(26))
+}
+
+test "no run of clicks and keys breaks a page that has sweeps and a variant" {
+  set_time_limit(5m)
+  var workspace = with_sweep(2, :event(1), 20, 22)
+  workspace.situations[0].sweep = with_sweep(0, :battery, 34, 35).situations[0].sweep
+  open_variant(workspace, 21).run_random_steps(150)
 }
