@@ -10,11 +10,11 @@ It's written in Stet, whose web pages are experimental. It has no server, and ha
 - **Arrange the outline.** Drag a line, or select it to move, edit or delete it. "Add line" has conditions, timed actions, sequences, fallbacks and retries.
 - **Play or scrub a situation.** The outline marks who holds control and what was interrupted, and the words under the floor say what the robot would try next.
 - **Script situations.** Add events on the timeline, such as a blocked aisle or a leaking battery, and drag their ends. "Set up" has the starting battery, place and length, and keeps what's typed however it's closed.
-- **Say what a situation expects.** The open card adds, edits and removes expectations, and every card gives their verdicts.
+- **Say what a situation expects.** The open card adds, edits and removes expectations, and every card gives their verdicts. Their form, and a sweep's, changes nothing until it's saved.
 - **Sweep it** over a range of starting batteries, or of one event's starts. Choose a value on the card's strip to see that variant.
 - **Read the report.** It has each situation's first changed decision, rapid switching between goals and inside one, the actions never reached, and those that are tried but never get to work. Pin the earlier outline to compare several edits with it.
 
-A click on a button, or anywhere in the report, that ends typing keeps the entry, and then does what it would have done after Enter. If the entry takes away what was pressed, the click does nothing. A note of switching counts as taken away if its spell no longer starts at that second.
+A click on a button, or anywhere in the report, that ends typing in a line's field or Set up keeps the entry, and then does what it would have done after Enter. If the entry takes away what was pressed, the click does nothing. A note of switching counts as taken away if its spell no longer starts at that second, and so does an event if the entry opens another situation.
 
 Your work is kept in the browser, and can be downloaded as a file and opened again. Undo and the earlier outline last until the page is reloaded, and Undo is cleared if another tab makes a change. A change that would overwrite another tab's is refused, unless the two are within a few milliseconds. If what's saved can't be read, the page says so, shows the sample, and offers the saved text as a file.
 
@@ -75,14 +75,15 @@ A situation has up to six. Work that was saved before there were any opens with 
 - A situation has at most one, over up to 101 consecutive values of its starting battery or of one event's start. A range is refused if it's backward or oversized, or goes beyond 100% or the situation's end.
 - The swept event keeps its length, cut off at the situation's end. If the situation is shortened later, the sweep keeps its range, and an event that starts past the end doesn't happen. Removing that event removes the sweep, and removing another doesn't disturb it.
 - A value breaks if any expectation is broken there. A sweep that breaks counts its situation, once, under "Expectations broken". The other counts and lists ignore sweeps.
-- Sweeps rerun after every edit, which doesn't wait for them. Until one is finished it says "Checking…", and isn't counted.
+- Sweeps rerun after every edit, which doesn't wait for them. Until one is finished it says "Checking…", and isn't counted. A result waits while a button or the report is being pressed, so that nothing moves under the pointer.
 - A **variant** is the situation at one value. It opens at its earliest broken second, or else 0:00. It isn't saved, and its script can't be edited. The stage and the outline show the variant, and the report goes on showing the saved situations.
 - A variant stays open through edits of the outline. Back leaves it, and so does choosing a situation, any change to the situations, or a change in another tab. "Keep as a situation" adds it, if there's room, with the expectations and no sweep.
 
 ### After an edit of the outline
 
 - The page goes to the open situation's first change. If the edit, or its Undo or Redo, changed decisions only in other situations, it opens the first of those at its change, unless a variant is open. That goes by what this one edit changed, even while an older outline is pinned.
-- A report that's beside the floor shows both its headline and the open card. Of a card that's too tall, it shows the top.
+- A report that's beside the floor shows both its headline and the open card. Of a card that's too tall, it shows the top. It keeps that card in view as sweeps finish, until you scroll or use the report.
+- A line with a "before" or "now" badge wraps, so that none of its words are cut off.
 
 ## What's proved
 
@@ -96,6 +97,9 @@ These hold at every second, for every outline and situation. They say nothing of
 - **The robot** (robot.stet, harms.stet). Each condition reads just its own sensor, and an action fails or is done just for the reasons that are listed in robot.stet. The robot moves a tile at a time, never without a drive on record, with a flat battery or through a barrier, and gains charge only while it's charging. A leak takes an extra 1% a second whatever the robot is doing, as far as the battery's 0 to 100% allows. That its routes keep to the floor and arrive, and how fast its actions drain and fill the battery are only tested.
 - **The first change** (compare.stet, trial.stet). A decision names the action that was chosen, or none. At the second that's reported, the two replays' decisions are the ones that are reported, and they differ. They differ at no earlier second, and if no change is reported, they never do. Telling a start from a continuation, that equal decisions mean equal behavior, and the reason that's given are only tested.
 - **Reached lines and goals** (findings.stet, trial.stet). The lines that a replay is found to reach are just those that it tried, and the stretches that are found for a goal cover just the seconds in which it held control. An action on a record was tried. The actions that are listed as never reached are just those that no replay tried, and those that never get to work are just the tried ones on no record, so none is in two states or in none. That the lists go through every line of the outline, in its order, the reasons that are given, and rapid switching of both kinds are only tested.
+- **Verdicts** (expectation.stet, trial.stet). An expectation is judged broken just when the replay breaks it, as the table above says, and at the first second that it does. It's "Not tested" just when no wait was judged. The "Newly broken" and "Mended" marks and the count at the report's top are only tested.
+- **Sweeps** (sweep.stet, survey.stet). A variant differs from its situation only in the swept battery or event, and in having no sweep. That event keeps its length up to the situation's end. A finished sweep has just the values whose variants break an expectation, by the same rule as a card's verdicts, and as newly breaking just those that didn't with the earlier outline. That's for the outline and script that are asked about, whatever older results are still kept. A range is accepted just when it's forward, within bounds and of at most 101 values. Removing an event removes its own sweep, and any other stays with what it swept. That the page asks about its present outline and script, that a sweep does finish, and the words for its ranges are only tested.
+- **Watching changes nothing** (harms.stet). A replay is the same with or without a situation's expectations and sweep.
 - **Edits** (situation.stet, outline.stet). Dragging one end of an event leaves the other as it was, even beyond the situation's end. A new line's id is none of the outline's, and none of the past ids that it's given. That the page gives it every id that it has had is only tested.
 - **Reset and Open** (app.stet). They replace the workspace only after a yes, or after finding that none of your work would be lost. That finding is only tested, and the proof rests on Stet's experimental model of a page.
 
@@ -105,12 +109,13 @@ These are checked at run time: that the outline is a tree, on every edit and eve
 
 ## What's only tested
 
-- Replays are compared with a second interpreter that works in another way: what's chosen and what works in each second, how each action ends, the actions that are never reached or never work, rapid switching of both kinds and the tallies. The outlines and situations are generated, up to 100 lines, 12 events and 240 seconds. The two share the floor and the robot's physics, which have example tests.
+- Replays are compared with a second interpreter that works in another way: what's chosen and what works in each second, how each action ends, the actions that are never reached or never work, rapid switching of both kinds, the tallies and the verdicts. The outlines and situations are generated, up to 100 lines, 12 events and 240 seconds. The two share the floor and the robot's physics, which have example tests.
+- Generated sweeps are compared with situations that are set up by hand. A page test makes two quick moves with twelve of the largest sweeps, and compares all that the cards show afterward with a reload. Page tests run a worker's job on the page's own thread, so the real worker, and going on without one when its script can't be loaded, were tried only by hand.
 - An interruption, and a drive that meets a barrier, are each tried at every second that they can happen in, against answers worked out by hand.
 - Which lines are marked as interrupted, and whether an interruption is why an action isn't reached, are compared with running each dropped branch on. What's said to come after an action is done is compared with what does.
 - Adding, moving, rewriting and removing lines have example tests, and generated edits must leave every line in the tree once.
-- Page tests read back the outline, floor, timeline, record and report, and try dragging, undo, files, two tabs, full or damaged storage, the end of the longest situation, and the largest workspace.
-- A click that ends typing is compared with the same click after Enter: from each typed field to a card, and from a line's field and Set up to each kind of control in the report. Some are tried in narrow windows and with a finger.
+- Page tests read back the outline, floor, timeline, record, report and variants, and try what's in view after an edit, dragging, undo, files, two tabs, full or damaged storage, the end of the longest situation, and the largest workspace.
+- A click that ends typing is compared with the same click after Enter: from each typed field to a card, and from a line's field or Set up to most kinds of control in the report. Some are tried in narrow windows and with a finger.
 
 Run `stet prove --thorough` and `stet test --thorough --scripts`. The page tests need Chromium.
 
@@ -124,4 +129,5 @@ The page uses Stet's look, tree view, data table, diff view, undo, range slider,
 - extra/panes, since the three columns have to become one scrolling page on a small screen.
 - extra/zoomable, since the whole floor always fits.
 - extra/code_view, since the outline isn't edited as text.
-- widgets/combobox, since no list has more than nine choices.
+- widgets/combobox, since no list has more than thirteen choices.
+- widgets/range_slider for a sweep's range, since its ends are exact numbers that are quicker to type.
