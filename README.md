@@ -8,6 +8,7 @@ It's written in Stet, whose web pages are experimental. It has no server, and ha
 
 - **Begin with one of the three edits on the right.** One strands the robot a tile from its dock, one makes it dither, and one cuts off two of its actions.
 - **Arrange the outline.** Drag a line, or select it to move, edit or delete it. "Add line" has conditions, timed actions, sequences, fallbacks and retries.
+- **Give a branch a time limit,** in the form that edits it. A blank field means none.
 - **Play or scrub a situation.** The outline marks who holds control and what was interrupted, and the words under the floor say what the robot would try next.
 - **Script situations.** Add events on the timeline, such as a blocked aisle or a leaking battery, and drag their ends. "Set up" has the starting battery, place and length, and keeps what's typed however it's closed.
 - **Say what a situation expects.** The open card adds, edits and removes expectations, and every card gives their verdicts. Their form, and a sweep's, changes nothing until it's saved.
@@ -40,6 +41,11 @@ Expectations and sweeps add three.
 5. Each value of a sweep gets the verdict that it would get if the situation were set up that way by hand. A result for an outline or script that has since changed is never shown as current.
 6. Expectations and sweeps never change a record of actions.
 
+Time limits add two.
+
+7. A branch never holds control for longer than its limit at a stretch.
+8. A limit that never runs out changes no record.
+
 The brief leaves these open, so they were decided here.
 
 - Time goes in whole seconds. The top lines are the **goals**, which form a fallback that starts from the top every second.
@@ -51,9 +57,20 @@ The brief leaves these open, so they were decided here.
 - A **decision** is to start an action, to continue one, or to do nothing. Two lines with the very same action make the same decision, even in different goals.
 - An action is **reached** if it's tried in some situation, even if it fails at once. If it's reached but is on no situation's record, it **never gets to work**. So every action is in just one of three states: on some record, never reached, or never getting to work.
 - Switching is **rapid** when the goal in control changes four times within fifteen seconds.
-- A **switch inside a goal** is a second at which the record has an action interrupted while its goal still holds control. Failures and retries aren't switches. Four in one goal, with at most fifteen seconds from first to last, are rapid too. They're counted apart from switches between goals, and spells that share a switch are one.
+- A **switch inside a goal** is a second at which the record has an action interrupted while its goal still holds control. Failures, retries and running out of time aren't switches. Four in one goal, with at most fifteen seconds from first to last, are rapid too. They're counted apart from switches between goals, and spells that share a switch are one.
 - A **leak** takes an extra 1% a second, whatever the robot is doing.
 - An outline has up to 100 lines. There are up to 12 situations, each with up to 12 events and 20 to 240 seconds.
+
+### Time limits
+
+Any branch can have a limit of 1 to 120 s. New branches, the sample and older work have none.
+
+- Its clock starts when it takes control, and again whenever it starts afresh. Rechecking and a retry's next try don't restart it, and it runs while an action waits for its motor. Nested branches each have their own.
+- In the second that it's due, the branch is tried as usual, and if it succeeds or fails, that stands. If it would go on, it's **out of time** and fails, whatever children or tries it has left. Its parent goes on in that second. If it's interrupted in that second, it isn't tried, and so isn't out of time.
+- Nothing in it works in that second, though what was tried counts as reached. The action that was working gets no credit, and is recorded as "Out of time", even if a recheck inside the branch would have dropped it just then.
+- By rule 2, that action's motor takes as long to stop as after an interruption. So the parent's next action is chosen at once, and waits if it needs that motor.
+- The outline marks the branch as out of time, and the lines in it that had more to do as **cut short**. The words under the floor name it. Before then, what they say comes next allows for the limit.
+- The reason for a first change names a branch that's out of time in just one of the two outlines. That may have been at an earlier second, if the two have been at different points ever since.
 
 ### Expectations
 
