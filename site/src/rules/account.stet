@@ -1,5 +1,5 @@
 // What it means for a replay's record to be a true account of its frames. This is only for claims.
-import ./record { Run }
+import ./record { Ending, Run }
 import ./replay { Frame }
 import ./robot { Robot }
 import ./steps { Action }
@@ -10,7 +10,8 @@ pub spec fn is_true_account(runs: [Run], frames: [Frame]) -> Bool {
 }
 
 // The action was chosen, and could go on, in each of its seconds. It ended as the world had it end,
-// and if it could have gone on, then it lost control and is recorded as interrupted.
+// and if it could have gone on, then it lost control. It's recorded as out of time if a branch was
+// in that second, and otherwise as interrupted.
 spec fn is_true_run(run: Run, frames: [Frame]) -> Bool {
   0 <= run.from < run.until <= frames.size
     and (every second in run.from..run.until { works_in(run, frames[second], second) })
@@ -31,12 +32,15 @@ spec fn ends_in(run: Run, frame: Frame) -> Bool {
   match frame.world.outlook(run.choice.action, run.until - run.from) {
     :succeeded => run.ending == :succeeded and frame.ended == some(:succeeded)
     :failed => run.ending == :failed and frame.ended == some(:failed)
-    :running => run.ending == :interrupted and frame.ended is none and frame.choice != run.choice
+    :running => frame.ended is none
+      and frame.choice != run.choice
+      and run.ending
+        == if frame.out_of_time().is_empty() { Ending.interrupted } else { Ending.out_of_time }
   }
 }
 
-// Nothing works or ends without a run, and a chosen action waits only for an interrupted one to
-// stop on its own motor.
+// Nothing works or ends without a run, and a chosen action waits only for another to stop on its
+// own motor.
 spec fn is_on_record(frame: Frame, second: Int, runs: [Run]) -> Bool {
   has_work = runs.any(run => run.from <= second < run.until)
   has_ending = runs.any(run => run.until == second and run.ending != :unfinished)

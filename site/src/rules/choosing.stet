@@ -18,16 +18,17 @@ pub spec fn has_right_of_way(node: Node, visit: Visit, choice: Choice) -> Bool {
 }
 
 // Any action under this node that's running is the choice. So if there's no choice, none is
-// running.
+// running. What's in a branch that's out of time doesn't count.
 pub spec fn runs_only(node: Node, visit: Visit, choice: Choice?) -> Bool {
   match node.step {
     :check(_) => true
     :act(action) => if visit.outcome == :running {
       choice is some(it) and it.id == node.id and it.action == action and it.since == visit.since
     }
-    :branch(_) => every i in 0..min(node.children.size, visit.children.size) {
-      runs_only(node.children[i], visit.children[i], choice)
-    }
+    :branch(_) => visit.is_out_of_time
+      or every i in 0..min(node.children.size, visit.children.size) {
+        runs_only(node.children[i], visit.children[i], choice)
+      }
   }
 }
 

@@ -9,6 +9,8 @@ import ./steps { Action, Branch, Flow }
 //   visits, so those can be from an earlier second.
 // - `since` is when it began, for a line that has been running ever since.
 // - `attempt` counts a retry's tries.
+// - `is_out_of_time` marks a branch that failed only because it was due. Its children's visits are
+//   as they were tried, so one may be running, but nothing in it holds control.
 // - `children` has a visit for each child that was tried, in the outline's order.
 pub data Visit {
   id: Int,
@@ -16,6 +18,7 @@ pub data Visit {
   second: Int,
   since: Int,
   attempt: Int = 1,
+  is_out_of_time: Bool = false,
   children: List<Visit> = [],
 }
 
@@ -30,7 +33,7 @@ pub spec fn follows_rules(node: Node, visit: Visit) -> Bool {
     and (if node.step is :branch(branch) {
       keeps_order(branch, node.children.size, visit)
     } else {
-      visit.children.is_empty()
+      visit.children.is_empty() and not visit.is_out_of_time
     })
     and every i in 0..visit.children.size { follows_rules(node.children[i], visit.children[i]) }
 }
@@ -45,22 +48,28 @@ spec fn keeps_order(branch: Branch, child_count: Int, visit: Visit) -> Bool {
 
   is_in_order = if branch.flow == :fallback {
     // A later child is tried only when every earlier one has failed. The fallback doesn't give up
-    // while it has a child left to try.
+    // while it has a child left to try, unless it's out of time.
     (every i in 0..tried.size - 1 { tried[i].outcome == :failed })
       and (visit.outcome == :failed)
-        == (tried.size == child_count and tried.all(it => it.outcome == :failed))
+        == (visit.is_out_of_time
+          or (tried.size == child_count and tried.all(it => it.outcome == :failed)))
   } else {
     (every i in 0..tried.size - 1 { tried[i].outcome == :succeeded })
       and (visit.outcome == :succeeded)
         == (tried.size == child_count and tried.all(it => it.outcome == :succeeded))
   }
 
-  // A branch holds control just while a child does, or while it's a retry with a try left.
+  // A branch would go on just while a child is running, or while it's a retry with a try left. Then
+  // it holds control until it's due, and fails once it is.
   final = tried.last()?.outcome
   will_retry = branch.flow == :retry and final == some(:failed) and visit.attempt < branch.tries
+  would_go_on = final == some(:running) or will_retry
+  is_due = branch.limit is some(limit) and visit.second >= visit.since + limit
   is_fresh
     and is_in_order
-    and (visit.outcome == :running) == (final == some(:running) or will_retry)
+    and (visit.outcome == :running) == (would_go_on and not is_due)
+    and visit.is_out_of_time == (would_go_on and is_due)
+    and if visit.is_out_of_time { visit.outcome == :failed }
 }
 
 // The visit says what really came of trying this node now, when `last` was its visit a second ago.
@@ -117,6 +126,10 @@ pub fn try_node(node: Node, last: read Visit?, now: Now) -> Visit {
       visit.attempt = attempt_number(resumed)
       visit.children = try_children(node.children, branch, resumed?.children else [], now)
       visit.outcome = branch_outcome(branch, visit)
+      if visit.outcome == :running and due_at(branch, visit) is some(due) and now.second >= due {
+        visit.outcome = :failed
+        visit.is_out_of_time = true
+      }
     }
   }
 
@@ -173,6 +186,15 @@ fn branch_outcome(branch: Branch, visit: Visit) -> Outcome {
 
 pub fn has_tries_left(branch: Branch, visit: Visit) -> Bool {
   branch.flow == :retry and visit.attempt < branch.tries
+}
+
+pub fn due_at(branch: Branch, visit: Visit) -> Int? { visit.since + try branch.limit }
+
+// Returns the ids of the branches that ran out of time at this second, from the innermost outward.
+pub fn Visit.out_of_time_at(self, second: Int) -> List<Int> {
+  if @second != second { return [] }
+  inner = @children.flat_map(child => child.out_of_time_at(second))
+  if @is_out_of_time { inner + [@id] } else { inner }
 }
 
 // Returns the ids of the lines that hold control, from a goal downward.

@@ -6,7 +6,7 @@ import ./floor { Aisle, Place }
 import ./notation { chore, drive, fallback, sequence, when }
 import ./outline { Outline, max_lines, root_id }
 import ./situation { Event, Situation, Trouble, max_events, max_seconds }
-import ./steps { Branch, Chore, Condition, Flow, Sensor, Step }
+import ./steps { Branch, Chore, Condition, Flow, Sensor, Step, TimeLimit }
 
 fn pick<T: Copy>(edit rng: Rng, items: [T]) -> T { items[rng.below(items.size)] }
 
@@ -49,7 +49,8 @@ pub fn drawn_outline(edit rng: Rng) -> Outline {
   var outline = if rng.chance(0.8) { Outline([recharge]) } else { Outline([]) }
   first_drawn = outline.lines.size
   for _ in 0..1 + rng.below(6) {
-    goal = outline.add(:branch(Branch { flow: :sequence, rechecks: rng.chance(0.5) }), root_id)
+    branch = Branch { flow: :sequence, rechecks: rng.chance(0.5), limit: drawn_limit(edit rng) }
+    goal = outline.add(:branch(branch), root_id)
     _ = outline.add(:check(drawn_condition(edit rng)), goal else root_id)
   }
 
@@ -82,6 +83,14 @@ pub fn drawn_step(edit rng: Rng) -> Step {
       flow: pick(edit rng, Flow.all),
       rechecks: rng.chance(0.5),
       tries: 1 + rng.below(9),
+      limit: drawn_limit(edit rng),
     })
   }
+}
+
+// Most limits are short, so that they run out, and nested ones do in the same second.
+pub fn drawn_limit(edit rng: Rng) -> TimeLimit? {
+  if rng.chance(0.6) { return none }
+  longest = if rng.chance(0.1) { 120 } else { 8 }
+  TimeLimit(1 + rng.below(longest))
 }

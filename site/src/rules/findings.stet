@@ -4,7 +4,7 @@ import ./decide { Visit, follows_rules, moves_on }
 import ./outline { Node, Outline, root_id }
 import ./record { Choice }
 import ./replay { Frame, Replay }
-import ./standing { interrupted_lines }
+import ./standing { dropped_lines }
 
 // Switching is rapid when there are this many switches within this many seconds.
 pub const rapid_switches = 4
@@ -167,7 +167,7 @@ pub fn cut_off_lines(outline: Outline, played: Replay) -> List<Int> {
   var ids = List<Int>()
   for second, frame in played.frames {
     ended = frame.ended else continue
-    id = interrupted_lines(played, second).last() else continue
+    id = dropped_lines(played, second).last() else continue
     if outline.line(id)?.step is some(:branch(branch)) and ended == moves_on(branch.flow) {
       visit = played.frames[second - 1].visit.find(id) else panic("it held control a second ago")
       ids.push(outline.children(id)[visit.children.size].id)

@@ -14,7 +14,7 @@ import ./situation { Event, Situation, Trouble }
 import ./steps { Action, Branch, Chore, Condition, Flow, Motor, Sensor, Step }
 import ./trial { Trial, never_reached, never_working }
 
-data State { child: Int = 0, failures: Int = 0 }
+data State { child: Int = 0, failures: Int = 0, seconds_held: Int = 0 }
 data Job { id: Int, action: Action, worked: Int = 0 }
 
 data Model {
@@ -29,13 +29,14 @@ data Model {
   log: List<(Int, Int, Ending)> = [],
   tried: Set<Int> = Set(),
   inner_switches: List<(Int, Int)> = [],
+  expired: List<Int> = [],
 }
 
 fn Model.tick(edit self, id: Int, step: Step) -> Outcome {
   @tried.add(id)
   match step {
     :check(condition) => if @world.meets(condition) { :succeeded } else { :failed }
-    :branch(branch) => @tick_branch(id, branch)
+    :branch(branch) => @tick_against_clock(id, branch)
     :act(action) => {
       if @report is some((reporter, outcome)) and reporter == id { return outcome }
       outcome = @world.outlook(action, 0)
@@ -43,6 +44,22 @@ fn Model.tick(edit self, id: Int, step: Step) -> Outcome {
       outcome
     }
   }
+}
+
+// A branch that would go on, and has had all its seconds, is wiped with all that it holds.
+fn Model.tick_against_clock(edit self, id: Int, branch: Branch) -> Outcome {
+  seconds_held = @states.get(id)?.seconds_held else 0
+  outcome = @tick_branch(id, branch)
+  if outcome != :running { return outcome }
+  if branch.limit is some(limit) and seconds_held == limit {
+    for line in @outline.lines_from(id) { _ = @kept.swap_remove(line.id) }
+    @wanted = none
+    @expired.push(id)
+    return :failed
+  }
+
+  @kept.get_or_insert(id, State {}).seconds_held = seconds_held + 1
+  :running
 }
 
 fn Model.tick_branch(edit self, id: Int, branch: Branch) -> Outcome {
@@ -87,6 +104,7 @@ fn Model.end_job_if_over(edit self) {
 fn Model.live(edit self, second: Int) -> Int? {
   @end_job_if_over()
   @wanted = none
+  @expired = []
   _ = @tick_branch(root_id, Branch { flow: :fallback, rechecks: true })
   @states = replace(edit @kept, Map())
 
@@ -97,9 +115,11 @@ fn Model.live(edit self, second: Int) -> Int? {
     }
 
     @busy_until[job.action.motor()] = second + braking
-    @end_job(:interrupted)
-    goal = @outline.path_to(job.id)[0]
-    if @goal() == goal { @inner_switches.push((goal, second)) }
+    path = @outline.path_to(job.id)
+    is_out_of_time = @expired.any(id => path.has(id))
+    @end_job(if is_out_of_time { :out_of_time } else { :interrupted })
+    goal = path[0]
+    if @goal() == goal and not is_out_of_time { @inner_switches.push((goal, second)) }
   }
 
   if @job is none
@@ -135,6 +155,7 @@ fn expect_agreement(outline: Outline, situation: Situation) {
     recorded = played.record.runs.filter(run => run.from <= second < run.until)
     expect recorded.map(run => run.choice.id) == if working is some(id) { [id] } else { [] }
     expect model.wanted?.id == frame.choice?.id
+    expect model.expired == frame.out_of_time()
     expect working == if frame.is_working { frame.choice?.id } else { none }
     expect model.world.robot.delivered == frame.world.robot.delivered
     expect model.world.robot.is_carrying == frame.world.robot.is_carrying

@@ -2,7 +2,7 @@
 import ./floor { Aisle, Place }
 import ./outline { Node }
 import ./situation { Name, Percent }
-import ./steps { Branch, Chore, ChoreSeconds, Condition, Sensor, Tries }
+import ./steps { Branch, Chore, ChoreSeconds, Condition, Sensor, TimeLimit, Tries }
 
 pub fn when(sensor: Sensor, percent: Percent = 25) -> Node {
   Node { id: 0, step: :check(Condition { sensor, percent }) }
@@ -26,4 +26,9 @@ pub fn fallback(take name: Name, take children: List<Node>, rechecks: Bool = fal
 
 pub fn retry(take name: Name, tries: Tries, take children: List<Node>) -> Node {
   Node { id: 0, step: :branch(Branch { flow: :retry, name, tries }), children }
+}
+
+pub fn within(limit: TimeLimit, take node: Node) -> Node {
+  :branch(branch) = node.step else panic("only a branch has a time limit")
+  Node { ..node, step: :branch(Branch { ..branch, limit }) }
 }

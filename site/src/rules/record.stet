@@ -5,16 +5,26 @@ import ./steps { Action, Motor, stopping_seconds }
 // The action that holds control: its line, the goal that it serves, and when it was given control.
 pub data Choice { id: Int, goal: Int, action: Action, since: Int }
 
-pub type Ending = unfinished | succeeded | failed | interrupted
+pub table Ending | words: Str {
+  unfinished     | "unfinished"
+  succeeded      | "succeeded"
+  failed         | "failed"
+  interrupted    | "interrupted"
+  out_of_time    | "out of time"
+}
 
 // An action worked from the second `from` up to, but not including, the second `until`.
 pub data Run { choice: Choice, from: Second, until: Second, ending: Ending = :unfinished }
 
 pub fn Run.motor(self) -> Motor { @choice.action.motor() }
 
-// An action that's interrupted keeps its motor until that has come to rest.
+// An action that's interrupted, or out of time, keeps its motor until that has come to rest.
 pub fn Run.stopped_at(self) -> Int {
-  if @ending == :interrupted { @until + stopping_seconds(@choice.action) } else { @until }
+  if @ending is :interrupted | :out_of_time {
+    @until + stopping_seconds(@choice.action)
+  } else {
+    @until
+  }
 }
 
 pub type Record { pub readonly runs: List<Run> = [] }
@@ -37,8 +47,8 @@ spec fn Run.occupies(self, motor: Motor, second: Int) -> Bool {
 pub proof fn stopping_takes_its_time(run: Run) {
   claim run.stopped_at()
     == run.until + match (run.ending, run.choice.action) {
-      (:interrupted, :drive(_, _)) => 1
-      (:interrupted, :chore(:pick_up | :put_down, _)) => 2
+      (:interrupted | :out_of_time, :drive(_, _)) => 1
+      (:interrupted | :out_of_time, :chore(:pick_up | :put_down, _)) => 2
       else => 0
     }
 }

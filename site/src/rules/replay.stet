@@ -107,6 +107,14 @@ fn play_second(
   visit = try_node(root, last, now)
   choice = running_action(root, visit, visit.children.last()?.id else root.id)
   proof choice_can_work(root, last, now, visit, choice)
+
+  // Only a branch that held control a second ago can be due, so the action is inside it.
+  if record.current() is some(run)
+      and choice != run.choice
+      and not visit.out_of_time_at(visit.second).is_empty() {
+    record.end_current(:out_of_time)
+  }
+
   record.follow(choice, second)
   Frame { world, ended, visit, choice, is_working: record.current() is not none }
 }
@@ -134,6 +142,8 @@ pub fn Frame.goal(self) -> Int? {
 
   @visit.control().first()
 }
+
+pub fn Frame.out_of_time(self) -> List<Int> { @visit.out_of_time_at(@visit.second) }
 
 pub fn Frame.is_driving(self) -> Bool { @is_working and @choice?.action is some(:drive(_, _)) }
 

@@ -1,5 +1,6 @@
-import ./notation { chore, drive, fallback, retry, sequence, when }
+import ./notation { chore, drive, fallback, retry, sequence, when, within }
 import ./outline { Outline }
+import ./record { Ending }
 import ./situation { Event, Trouble }
 
 fn during(trouble: Trouble, from: Int, until: Int) -> Situation {
@@ -98,4 +99,76 @@ test "an action that can't fail keeps its fallback to the very last second" {
   expect found.map(run => run.from)
     == List.filled_by(240.ceil_div(length + 1), i => i * (length + 1))
   expect found.all(run => run.choice.id == 2 and run.until == min(run.from + length, 240))
+}
+
+const long_hold = chore(:hold_still, 60)
+const long_call = chore(:call_for_help, 60)
+
+test "a branch that would go on when it's due fails, and its parent goes on in that second" {
+  children = [long_hold, chore(:sound_horn, 1)]
+  branch = each(
+    sequence("", children),
+    sequence("", children, rechecks: true),
+    fallback("", children),
+    fallback("", children, rechecks: true),
+    retry("", 9, children),
+  )
+
+  expect runs([fallback("", [within(5, branch), long_call])], Situation { seconds: 20 })
+    == ["0-5 Hold still for 60 s: out_of_time", "5-20 Call for help for 60 s: unfinished"]
+}
+
+test "a success or a failure stands in the second that a branch is due" {
+  (until, ending) = each((0, "succeeded"), (20, "failed"))
+  situation = Situation { ..during(:slippery_tote, 0, until), start: :shelf }
+  goals = [within(3, sequence("", [chore(:pick_up, 3)]))]
+  expect runs(goals, situation)[0] == "0-3 Pick up tote for 3 s: {ending}"
+  visit = replay(Outline(goals).root(), situation).frames[3].visit.children[0]
+  expect visit.outcome.name == ending and not visit.is_out_of_time
+}
+
+test "an action that's out of time gets no credit, and its motor still has to stop" {
+  goals = [fallback("", [within(2, sequence("", [chore(:pick_up, 3)])), chore(:pick_up, 60)])]
+  situation = Situation { seconds: 20, start: :shelf }
+  expect runs(goals, situation)
+    == ["0-2 Pick up tote for 3 s: out_of_time", "4-20 Pick up tote for 60 s: unfinished"]
+  expect replay(Outline(goals).root(), situation).frames.all(it => not it.world.robot.is_carrying)
+}
+
+test "an inner branch gets its whole time for each try, while the retry's own clock runs on" {
+  goals = [
+    fallback("", [within(10, retry("", 9, [within(3, sequence("", [long_hold]))])), long_call]),
+  ]
+  expect runs(goals, Situation { seconds: 20 }) == [
+    "0-3 Hold still for 60 s: out_of_time",
+    "4-7 Hold still for 60 s: out_of_time",
+    "8-10 Hold still for 60 s: out_of_time",
+    "10-20 Call for help for 60 s: unfinished",
+  ]
+}
+
+test "a branch that's interrupted as it's due isn't out of time, and gets its whole time again" {
+  warn = sequence("", [when(:person_nearby), chore(:sound_horn, 1)])
+  expect runs([warn, within(5, sequence("", [long_hold]))], during(:person_nearby, 5, 6))[..3] == [
+    "0-5 Hold still for 60 s: interrupted",
+    "5-6 Sound horn for 1 s: succeeded",
+    "7-12 Hold still for 60 s: out_of_time",
+  ]
+}
+
+test "a recheck as a branch is due starts nothing, and its action is out of time" {
+  warn = sequence("", [when(:person_nearby), chore(:sound_horn, 9)])
+  goals = [fallback("", [within(5, fallback("", [warn, long_hold], rechecks: true)), long_call])]
+  expect runs(goals, during(:person_nearby, 5, 20))
+    == ["0-5 Hold still for 60 s: out_of_time", "5-20 Call for help for 60 s: unfinished"]
+}
+
+test "every limit runs out at its own second" {
+  for limit in 1..=120 {
+    root = Outline([within(limit, sequence("", List.filled(3, long_hold)))]).root()
+    found = replay(root, Situation { seconds: 240 }).record.runs
+    expect found.first_where(run => run.until == limit)?.ending
+      == if limit % 60 == 0 { Ending.succeeded } else { Ending.out_of_time }
+    expect found.first_where(run => run.from >= limit)?.from == limit + 1
+  }
 }

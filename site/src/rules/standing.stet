@@ -4,28 +4,37 @@ import ./outline { Node }
 import ./replay { Replay }
 import ./robot { Outcome }
 
-// A line that has ended says when, since a branch may be remembering it from an earlier second.
+// A line that has ended says when, since a branch may be remembering it from an earlier second. A
+// line is `cut_short` if it had more to do, in a branch that ran out of time.
 pub type Standing =
   | untried
   | in_control
   | interrupted
+  | cut_short
   | succeeded(second: Int)
   | failed(second: Int)
+  | out_of_time(second: Int)
 
 pub fn standing(played: Replay, second: Int, id: Int) -> Standing {
-  if played.frames[second].visit.find(id) is some(visit) {
+  frame = played.frames[second]
+  if frame.visit.find(id) is some(visit) {
     return match visit.outcome {
-      :running => :in_control
+      :running if frame.visit.control().has(id) => :in_control
+      :running => :cut_short
       :succeeded => :succeeded(visit.second)
+      :failed if visit.is_out_of_time => :out_of_time(visit.second)
       :failed => :failed(visit.second)
     }
   }
 
+  if dropped_lines(played, second).has(id) {
+    return if frame.out_of_time().is_empty() { :interrupted } else { :cut_short }
+  }
+
   // A line stays marked until its motor has come to rest.
-  stopping = played.record.runs.filter(run => run.until < second < run.stopped_at())
-  if interrupted_lines(played, second).has(id)
-      or stopping.any(run => interrupted_lines(played, run.until).has(id)) {
-    return :interrupted
+  for run in played.record.runs.filter(run => run.until < second < run.stopped_at()) {
+    mark = standing(played, run.until, id)
+    if mark is :interrupted | :cut_short | :out_of_time(_) { return mark }
   }
 
   // An action can end in the very second that an earlier goal takes over, and so go unvisited.
@@ -36,9 +45,15 @@ pub fn standing(played: Replay, second: Int, id: Int) -> Standing {
   }
 }
 
-// Returns the lines that lose control at this second with more to do, from the highest downward.
-// No action need have been working, since one may have been waiting, or have only just ended.
+// If a branch is out of time, any lines that are dropped are inside it, and it cuts them short.
 pub fn interrupted_lines(played: Replay, second: Int) -> List<Int> {
+  if played.frames[second].out_of_time().is_empty() { dropped_lines(played, second) } else { [] }
+}
+
+// Returns the lines that held control and had more to do, but aren't tried at this second, from the
+// highest downward. No action need have been working, since one may have been waiting, or have only
+// just ended.
+pub fn dropped_lines(played: Replay, second: Int) -> List<Int> {
   before = played.frames.get(second - 1) else return []
   frame = played.frames[second]
   unfinished = if frame.ended is some(outcome) {

@@ -5,6 +5,7 @@ import ./situation { Name, Percent }
 
 pub type ChoreSeconds = Int where 1 <= it <= 60, "must be from 1 to 60"
 pub type Tries = Int where 1 <= it <= 9, "must be from 1 to 9"
+pub type TimeLimit = Int where 1 <= it <= 120, "must be from 1 to 120"
 
 pub table Sensor | when_true: Str       | when_false: Str {
   battery_low    | "Battery below"      | "Battery at least"
@@ -47,8 +48,15 @@ pub table Flow | label: Str {
 }
 
 // A branch that `rechecks` starts from its first child every second. Any other carries on with the
-// child that was running. A retry never rechecks, and nothing else reads `tries`.
-pub data Branch { flow: Flow, name: Name = "", rechecks: Bool = false, tries: Tries = 3 }
+// child that was running. A retry never rechecks, and nothing else reads `tries`. `limit` is the
+// most seconds for which it may hold control at a stretch.
+pub data Branch {
+  flow: Flow,
+  name: Name = "",
+  rechecks: Bool = false,
+  tries: Tries = 3,
+  limit: TimeLimit? = none,
+}
 
 pub type Step = check(Condition) | act(Action) | branch(Branch)
 

@@ -95,7 +95,7 @@ pub fn describe_action(action: Action) -> Text {
 }
 
 pub fn describe_run(run: Run) -> Text {
-  "{run.choice.action.label()}, {span(run.from, run.until)}, {run.ending.name}"
+  "{run.choice.action.label()}, {span(run.from, run.until)}, {run.ending.words}"
 }
 
 pub fn describe_ending(run: Run) -> Text {
@@ -104,6 +104,7 @@ pub fn describe_ending(run: Run) -> Text {
     :succeeded => "Succeeded"
     :failed => "Failed"
     :interrupted => "Interrupted, stopped at {clock(run.stopped_at())}"
+    :out_of_time => "Out of time"
   }
 }
 
@@ -122,8 +123,10 @@ pub fn describe_standing(standing: Standing) -> Text {
     :untried => "not tried"
     :in_control => "holds control"
     :interrupted => "interrupted"
+    :cut_short => "cut short"
     :succeeded(second) => "succeeded at {clock(second)}"
     :failed(second) => "failed at {clock(second)}"
+    :out_of_time(second) => "out of time at {clock(second)}"
   }
 }
 

@@ -51,7 +51,7 @@ view LineText(row: tree_view.Row) {
     class="line goal-{bench.hue(bench.outline.path_to(line.id).first()) else 0}"
     class.goal={row.depth == 0}
     class.in-control={state == :in_control}
-    class.interrupted={state == :interrupted}
+    class.interrupted={state is :interrupted | :cut_short}
     class.untried={state == :untried}
   >
     <span class="kind"><StepIcon step={line.step}/></span>
@@ -96,9 +96,10 @@ view Mark(state: Standing) {
     match state {
       :untried => {}
       :in_control => <Icon name={icons.play}/>
-      :interrupted => <Icon name={icons.octagon_pause} class="danger"/>
+      :interrupted | :cut_short => <Icon name={icons.octagon_pause} class="danger"/>
       :succeeded(_) => <Icon name={icons.check} class="success"/>
       :failed(_) => <Icon name={icons.x} class="danger"/>
+      :out_of_time(_) => <Icon name={icons.alarm_clock} class="danger"/>
     }
   </span>
 }
