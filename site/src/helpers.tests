@@ -47,6 +47,13 @@ pub fn set_threshold(tab: BrowserTab, from: Int, to: Int) {
   enter(tab, "Percent", "{to}")
 }
 
+pub const limit_field = "Time limit, in seconds"
+
+pub fn set_limit(tab: BrowserTab, branch: Str, seconds: Str) {
+  tab.click(line(branch))
+  enter(tab, limit_field, seconds)
+}
+
 pub fn open_with(workspace: Workspace) -> BrowserTab {
   tab = open_tab("/")
   tab.store(:local, "workspace", json.encode(workspace))

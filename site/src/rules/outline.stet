@@ -175,7 +175,11 @@ pub fn Outline.text(self) -> Text {
   var text = ""
   for line in @lines_from(root_id) {
     text.add("  ".repeat(@path_to(line.parent).size) + line.step.label())
-    if line.step is :branch(branch) { text.add(" ({branch.manner()})") }
+    if line.step is :branch(branch) {
+      limit = branch.limit_label().map(label => ", {label}") else ""
+      text.add(" ({branch.manner()}{limit})")
+    }
+
     text.add("\n")
   }
 

@@ -106,6 +106,8 @@ pub fn Branch.manner(self) -> Text {
   if @rechecks { "{@flow.name}, rechecks" } else { @flow.name }
 }
 
+pub fn Branch.limit_label(self) -> Text? { "within {try @limit} s" }
+
 pub fn Step.label(self) -> Text {
   match self {
     :check(condition) => "{condition.label()}?"

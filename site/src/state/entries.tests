@@ -23,6 +23,7 @@ table Typing | line: Text?          | field: Str                     | text: Str
   seconds    | "Charge for 20 s"    | "Seconds"                      | "1"
   name       | "Recharge"           | "Name"                         | "Top up at the dock"
   tries      | "Grip"               | "Tries"                        | "1"
+  limit      | "Recharge"           | "Time limit, in seconds"       | "30"
   title      | none                 | "Situation name"               | "A name so long that it takes two lines"
   battery    | none                 | "Starting battery, in percent" | "100"
   length     | none                 | "Length, in seconds"           | "20"

@@ -13,6 +13,8 @@
 .fields > :global(*) { flex: 1 1 6rem; min-width: 0; margin: 0; }
 .fields :global(:is(select, input:not([type="checkbox"]))) { width: 100%; }
 .fields > :global(:is(small, .whole-row)) { flex-basis: 100%; }
+.fields > :global(.one-line) { display: flex; flex-direction: row; align-items: center; gap: 8px; }
+.fields > :global(.one-line input[type="number"]) { width: 6rem; margin: 0; }
 .fields > :global(small) { color: var(--muted-foreground); }
 
 @media (width < 1150px) {

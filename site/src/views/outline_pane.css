@@ -26,6 +26,10 @@ header p { grid-column: 1 / -1; margin: 2px 0 0; font-size: 0.9em; }
 .line small { color: var(--muted-foreground); white-space: nowrap; }
 .mark { display: flex; flex: none; width: 16px; margin-inline-start: auto; }
 
+/* A time limit moves to a second line before it takes any room from the branch's name. */
+.line .limited { flex: 1 1 0; line-height: 1; white-space: normal; }
+.limited span { white-space: nowrap; }
+
 .goal .words { font-weight: 650; }
 .untried .words { color: var(--muted-foreground); }
 

@@ -56,7 +56,13 @@ view LineText(row: tree_view.Row) {
   >
     <span class="kind"><StepIcon step={line.step}/></span>
     <span class="words">{line.step.label()}</span>
-    if line.step is :branch(branch) { <small>{branch.manner()}</small> }
+    if line.step is :branch(branch) {
+      if branch.limit_label() is some(limit) {
+        <small class="limited"><span>"{branch.manner()},"</span> " " <span>{limit}</span></small>
+      } else {
+        <small>{branch.manner()}</small>
+      }
+    }
     <ChangeBadge id={line.id}/>
     if bench.unreached.any(found => found.id == line.id) {
       <span

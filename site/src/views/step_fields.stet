@@ -120,5 +120,16 @@ pub view BranchFields(branch: Branch, on.edit: Branch) {
       "Recheck from the top every second"
     </label>
   }
+  <label class="whole-row one-line">
+    "Time limit, in seconds"
+    <input
+      type="number"
+      min="1"
+      max="120"
+      placeholder="None"
+      value={branch.limit}
+      on.change={on.edit(Branch { ..branch, limit: value })}
+    />
+  </label>
   <small>{describe_branch(branch.flow)}</small>
 }

@@ -74,7 +74,7 @@
   .run span { visibility: hidden; }
 }
 
-.run.failed {
+.run.failed, .run.out_of_time {
   background: color-mix(in oklab, var(--goal) 22%, var(--background));
   box-shadow: inset -3px 0 var(--destructive);
   color: var(--foreground);
