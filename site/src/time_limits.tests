@@ -38,6 +38,13 @@ test "Grip gives up after 5 s, and the robot calls for help" {
   expect lines_marked(tab, "out of time at 0:13") == "Grip"
   expect lines_marked(tab, "cut short") == "Pick up tote for 3 s"
   expect text_of(tab, ".in-control .words") == "Fetch | Get a tote | Call for help for 5 s"
+  expect text_of(tab, ".story").starts_with("“Grip” is out of time. When this is done, ")
+
+  go_to(tab, 12)
+  expect text_of(tab, ".story")
+    == "When “Grip” reaches its limit at 0:13, it tries “Call for help for 5 s”."
+  go_to(tab, 14)
+  expect text_of(tab, ".story").starts_with("When this is done, ")
 }
 
 test "a limit is compared, undone, kept through a reload and cleared" {
@@ -101,6 +108,8 @@ test "with 3 s, a pick-up that ends as Grip is due succeeds or fails as usual" {
   expect row(tab, "0:08") == "Pick up tote for 3 s, 3, Failed"
   expect row(tab, "0:11") == "Call for help for 5 s, 5, Succeeded"
   expect lines_marked(tab, "out of time at 0:11") == "Grip"
+  go_to(tab, 8)
+  expect text_of(tab, ".story") == "If this fails, it tries “Call for help for 5 s”."
 }
 
 test "with 2 s, no tote is ever picked up" {

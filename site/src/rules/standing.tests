@@ -7,7 +7,7 @@ import ./outline { Outline, root_id }
 import ./replay { replay }
 import ./situation { Event, Situation }
 import ./steps { Branch, Sensor }
-import ./wording { narrate }
+import ./wording { clock, narrate }
 
 test "a line shows as interrupted until its motor has stopped" {
   outline =
@@ -100,6 +100,7 @@ test "at any second, just the lines that lose control with more to do are marked
     expect dropped.filter(id => standing(played, second, id) == :cut_short) == cut_short
 
     story = narrate(outline, played, second)[0]
+    expect story.ends_with("is out of time.") == not expired.is_empty()
     expect story.starts_with("Interrupts") == not interrupted.is_empty()
     if interrupted.last() is some(id) {
       expect story.starts_with("Interrupts “{outline.label(id)}”")
@@ -124,15 +125,39 @@ test "what the robot is said to try next is what it does" (seed: u32) {
     story = narrate(outline, played, second - 1).last() else ""
     supposed = if story.starts_with("If this fails") { Outcome.failed } else { Outcome.succeeded }
     if frame.ended != supposed or frame.world != before.world { continue }
-
-    goal = frame.visit.children.last()?.id else root_id
-    holder = frame.visit.control().last() else root_id
-    expect story.contains(match frame.visit.outcome {
-      :running => "it tries “{outline.label(holder)}”"
-      :succeeded => "“{outline.label(goal)}” succeeds"
-      :failed => "it has no other action to try"
-    })
+    expect story.contains(what_it_does(outline, frame.visit))
   }
+}
+
+fn what_it_does(outline: Outline, walk: Visit) -> Text {
+  goal = walk.children.last()?.id else root_id
+  holder = walk.control().last() else root_id
+  match walk.outcome {
+    :running => "it tries “{outline.label(holder)}”"
+    :succeeded => "“{outline.label(goal)}” succeeds"
+    :failed => "it has no other action to try"
+  }
+}
+
+test "that's so from an action's first second, even if a limit comes before its end" (seed: u32) {
+  var rng = random.new(seed)
+  outline = drawn_outline(edit rng)
+  played = replay(outline.root(), drawn_situation(edit rng))
+  for run in played.record.runs.filter(it => it.ending is :succeeded | :out_of_time) {
+    frame = played.frames[run.until]
+    if played.frames[run.from..run.until].any(it => it.world != frame.world) { continue }
+
+    story = narrate(outline, played, run.from).last() else ""
+    expect story.contains("reaches its limit at {clock(run.until)}") == (run.ending == :out_of_time)
+    expect story.contains(what_it_does(outline, frame.visit))
+  }
+}
+
+test "branches that are out of time in the same second are all named" {
+  inner = within(3, sequence("Wait", [chore(:hold_still, 9)]))
+  outline = Outline([within(3, fallback("Cope", [inner, chore(:sound_horn, 9)]))])
+  expect narrate(outline, replay(outline.root(), Situation {}), 3)
+    == ["“Wait” is out of time.", "“Cope” is out of time.", "Every goal has failed."]
 }
 
 test "a failure is said to leave nothing to try only if every goal would fail" {

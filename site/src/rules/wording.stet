@@ -1,11 +1,12 @@
 // Puts a replay into words.
+import ./decide { Visit }
 import ./findings { Flurry, InnerFlurry }
 import ./outline { Outline }
 import ./record { Run }
 import ./replay { Frame, Replay }
 import ./robot { charge_per_second }
 import ./situation { Situation }
-import ./standing { Standing, interrupted_lines, walk_after }
+import ./standing { Standing, deadlines, interrupted_lines, walk_after }
 import ./steps { Action, Flow }
 import ./sweep { Subject }
 
@@ -133,7 +134,8 @@ pub fn describe_standing(standing: Standing) -> Text {
 // Returns a few sentences on what the robot is doing at this second.
 pub fn narrate(outline: Outline, played: Replay, second: Int) -> List<Text> {
   next = what_comes_next(outline, played, second)
-  id = interrupted_lines(played, second).last() else return [next]
+  expired = played.frames[second].out_of_time().map(id => "“{outline.label(id)}” is out of time.")
+  id = interrupted_lines(played, second).last() else return expired + [next]
   goal = outline.path_to(id)[0]
   place = if goal == id { "" } else { " in “{outline.label(goal)}”" }
   ["Interrupts “{outline.label(id)}”{place}.", next]
@@ -144,16 +146,37 @@ fn what_comes_next(outline: Outline, played: Replay, second: Int) -> Text {
   choice = frame.choice else return why_idle(outline, frame)
   if not frame.is_working { return "Waits for the {choice.action.motor().name} to stop." }
 
-  can_fail = choice.action is not :chore(:hold_still | :sound_horn | :call_for_help, _)
-  opening = if can_fail { "If this fails" } else { "When this is done" }
-  walk = walk_after(played, second, if can_fail { :failed } else { :succeeded })
-  if walk.children.last() is some(goal) and goal.outcome == :succeeded {
-    return "{opening}, “{outline.label(goal.id)}” succeeds, and the robot rests for a second."
+  end = supposed_end(played, second)
+  if deadlines(played.root, frame.visit).min_by(it => it.1) is some((id, due)) and due < end {
+    sequel = describe_walk(outline, walk_after(played, second, due, none), choice.id)
+    return "When “{outline.label(id)}” reaches its limit at {clock(due)}, {sequel}."
   }
 
-  next = walk.control().last() else return "{opening}, it has no other action to try."
-  again = if outline.path_to(choice.id).has(next) { " again" } else { "" }
-  "{opening}, it tries “{outline.label(next)}”{again}."
+  can_fail = choice.action is not :chore(:hold_still | :sound_horn | :call_for_help, _)
+  opening = if can_fail { "If this fails" } else { "When this is done" }
+  walk = walk_after(played, second, end, if can_fail { :failed } else { :succeeded })
+  "{opening}, {describe_walk(outline, walk, choice.id)}."
+}
+
+// What follows the working action can depend on when it ends, since a branch may be due by then. A
+// pick-up slips only at its end, and any other failure could come in the very next second.
+fn supposed_end(played: Replay, second: Int) -> Int {
+  run = played.record.runs.last_where(it => it.from <= second) else panic("an action is working")
+  match run.choice.action {
+    :chore(:pick_up | :hold_still | :sound_horn | :call_for_help, seconds) => run.from + seconds
+    else => second + 1
+  }
+}
+
+// `current` is the line whose action the walk would follow.
+fn describe_walk(outline: Outline, walk: Visit, current: Int) -> Text {
+  if walk.children.last() is some(goal) and goal.outcome == :succeeded {
+    return "“{outline.label(goal.id)}” succeeds, and the robot rests for a second"
+  }
+
+  next = walk.control().last() else return "it has no other action to try"
+  again = if outline.path_to(current).has(next) { " again" } else { "" }
+  "it tries “{outline.label(next)}”{again}"
 }
 
 fn why_idle(outline: Outline, frame: Frame) -> Text {
