@@ -74,7 +74,9 @@ pub fn carried_on(played: Replay, second: Int, id: Int) -> Visit {
   try_node(left_alone(node), before.visit.find(id), now)
 }
 
+// A branch that ran out of time earlier is over, whatever was running in it then.
 pub fn has_more_to_do(visit: Visit, second: Int) -> Bool {
+  if visit.is_out_of_time { return false }
   visit.outcome == :running
     or visit.since == second
     or visit.children.any(child => has_more_to_do(child, second))
