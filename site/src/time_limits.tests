@@ -31,6 +31,8 @@ test "Grip gives up after 5 s, and the robot calls for help" {
   expect text_of(tab, ".limited") == "3 tries, within 5 s"
   expect text_of(tab, ".verdict h2") == "Decisions changed in 1 of 5 situations"
   expect place(tab) == "Slippery totes | 0:13"
+  expect text_of(tab, ".reason")
+    == "In “Get a tote”: “Grip” is out of time. “Call for help for 5 s” now gets a turn."
   expect row(tab, "0:12") == "Pick up tote for 3 s, 1, Out of time"
   expect row(tab, "0:13") == "Call for help for 5 s, 5, Succeeded"
   expect bars(tab, "Lift")[1..3]

@@ -3,6 +3,7 @@ import ./decide { Visit }
 import ./outline { Outline, root_id }
 import ./replay { Frame }
 import ./steps { Action }
+import ./wording { clock }
 
 // A decision is what the robot is told to do, whichever line tells it to.
 pub type Decision = nothing | start(Action) | continue_with(Action)
@@ -52,18 +53,52 @@ pub data Side { outline: Outline, frame: Frame }
 // `fork` is the lowest branch that holds control in both outlines.
 pub data Change { second: Int, was: Decision, now: Decision, fork: Int, reason: Text }
 
-pub fn explain(before: Side, now: Side) -> Change {
+// A branch was out of time at this second in just one outline, which is the present one if
+// `is_new`.
+pub data Expiry { id: Int, second: Int, is_new: Bool }
+
+// Running out of time may change no decision until later, as when a retry only loses count of its
+// tries. So this looks back from a change to when the two walks were last at the same point.
+pub fn expiries_behind(change: Int, before: [Frame], now: [Frame]) -> List<Expiry> {
+  var found = List<Expiry>()
+  for second in reverse 0..=change {
+    if second < change and progress(before[second].visit) == progress(now[second].visit) { break }
+    (old_ids, new_ids) = (before[second].out_of_time(), now[second].out_of_time())
+    for id in new_ids + old_ids {
+      if old_ids.has(id) != new_ids.has(id) and not found.any(it => it.id == id) {
+        found.push(Expiry { id, second, is_new: new_ids.has(id) })
+      }
+    }
+  }
+
+  found
+}
+
+// All that a walk hands on to the next: each line in control, since when, and on which try.
+fn progress(visit: Visit) -> List<(Int, Int, Int)> {
+  child = visit.children.last() else return []
+  if child.outcome != :running { return [] }
+  [(child.id, child.since, child.attempt)] + progress(child)
+}
+
+pub fn explain(before: Side, now: Side, expiries: [Expiry]) -> Change {
   (old_path, new_path) = (before.frame.visit.control(), now.frame.visit.control())
   var shared = 0
   while old_path.get(shared) is some(id) and new_path.get(shared) == id { shared += 1 }
 
-  var sentences = List<Text>()
+  var sentences = expiries.map(expiry => describe_expiry(expiry, before, now))
   if now.frame.visit.children.last() is some(goal) and goal.outcome == :succeeded {
     sentences.push("“{now.outline.label(goal.id)}” succeeds first.")
   }
 
-  if new_path.get(shared) is some(winner) { sentences.push(why_it_won(winner, before, now)) }
-  if old_path.get(shared) is some(loser) { sentences.push(why_it_lost(loser, before, now)) }
+  if new_path.get(shared) is some(winner)
+      and not expiries.any(it => it.id == winner and not it.is_new) {
+    sentences.push(why_it_won(winner, before, now))
+  }
+
+  if old_path.get(shared) is some(loser) and not expiries.any(it => it.id == loser and it.is_new) {
+    sentences.push(why_it_lost(loser, before, now))
+  }
 
   fork = new_path[..shared].last() else root_id
   Change {
@@ -77,6 +112,15 @@ pub fn explain(before: Side, now: Side) -> Change {
       sentences.join(" ")
     },
   }
+}
+
+fn describe_expiry(expiry: Expiry, before: Side, now: Side) -> Text {
+  when = if expiry.second == now.frame.visit.second { "" } else { " at {clock(expiry.second)}" }
+  if expiry.is_new {
+    return "“{now.outline.label(expiry.id)}” is out of time{when}."
+  }
+
+  "“{before.outline.label(expiry.id)}” used to be out of time{when}."
 }
 
 fn why_it_won(id: Int, before: Side, now: Side) -> Text {
@@ -115,4 +159,8 @@ fn place_of_failure(visit: Visit, outline: Outline) -> Text {
   if culprit == visit.id { "" } else { " at “{outline.label(culprit)}”" }
 }
 
-fn last_tried(visit: Visit) -> Int { last_tried(visit.children.last() else return visit.id) }
+// No line inside a branch is to blame for its running out of time.
+fn last_tried(visit: Visit) -> Int {
+  if visit.is_out_of_time { return visit.id }
+  last_tried(visit.children.last() else return visit.id)
+}

@@ -1,8 +1,11 @@
 import random
-import ./drawn { drawn_outline, drawn_situation, drawn_step }
+import ./drawn { drawn_limit, drawn_outline, drawn_situation, drawn_step }
 import ./model { Edit, Script, sample_after }
+import ./notation { chore, retry, sequence, when, within }
+import ./outline { Node }
 import ./replay { Replay, replay }
 import ./sample
+import ./situation { Event, Situation }
 import ./steps { Branch, Condition }
 import ./trial { Trial }
 
@@ -62,6 +65,86 @@ test "a line that now ends the second, or is already done, is named as such" {
 
 test "a move among lines that aren't reached changes nothing" {
   expect change_after([:remove(25)]) is none
+}
+
+// Returns the reason for the first change from one list of goals to another, with its second.
+fn reason_between(before: [Node], now: [Node]) -> Text {
+  situation = Situation {
+    start: :shelf,
+    events: [Event { trouble: :slippery_tote, from: 0, until: 90 }],
+  }
+
+  change = Trial(Outline(now), situation).change_from(Trial(Outline(before), situation))
+    else return "Nothing changes."
+  "{change.second}: {change.reason}"
+}
+
+const grip = retry("Grip", 2, [chore(:pick_up, 3)])
+const call = chore(:call_for_help, 5)
+
+test "a branch that's out of time is named, and so is one that no longer is" {
+  expect reason_between([grip, call], [within(2, grip), call])
+    == "2: “Grip” is out of time. “Call for help for 5 s” now gets a turn."
+  expect reason_between([within(2, grip), call], [each(grip, within(5, grip)), call])
+    == "2: “Grip” used to be out of time. “Call for help for 5 s” is no longer tried."
+  expect reason_between(
+    [sequence("Load", [grip]), call],
+    [sequence("Load", [within(2, grip)]), call],
+  )
+    == "2: “Grip” is out of time. “Call for help for 5 s” now gets a turn. “Load” now fails at “Grip”."
+}
+
+// At 0:04 both robots do nothing, one between two tries and the other with every goal failed.
+test "it's named even if the first change comes later" {
+  horn = chore(:sound_horn, 1)
+  (plain, limited) = (sequence("", [horn, grip]), sequence("", [horn, within(3, grip)]))
+  expect reason_between([plain], [limited])
+    == "5: “Grip” is out of time at 0:04. “Sound horn for 1 s” used to be done by now."
+  expect reason_between([limited], [plain])
+    == "5: “Grip” used to be out of time at 0:04. “Sound horn for 1 s” is now done already."
+}
+
+test "it isn't named for a change that it has no part in" {
+  horn = chore(:sound_horn, 1)
+  expect reason_between([within(2, grip), call], [within(2, grip), horn])
+    == "2: The line was rewritten."
+
+  // The limit runs out at 0:03 to no effect, and both robots warn at 0:06.
+  is_low = when(:battery_low, percent: 96)
+  expect reason_between(
+    [sequence("", [is_low, horn, call]), grip],
+    [sequence("", [is_low, horn, horn]), within(3, grip)],
+  ) == "7: The line was rewritten."
+}
+
+// Returns an outline, and the same with another limit on one branch, which is called "Timed".
+fn with_two_limits(edit rng: random.Rng, situation: Situation) -> (Outline, Outline, Int) {
+  var outline = drawn_outline(edit rng)
+  reached = Trial(outline, situation).reached
+  branches = outline.lines.filter(line => line.step is :branch(_) and reached.has(line.id))
+  line = branches[rng.below(branches.size)]
+  :branch(branch) = line.step else panic("these are branches")
+  var edited = copy outline
+  outline.rewrite(line.id, :branch(Branch { ..branch, name: "Timed" }))
+  edited.rewrite(line.id, :branch(Branch { ..branch, name: "Timed", limit: drawn_limit(edit rng) }))
+  (outline, edited, line.id)
+}
+
+test "whatever a limit changes, the reason names it, and if it never runs out it changes nothing" (
+  seed: u32,
+) {
+  var rng = random.new(seed)
+  situation = drawn_situation(edit rng)
+  (outline, edited, id) = with_two_limits(edit rng, situation)
+  (before, now) = (Trial(outline, situation), Trial(edited, situation))
+  if now.change_from(before) is some(change) {
+    expect change.reason.contains("“Timed” is out of time")
+      or change.reason.contains("“Timed” used to be out of time")
+  }
+
+  if (before.played.frames + now.played.frames).all(frame => not frame.out_of_time().has(id)) {
+    expect before.played.record == now.played.record
+  }
 }
 
 fn deeds(played: Replay, until: Int) -> List<(Action, Int, Int)> {

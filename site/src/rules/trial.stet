@@ -1,5 +1,5 @@
 // A trial is one situation replayed, with all that the page reports about it.
-import ./compare { Change, Side, decision, explain, first_change }
+import ./compare { Change, Side, decision, expiries_behind, explain, first_change }
 import ./expectation { Verdict, are_true_verdicts, breaks_any, earliest_break, judge_all }
 import ./findings {
   Flurry, InnerFlurry, Stretch, Tally, Unreached, choice_was_tried, covers_goals, cut_off_lines,
@@ -114,7 +114,8 @@ pub fn Trial.change_from(self, earlier: Trial) -> Change? {
     and every at in 0..(result?.second else now.size) { decision(before[at]) == decision(now[at]) }
 
   second = try first_change(earlier.played.frames, @played.frames)
-  explain(earlier.side(second), @side(second))
+  expiries = expiries_behind(second, earlier.played.frames, @played.frames)
+  explain(earlier.side(second), @side(second), expiries)
 }
 
 fn Trial.side(self, second: Int) -> Side {
