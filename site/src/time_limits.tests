@@ -187,3 +187,10 @@ test "a limit takes no room from its branch's name, and stays within its row" {
   expect not tab.overflows_horizontally(line("Reach the shelf"))
   expect around.y <= limit.y and limit.y + limit.height <= around.y + around.height
 }
+
+test "the help explains the limit" {
+  tab = open_tab("/")
+  tab.click("Help")
+  expect tab.has_text(css(".help"), "Any branch can have a time limit of 1 to 120 seconds.")
+  expect tab.has_text(css(".help"), "If it would go on, it's out of time and fails instead")
+}

@@ -1,7 +1,7 @@
 import random
 import ./drawn { drawn_outline, drawn_situation }
 import ./model { Edit, Script, sample_after }
-import ./notation { chore, drive, fallback, retry, sequence, when }
+import ./notation { chore, drive, fallback, retry, sequence, when, within }
 import ./outline { Node }
 import ./replay { replay }
 import ./situation { Event, Name, Second, Situation }
@@ -93,6 +93,13 @@ test "failures and retries aren't switches" {
 
   played = replay(Outline([retry("Grip", 9, [chore(:pick_up, 1)])]).root(), situation)
   expect played.record.runs.count(run => run.ending == :failed and run.until <= 15) >= 4
+  expect inner_flurries(played).is_empty()
+}
+
+test "nor is running out of time" {
+  hold = within(1, sequence("", [chore(:hold_still, 9)]))
+  played = replay(Outline([retry("Wait", 9, [hold])]).root(), Situation {})
+  expect played.record.runs.count(run => run.ending == :out_of_time and run.until <= 15) >= 4
   expect inner_flurries(played).is_empty()
 }
 

@@ -26,8 +26,19 @@ pub view Help(on.close) {
       ", it starts from its first line every second instead."
     </p>
     <p>
+      "Any branch can have a " <strong>"time limit"</strong> " of 1 to 120 seconds. Select it to set "
+      "one, and leave the field blank for none. Its clock starts when it takes control, and rechecking "
+      "or another try doesn't restart it."
+    </p>
+    <p>
+      "In the second that it's due, the branch is tried as usual. If it would go on, it's out of time "
+      "and fails instead, and its parent goes on at once. An action that's cut short gets no credit, "
+      "and its motor has to stop as after an interruption. That isn't a switch inside a goal."
+    </p>
+    <p>
       "An interrupted drive takes a second to brake, and the lift takes two. No other action gets "
-      "that motor meanwhile. The timeline shows this in red stripes, and a failed action as a pale bar."
+      "that motor meanwhile. The timeline shows this in red stripes, and an action that failed or "
+      "was out of time as a pale bar."
     </p>
     <p>
       "Switching is rapid when the goal changes {rapid_switches} times within {rapid_seconds} seconds."
