@@ -1,4 +1,5 @@
 // What it means for a replay's record to be a true account of its frames. This is only for claims.
+import ./decide { has_run_out }
 import ./record { Ending, Run }
 import ./replay { Frame }
 import ./robot { Robot }
@@ -35,7 +36,11 @@ spec fn ends_in(run: Run, frame: Frame) -> Bool {
     :running => frame.ended is none
       and frame.choice != run.choice
       and run.ending
-        == if frame.out_of_time().is_empty() { Ending.interrupted } else { Ending.out_of_time }
+        == if has_run_out(frame.visit, frame.visit.second) {
+          Ending.out_of_time
+        } else {
+          Ending.interrupted
+        }
   }
 }
 

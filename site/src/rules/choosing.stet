@@ -56,6 +56,7 @@ proof fn nothing_runs_under(node: Node, visit: Visit, choice: Choice?) {
 
   claim runs_only(node, visit, choice)
 
+  if visit.is_out_of_time { return }
   prove every i in 0..visit.children.size {
     runs_only(node.children[i], visit.children[i], choice)
   } by {

@@ -190,8 +190,16 @@ pub fn has_tries_left(branch: Branch, visit: Visit) -> Bool {
 
 pub fn due_at(branch: Branch, visit: Visit) -> Int? { visit.since + try branch.limit }
 
+// This line, or one that it tried, ran out of time at this second.
+pub spec fn has_run_out(visit: Visit, second: Int) -> Bool {
+  visit.second == second
+    and (visit.is_out_of_time or any child in visit.children { has_run_out(child, second) })
+}
+
 // Returns the ids of the branches that ran out of time at this second, from the innermost outward.
 pub fn Visit.out_of_time_at(self, second: Int) -> List<Int> {
+  claim result.is_empty() == not has_run_out(self, second)
+
   if @second != second { return [] }
   inner = @children.flat_map(child => child.out_of_time_at(second))
   if @is_out_of_time { inner + [@id] } else { inner }

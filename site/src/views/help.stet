@@ -26,7 +26,9 @@ pub view Help(on.close) {
       ", it starts from its first line every second instead."
     </p>
     <p>
-      "Any branch can have a " <strong>"time limit"</strong> " of 1 to 120 seconds. Select it to set "
+      "Any branch can have a "
+      <strong>"time limit"</strong>
+      " of 1 to 120 seconds. Select it to set "
       "one, and leave the field blank for none. Its clock starts when it takes control, and rechecking "
       "or another try doesn't restart it."
     </p>
