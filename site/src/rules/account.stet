@@ -1,6 +1,6 @@
 // What it means for a replay's record to be a true account of its frames. This is only for claims.
 import ./decide { has_run_out }
-import ./record { Ending, Run }
+import ./record { Ending, Run, makes_way }
 import ./replay { Frame }
 import ./robot { Robot }
 import ./steps { Action }
@@ -87,7 +87,9 @@ pub spec fn takes_down(frame: Frame, second: Int, before: [Run], after: [Run]) -
   before.size <= after.size
     and (every i in 0..before.size { carries_over(before[i], after[i], frame, second) })
     and (every i in before.size..after.size {
-      after[i].from == second and is_at_work(after[i], frame, second)
+      after[i].from == second
+        and is_at_work(after[i], frame, second)
+        and every earlier in 0..i { makes_way(after[earlier], after[i]) }
     })
     and is_on_record(frame, second, after)
 }
@@ -106,4 +108,20 @@ spec fn is_at_work(run: Run, frame: Frame, second: Int) -> Bool {
 pub proof fn account_stays_true(before: [Run], after: [Run], frames: [Frame], next: Frame) {
   require is_true_account(before, frames) and takes_down(next, frames.size, before, after)
   claim is_true_account(after, frames + [next])
+}
+
+// The runs are what comes of taking down these frames, one after another.
+pub spec fn is_history(runs: [Run], frames: [Frame]) -> Bool {
+  frame = frames.last() else return runs.is_empty()
+  second = frames.size - 1
+  any before: List<Run> {
+    is_history(before, frames[..second]) and takes_down(frame, second, before, runs)
+  }
+}
+
+pub proof fn history_goes_on(before: List<Run>, after: [Run], frames: [Frame], next: Frame) {
+  require is_history(before, frames) and takes_down(next, frames.size, before, after)
+  claim is_history(after, frames + [next])
+
+  prove identical((frames + [next])[..frames.size], frames)
 }

@@ -33,7 +33,7 @@ pub spec fn follows_rules(node: Node, visit: Visit) -> Bool {
     and (if node.step is :branch(branch) {
       keeps_order(branch, node.children.size, visit)
     } else {
-      visit.children.is_empty() and not visit.is_out_of_time
+      visit.children.is_empty() and visit.attempt == 1 and not visit.is_out_of_time
     })
     and every i in 0..visit.children.size { follows_rules(node.children[i], visit.children[i]) }
 }
@@ -67,6 +67,7 @@ spec fn keeps_order(branch: Branch, child_count: Int, visit: Visit) -> Bool {
   is_due = branch.limit is some(limit) and visit.second >= visit.since + limit
   is_fresh
     and is_in_order
+    and (tried.size == child_count or (final is some(outcome) and outcome != moves_on(branch.flow)))
     and (visit.outcome == :running) == (would_go_on and not is_due)
     and visit.is_out_of_time == (would_go_on and is_due)
     and if visit.is_out_of_time { visit.outcome == :failed }

@@ -33,7 +33,7 @@ pub type Record { pub readonly runs: List<Run> = [] }
     every earlier in 0..later { makes_way(@runs[earlier], @runs[later]) }
   }
 
-spec fn makes_way(earlier: Run, later: Run) -> Bool {
+pub spec fn makes_way(earlier: Run, later: Run) -> Bool {
   earlier.ending != :unfinished
     and earlier.until <= later.from
     and if earlier.motor() == later.motor() { earlier.stopped_at() <= later.from }

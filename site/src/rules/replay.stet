@@ -1,6 +1,7 @@
 // Runs an outline through a situation, a second at a time.
 import ./account {
-  account_stays_true, is_settled, is_true_account, moves_as_recorded, takes_down, work_in,
+  account_stays_true, history_goes_on, is_history, is_settled, is_true_account, moves_as_recorded,
+  takes_down, work_in,
 }
 import ./choosing { choice_can_work, has_right_of_way, running_action, runs_only }
 import ./decide { Now, Visit, follows_rules, is_fair_try, try_node }
@@ -23,6 +24,7 @@ pub type Replay {
   claim every second in 0..@frames.size { walks_fairly(@root, @frames, second) }
   claim every frame in @frames { chooses_rightly(@root, frame) }
   claim is_true_account(@record.runs, @frames)
+  claim is_history(@record.runs, @frames)
   claim every second in 1..@frames.size { moves_as_recorded(@frames[second - 1], @frames[second]) }
 
 // The walk goes on from the one before, in this second's world.
@@ -56,6 +58,7 @@ pub fn replay(root: Node, situation: Situation) -> Replay uses nothing {
   var robot = Robot(situation), record = Record(), frames = List<Frame>()
   for second in 0..situation.seconds {
     invariant frames.size == second and is_true_account(record.runs, frames)
+    invariant is_history(record.runs, frames)
     invariant every at in 0..second { walks_fairly(root, frames, at) }
     invariant (frames.first()?.world.robot else robot) == Robot(situation)
     invariant if frames.last() is some(last) {
@@ -67,6 +70,7 @@ pub fn replay(root: Node, situation: Situation) -> Replay uses nothing {
     world = World { robot, troubles: situation.troubles_at(second) }
     frame = play_second(root, frames.last()?.visit, world, second, edit record)
     proof account_stays_true(earlier_runs, record.runs, frames, frame)
+    proof history_goes_on(earlier_runs, record.runs, frames, frame)
     robot = frame.world.robot_after(record.current()?.choice.action)
     frames.push(frame)
   }
