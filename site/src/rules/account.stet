@@ -94,7 +94,7 @@ pub spec fn takes_down(frame: Frame, second: Int, before: [Run], after: [Run]) -
     and is_on_record(frame, second, after)
 }
 
-spec fn carries_over(was: Run, run: Run, frame: Frame, second: Int) -> Bool {
+pub spec fn carries_over(was: Run, run: Run, frame: Frame, second: Int) -> Bool {
   if was.ending != :unfinished { return run == was }
   run.choice == was.choice
     and run.from == was.from
@@ -117,11 +117,4 @@ pub spec fn is_history(runs: [Run], frames: [Frame]) -> Bool {
   any before: List<Run> {
     is_history(before, frames[..second]) and takes_down(frame, second, before, runs)
   }
-}
-
-pub proof fn history_goes_on(before: List<Run>, after: [Run], frames: [Frame], next: Frame) {
-  require is_history(before, frames) and takes_down(next, frames.size, before, after)
-  claim is_history(after, frames + [next])
-
-  prove identical((frames + [next])[..frames.size], frames)
 }

@@ -1,6 +1,6 @@
 // Runs an outline through a situation, a second at a time.
 import ./account {
-  account_stays_true, history_goes_on, is_history, is_settled, is_true_account, moves_as_recorded,
+  account_stays_true, carries_over, is_history, is_settled, is_true_account, moves_as_recorded,
   takes_down, work_in,
 }
 import ./choosing { choice_can_work, has_right_of_way, running_action, runs_only }
@@ -70,7 +70,6 @@ pub fn replay(root: Node, situation: Situation) -> Replay uses nothing {
     world = World { robot, troubles: situation.troubles_at(second) }
     frame = play_second(root, frames.last()?.visit, world, second, edit record)
     proof account_stays_true(earlier_runs, record.runs, frames, frame)
-    proof history_goes_on(earlier_runs, record.runs, frames, frame)
     robot = frame.world.robot_after(record.current()?.choice.action)
     frames.push(frame)
   }
@@ -120,7 +119,9 @@ fn play_second(
   }
 
   record.follow(choice, second)
-  Frame { world, ended, visit, choice, is_working: record.current() is not none }
+  frame = Frame { world, ended, visit, choice, is_working: record.current() is not none }
+  prove every i, was in old record.runs { carries_over(was, record.runs[i], frame, second) }
+  frame
 }
 
 // Ends the running action if it's done or can't go on, and says how. This comes before the outline

@@ -53,8 +53,6 @@ proof fn runs_alike(
   if seconds == 0 { return }
   at = seconds - 1
   (a, b) = (free.frames[at], timed.frames[at])
-  prove identical(free.frames[..seconds][..at], free.frames[..at])
-  prove identical(timed.frames[..seconds][..at], timed.frames[..at])
   prove every x: List<Run> {
     every y: List<Run> {
       if is_history(x, free.frames[..at])
@@ -71,7 +69,6 @@ proof fn runs_alike(
     begins_alike(free, timed, at, x, free_runs, timed_runs)
     decides_alike(free, timed, at)
     records_alike(x, free_runs, timed_runs, a, b, timed.frames[..at])
-    prove identical(timed.frames[..at] + [b], timed.frames[..seconds])
   }
 }
 
@@ -126,9 +123,6 @@ proof fn records_alike(
   claim identical(free_runs, timed_runs) and identical(a, b) and is_up_to(free_runs, frames + [b])
 
   prove every i in 0..before.size { identical(free_runs[i], timed_runs[i]) }
-  prove free_runs.size <= before.size + 1 and timed_runs.size <= before.size + 1
-  prove a.is_working == b.is_working
-  prove free_runs.size == timed_runs.size
 }
 
 // Two replays that come to a second in the same state decide it in the same way.
@@ -177,8 +171,6 @@ proof fn walks_alike(plain: Node, node: Node, last: Visit?, now: Now, walk: Visi
       )
     }
   }
-
-  prove identical(walk.children, visit.children)
 }
 
 proof fn chooses_alike(plain: Node, node: Node, visit: Visit, free: Choice?, timed: Choice?) {
