@@ -1,6 +1,6 @@
 import json
 import test_tabs { BrowserTab, css, open_tab, wait }
-import ./helpers { bars, go_to, goals, text_of }
+import ./helpers { bars, enter, go_to, goals, limit_field, text_of }
 import ./rules/notation
 import ./rules/outline { Node, Outline }
 import ./rules/situation { Event, Situation }
@@ -193,6 +193,23 @@ test "the largest workspace opens, and can be edited" {
   tab.click("Reset")
   tab.click("Replace")
   expect goals(tab) == "Give way | Recharge | Deliver | Fetch"
+}
+
+test "so can one with 99 nested limits that all run out together" {
+  set_time_limit(5m)
+  var node = notation.chore(:hold_still, 60)
+  for _ in 1..100 { node = notation.within(5, notation.retry("", 9, [node])) }
+  tab = open_tab("/")
+  tab.store(:local, "workspace", json.encode(Workspace {
+    ..largest(true),
+    outline: Outline([node]),
+  }))
+
+  go_to(tab, 239)
+  expect text_of(tab, ".story") == "“Retry” is out of time. ".repeat(99) + "Every goal has failed."
+  tab.click(css("[role=treeitem][aria-level='1'] .words"))
+  enter(tab, limit_field, "4")
+  expect text_of(tab, ".clock") == "0:04" and text_of(tab, ".reason") == "“Retry” is out of time."
 }
 
 test "no run of clicks and keys breaks the page" {
