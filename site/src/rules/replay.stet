@@ -144,8 +144,10 @@ fn settle(edit record: Record, edit world: World) -> Outcome? {
 pub fn Frame.goal(self) -> Int? {
   spec goal = @visit.children.last()
   claim result == if goal?.outcome == some(:running) { goal?.id } else { none }
+  claim result == @visit.control().first()
 
-  @visit.control().first()
+  final = try @visit.children.last()
+  if final.outcome == :running { final.id } else { none }
 }
 
 pub fn Frame.out_of_time(self) -> List<Int> { @visit.out_of_time_at(@visit.second) }
