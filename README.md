@@ -50,7 +50,7 @@ The brief leaves these open, so they were decided here.
 
 - Time goes in whole seconds. The top lines are the **goals**, which form a fallback that starts from the top every second.
 - Any other branch carries on with the child that was running, unless it's set to **recheck**. So in a fallback that doesn't recheck, the earlier children failed since the fallback took control, and perhaps not in this second. A branch that's interrupted starts afresh.
-- A line is **interrupted** if it loses control with more to do, even between two of its actions. The record has only the actions that were working.
+- A line is **interrupted** if it loses control with more to do, even between two of its actions, other than by a time limit. The record has only the actions that were working.
 - A **retry** is a sequence that starts again a second after it fails, until its tries are used up. An empty sequence or retry succeeds, and an empty fallback fails.
 - When a goal succeeds, no later goal is tried in that second, so the robot rests for it.
 - One action works at a time, on the wheels, the lift or the siren. An interrupted drive takes one second to stop, and the lift takes two. An action on another motor can start meanwhile.
@@ -106,11 +106,12 @@ A situation has up to six. Work that was saved before there were any opens with 
 
 These hold at every second, for every outline and situation. They say nothing of a replay that panics or never ends, or of what the page draws.
 
-- **The record is true** (account.stet, replay.stet). An action is recorded for just the seconds in which it was chosen and worked. It's recorded as succeeded or failed just when it was done or couldn't go on. If it could have gone on and lost control, it's recorded as interrupted, and if the situation ends first, as unfinished. The robot starts as its situation says, meets just the troubles that are scripted, and spends a second on an action only if that's working. A tote changes hands just when its pick-up or put-down succeeds.
-- **Motors** (record.stet, harms.stet). Each action has ended before the next starts, and has come to rest too if they share a motor, so no two ever have one motor in the same second. After an interrupted drive, nothing uses the wheels for a second, and after an interrupted pick-up or put-down, nothing uses the lift for two. A chosen action waits only while an interrupted one is stopping on its own motor. Driving, charging and holding still use the wheels, picking up and putting down use the lift, and the rest use the siren.
-- **Fallbacks** (decide.stet, harms.stet). Every child before the one that a fallback tries has failed, and the fallback fails just when all of them have. If it rechecks, they failed in that same second. Each of those failures really happened: the condition didn't hold, the action couldn't start, or the record has it failing at that second.
-- **Other branches** (decide.stet, outline.stet). Sequences keep the matching rule. A branch that doesn't recheck carries on with the child that was running, one that was interrupted starts afresh, and a retry starts again a second after it fails until its tries are used up. The tree that's run has the outline's lines in their order, and its goals are a fallback that rechecks.
-- **The chosen action** (choosing.stet). An action is chosen just when the walk through the outline has it running. It's never one that a fallback reached past a child that hadn't failed.
+- **The record is true** (account.stet, replay.stet). An action is recorded for just the seconds in which it was chosen and worked. It's recorded as succeeded or failed just when it was done or couldn't go on. If it could have gone on and lost control, it's recorded as out of time if a branch ran out in that second, and otherwise as interrupted. If the situation ends first, it's unfinished. The robot starts as its situation says, meets just the troubles that are scripted, and spends a second on an action only if that's working. A tote changes hands just when its pick-up or put-down succeeds.
+- **Motors** (record.stet, harms.stet). Each action has ended before the next starts, and has come to rest too if they share a motor, so no two ever have one motor in the same second. After an interrupted drive, nothing uses the wheels for a second, and after an interrupted pick-up or put-down, nothing uses the lift for two. The same goes for one that's out of time. A chosen action waits only while another is stopping on its own motor. Driving, charging and holding still use the wheels, picking up and putting down use the lift, and the rest use the siren.
+- **Fallbacks** (decide.stet, harms.stet). Every child before the one that a fallback tries has failed, and the fallback fails just when all of them have or it's out of time. If it rechecks, they failed in that same second. Each of those failures really happened: the condition didn't hold, the action couldn't start, the record has it failing at that second, or a branch had had all its time.
+- **Other branches** (decide.stet, outline.stet). Sequences keep the matching rule. A branch that doesn't recheck carries on with the child that was running, one that was interrupted starts afresh, and a retry starts again a second after it fails until its tries or its time are used up. The tree that's run has the outline's lines in their order, and its goals are a fallback that rechecks.
+- **Time limits** (decide.stet, timing.stet, unused_limits.stet). A branch never holds control for more seconds in a row than its limit. It's out of time just when it's due and would go on, and then it fails. That happens only after it has held control for every second of its limit. Taking off any limits that never ran out in a situation leaves its record just as it was. That an action which is recorded as out of time was inside the branch that ran out, and the marks and words for all this, are only tested.
+- **The chosen action** (choosing.stet). An action is chosen just when the walk through the outline has it running, and it's in no branch that's out of time. It's never one that a fallback reached past a child that hadn't failed.
 - **The robot** (robot.stet, harms.stet). Each condition reads just its own sensor, and an action fails or is done just for the reasons that are listed in robot.stet. The robot moves a tile at a time, never without a drive on record, with a flat battery or through a barrier, and gains charge only while it's charging. A leak takes an extra 1% a second whatever the robot is doing, as far as the battery's 0 to 100% allows. That its routes keep to the floor and arrive, and how fast its actions drain and fill the battery are only tested.
 - **The first change** (compare.stet, trial.stet). A decision names the action that was chosen, or none. At the second that's reported, the two replays' decisions are the ones that are reported, and they differ. They differ at no earlier second, and if no change is reported, they never do. Telling a start from a continuation, that equal decisions mean equal behavior, and the reason that's given are only tested.
 - **Reached lines and goals** (findings.stet, trial.stet). The lines that a replay is found to reach are just those that it tried, and the stretches that are found for a goal cover just the seconds in which it held control. An action on a record was tried. The actions that are listed as never reached are just those that no replay tried, and those that never get to work are just the tried ones on no record, so none is in two states or in none. That the lists go through every line of the outline, in its order, the reasons that are given, and rapid switching of both kinds are only tested.
@@ -126,10 +127,11 @@ These are checked at run time: that the outline is a tree, on every edit and eve
 
 ## What's only tested
 
-- Replays are compared with a second interpreter that works in another way: what's chosen and what works in each second, how each action ends, the actions that are never reached or never work, rapid switching of both kinds, the tallies and the verdicts. The outlines and situations are generated, up to 100 lines, 12 events and 240 seconds. The two share the floor and the robot's physics, which have example tests.
+- Replays are compared with a second interpreter that works in another way: what's chosen and what works in each second, how each action ends, which branches are out of time, the actions that are never reached or never work, rapid switching of both kinds, the tallies and the verdicts. The outlines and situations are generated, up to 100 lines, 12 events and 240 seconds. The two share the floor and the robot's physics, which have example tests.
 - Generated sweeps are compared with situations that are set up by hand. A page test makes two quick moves with twelve of the largest sweeps, and compares all that the cards show afterward with a reload. Page tests run a worker's job on the page's own thread, so the real worker, and going on without one when its script can't be loaded, were tried only by hand.
 - An interruption, and a drive that meets a barrier, are each tried at every second that they can happen in, against answers worked out by hand.
-- Which lines are marked as interrupted, and whether an interruption is why an action isn't reached, are compared with running each dropped branch on. What's said to come after an action is done is compared with what does.
+- Which lines are marked as interrupted or cut short, and whether an interruption is why an action isn't reached, are compared with running each dropped branch on. What's said to come after an action is done, or reaches a limit, is compared with what does.
+- When one limit of a generated outline is set, changed or cleared, the reason for any first change has to name that branch as out of time.
 - Adding, moving, rewriting and removing lines have example tests, and generated edits must leave every line in the tree once.
 - Page tests read back the outline, floor, timeline, record, report and variants, and try what's in view after an edit, dragging, undo, files, two tabs, full or damaged storage, the end of the longest situation, and the largest workspace.
 - A click that ends typing is compared with the same click after Enter: from each typed field to a card, and from a line's field or Set up to most kinds of control in the report. Some are tried in narrow windows and with a finger.
@@ -138,7 +140,7 @@ Run `stet prove --thorough` and `stet test --thorough --scripts`. The page tests
 
 ## The code
 
-In site/src, rules/ has no vars or views, state/ has the vars, and views/ draws them. A good place to start is rules/replay.stet. rules/account.stet and rules/harms.stet have only claims and their proofs.
+In site/src, rules/ has no vars or views, state/ has the vars, and views/ draws them. A good place to start is rules/replay.stet. There, account.stet, harms.stet, timing.stet and unused_limits.stet have only claims and their proofs.
 
 The page uses Stet's look, tree view, data table, diff view, undo, range slider, file button, icons, menus, tabs, dialog, toasts, tooltips and shortcuts. These parts were left:
 
