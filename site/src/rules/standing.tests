@@ -2,7 +2,7 @@ import random
 import ./decide { Visit }
 import ./drawn { drawn_outline, drawn_situation }
 import ./model { Edit, Script, sample_after }
-import ./notation { chore, drive, fallback, sequence, when, within }
+import ./notation { chore, drive, fallback, retry, sequence, when, within }
 import ./outline { Outline, root_id }
 import ./replay { replay }
 import ./situation { Event, Situation }
@@ -153,6 +153,16 @@ test "that's so from an action's first second, even if a limit comes before its 
     expect story.contains("reaches its limit at {clock(run.until)}") == (run.ending == :out_of_time)
     expect story.contains(what_it_does(outline, frame.visit))
   }
+}
+
+test "no next try is promised when a limit leaves it no time" {
+  (limit, story) = each(
+    (1, "Try 1 has failed, and “Unload” reaches its limit in a second."),
+    (2, "Try 1 has failed. The next one starts in a second."),
+  )
+
+  outline = Outline([within(limit, retry("Unload", 3, [chore(:put_down, 2)]))])
+  expect narrate(outline, replay(outline.root(), Situation {}), 0) == [story]
 }
 
 test "branches that are out of time in the same second are all named" {

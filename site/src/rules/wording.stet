@@ -143,11 +143,12 @@ pub fn narrate(outline: Outline, played: Replay, second: Int) -> List<Text> {
 
 fn what_comes_next(outline: Outline, played: Replay, second: Int) -> Text {
   frame = played.frames[second]
-  choice = frame.choice else return why_idle(outline, frame)
+  deadline = deadlines(played.root, frame.visit).min_by(it => it.1)
+  choice = frame.choice else return why_idle(outline, frame, deadline)
   if not frame.is_working { return "Waits for the {choice.action.motor().name} to stop." }
 
   end = supposed_end(played, second)
-  if deadlines(played.root, frame.visit).min_by(it => it.1) is some((id, due)) and due < end {
+  if deadline is some((id, due)) and due < end {
     sequel = describe_walk(outline, walk_after(played, second, due, none), choice.id)
     return "When “{outline.label(id)}” reaches its limit at {clock(due)}, {sequel}."
   }
@@ -179,8 +180,12 @@ fn describe_walk(outline: Outline, walk: Visit, current: Int) -> Text {
   "it tries “{outline.label(next)}”{again}"
 }
 
-fn why_idle(outline: Outline, frame: Frame) -> Text {
+fn why_idle(outline: Outline, frame: Frame, deadline: (Int, Int)?) -> Text {
   if frame.visit.control().last() is some(id) and frame.visit.find(id) is some(retry) {
+    if deadline is some((timed, due)) and due == frame.visit.second + 1 {
+      return "Try {retry.attempt} has failed, and “{outline.label(timed)}” reaches its limit in a second."
+    }
+
     return "Try {retry.attempt} has failed. The next one starts in a second."
   }
 
