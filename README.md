@@ -104,21 +104,24 @@ A situation has up to six. Work that was saved before there were any opens with 
 
 ## What's proved
 
-These hold at every second, for every outline and situation. They say nothing of a replay that panics or never ends, or of what the page draws.
+These hold for every outline and situation, unless a replay panics or never ends. They're about the rules, and not the page around them. So it's only tested that what you type, save or open reaches the rules unchanged, that the page replays and compares the right outlines and situations, and that it shows the answers rightly. That last part includes all marks, words, reasons and counts.
 
-- **The record is true** (account.stet, replay.stet). An action is recorded for just the seconds in which it was chosen and worked. It's recorded as succeeded or failed just when it was done or couldn't go on. If it could have gone on and lost control, it's recorded as out of time if a branch ran out in that second, and otherwise as interrupted. If the situation ends first, it's unfinished. The robot starts as its situation says, meets just the troubles that are scripted, and spends a second on an action only if that's working. A tote changes hands just when its pick-up or put-down succeeds.
-- **Motors** (record.stet, harms.stet). Each action has ended before the next starts, and has come to rest too if they share a motor, so no two ever have one motor in the same second. After an interrupted drive, nothing uses the wheels for a second, and after an interrupted pick-up or put-down, nothing uses the lift for two. The same goes for one that's out of time. A chosen action waits only while another is stopping on its own motor. Driving, charging and holding still use the wheels, picking up and putting down use the lift, and the rest use the siren.
-- **Fallbacks** (decide.stet, harms.stet). Every child before the one that a fallback tries has failed, and the fallback fails just when all of them have or it's out of time. If it rechecks, they failed in that same second. Each of those failures really happened: the condition didn't hold, the action couldn't start, the record has it failing at that second, or a branch had had all its time.
-- **Other branches** (decide.stet, outline.stet). Sequences keep the matching rule. A branch that doesn't recheck carries on with the child that was running, one that was interrupted starts afresh, and a retry starts again a second after it fails until its tries or its time are used up. The tree that's run has the outline's lines in their order, and its goals are a fallback that rechecks.
-- **Time limits** (decide.stet, timing.stet, unused_limits.stet). A branch never holds control for more seconds in a row than its limit. It's out of time just when it's due and would go on, and then it fails. That happens only after it has held control for every second of its limit. Taking off any limits that never ran out in a situation leaves its record just as it was. That an action which is recorded as out of time was inside the branch that ran out, and the marks and words for all this, are only tested.
-- **The chosen action** (choosing.stet). An action is chosen just when the walk through the outline has it running, and it's in no branch that's out of time. It's never one that a fallback reached past a child that hadn't failed.
-- **The robot** (robot.stet, harms.stet). Each condition reads just its own sensor, and an action fails or is done just for the reasons that are listed in robot.stet. The robot moves a tile at a time, never without a drive on record, with a flat battery or through a barrier, and gains charge only while it's charging. A leak takes an extra 1% a second whatever the robot is doing, as far as the battery's 0 to 100% allows. That its routes keep to the floor and arrive, and how fast its actions drain and fill the battery are only tested.
-- **The first change** (compare.stet, trial.stet). A decision names the action that was chosen, or none. At the second that's reported, the two replays' decisions are the ones that are reported, and they differ. They differ at no earlier second, and if no change is reported, they never do. Telling a start from a continuation, that equal decisions mean equal behavior, and the reason that's given are only tested.
-- **Reached lines and goals** (findings.stet, trial.stet). The lines that a replay is found to reach are just those that it tried, and the stretches that are found for a goal cover just the seconds in which it held control. An action on a record was tried. The actions that are listed as never reached are just those that no replay tried, and those that never get to work are just the tried ones on no record, so none is in two states or in none. That the lists go through every line of the outline, in its order, the reasons that are given, and rapid switching of both kinds are only tested.
-- **Verdicts** (expectation.stet, trial.stet). An expectation is judged broken just when the replay breaks it, as the table above says, and at the first second that it does. It's "Not tested" just when no wait was judged. The "Newly broken" and "Mended" marks and the count at the report's top are only tested.
-- **Sweeps** (sweep.stet, survey.stet). A variant differs from its situation only in the swept battery or event, and in having no sweep. That event keeps its length up to the situation's end. A finished sweep has just the values whose variants break an expectation, by the same rule as a card's verdicts, and as newly breaking just those that didn't with the earlier outline. That's for the outline and script that are asked about, whatever older results are still kept. A range is accepted just when it's forward, within bounds and of at most 101 values. Removing an event removes its own sweep, and any other stays with what it swept. That the page asks about its present outline and script, that a sweep does finish, and the words for its ranges are only tested.
+- **The record is true** (account.stet, replay.stet). The robot starts as its situation says, and meets just the scripted troubles. An action is recorded for just the seconds in which it worked, and the robot spends no other second on it. A tote changes hands just when its pick-up or put-down succeeds.
+- **How an action ends** (account.stet). It's recorded as succeeded if it was done, as failed if it couldn't go on, and as unfinished if the situation ended first. If it lost control, it's out of time if a branch ran out in that second, and otherwise interrupted. That the action was inside that branch is only tested.
+- **Motors** (record.stet, harms.stet). One action works at a time, and none takes a motor that's still stopping. After an action is interrupted or out of time, stopping takes a second for a drive, and two for a pick-up or put-down. A chosen action waits for nothing else. Driving, charging and holding still use the wheels, picking up and putting down use the lift, and the rest use the siren.
+- **Fallbacks** (decide.stet, choosing.stet, harms.stet). A fallback tries a child only when every earlier one has failed, and in that same second if it rechecks. It fails just when all of them have, or it's out of time. No failure is made up: a condition didn't hold, an action couldn't start or go on, or a branch had had all its time.
+- **Other branches** (decide.stet, outline.stet). A sequence tries a child only when every earlier one has succeeded, and succeeds just when all of them have. A retry starts again a second after it fails, until its tries or its time are used up. A branch that doesn't recheck carries on with the child that was running, and one that was interrupted starts afresh. Lines are tried in the outline's order, and the goals are a fallback that rechecks.
+- **The chosen action** (choosing.stet). The robot chooses just the action that these rules give control to, and never one in a branch that's out of time.
+- **Time limits** (decide.stet, timing.stet, unused_limits.stet). A branch never holds control for more seconds in a row than its limit. It's out of time just when it has held control for all of its limit and would go on, and then it fails. Taking off limits that never ran out in a situation leaves that record just as it was.
+- **The robot** (robot.stet, harms.stet). Each condition reads just its own sensor, and an action fails or is done just for the reasons that are listed in robot.stet. The robot moves a tile at a time, and only during a drive that's on record. It never moves with a flat battery or through a barrier. It gains charge only by charging, and a leak takes an extra 1% a second, within the battery's 0 to 100%. That its routes keep to the floor and arrive, and how fast its actions drain and fill the battery, are only tested.
+- **The first change** (compare.stet, trial.stet). The second that's reported is the first at which the two outlines' decisions differ, and the decisions that are reported are theirs. If none is reported, they choose the same action at every second. It's only tested that starting an action again is told apart from continuing it, and that equal decisions mean equal behavior.
+- **Actions never reached** (findings.stet, trial.stet). An action is listed as never reached just when no situation tries it, and as never getting to work just when it's tried but on no record. Every action on a record was tried. That these two lists look at every line of the outline, in its order, is only tested.
+- **Goals** (findings.stet, trial.stet). The times that are found for a goal are just the seconds in which it held control. Finding rapid switching, of either kind, is only tested.
+- **Verdicts** (expectation.stet, trial.stet). An expectation is judged broken just when the replay breaks it, and at the first second that it does. It's "Not tested" just when no wait was judged. "Delivers at least N" goes by the totes delivered at the last second, and that the card counts the same is only tested.
+- **Sweeps** (sweep.stet, survey.stet). A variant differs from its situation only in the swept battery or event, and in having no sweep. That event keeps its length up to the situation's end. A finished sweep lists just the values whose variants break an expectation, and as newly breaking just those that didn't with the earlier outline. A result for another outline or script is never used in its place. That a sweep does finish is only tested.
+- **Setting up a sweep** (sweep.stet). A range is accepted just when it's forward, within bounds and of at most 101 values. Removing an event removes its own sweep, and any other stays with what it swept.
 - **Watching changes nothing** (harms.stet). A replay is the same with or without a situation's expectations and sweep.
-- **Edits** (situation.stet, outline.stet). Dragging one end of an event leaves the other as it was, even beyond the situation's end. A new line's id is none of the outline's, and none of the past ids that it's given. That the page gives it every id that it has had is only tested.
+- **Edits** (situation.stet, outline.stet). Dragging one end of an event leaves the other as it was, even beyond the situation's end. A new line never shares an id with another in the outline, so a comparison can tell them apart. That the same goes for lines that you've deleted is only tested.
 - **Reset and Open** (app.stet). They replace the workspace only after a yes, or after finding that none of your work would be lost. That finding is only tested, and the proof rests on Stet's experimental model of a page.
 
 The first rule is checked by the compiler: `replay` and `Trial.new` are declared `uses nothing`, so they can't read a clock, a random number or storage.
