@@ -1,6 +1,6 @@
 import json
-import test_tabs { BrowserTab, css, open_tab, role }
-import ../helpers { bars, enter, go_to, move_line, text_of }
+import test_tabs { BrowserTab, css, open_blank_tab, open_tab, role }
+import ../helpers { bars, card, enter, go_to, move_line, text_of }
 import ../rules/sample
 import ../rules/situation { Situation }
 import ../rules/workspace { Workspace }
@@ -200,4 +200,77 @@ test "moving an event's start in a shortened situation leaves its end where it w
   tab.press_in("Main aisle blocked from", "right")
   tab.press_in("Person nearby from", "left")
   expect text_of(tab, ".times") == "0:11–0:44 | 0:19–1:14"
+}
+
+const blockage = css(".span[aria-label='Main aisle blocked']")
+const sample_times = "0:10–0:44 | 1:10–1:14"
+
+// Where the blockage's row draws a second. A handle is the ten pixels on the outer side of that.
+fn x_of(tab: BrowserTab, second: Int) -> F64 {
+  10.0 + F64(second) * (tab.bounding_box(blockage).width - 20.0) / 90.0
+}
+
+fn open_on_phone() -> BrowserTab {
+  tab = open_blank_tab()
+  tab.add_touch_screen()
+  tab.resize(390, 800)
+  tab.visit("/")
+  tab
+}
+
+test "a swipe up from an event's band, the rest of its row or a handle only scrolls" {
+  set_time_limit(3m)
+  tab = open_on_phone()
+  x = each(x_of(tab, 27), x_of(tab, 60), x_of(tab, 10) - 9.0, x_of(tab, 44) + 9.0)
+  top = tab.bounding_box(blockage).y
+  tab.finger_down(blockage, x, 12.0)
+  tab.finger_move(blockage, x, -150.0)
+  tab.finger_up()
+  expect tab.bounding_box(blockage).y < top - 50.0
+  expect text_of(tab, ".times") == sample_times and tab.is_disabled("Undo")
+  tab.reload()
+  expect text_of(tab, ".times") == sample_times
+  expect text_of(tab, "{card(1)} .tally") == "2 delivered · lowest battery 1%"
+}
+
+test "a click or a drag that starts beside the handles changes nothing" {
+  (from, to) = each((27, 27), (60, 60), (25, 35))
+  tab = open_tab("/")
+  tab.point_at(blockage, x_of(tab, from), 12.0)
+  tab.pointer_down()
+  tab.point_at(blockage, x_of(tab, to), 12.0)
+  tab.pointer_up()
+  expect text_of(tab, ".times") == sample_times and tab.is_disabled("Undo")
+}
+
+test "a handle is dragged by a mouse or a finger, as one step" {
+  uses_finger = each(false, true)
+  tab = if uses_finger { open_on_phone() } else { open_tab("/") }
+  (from, to) = (x_of(tab, 44) + 5.0, x_of(tab, 54) + 5.0)
+  if uses_finger {
+    tab.finger_down(blockage, from, 12.0)
+    tab.finger_move(blockage, to, 12.0)
+    tab.finger_up()
+  } else {
+    tab.point_at(blockage, from, 12.0)
+    tab.pointer_down()
+    tab.point_at(blockage, to, 12.0)
+    tab.pointer_up()
+  }
+
+  expect text_of(tab, ".times") == "0:10–0:54 | 1:10–1:14"
+  tab.click("Undo")
+  expect text_of(tab, ".times") == sample_times and tab.is_disabled("Undo")
+}
+
+test "the arrow keys move the handle that was clicked" {
+  tab = open_tab("/")
+  for x in [x_of(tab, 10) - 5.0, x_of(tab, 44) + 5.0] {
+    tab.point_at(blockage, x, 12.0)
+    tab.pointer_down()
+    tab.pointer_up()
+    tab.press("right")
+  }
+
+  expect text_of(tab, ".times") == "0:11–0:45 | 1:10–1:14"
 }
