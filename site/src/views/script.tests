@@ -1,8 +1,9 @@
 import json
+import random
 import test_tabs { BrowserTab, css, open_blank_tab, open_tab, role }
 import ../helpers { bars, card, enter, go_to, move_line, text_of }
 import ../rules/sample
-import ../rules/situation { Situation }
+import ../rules/situation { Event, Situation }
 import ../rules/workspace { Workspace }
 
 with test_tabs
@@ -273,4 +274,58 @@ test "the arrow keys move the handle that was clicked" {
   }
 
   expect text_of(tab, ".times") == "0:11–0:45 | 1:10–1:14"
+}
+
+// Presses the blockage's row at `x`, and moves through these distances from there.
+fn stroke(tab: BrowserTab, uses_finger: Bool, x: F64, path: [(F64, F64)]) {
+  if uses_finger {
+    tab.finger_down(blockage, x, 12.0)
+    for (right, down) in path { tab.finger_move(blockage, x + right, 12.0 + down) }
+    tab.finger_up()
+  } else {
+    tab.point_at(blockage, x, 12.0)
+    tab.pointer_down()
+    for (right, down) in path { tab.point_at(blockage, x + right, 12.0 + down) }
+    tab.pointer_up()
+  }
+}
+
+test "whatever a pointer does on a row, an end moves just as far as its handle is dragged sideways" {
+  set_time_limit(10m)
+  uses_finger = each(false, true)
+  tab = if uses_finger { open_on_phone() } else { open_tab("/") }
+  second_width = x_of(tab, 1) - x_of(tab, 0)
+  var rng = random.new(Int(uses_finger))
+  for _ in 0..60 {
+    // Some events have no length, and some touch an end of the timeline.
+    from = (rng.below(110) - 10).clamp(0, 90)
+    until = (from + rng.below(50) - 10).clamp(from, 90)
+    var workspace = sample.workspace()
+    workspace.situations[0].events[0] = Event { trouble: :main_blocked, from, until }
+    tab.store(:local, "workspace", json.encode(workspace))
+
+    (low, high, within) = (x_of(tab, from), x_of(tab, until), 1.0 + 8.0 * rng.float())
+    anywhere = 1.0 + (x_of(tab, 90) + 8.0) * rng.float()
+    x = [low - within, high + within, anywhere][rng.below(3)]
+    if [low - 10.0, low, high, high + 10.0].any(edge => (x - edge).abs() < 1.0) { continue }
+
+    // A hand is never quite still, and never moves quite straight.
+    (sign, seconds) = (if rng.chance(0.5) { 1 } else { -1 }, 8 + rng.below(20))
+    wobble = F64(sign) * if uses_finger { 4.0 } else { 1.0 }
+    (path, sideways): (List<(F64, F64)>, Int) = match rng.below(4) {
+      0 => ([(wobble, 0.0)], 0)
+      1 => ([(wobble, 0.0), (F64(sign) * 6.0, -60.0)], 0)
+      2 => ([(0.0, 60.0)], 0)
+      else => ([(F64(sign * seconds) * second_width, wobble)], sign * seconds)
+    }
+
+    stroke(tab, uses_finger, x, path)
+    var expected = copy workspace.situations
+    edit event = expected[0].events[0]
+    if low - 10.0 < x < low { event.from = (from + sideways).clamp(0, until) }
+    if high < x < high + 10.0 { event.until = (until + sideways).clamp(from, 90) }
+    expect saved_situations(tab) == expected
+    if expected != workspace.situations { tab.click("Undo") }
+    expect saved_situations(tab) == workspace.situations and tab.is_disabled("Undo")
+  }
 }
