@@ -10,10 +10,12 @@ It's written in Stet, whose web pages are experimental. It has no server, and ha
 - **Arrange the outline.** Drag a line, or select it to move, edit or delete it. "Add line" has conditions, timed actions, sequences, fallbacks and retries.
 - **Give a branch a time limit,** in the form that edits it. A blank field means none.
 - **Play or scrub a situation.** The outline marks who holds control and what was interrupted, and the words under the floor say what the robot would try next.
-- **Script situations.** Add events on the timeline, such as a blocked aisle or a leaking battery, and drag their ends. "Set up" has the starting battery, place and length, and keeps what's typed however it's closed.
+- **Script situations.** Add events on the timeline, such as a blocked aisle or a leaking battery, and drag their handles. "Set up" has the starting battery, place and length, and keeps what's typed however it's closed.
 - **Say what a situation expects.** The open card adds, edits and removes expectations, and every card gives their verdicts. Their form, and a sweep's, changes nothing until it's saved.
 - **Sweep it** over a range of starting batteries, or of one event's starts. Choose a value on the card's strip to see that variant.
 - **Read the report.** It has each situation's first changed decision, rapid switching between goals and inside one, the actions never reached, and those that are tried but never get to work. Pin the earlier outline to compare several edits with it.
+
+An event's times change only when one of its two handles is dragged sideways, or moved by the keys. A press elsewhere on its row does nothing, and a swipe up or down only scrolls. A drag begins once it has gone more than 2 pixels with a mouse, or 10 with a finger.
 
 A click on a button, or anywhere in the report, that ends typing in a line's field or Set up keeps the entry, and then does what it would have done after Enter. If the entry takes away what was pressed, the click does nothing. A note of switching counts as taken away if its spell no longer starts at that second, and so does an event if the entry opens another situation.
 
@@ -152,4 +154,4 @@ The page uses Stet's look, tree view, data table, diff view, undo, range slider,
 - extra/zoomable, since the whole floor always fits.
 - extra/code_view, since the outline isn't edited as text.
 - widgets/combobox, since no list has more than thirteen choices.
-- widgets/range_slider for a sweep's range, since its ends are exact numbers that are quicker to type.
+- widgets/range_slider for a sweep's range, since its ends are exact numbers that are quicker to type. On an event's row it draws the handles and takes the keys, but not the pointer, since it jumps to any press.

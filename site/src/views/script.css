@@ -17,8 +17,7 @@
 .event-label span { line-height: 1.1; }
 .event-label button { flex: none; }
 
-.band-track, .span { grid-area: 1 / 2; }
-.band-track { position: relative; height: 18px; border-radius: 4px; background: var(--secondary); }
+.band-track { position: relative; grid-area: 1 / 2; height: 18px; border-radius: 4px; background: var(--secondary); }
 
 .band {
   position: absolute;
@@ -30,6 +29,3 @@
 .times { display: block; color: var(--foreground); line-height: 18px; white-space: nowrap; }
 .times.left { position: absolute; right: calc(100% + 16px); }
 .times.right { position: absolute; left: calc(100% + 16px); }
-
-/* The thumbs' inner edges point at the seconds, so the slider is a thumb wider on each side. */
-.span { --thumb-width: 10px; --thumb-color: light-dark(#94700a, #e5b935); position: relative; margin-inline: -10px; }

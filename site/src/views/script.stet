@@ -7,6 +7,7 @@ import ../rules/wording { clock, span }
 import ../state/bench
 import ../state/playback
 import ../state/scripting
+import ./handles { Handles }
 import ./lanes { percent }
 
 pub view Script() {
@@ -42,13 +43,6 @@ view EventRow(index: Int, scripted: Event) {
 
   // An event may reach past the end of a situation that was shortened.
   live visible = Range { low: min(scripted.from, @seconds), high: min(scripted.until, @seconds) }
-  var range = @visible
-
-  task follow_the_script {
-    restart on @visible
-
-    @range = @visible
-  }
 
   <div class="event">
     <span class="event-label">
@@ -65,16 +59,7 @@ view EventRow(index: Int, scripted: Event) {
     </span>
     <Band range={@visible} times={span(scripted.from, scripted.until)}/>
     if bench.variant is none {
-      <range_slider.Slider
-        aria-label={@name}
-        low_label="{@name} from"
-        high_label="{@name} until"
-        max={@seconds}
-        value={edit @range}
-        class="span"
-        on.input={scripting.drag_event(index, @range.low, @range.high)}
-        on.change={bench.end_gesture()}
-      />
+      <Handles index={index} name={@name} visible={@visible}/>
     }
   </div>
 }

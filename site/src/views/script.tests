@@ -309,8 +309,12 @@ test "whatever a pointer does on a row, an end moves just as far as its handle i
     x = [low - within, high + within, anywhere][rng.below(3)]
     if [low - 10.0, low, high, high + 10.0].any(edge => (x - edge).abs() < 1.0) { continue }
 
+    // A phone's screen ends just to the right of the row.
+    seconds = 8 + rng.below(20)
+    has_room = not uses_finger or x + F64(seconds) * second_width < x_of(tab, 90) + 20.0
+    sign = if rng.chance(0.5) and has_room { 1 } else { -1 }
+
     // A hand is never quite still, and never moves quite straight.
-    (sign, seconds) = (if rng.chance(0.5) { 1 } else { -1 }, 8 + rng.below(20))
     wobble = F64(sign) * if uses_finger { 4.0 } else { 1.0 }
     (path, sideways): (List<(F64, F64)>, Int) = match rng.below(4) {
       0 => ([(wobble, 0.0)], 0)
