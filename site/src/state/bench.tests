@@ -1,6 +1,7 @@
 import json
+import random
 import test_tabs { BrowserTab, css, open_tab, role }
-import ../helpers { goals, line, move_line }
+import ../helpers { enter, goals, line, move_line }
 
 with test_tabs
 
@@ -55,4 +56,44 @@ test "with no other tab's work in the way, its next save has all of its changes"
   delete_line(tab, "Fetch")
   expect saved_goals(tab) == "Give way | Recharge | Deliver | New goal"
   expect not tab.is_visible(failure_notice) and not tab.is_visible(overtaken_notice)
+}
+
+fn saved_names(tab: BrowserTab) -> List<Text> {
+  saved_work(tab).situations.map(it => Text(it.name))
+}
+
+// Each tab renames only a situation of its own, so any other name that changes has been erased.
+test "however tabs take turns and saves fail, none erases another's work or fails in silence" {
+  set_time_limit(10m)
+  var rng = random.new(each(1, 2))
+  tabs = List.filled_by(3, _ => open_tab("/"))
+  var has_failed = [false; 3]
+  for turn in 0..30 {
+    own = rng.below(3)
+    (tab, is_full) = (tabs[own], rng.chance(0.25))
+    if has_failed[own] and rng.chance(0.3) {
+      tab.reload()
+      has_failed[own] = false
+    }
+
+    if tab.is_visible("Dismiss") { tab.click("Dismiss") }
+    before = saved_names(tab)
+    tab.set_storage_full(is_full)
+    if tab.is_enabled("Undo") and rng.chance(0.3) {
+      tab.click("Undo")
+    } else {
+      tab.click(css("#card-name-{own}"))
+      tab.click("Set up")
+      enter(tab, "Situation name", "Turn {turn}")
+      tab.press("escape")
+    }
+
+    tab.set_storage_full(false)
+    after = saved_names(tab)
+    for index, name in before { expect index == own or after[index] == name }
+    is_saved = after == tab.texts(css(".situation .name"))
+    expect is_saved or is_full or has_failed[own]
+    expect is_saved or tab.is_visible(failure_notice) or tab.is_visible(overtaken_notice)
+    has_failed[own] = not is_saved
+  }
 }
