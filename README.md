@@ -21,6 +21,8 @@ A click on a button, or anywhere in the report, that ends typing in a line's fie
 
 Your work is kept in the browser, and can be downloaded as a file and opened again. Undo and the earlier outline last until the page is reloaded, and Undo is cleared if another tab makes a change. A change that would overwrite another tab's is refused, unless the two are within a few milliseconds. If what's saved can't be read, the page says so, shows the sample, and offers the saved text as a file.
 
+If a save fails, the page says so and editing goes on, and the next save that works has all of the changes. But if another tab has saved in between, that tab's work is kept. This one then says, at each edit, that its own changes can't be saved, and offers them as a file. Reloading it, or undoing those changes, shows the other tab's work.
+
 Reset and Open ask before they replace a workspace that differs both from the sample and from what would replace it. Cancel or Escape changes nothing. A line that was moved and moved back is no difference.
 
 These limits are accepted:

@@ -25,6 +25,10 @@ pub var pinned: Outline? = none
 // The ids of the lines in every outline that has been left, any of which may be compared again.
 pub var past_ids = Set<Int>()
 
+// What was saved when this tab's saves began to fail, and whether another tab has replaced that.
+var last_saved_text: Text? = none
+pub var is_overtaken = false
+
 pub live is_unreadable = @saved.is_unreadable
 pub live workspace = @saved.value
 pub live outline = @workspace.outline
@@ -129,7 +133,16 @@ fn adopt(next: Workspace) {
   // A situation that changes is opened, so that Undo never does something out of sight.
   @chosen = next.first_changed_situation(@workspace) else @situation_index
   if next.situations != @situations { @chosen_value = none }
-  @saved.set(next)
+  save(next)
+}
+
+// After a failed save, the slot no longer takes in other tabs' work. Its `set` would erase that
+// work, where `change` goes on failing. But so it does if storage was only cleared to make room.
+fn save(next: Workspace) {
+  stored = Storage.get(:local, storage_key)
+  if not @saved.has_failed { @last_saved_text = stored }
+  if stored is none { @saved.set(next) } else { @saved.change(it => it = copy next) }
+  @is_overtaken = @saved.has_failed and stored is not none and stored != @last_saved_text
 }
 
 // Another tab has changed the workspace, and undoing here would erase its work.

@@ -67,13 +67,15 @@ test "however tabs take turns and saves fail, none erases another's work or fail
   set_time_limit(10m)
   var rng = random.new(each(1, 2))
   tabs = List.filled_by(3, _ => open_tab("/"))
-  var has_failed = [false; 3]
+
+  // What was saved when each tab's saves began to fail.
+  var failed_over = List.filled<List<Text>?>(3, none)
   for turn in 0..30 {
     own = rng.below(3)
     (tab, is_full) = (tabs[own], rng.chance(0.25))
-    if has_failed[own] and rng.chance(0.3) {
+    if failed_over[own] is not none and rng.chance(0.3) {
       tab.reload()
-      has_failed[own] = false
+      failed_over[own] = none
     }
 
     if tab.is_visible("Dismiss") { tab.click("Dismiss") }
@@ -86,14 +88,40 @@ test "however tabs take turns and saves fail, none erases another's work or fail
       tab.click("Set up")
       enter(tab, "Situation name", "Turn {turn}")
       tab.press("escape")
+      expect tab.texts(css(".situation .name"))[own] == "Turn {turn}"
     }
 
     tab.set_storage_full(false)
     after = saved_names(tab)
     for index, name in before { expect index == own or after[index] == name }
-    is_saved = after == tab.texts(css(".situation .name"))
-    expect is_saved or is_full or has_failed[own]
-    expect is_saved or tab.is_visible(failure_notice) or tab.is_visible(overtaken_notice)
-    has_failed[own] = not is_saved
+
+    // Undo can leave a tab with nothing of its own to save.
+    showing = tab.texts(css(".situation .name"))
+    (is_saved, has_changes) = (after == showing, showing[own] != before[own])
+    is_in_the_way = failed_over[own] is some(names) and names != before
+    expect is_saved == not (has_changes and (is_full or is_in_the_way))
+    expect tab.is_visible(overtaken_notice) == (has_changes and is_in_the_way)
+    expect tab.is_visible(failure_notice) == (is_full and failed_over[own] is none)
+    failed_over[own] = if is_saved { none } else { some(failed_over[own] else before) }
   }
+}
+
+test "the warning is given once at a time, and goes when the other tab's work is undone" {
+  tab = open_with_unsaved_goal()
+  other = open_tab("/")
+  move_line(other, "Deliver", "up")
+  for words in ["Fetch", "Give way"] { delete_line(tab, words) }
+  expect tab.count("Download them") == 1
+  other.click("Undo")
+  tab.click("Undo")
+  expect saved_goals(tab) == "Give way | Recharge | Deliver | New goal"
+  expect not tab.is_visible(overtaken_notice)
+}
+
+test "a tab that undoes all that it couldn't save shows the other's work, and can't redo over it" {
+  tab = open_with_unsaved_goal()
+  move_line(open_tab("/"), "Deliver", "up")
+  tab.click("Undo")
+  expect goals(tab) == "Give way | Deliver | Recharge | Fetch" and saved_goals(tab) == goals(tab)
+  expect tab.is_disabled("Undo") and tab.is_disabled("Redo")
 }

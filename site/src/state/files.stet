@@ -41,6 +41,17 @@ action offer_damaged(text: Text) {
   }
 }
 
+task warn_of_unsaved_work {
+  run while bench.is_overtaken
+  restart on bench.workspace
+
+  notice = "Another tab has saved different work, so the changes in this one can't be saved. "
+    + "Reloading drops them."
+  if await toasts.show_with_button(notice, "Download them", kind: :error, duration: 0s) {
+    download()
+  }
+}
+
 pub action restore_sample() {
   skip if running
 
