@@ -1,6 +1,8 @@
 import json
 import test_tabs { BrowserTab, css, open_tab }
-import ../helpers { card, finish_sweeps, open_with, set_threshold, text_of, verdicts, with_sweep }
+import ../helpers {
+  card, finish_sweeps, go_to, open_with, set_threshold, text_of, verdicts, with_sweep,
+}
 import ../rules/workspace { Workspace }
 
 with test_tabs
@@ -118,6 +120,34 @@ test "a value is chosen by the keys, or from its neighbor" {
   expect tab.is_checked(value(25))
   tab.click("Next value")
   expect tab.is_checked(value(26))
+}
+
+// Returns the lines whose mark begins with these words.
+fn marked(tab: BrowserTab, mark: Str) -> List<Text> {
+  tab.texts(css(".line:has([aria-label^='{mark}']) .words"))
+}
+
+test "an action that only a variant reaches has its ordinary marks there, but not in the report" {
+  set_time_limit(3m)
+  drive = "Drive to packing by back aisle"
+  tab = open_with(with_sweep(0, :battery, 0, 100))
+  for (battery, second, mark) in [
+    (100, 0, "not tried"),
+    (100, 20, "holds control"),
+    (100, 29, "succeeded at 0:29"),
+    (35, 16, "interrupted"),
+    (32, 20, "never reached"),
+    (100, 20, "holds control"),
+  ] {
+    tab.click(value(battery))
+    go_to(tab, second)
+    expect marked(tab, mark).has(drive)
+    expect tab.texts(css(".problems li")).has("1 action never reached")
+    expect text_of(tab, ".unreached strong") == drive
+  }
+
+  tab.click("Back")
+  expect marked(tab, "never reached") == [drive]
 }
 
 test "no run of clicks and keys breaks a page that has sweeps and a variant" {
