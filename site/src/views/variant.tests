@@ -1,8 +1,11 @@
 import json
+import random
 import test_tabs { BrowserTab, css, open_tab }
 import ../helpers {
   card, finish_sweeps, go_to, open_with, set_threshold, text_of, verdicts, with_sweep,
 }
+import ../rules/drawn { drawn_outline, drawn_situation }
+import ../rules/sweep { Sweep }
 import ../rules/workspace { Workspace }
 
 with test_tabs
@@ -148,6 +151,38 @@ test "an action that only a variant reaches has its ordinary marks there, but no
 
   tab.click("Back")
   expect marked(tab, "never reached") == [drive]
+}
+
+fn marks_at(tab: BrowserTab, second: Int) -> List<List<Text>> {
+  go_to(tab, second)
+  ["never", "not tried", "holds", "interrupted", "cut short", "succeeded", "failed", "out of"].map(
+    mark => marked(tab, mark)
+  )
+}
+
+test "every line is marked in a variant as it is once that's kept as a situation" {
+  set_time_limit(10m)
+  tab = open_tab("/")
+  tab.resize(1280, 3200)
+  var rng = random.new(1)
+  var newly_reached = 0
+  for _ in 0..12 {
+    // A flat robot reaches few of its actions, which leaves the rest to the variant.
+    var situation = drawn_situation(edit rng)
+    (situation.battery, situation.sweep) = (0, Sweep { subject: :battery, from: 40, to: 100 })
+    outline = drawn_outline(edit rng)
+    tab.store(:local, "workspace", json.encode(Workspace { outline, situations: [situation] }))
+    unreached = marked(tab, "never")
+    seconds = List.filled_by(3, _ => rng.below(situation.seconds))
+
+    tab.click(value(40 + rng.below(61)))
+    in_variant = seconds.map(second => marks_at(tab, second))
+    tab.click("Keep as a situation")
+    expect in_variant == seconds.map(second => marks_at(tab, second))
+    newly_reached += unreached.size - marked(tab, "never").size
+  }
+
+  expect newly_reached > 10
 }
 
 test "no run of clicks and keys breaks a page that has sweeps and a variant" {
