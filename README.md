@@ -97,7 +97,7 @@ A situation has up to six. Work that was saved before there were any opens with 
 - The swept event keeps its length, cut off at the situation's end. If the situation is shortened later, the sweep keeps its range, and an event that starts past the end doesn't happen. Removing that event removes the sweep, and removing another doesn't disturb it.
 - A value breaks if any expectation is broken there. A sweep that breaks counts its situation, once, under "Expectations broken". The other counts and lists ignore sweeps.
 - Sweeps rerun after every edit, which doesn't wait for them. Until one is finished it says "Checking…", and isn't counted. A result waits while a button or the report is being pressed, so that nothing moves under the pointer.
-- A **variant** is the situation at one value. It opens at its earliest broken second, or else 0:00. It isn't saved, and its script can't be edited. The stage and the outline show the variant, and the report goes on showing the saved situations.
+- A **variant** is the situation at one value. It opens at its earliest broken second, or else 0:00. It isn't saved, and its script can't be edited. The stage and the outline show the variant, and the report goes on showing the saved situations. So an action that the variant tries at any second has its ordinary marks in the outline, even while the report lists it as never reached.
 - A variant stays open through edits of the outline. Back leaves it, and so does choosing a situation, any change to the situations, or a change in another tab. "Keep as a situation" adds it, if there's room, with the expectations and no sweep.
 
 ### After an edit of the outline

@@ -47,6 +47,9 @@ view LineText(row: tree_view.Row) {
   line = bench.outline.line(editing.id_of(row.id)) else return
   state = standing(bench.trial.played, playback.second, line.id)
 
+  // A variant may try an action that no saved situation does.
+  is_unreached = bench.unreached.any(it => it.id == line.id) and not bench.trial.reached.has(line.id)
+
   <span
     class="line goal-{bench.hue(bench.outline.path_to(line.id).first()) else 0}"
     class.goal={row.depth == 0}
@@ -64,7 +67,7 @@ view LineText(row: tree_view.Row) {
       }
     }
     <ChangeBadge id={line.id}/>
-    if bench.unreached.any(found => found.id == line.id) {
+    if is_unreached {
       <span
         class="mark never"
         role="img"

@@ -5,7 +5,9 @@ import ../helpers {
   card, finish_sweeps, go_to, open_with, set_threshold, text_of, verdicts, with_sweep,
 }
 import ../rules/drawn { drawn_outline, drawn_situation }
+import ../rules/situation { Situation }
 import ../rules/sweep { Sweep }
+import ../rules/trial { Trial, never_reached }
 import ../rules/workspace { Workspace }
 
 with test_tabs
@@ -165,24 +167,22 @@ test "every line is marked in a variant as it is once that's kept as a situation
   tab = open_tab("/")
   tab.resize(1280, 3200)
   var rng = random.new(1)
-  var newly_reached = 0
-  for _ in 0..12 {
-    // A flat robot reaches few of its actions, which leaves the rest to the variant.
-    var situation = drawn_situation(edit rng)
-    (situation.battery, situation.sweep) = (0, Sweep { subject: :battery, from: 40, to: 100 })
-    outline = drawn_outline(edit rng)
-    tab.store(:local, "workspace", json.encode(Workspace { outline, situations: [situation] }))
-    unreached = marked(tab, "never")
-    seconds = List.filled_by(3, _ => rng.below(situation.seconds))
+  var tried = 0
+  while tried < 12 {
+    // The saved robot is flat, and a case counts only if the variant reaches more than that does.
+    (outline, charged) = (drawn_outline(edit rng), drawn_situation(edit rng))
+    flat = Situation { ..charged, battery: 0, sweep: Sweep { subject: :battery, from: 0, to: 100 } }
+    reached = Trial(outline, charged).reached
+    if not never_reached(outline, [Trial(outline, flat)]).any(it => reached.has(it.id)) { continue }
+    tried += 1
 
-    tab.click(value(40 + rng.below(61)))
+    tab.store(:local, "workspace", json.encode(Workspace { outline, situations: [flat] }))
+    seconds = List.filled_by(3, _ => rng.below(flat.seconds))
+    tab.click(value(charged.battery))
     in_variant = seconds.map(second => marks_at(tab, second))
     tab.click("Keep as a situation")
     expect in_variant == seconds.map(second => marks_at(tab, second))
-    newly_reached += unreached.size - marked(tab, "never").size
   }
-
-  expect newly_reached > 10
 }
 
 test "no run of clicks and keys breaks a page that has sweeps and a variant" {
