@@ -1,7 +1,9 @@
+import json
 import test_tabs { BrowserTab, css, open_tab, wait }
 import ../helpers {
   card, finish_sweeps, line, open_with, set_threshold, text_of, verdicts, with_sweep,
 }
+import ../rules/expectation { Response }
 
 with test_tabs
 
@@ -77,4 +79,45 @@ test "a result doesn't move the report during a press" {
   expect text_of(tab, ".summary") == "Checking…"
   tab.pointer_up()
   expect text_of(tab, ".stage h2") == "Ordinary shift" and findings(tab).starts_with("Breaks at 2 ")
+}
+
+test "a sweep that tests nothing says so, and neither holds nor is broken" {
+  var workspace = with_sweep(1, :battery, 0, 100)
+  workspace.situations[1].expectations = [
+    :responds(Response { chore: :hold_still, seconds: 2, trouble: :person_nearby }),
+  ]
+  tab = open_with(workspace)
+  expect findings(tab) == "Not tested at 101 of 101: 0–100%"
+  expect tab.count(css(".sweep :is(.success, .holds)")) == 0
+  expect text_of(tab, ".problems li") == "1 action never reached"
+
+  workspace.situations[1].expectations.push(:delivers(1))
+  tab.store(:local, "workspace", json.encode(workspace))
+  expect findings(tab) == "Breaks at 2 of 101: 0–1%"
+}
+
+test "values that test nothing are told apart from those that hold, and those that break" {
+  var workspace = with_sweep(2, :event(0), 80, 90)
+  workspace.situations[2].events.truncate(1)
+  tab = open_with(workspace)
+  tab.click("People on the floor")
+  expect findings(tab) == "Holds at all 11"
+
+  tab.click("Remove Never drives near a person")
+  expect findings(tab) == "Holds at 8 of 11 | Not tested at 3 of 11: 1:28–1:30"
+  expect text_of(tab, ".summary.success") == "Holds at 8 of 11"
+  expect span_of(tab, "holds") == (0, 8) and span_of(tab, "untested") == (8, 11)
+
+  tab.click("Edit Hold still within 2 s of Person nearby")
+  tab.type(css("dialog input"), "1")
+  tab.click("Save")
+  expect findings(tab) == "Breaks at 9 of 11: 1:20–1:28 | Not tested at 2 of 11: 1:29–1:30"
+  expect span_of(tab, "untested") == (9, 11) and tab.count(css(".sweep :is(.success, .holds)")) == 0
+}
+
+// Returns which of the strip's eleven places one kind of bar begins and ends at.
+fn span_of(tab: BrowserTab, kind: Str) -> (Int, Int) {
+  (strip, bars) = (tab.bounding_box(css(".values")), tab.bounding_box(css(".values .{kind}")))
+  places = [bars.x, bars.x + bars.width].map(x => ((x - strip.x) * 11.0 / strip.width).round())
+  (places[0].to_int_clamped(0, 11), places[1].to_int_clamped(0, 11))
 }
