@@ -103,6 +103,10 @@ pub spec fn breaks_any(expectations: [Expectation], frames: [Frame]) -> Bool {
   }
 }
 
+pub spec fn tests_any(expectations: [Expectation], frames: [Frame]) -> Bool {
+  any expected in expectations { is_tested(expected, frames) }
+}
+
 pub fn judge_all(expectations: [Expectation], frames: [Frame]) -> List<Verdict> {
   claim are_true_verdicts(result, expectations, frames)
   claim (earliest_break(result) is not none) == breaks_any(expectations, frames)

@@ -1,5 +1,5 @@
-// A survey finds the values of one sweep at which one outline breaks an expectation.
-import ./expectation { breaks_any, earliest_break, judge_all }
+// A survey finds how one outline fares at each value of one sweep.
+import ./expectation { breaks_any, earliest_break, judge_all, tests_any }
 import ./outline { Outline }
 import ./replay { replay }
 import ./situation { Situation }
@@ -9,11 +9,23 @@ import ./sweep { variant }
 pub data Question { situation: Situation, outline: Outline }
 
 // The values below `next` have been tried.
-pub type Survey { pub readonly question: Question, next: Int, breaking: List<Int> }
+pub type Survey {
+  pub readonly question: Question,
+  next: Int,
+  breaking: List<Int> = [],
+  holding: List<Int> = [],
+}
   claim every value: Int {
     @breaking.has(value) == (value < @next and breaks(@question, value))
   }
-  claim every i in 1..@breaking.size { @breaking[i - 1] < @breaking[i] }
+  claim every value: Int {
+    @holding.has(value) == (value < @next and holds(@question, value))
+  }
+  claim is_rising(@breaking) and is_rising(@holding)
+
+spec fn is_rising(values: [Int]) -> Bool {
+  every i in 1..values.size { values[i - 1] < values[i] }
+}
 
 // A trial of a situation that's set up for the value is broken on just the same terms.
 spec fn breaks(question: Question, value: Int) -> Bool {
@@ -21,8 +33,15 @@ spec fn breaks(question: Question, value: Int) -> Bool {
     and breaks_any(by_hand.expectations, replay(question.outline.root(), by_hand).frames)
 }
 
+// Something was put to the test, and nothing broke.
+spec fn holds(question: Question, value: Int) -> Bool {
+  variant(question.situation, value) is some(by_hand)
+    and tests_any(by_hand.expectations, replay(question.outline.root(), by_hand).frames)
+    and not breaks(question, value)
+}
+
 pub fn Survey.new(question: Question) -> Survey {
-  Survey { question, next: question.situation.sweep?.from else 0, breaking: [] }
+  Survey { question, next: question.situation.sweep?.from else 0 }
 }
 
 pub fn Survey.is_finished(self) -> Bool {
@@ -33,7 +52,8 @@ pub fn Survey.is_finished(self) -> Bool {
 pub fn Survey.try_next_value(edit self) {
   situation = variant(@question.situation, @next) else return
   frames = replay(@question.outline.root(), situation).frames
-  if earliest_break(judge_all(situation.expectations, frames)) is not none { @breaking.push(@next) }
+  verdicts = judge_all(situation.expectations, frames)
+  if earliest_break(verdicts) is not none { @breaking.push(@next) } else { @holding.push(@next) }
 
   @next += 1
 }
@@ -44,17 +64,13 @@ pub fn finished_survey(question: Question) -> Survey uses nothing {
   survey
 }
 
-// Returns the values that break, if one of these surveys has answered this very question.
-fn answer(surveys: [Survey], question: Question) -> List<Int>? {
-  claim if result is some(values) {
-    every value: Int { values.has(value) == breaks(question, value) }
-  }
-
-  surveys.first_where(it => it.question == question and it.is_finished())?.breaking
+// Returns the one of these surveys that has answered this very question, if any has.
+fn answer(surveys: [Survey], question: Question) -> read Survey? {
+  surveys.first_where(it => it.question == question and it.is_finished())
 }
 
 // `newly` has the values that break now, and didn't with the earlier outline.
-pub data Findings { breaking: List<Int>, newly: List<Int> }
+pub data Findings { breaking: List<Int>, holding: List<Int>, newly: List<Int> = [] }
 
 pub type Progress = no_sweep | needs_expectation | checking(Question) | done(Findings)
 
@@ -84,15 +100,20 @@ pub fn progress(
     }
   }
 
+  claim if result is :done(found) {
+    every value: Int { found.holding.has(value) == holds(Question { situation, outline }, value) }
+  }
+
   if situation.sweep is none { return :no_sweep }
   if situation.expectations.is_empty() { return :needs_expectation }
   now = Question { situation, outline }
-  breaking = answer(surveys, now) else return :checking(now)
-  if earlier is some(was) and not breaking.is_empty() {
+  survey = answer(surveys, now) else return :checking(now)
+  var found = Findings { breaking: survey.breaking, holding: survey.holding }
+  if earlier is some(was) and not found.breaking.is_empty() {
     before = Question { situation, outline: was }
-    broke = answer(surveys, before) else return :checking(before)
-    return :done(Findings { breaking, newly: breaking.filter(value => not broke.has(value)) })
+    broke = answer(surveys, before)?.breaking else return :checking(before)
+    found.newly = found.breaking.filter(value => not broke.has(value))
   }
 
-  :done(Findings { breaking, newly: [] })
+  :done(found)
 }

@@ -7,8 +7,8 @@ strong { font-weight: 600; }
 .values { position: relative; display: flex; height: 22px; }
 .values svg { position: absolute; width: 100%; height: 100%; }
 .values rect { fill: var(--input); }
-.values rect.holds { fill: color-mix(in oklab, var(--success) 45%, var(--card)); }
-.values path { fill: var(--destructive); }
+.values .holds { fill: color-mix(in oklab, var(--success) 45%, var(--card)); }
+.values .breaks { fill: var(--destructive); }
 
 /* All that a choice draws is the gap before the next bar. */
 .value {

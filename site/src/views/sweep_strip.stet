@@ -26,7 +26,7 @@ pub view SweepStrip(index: Int, sweep: Sweep) {
       }
     </header>
     <div class="values" role="radiogroup" aria-label={@subject}>
-      <Bars sweep={sweep} breaking={if @standing is :done(found) { found.breaking } else { none }}/>
+      <Bars sweep={sweep} found={if @standing is :done(found) { found } else { none }}/>
       <Choices index={index} sweep={sweep}/>
     </div>
     match @standing {
@@ -39,11 +39,21 @@ pub view SweepStrip(index: Int, sweep: Sweep) {
 }
 
 // A value that breaks is taller as well as red.
-view Bars(sweep: Sweep, breaking: List<Int>?) {
+view Bars(sweep: Sweep, found: Findings?) {
   <svg viewBox="{sweep.from} 0 {sweep.size()} 2" preserveAspectRatio="none" aria-hidden="true">
-    <rect class.holds={breaking is not none} x={sweep.from} y="1" width={sweep.size()} height="1"/>
-    <path d={(breaking else []).map(number => "M{number} 0h1v2h-1z").join("")}/>
+    if found is some(values) {
+      <Shape class="breaks" values={values.breaking} height={2.0}/>
+      <Shape class="holds" values={values.holding} height={1.0}/>
+    } else {
+      <rect x={sweep.from} y="1" width={sweep.size()} height="1"/>
+    }
   </svg>
+}
+
+view Shape(values: [Int], height: F64, ...path) {
+  if values.is_empty() { return }
+
+  <path d={values.map(number => "M{number} 2h1v-{height}h-1z").join("")} .../>
 }
 
 // These lie over the bars and know nothing of the result, so an edit redraws none of them.
@@ -65,7 +75,7 @@ view Choices(index: Int, sweep: Sweep) {
 }
 
 view Summary(sweep: Sweep, found: Findings) {
-  if found.breaking.is_empty() {
+  if found.holding.size == sweep.size() {
     <p class="summary success">"Holds at all {sweep.size()}"</p>
   } else {
     <p class="summary danger">

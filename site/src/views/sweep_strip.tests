@@ -23,11 +23,11 @@ test "a sweep says where it breaks, and is run again after each edit" {
 
   set_threshold(tab, 20, 25)
   expect findings(tab) == "Breaks at 2 of 31: 45–46% | Newly breaking: 45–46%"
-  (red, cells) = (tab.bounding_box(css(".values path")), tab.bounding_boxes(css(".value")))
+  (red, cells) = (tab.bounding_box(css(".values .breaks")), tab.bounding_boxes(css(".value")))
   expect (red.x - cells[25].x).abs() < 1.0 and (red.x + red.width - cells[27].x).abs() < 1.0
 
   set_threshold(tab, 25, 30)
-  expect findings(tab) == "Holds at all 31" and tab.attribute(css(".values path"), "d") == ""
+  expect findings(tab) == "Holds at all 31" and tab.count(css(".values .breaks")) == 0
 }
 
 test "an unfinished sweep says so, and shows nothing of its last result" {
@@ -39,8 +39,7 @@ test "an unfinished sweep says so, and shows nothing of its last result" {
     tab.click("Remove Main aisle blocked")
   }
 
-  expect text_of(tab, ".summary, .newly") == "Checking…"
-    and tab.attribute(css(".values path"), "d") == ""
+  expect text_of(tab, ".summary, .newly") == "Checking…" and tab.count(css(".values path")) == 0
   expect tab.texts(css(".problems li")).has("Checking…")
     and tab.count(css(".problems .danger")) == 0
 }
