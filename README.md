@@ -96,6 +96,7 @@ A situation has up to six. Work that was saved before there were any opens with 
 - A situation has at most one, over up to 101 consecutive values of its starting battery or of one event's start. A range is refused if it's backward or oversized, or goes beyond 100% or the situation's end.
 - The swept event keeps its length, cut off at the situation's end. If the situation is shortened later, the sweep keeps its range, and an event that starts past the end doesn't happen. Removing that event removes the sweep, and removing another doesn't disturb it.
 - A value breaks if any expectation is broken there. A sweep that breaks counts its situation, once, under "Expectations broken". The other counts and lists ignore sweeps.
+- A value is **not tested** if every expectation is "Not tested" there, and otherwise it **holds** if none is broken. Values that aren't tested are low gray bars, and have a line of their own. The card says how many hold only if some do and none breaks.
 - Sweeps rerun after every edit, which doesn't wait for them. Until one is finished it says "Checking…", and isn't counted. A result waits while a button or the report is being pressed, so that nothing moves under the pointer.
 - A **variant** is the situation at one value. It opens at its earliest broken second, or else 0:00. It isn't saved, and its script can't be edited. The stage and the outline show the variant, and the report goes on showing the saved situations. So an action that the variant tries at any second has its ordinary marks in the outline, even while the report lists it as never reached.
 - A variant stays open through edits of the outline. Back leaves it, and so does choosing a situation, any change to the situations, or a change in another tab. "Keep as a situation" adds it, if there's room, with the expectations and no sweep.
@@ -122,7 +123,7 @@ These hold for every outline and situation, unless a replay panics or never ends
 - **Actions never reached** (findings.stet, trial.stet). An action is listed as never reached just when no situation tries it, and as never getting to work just when it's tried but on no record. Every action on a record was tried. That these two lists look at every line of the outline, in its order, is only tested.
 - **Goals** (findings.stet, trial.stet). The times that are found for a goal are just the seconds in which it held control. Finding rapid switching, of either kind, is only tested.
 - **Verdicts** (expectation.stet, trial.stet). An expectation is judged broken just when the replay breaks it, and at the first second that it does. It's "Not tested" just when no wait was judged. "Delivers at least N" goes by the totes delivered at the last second, and that the card counts the same is only tested.
-- **Sweeps** (sweep.stet, survey.stet). A variant differs from its situation only in the swept battery or event, and in having no sweep. That event keeps its length up to the situation's end. A finished sweep lists just the values whose variants break an expectation, and as newly breaking just those that didn't with the earlier outline. A result for another outline or script is never used in its place. That a sweep does finish is only tested.
+- **Sweeps** (sweep.stet, survey.stet). A variant differs from its situation only in the swept battery or event, and in having no sweep. That event keeps its length up to the situation's end. A finished sweep lists just the values whose variants break an expectation, and as newly breaking just those that didn't with the earlier outline. It lists as holding just those that test some expectation and break none, and as not tested just those that test none. A result for another outline or script is never used in its place. That a sweep does finish is only tested.
 - **Setting up a sweep** (sweep.stet). A range is accepted just when it's forward, within bounds and of at most 101 values. Removing an event removes its own sweep, and any other stays with what it swept.
 - **Watching changes nothing** (harms.stet). A replay is the same with or without a situation's expectations and sweep.
 - **Edits** (situation.stet, outline.stet). Dragging one end of an event leaves the other as it was, even beyond the situation's end. A new line never shares an id with another in the outline, so a comparison can tell them apart. That the same goes for lines that you've deleted is only tested.

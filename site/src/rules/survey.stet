@@ -14,6 +14,7 @@ pub type Survey {
   next: Int,
   breaking: List<Int> = [],
   holding: List<Int> = [],
+  untested: List<Int> = [],
 }
   claim every value: Int {
     @breaking.has(value) == (value < @next and breaks(@question, value))
@@ -21,7 +22,10 @@ pub type Survey {
   claim every value: Int {
     @holding.has(value) == (value < @next and holds(@question, value))
   }
-  claim is_rising(@breaking) and is_rising(@holding)
+  claim every value: Int {
+    @untested.has(value) == (value < @next and tests_nothing(@question, value))
+  }
+  claim is_rising(@breaking) and is_rising(@holding) and is_rising(@untested)
 
 spec fn is_rising(values: [Int]) -> Bool {
   every i in 1..values.size { values[i - 1] < values[i] }
@@ -40,6 +44,11 @@ spec fn holds(question: Question, value: Int) -> Bool {
     and not breaks(question, value)
 }
 
+spec fn tests_nothing(question: Question, value: Int) -> Bool {
+  variant(question.situation, value) is some(by_hand)
+    and not tests_any(by_hand.expectations, replay(question.outline.root(), by_hand).frames)
+}
+
 pub fn Survey.new(question: Question) -> Survey {
   Survey { question, next: question.situation.sweep?.from else 0 }
 }
@@ -53,7 +62,13 @@ pub fn Survey.try_next_value(edit self) {
   situation = variant(@question.situation, @next) else return
   frames = replay(@question.outline.root(), situation).frames
   verdicts = judge_all(situation.expectations, frames)
-  if earliest_break(verdicts) is not none { @breaking.push(@next) } else { @holding.push(@next) }
+  if earliest_break(verdicts) is not none {
+    @breaking.push(@next)
+  } else if verdicts.has(:met) {
+    @holding.push(@next)
+  } else {
+    @untested.push(@next)
+  }
 
   @next += 1
 }
@@ -70,7 +85,12 @@ fn answer(surveys: [Survey], question: Question) -> read Survey? {
 }
 
 // `newly` has the values that break now, and didn't with the earlier outline.
-pub data Findings { breaking: List<Int>, holding: List<Int>, newly: List<Int> = [] }
+pub data Findings {
+  breaking: List<Int>,
+  holding: List<Int>,
+  untested: List<Int>,
+  newly: List<Int> = [],
+}
 
 pub type Progress = no_sweep | needs_expectation | checking(Question) | done(Findings)
 
@@ -101,14 +121,22 @@ pub fn progress(
   }
 
   claim if result is :done(found) {
-    every value: Int { found.holding.has(value) == holds(Question { situation, outline }, value) }
+    every value: Int {
+      found.holding.has(value) == holds(Question { situation, outline }, value)
+        and found.untested.has(value) == tests_nothing(Question { situation, outline }, value)
+    }
   }
 
   if situation.sweep is none { return :no_sweep }
   if situation.expectations.is_empty() { return :needs_expectation }
   now = Question { situation, outline }
   survey = answer(surveys, now) else return :checking(now)
-  var found = Findings { breaking: survey.breaking, holding: survey.holding }
+  var found = Findings {
+    breaking: survey.breaking,
+    holding: survey.holding,
+    untested: survey.untested,
+  }
+
   if earlier is some(was) and not found.breaking.is_empty() {
     before = Question { situation, outline: was }
     broke = answer(surveys, before)?.breaking else return :checking(before)

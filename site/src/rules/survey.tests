@@ -60,7 +60,7 @@ test "each value gets the verdict of a situation that's set up by hand" (seed: u
   situation = Situation { ..plain, expectations, sweep: Sweep { subject, from, to: from + 4 } }
   expect Trial(outline, situation).played == Trial(outline, plain).played
 
-  var breaking = List<Int>()
+  var expected = Findings { breaking: [], holding: [], untested: [] }
   for value in from..=from + 4 {
     var by_hand = Situation { ..plain, expectations }
     match subject {
@@ -72,8 +72,12 @@ test "each value gets the verdict of a situation that's set up by hand" (seed: u
       }
     }
 
-    if Trial(outline, by_hand).verdicts[0] is :broken(_) { breaking.push(value) }
+    match Trial(outline, by_hand).verdicts[0] {
+      :broken(_) => expected.breaking.push(value)
+      :met => expected.holding.push(value)
+      :not_tested => expected.untested.push(value)
+    }
   }
 
-  expect findings(situation, outline).breaking == breaking
+  expect findings(situation, outline) == expected
 }

@@ -64,7 +64,8 @@ pub view Help(on.close) {
     <h3>"Sweeps"</h3>
     <p>
       "A sweep tries a situation at up to {max_values} starting batteries, or starts of one event. A "
-      "value breaks if any expectation is broken there, and is a tall red bar on the card's strip."
+      "value breaks if any expectation is broken there, and is a tall red bar on the card's strip. "
+      "If every expectation is “Not tested” there, so is the value, which is a low gray bar."
     </p>
     <p>
       "Choose a value, by a click or the arrow keys, to see that variant. It stays open while you edit "

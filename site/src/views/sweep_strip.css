@@ -8,6 +8,7 @@ strong { font-weight: 600; }
 .values svg { position: absolute; width: 100%; height: 100%; }
 .values rect { fill: var(--input); }
 .values .holds { fill: color-mix(in oklab, var(--success) 45%, var(--card)); }
+.values .untested { fill: var(--muted-foreground); }
 .values .breaks { fill: var(--destructive); }
 
 /* All that a choice draws is the gap before the next bar. */

@@ -38,12 +38,13 @@ pub view SweepStrip(index: Int, sweep: Sweep) {
   </div>
 }
 
-// A value that breaks is taller as well as red.
+// The three kinds of value differ in height as well as in color.
 view Bars(sweep: Sweep, found: Findings?) {
   <svg viewBox="{sweep.from} 0 {sweep.size()} 2" preserveAspectRatio="none" aria-hidden="true">
     if found is some(values) {
       <Shape class="breaks" values={values.breaking} height={2.0}/>
       <Shape class="holds" values={values.holding} height={1.0}/>
+      <Shape class="untested" values={values.untested} height={0.25}/>
     } else {
       <rect x={sweep.from} y="1" width={sweep.size()} height="1"/>
     }
@@ -75,14 +76,21 @@ view Choices(index: Int, sweep: Sweep) {
 }
 
 view Summary(sweep: Sweep, found: Findings) {
-  if found.holding.size == sweep.size() {
+  fn listed(values: [Int]) -> Text {
+    "{values.size} of {sweep.size()}: {describe_values(sweep.subject, values)}"
+  }
+
+  if not found.breaking.is_empty() {
+    <p class="summary danger">"Breaks at {listed(found.breaking)}"</p>
+  } else if found.holding.size == sweep.size() {
     <p class="summary success">"Holds at all {sweep.size()}"</p>
-  } else {
-    <p class="summary danger">
-      "Breaks at {found.breaking.size} of {sweep.size()}: {describe_values(sweep.subject, found.breaking)}"
-    </p>
+  } else if not found.holding.is_empty() {
+    <p class="summary success">"Holds at {found.holding.size} of {sweep.size()}"</p>
   }
   if not found.newly.is_empty() {
     <p class="newly">"Newly breaking: {describe_values(sweep.subject, found.newly)}"</p>
+  }
+  if not found.untested.is_empty() {
+    <p class="summary muted">"Not tested at {listed(found.untested)}"</p>
   }
 }
