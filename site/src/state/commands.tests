@@ -1,5 +1,5 @@
 import test_tabs { BrowserTab, css, open_tab, role, wait }
-import ../helpers { goals, line, text_of }
+import ../helpers { goals, line, open_with, text_of, with_sweep }
 
 with test_tabs
 
@@ -45,4 +45,27 @@ test "in a field they only type" {
   expect text_of(tab, ".clock") == "0:00"
     and tab.is_visible("Play")
     and tab.count(css("dialog")) == 0
+}
+
+test "wherever Tab goes, the keys step unless that's a field, and leave the focus where it is" {
+  set_time_limit(10m)
+  tab = open_with(with_sweep(0, :battery, 34, 35))
+  tab.click("Put Deliver above Recharge")
+  tab.click(line("Deliver"))
+  tab.focus("Undo")
+  field =
+    css(":focus:is(select, input:not([type=range], [type=radio], [type=checkbox], [type=file]))")
+  var stops = List<Text>()
+  while stops.last() != "Leaking battery" {
+    tab.press("tab")
+    if tab.count(field) == 1 { continue }
+    stop = tab.name_of(css(":focus"))
+    tab.press(".")
+    expect (stop, text_of(tab, ".clock")) == (stop, "0:14")
+    tab.press(",")
+    expect text_of(tab, ".clock") == "0:13" and tab.name_of(css(":focus")) == stop
+    stops.push(stop)
+  }
+
+  expect ["Lines", "Delete line", "Time", "Person nearby from", "34%"].all(stop => stops.has(stop))
 }
