@@ -17,6 +17,8 @@ It's written in Stet, whose web pages are experimental. It has no server, and ha
 
 An event's times change only when one of its two handles is dragged sideways, or moved by the keys. A press elsewhere on its row does nothing, and a swipe up or down only scrolls. A drag begins once it has gone more than 2 pixels with a mouse, or 10 with a finger.
 
+K plays and pauses, the comma and the period step, and "?" opens Help, except in a field, an open menu or a dialog. In the outline, any other character goes to the next line that begins with it.
+
 A click on a button, or anywhere in the report, that ends typing in a line's field or Set up keeps the entry, and then does what it would have done after Enter. If the entry takes away what was pressed, the click does nothing. A note of switching counts as taken away if its spell no longer starts at that second, and so does an event if the entry opens another situation.
 
 Your work is kept in the browser, and can be downloaded as a file and opened again. Undo and the earlier outline last until the page is reloaded, and Undo is cleared if another tab makes a change. A change that would overwrite another tab's is refused, unless the two are within a few milliseconds. If what's saved can't be read, the page says so, shows the sample, and offers the saved text as a file.

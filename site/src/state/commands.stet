@@ -1,4 +1,5 @@
 // The keyboard's shortcuts.
+import browser
 import widgets/shortcuts { Command }
 import ./editing
 import ./playback
@@ -19,7 +20,32 @@ pub const all: List<Command<Shortcut>> = [
 var listener = shortcuts.Listener()
 
 pub fn press(event: KeyEvent) {
-  shortcut = @listener.press(event, all) else return
+  if @listener.press(event, all) is some(shortcut) { run(shortcut) }
+}
+
+// A tree takes every character to search its rows, so the shortcuts are caught on their way to it.
+pub fn take_keys_before(tree: browser.Element) {
+  tree.on_keydown(event => intercept(event), capture: true)
+}
+
+fn intercept(event: browser.KeyboardEvent) {
+  key = KeyEvent {
+    key: event.key,
+    code: event.code,
+    shift: event.shift_key,
+    ctrl: event.ctrl_key,
+    alt: event.alt_key,
+    meta: event.meta_key,
+    repeat: event.repeat,
+  }
+
+  shortcut = @listener.press(key, all) else return
+  event.prevent_default()
+  event.stop_propagation()
+  run(shortcut)
+}
+
+fn run(shortcut: Shortcut) {
   match shortcut {
     :play => playback.play_or_pause()
     :step_back => playback.go_to(playback.second - 1)

@@ -1,5 +1,5 @@
 import test_tabs { BrowserTab, css, open_tab, role, wait }
-import ../helpers { goals, line, open_with, text_of, with_sweep }
+import ../helpers { enter, goals, line, move_line, open_with, text_of, with_sweep }
 
 with test_tabs
 
@@ -33,6 +33,29 @@ test "the keys play, step and open Help after a line is dragged or clicked" {
   selected = text_of(tab, "[aria-selected=true] .words")
   expect_keys_to_work(tab)
   expect text_of(tab, "[aria-selected=true] .words") == selected
+}
+
+test "so they do after a button that an edit disables or takes away" {
+  tab = open_tab("/")
+  if each(true, false) {
+    move_line(tab, "Recharge", "up")
+  } else {
+    tab.click(line("Recharge"))
+    tab.click("Delete line")
+  }
+
+  expect_keys_to_work(tab)
+}
+
+test "they don't search the outline's lines, though other letters do" {
+  tab = open_tab("/")
+  tab.click(line("Fetch"))
+  enter(tab, "Name", "Keep busy")
+  tab.click(line("Give way"))
+  for pressed in ["k", "k", "enter"] { tab.press(pressed) }
+  expect text_of(tab, "[aria-selected=true] .words") == "Give way"
+  for pressed in ["r", "enter"] { tab.press(pressed) }
+  expect text_of(tab, "[aria-selected=true] .words") == "Recharge"
 }
 
 test "in a field they only type" {

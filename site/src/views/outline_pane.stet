@@ -1,10 +1,12 @@
 // The outline, with each line's standing at the second that's showing.
+import browser
 import icons { Icon }
 import extra/tree_view
 import extra/tree_view/movable
 import ../rules/standing { Standing, standing }
 import ../rules/wording { describe_standing }
 import ../state/bench
+import ../state/commands
 import ../state/editing
 import ../state/playback
 import ./add_menu { AddMenu }
@@ -29,7 +31,13 @@ pub view OutlinePane() {
     if bench.outline.lines.is_empty() {
       <p class="empty">"The outline is empty. Add a goal to begin."</p>
     }
-    <movable.Movable tree={@tree} label="Lines" class="lines" on.move={editing.move(value)}>
+    <movable.Movable
+      tree={@tree}
+      label="Lines"
+      class="lines"
+      on.move={editing.move(value)}
+      on.mount={commands.take_keys_before(element)}
+    >
       view text(row) { <LineText row={row}/> }
       view buttons(row) {
         id = editing.id_of(row.id)
