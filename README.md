@@ -32,6 +32,10 @@ These limits are accepted:
 - A browser that's killed may lose its last minute of work.
 - An entry that's still being typed is lost on a reload.
 - The reason for a change may mismatch lines that came from another file or tab.
+- Undo keeps 200 steps.
+- A time limit is in seconds, whatever unit is typed.
+- The words under the floor can promise a retry that starts just as its limit is due.
+- An action that finishes just as the situation ends is "Still going", and its tote isn't counted.
 
 ## The rules that it keeps
 
@@ -51,6 +55,11 @@ Time limits add two.
 
 7. A branch never holds control for longer than its limit at a stretch.
 8. A limit that never runs out changes no record.
+
+Two more are about the page.
+
+9. Your saved work changes only by an edit that you make, and a tab whose save failed never erases another's.
+10. A sweep's value is never shown as holding, nor an action marked as never reached, when that variant's replay says otherwise.
 
 The brief leaves these open, so they were decided here.
 
@@ -75,7 +84,7 @@ Any branch can have a limit of 1 to 120 s. New branches, the sample and older wo
 - In the second that it's due, the branch is tried as usual, and if it succeeds or fails, that stands. If it would go on, it's **out of time** and fails, whatever children or tries it has left. Its parent goes on in that second. If it's interrupted in that second, it isn't tried, and so isn't out of time.
 - Nothing in it works in that second, though what was tried counts as reached. The action that was working gets no credit, and is recorded as "Out of time", even if a recheck inside the branch would have dropped it just then.
 - By rule 2, that action's motor takes as long to stop as after an interruption. So the parent's next action is chosen at once, and waits if it needs that motor.
-- The outline marks the branch as out of time, and the lines in it that had more to do as **cut short**. The words under the floor name it. Before then, what they say comes next allows for the limit.
+- The outline marks the branch as out of time, and the lines in it that had more to do as **cut short**. The words under the floor name it. Before then, what they say comes next allows for the limit, except for a retry that would start just as it's due.
 - The reason for a first change names a branch that's out of time in just one of the two outlines. That may have been at an earlier second, if the two have been at different points ever since.
 
 ### Expectations
@@ -144,6 +153,10 @@ These are checked at run time: that the outline is a tree, on every edit and eve
 - When one limit of a generated outline is set, changed or cleared, the reason for any first change has to name that branch as out of time.
 - Adding, moving, rewriting and removing lines have example tests, and generated edits must leave every line in the tree once.
 - Page tests read back the outline, floor, timeline, record, report and variants, and try what's in view after an edit, dragging, undo, files, two tabs, full or damaged storage, the end of the longest situation, and the largest workspace.
+- Drawn presses and strokes on an event's row, by a mouse and by a finger, have to move an end just as far as its handle is dragged sideways. Touch is emulated, and no real phone has been tried.
+- Three tabs take drawn turns while saves fail, and none may erase another's work. A really full storage was tried only by hand.
+- A variant's marks are compared with those of the situation that it's kept as, in generated outlines.
+- The keys that step are tried at each control that Tab reaches, from the toolbar to the last card.
 - A click that ends typing is compared with the same click after Enter: from each typed field to a card, and from a line's field or Set up to most kinds of control in the report. Some are tried in narrow windows and with a finger.
 
 Run `stet prove --thorough` and `stet test --thorough --scripts`. The page tests need Chromium.

@@ -31,6 +31,8 @@ All of it was on the built page, in Chromium, with the real worker.
 
 Four new bugs, all in the page around the rules. The first two change saved work with no warning. No first change, reason or count was found wrong. The bug above is still open.
 
+Since then, these four have been fixed, and a click on an event's row no longer edits it. The owner has accepted the bug above, the unit of a limit and Undo's 200 steps, which README.md gives as limits.
+
 ### What was tried
 
 All of it was on the built page, in Chromium, and where the review above didn't look. Touch was emulated, and no real phone was used.
