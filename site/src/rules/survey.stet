@@ -81,6 +81,10 @@ pub fn finished_survey(question: Question) -> Survey uses nothing {
 
 // Returns the one of these surveys that has answered this very question, if any has.
 fn answer(surveys: [Survey], question: Question) -> read Survey? {
+  claim if result is some(survey) {
+    every value: Int { survey.breaking.has(value) == breaks(question, value) }
+  }
+
   surveys.first_where(it => it.question == question and it.is_finished())
 }
 
