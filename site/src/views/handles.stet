@@ -47,6 +47,7 @@ pub view Handles(index: Int, name: Str, visible: Range) {
     scripting.drag_event(index, dragged.low, dragged.high)
   }
 
+  // A context menu can swallow the release, and then only the loss of the pointer is heard.
   fn let_go() {
     @grab = none
     bench.end_gesture()
@@ -73,6 +74,7 @@ pub view Handles(index: Int, name: Str, visible: Range) {
     on.pointermove={follow(event)}
     on.pointerup={let_go()}
     on.pointercancel={let_go()}
+    on.lostpointercapture={let_go()}
     on.mousedown={give_keys_to_handle(event)}
   />
 }

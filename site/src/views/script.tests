@@ -276,6 +276,16 @@ test "the arrow keys move the handle that was clicked" {
   expect text_of(tab, ".times") == "0:11–0:45 | 1:10–1:14"
 }
 
+test "a handle doesn't follow a pointer that the browser has taken away" {
+  tab = open_tab("/")
+  tab.point_at(blockage, x_of(tab, 44) + 5.0, 12.0)
+  tab.pointer_down()
+  tab.fire_event(blockage, "lostpointercapture")
+  tab.point_at(blockage, x_of(tab, 60), 12.0)
+  tab.pointer_up()
+  expect text_of(tab, ".times") == sample_times
+}
+
 // Presses the blockage's row at `x`, and moves through these distances from there.
 fn stroke(tab: BrowserTab, uses_finger: Bool, x: F64, path: [(F64, F64)]) {
   if uses_finger {
