@@ -137,7 +137,8 @@ fn adopt(next: Workspace) {
 }
 
 // After a failed save, the slot no longer takes in other tabs' work. Its `set` would erase that
-// work, where `change` goes on failing. But so it does if storage was only cleared to make room.
+// work, where `change` goes on failing. `change` also fails once storage has been cleared to make
+// room, when there's nothing to erase.
 fn save(next: Workspace) {
   stored = Storage.get(:local, storage_key)
   if not @saved.has_failed { @last_saved_text = stored }

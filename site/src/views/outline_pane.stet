@@ -56,7 +56,8 @@ view LineText(row: tree_view.Row) {
   state = standing(bench.trial.played, playback.second, line.id)
 
   // A variant may try an action that no saved situation does.
-  is_unreached = bench.unreached.any(it => it.id == line.id) and not bench.trial.reached.has(line.id)
+  is_unreached =
+    bench.unreached.any(it => it.id == line.id) and not bench.trial.reached.has(line.id)
 
   <span
     class="line goal-{bench.hue(bench.outline.path_to(line.id).first()) else 0}"
