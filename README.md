@@ -36,6 +36,11 @@ These limits are accepted:
 - A time limit is in seconds, whatever unit is typed.
 - The words under the floor can promise a retry that starts just as its limit is due.
 - An action that finishes just as the situation ends is "Still going", and its tote isn't counted.
+- A double click on an event's × removes two events, since the next row moves under the pointer.
+- Under a recheck, the reason that an action is never reached can disagree with the record. It may say that the lines before it never all succeed, when they do and the recheck takes its turn away.
+- Much of the timeline is invisible in forced (high-contrast) colors.
+- Names are cut short from about ten levels deep in the outline.
+- A tab that runs an older page, from before there were time limits, erases them when it saves. Reloading old tabs avoids that.
 
 ## The rules that it keeps
 
