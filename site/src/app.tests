@@ -1,6 +1,6 @@
 import json
 import test_tabs { BrowserTab, css, open_tab, wait }
-import ./helpers { bars, enter, go_to, goals, limit_field, text_of }
+import ./helpers { bars, enter, go_to, goals, limit_field, text_of, verdicts }
 import ./rules/notation
 import ./rules/outline { Node, Outline }
 import ./rules/situation { Event, Situation }
@@ -215,4 +215,26 @@ test "so can one with 99 nested limits that all run out together" {
 test "no run of clicks and keys breaks the page" {
   set_time_limit(5m)
   open_tab("/").run_random_steps(150)
+}
+
+test "the example in README.md runs as shown" {
+  tab = open_tab("/")
+  expect text_of(tab, ".verdict h2") == "Move a line to see what changes"
+  tab.click("Put Deliver above Recharge")
+  expect text_of(tab, ".verdict h2") == "Decisions changed in 2 of 5 situations"
+  expect text_of(tab, ".open .name") == "Blocked aisle, low battery"
+  expect tab.texts(css(".open .first-change > *")) == [
+    "First change at 0:13",
+    "Before",
+    "Drive to the dock by main aisle",
+    "Now",
+    "Drive to packing by main aisle, continued",
+    "“Deliver” now gets a turn. “Recharge” is no longer tried.",
+  ]
+  expect verdicts(tab, ".open") == ["Battery stays above 0%: Broken at 0:33, Newly broken"]
+
+  tab.click("Broken at 0:33")
+  expect text_of(tab, ".clock") == "0:33" and tab.texts(css(".readings li"))[0] == "Battery 0%"
+  tab.click("Undo")
+  expect verdicts(tab, ".open") == ["Battery stays above 0%: Met, Mended"]
 }

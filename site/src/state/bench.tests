@@ -1,7 +1,7 @@
 import json
 import random
 import test_tabs { BrowserTab, css, open_tab, role }
-import ../helpers { enter, goals, line, move_line }
+import ../helpers { enter, goals, line, move_line, text_of }
 
 with test_tabs
 
@@ -124,4 +124,38 @@ test "a tab that undoes all that it couldn't save shows the other's work, and ca
   tab.click("Undo")
   expect goals(tab) == "Give way | Deliver | Recharge | Fetch" and saved_goals(tab) == goals(tab)
   expect tab.is_disabled("Undo") and tab.is_disabled("Redo")
+}
+
+test "another tab's change clears Undo and the earlier outline, unless that's pinned" {
+  is_pinned = each(false, true)
+  tab = open_tab("/")
+  tab.click("Put Deliver above Recharge")
+  if is_pinned { tab.click("Pin the earlier outline") }
+  open_tab("/").click("Remove Person nearby")
+  expect text_of(tab, ".times") == "0:10–0:44" and tab.is_disabled("Undo")
+  expect text_of(tab, ".verdict h2")
+    == if is_pinned {
+      "Decisions changed in 2 of 5 situations"
+    } else {
+      "Move a line to see what changes"
+    }
+
+  if is_pinned { expect tab.is_checked("Pin the earlier outline") }
+}
+
+test "Undo keeps the last 200 steps" {
+  set_time_limit(10m)
+  (presses, goals_at_last) =
+    each((199, "Give way | Recharge | Deliver | Fetch"), (200, "Give way | Recharge | Deliver"))
+
+  tab = open_tab("/")
+  delete_line(tab, "Fetch")
+  tab.focus("Main aisle blocked until")
+  for press in 0..presses {
+    tab.press(if press % 2 == 0 { "right" } else { "left" })
+  }
+
+  for _ in 0..200 { tab.click("Undo") }
+  expect tab.is_disabled("Undo") and goals(tab) == goals_at_last
+  expect text_of(tab, ".times") == "0:10–0:44 | 1:10–1:14"
 }

@@ -343,3 +343,26 @@ test "whatever a pointer does on a row, an end moves just as far as its handle i
     expect saved_situations(tab) == workspace.situations and tab.is_disabled("Undo")
   }
 }
+
+test "an event that's added near the end stops there" {
+  tab = open_tab("/")
+  go_to(tab, 80)
+  tab.click("Add event")
+  tab.click(role(:menuitem, "Charger off"))
+  expect text_of(tab, ".times") == "{sample_times} | 1:20–1:30"
+}
+
+test "a copy is named after its situation, if there's room to say so" {
+  (fits, too_long) = ("x".repeat(32), "x".repeat(33))
+  (name, title, copy_title) = each<(Text, Text, Text)>(
+    ("", "Untitled situation", "Copy of Untitled situation"),
+    (fits, fits, "Copy of {fits}"),
+    (too_long, too_long, too_long),
+  )
+
+  tab = open_tab("/")
+  tab.click("Set up")
+  enter(tab, "Situation name", name)
+  tab.click("Duplicate")
+  expect text_of(tab, "{card(1)} .name, {card(6)} .name") == "{title} | {copy_title}"
+}

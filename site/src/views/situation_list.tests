@@ -1,4 +1,4 @@
-import test_tabs { BrowserTab, css, open_tab }
+import test_tabs { BrowserTab, css, open_tab, role }
 import ../helpers { go_to, line, move_line, text_of }
 
 with test_tabs
@@ -102,4 +102,34 @@ test "the help explains switching inside a goal" {
   tab = open_tab("/")
   tab.click("Help")
   expect tab.has_text(css(".help"), "A switch inside a goal is an action that's interrupted")
+}
+
+// Returns the color of the goal that an element stands for, as one of style.css's classes.
+fn color_of(tab: BrowserTab, selector: Str) -> Text? {
+  classes = attribute(tab, selector, "class").words().list()
+  Text(try classes.first_where(it => style_sheet.contains("\n.{it} \{ --goal: ")))
+}
+
+const style_sheet: Str = embed "../../style.css"
+
+test "the robot and the words under it have the color of the goal in control, if there is one" {
+  (blue, orange) = (some("goal-2"), some("goal-3"))
+  tab = open_tab("/")
+  tab.click("Ordinary shift")
+  for (second, color) in [(20, blue), (21, none), (22, orange), (44, none)] {
+    go_to(tab, second)
+    expect color_of(tab, ".robot") == color and color_of(tab, ".narration") == color
+  }
+}
+
+test "eight goals have eight colors, and the ninth has the first's" {
+  tab = open_tab("/")
+  for _ in 0..5 {
+    tab.click("Add line")
+    tab.click(role(:menuitem, "Goal"))
+  }
+
+  colors = List.filled_by(9, i => color_of(tab, ".goal-lane:nth-child({i + 1})"))
+  expect not colors.has(none) and Set.of(colors[..8]).size == 8
+  expect colors[8] == color_of(tab, ".lane[aria-label='Give way']")
 }

@@ -90,3 +90,30 @@ test "Reset asks about a sweep or an expectation that's the only difference" {
   tab.click("Replace")
   expect summary(tab) == "" and verdicts(tab, card(1)).size == 1
 }
+
+fn range(tab: BrowserTab, unit: Str) -> (Text, Text) {
+  (tab.value("From, {unit}"), tab.value("To, {unit}"))
+}
+
+test "the range starts over between the battery and an event, but not between two events" {
+  tab = open_tab("/")
+  tab.click("Add sweep")
+  expect range(tab, "in percent") == ("0", "100")
+  tab.type("Vary", "Start of Main aisle blocked (0:10–0:44)")
+  expect range(tab, "as a time") == ("0:00", "1:29")
+  tab.type("From, as a time", "5")
+  tab.type("To, as a time", "0:20")
+  tab.type("Vary", "Start of Person nearby (1:10–1:14)")
+  expect range(tab, "as a time") == ("5", "0:20")
+  tab.type("Vary", "Starting battery")
+  expect range(tab, "in percent") == ("0", "100")
+}
+
+test "an event's range is offered with no more values than a sweep can have" {
+  tab = open_tab("/")
+  tab.click("Set up")
+  enter(tab, "Length, in seconds", "240")
+  tab.click("Add sweep")
+  tab.type("Vary", "Start of Main aisle blocked (0:10–0:44)")
+  expect range(tab, "as a time") == ("0:00", "1:40")
+}

@@ -1,5 +1,5 @@
 import test_tabs { css, open_tab }
-import ../helpers { bars, go_to, text_of }
+import ../helpers { bars, enter, go_to, text_of }
 
 with test_tabs
 
@@ -54,4 +54,18 @@ test "the robot and its route are drawn where they are" {
   expect tab.attribute(css(".barrier"), "transform") == "translate(425 142)"
   go_to(tab, 60)
   expect tab.count(css(".robot .tote")) == 0 and tab.count(css(".barrier")) == 0
+}
+
+test "a longer situation's ruler has its marks further apart" {
+  tab = open_tab("/")
+  tab.click("Set up")
+  for (seconds, marks) in [
+    (60, "0:00 0:10 0:20 0:30 0:40 0:50 1:00"),
+    (61, "0:00 0:15 0:30 0:45 1:00"),
+    (120, "0:00 0:15 0:30 0:45 1:00 1:15 1:30 1:45 2:00"),
+    (121, "0:00 1:00 2:00"),
+  ] {
+    enter(tab, "Length, in seconds", "{seconds}")
+    expect tab.texts(css(".tick")).join(" ") == marks
+  }
 }
