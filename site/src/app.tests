@@ -153,13 +153,6 @@ test "the page fits a phone, a tablet and a laptop" {
   expect not tab.bounding_box(css(".outline")).overlaps(tab.bounding_box(css(".timeline")))
 }
 
-test "saved work that can't be read gives way to the sample" {
-  tab = open_tab("/")
-  tab.store(:local, "workspace", `{"outline":{"lines":[]},"situations":[]}`)
-  tab.reload()
-  expect goals(tab) == "Give way | Recharge | Deliver | Fetch"
-}
-
 // Each outline has a hundred lines, which are all tried in every second.
 fn largest(is_deep: Bool) -> Workspace {
   var nodes: List<Node> = [notation.chore(:hold_still, 1)]

@@ -70,3 +70,8 @@ pub fn with_sweep(index: Int, subject: Subject, from: Second, to: Second) -> Wor
 pub fn finish_sweeps(tab: BrowserTab) {
   expect becomes_true(10s, () => not tab.has_text(css(".report"), "Checking…"))
 }
+
+pub fn delete_line(tab: BrowserTab, words: Str) {
+  tab.click(line(words))
+  tab.click("Delete line")
+}

@@ -1,16 +1,11 @@
 // The workspace that's open, its history, and its replays.
-import storage
 import extra/undo
-import widgets/toasts
 import ../rules/outline { Outline }
-import ../rules/sample
 import ../rules/sweep
 import ../rules/trial { Trial, never_reached, never_working }
 import ../rules/workspace { Workspace }
+import ./saving
 
-pub const storage_key = "workspace"
-
-live saved = storage.slot(storage_key, sample.workspace(), on.outside_change: forget_the_past())
 var history = undo.History<Workspace>.new(max_steps: 200)
 var chosen = 0
 
@@ -25,12 +20,7 @@ pub var pinned: Outline? = none
 // The ids of the lines in every outline that has been left, any of which may be compared again.
 pub var past_ids = Set<Int>()
 
-// What was saved when this tab's saves began to fail, and whether another tab has replaced that.
-var last_saved_text: Text? = none
-pub var is_overtaken = false
-
-pub live is_unreadable = @saved.is_unreadable
-pub live workspace = @saved.value
+pub live workspace = saving.workspace
 pub live outline = @workspace.outline
 pub live situations = @workspace.situations
 pub live trials = @situations.map(situation => Trial(@outline, situation))
@@ -109,19 +99,8 @@ pub fn redo() {
   if @history.redo(edit next) { adopt(next) }
 }
 
-// Takes in what another tab has saved, if this one hasn't heard of it yet.
-pub fn catch_up() { @saved.read_again() }
-
 fn adopt(next: Workspace) {
-  known = copy @workspace
-  catch_up()
-  if @workspace != known {
-    toasts.show(
-      "Another tab had changed this robot, so your last change wasn't made.",
-      kind: :warning,
-    )
-    return
-  }
+  if not saving.is_up_to_date() { return }
 
   if next.outline != @outline {
     @previous = @outline
@@ -133,21 +112,11 @@ fn adopt(next: Workspace) {
   // A situation that changes is opened, so that Undo never does something out of sight.
   @chosen = next.first_changed_situation(@workspace) else @situation_index
   if next.situations != @situations { @chosen_value = none }
-  save(next)
-}
-
-// After a failed save, the slot no longer takes in other tabs' work. Its `set` would erase that
-// work, where `change` goes on failing. `change` also fails once storage has been cleared to make
-// room, when there's nothing to erase.
-fn save(next: Workspace) {
-  stored = Storage.get(:local, storage_key)
-  if not @saved.has_failed { @last_saved_text = stored }
-  if stored is none { @saved.set(next) } else { @saved.change(it => it = copy next) }
-  @is_overtaken = @saved.has_failed and stored is not none and stored != @last_saved_text
+  saving.save(next)
 }
 
 // Another tab has changed the workspace, and undoing here would erase its work.
-fn forget_the_past() {
+pub fn forget_the_past() {
   @history.clear()
   end_gesture()
   @previous = none

@@ -1,4 +1,4 @@
-// Takes the workspace to and from a file.
+// Download, Open and Reset: the workspace goes to a file, or is replaced by a file or the sample.
 import browser
 import json
 import widgets/dialog
@@ -8,6 +8,7 @@ import ../rules/workspace { Workspace }
 import ./bench
 import ./editing
 import ./playback
+import ./saving
 
 pub fn download() {
   Files.download(File([json.pretty(json.encode(bench.workspace))], "robot.json"))
@@ -25,33 +26,6 @@ pub action open(file: File) {
   await offer(workspace, "Replace your work with this file?", "The file is open.")
 }
 
-task watch_for_damage {
-  run while bench.is_unreadable
-
-  if Storage.get(:local, bench.storage_key) is some(text) { offer_damaged(text) }
-}
-
-// The offer stays until it's answered, though the next edit saves over that text.
-action offer_damaged(text: Text) {
-  restart if running
-
-  notice = "The work that's saved here can't be read, so this is the sample."
-  if await toasts.show_with_button(notice, "Download it", kind: :error, duration: 0s) {
-    Files.download(File([text], "unreadable-robot.json"))
-  }
-}
-
-task warn_of_unsaved_work {
-  run while bench.is_overtaken
-  restart on bench.workspace
-
-  notice = "Another tab has saved different work, so the changes in this one can't be saved. "
-    + "Reloading drops them."
-  if await toasts.show_with_button(notice, "Download them", kind: :error, duration: 0s) {
-    download()
-  }
-}
-
 pub action restore_sample() {
   skip if running
 
@@ -60,14 +34,14 @@ pub action restore_sample() {
 
 // Another tab may have saved before the question, or while it was open.
 fn offer(workspace: Workspace, question: Str, notice: Str) {
-  bench.catch_up()
+  saving.catch_up()
   if would_lose_work(workspace) {
     detail = "Undo can bring back your outline and situations, but not after a reload."
     if not await dialog.confirm(question, detail: detail, accept: "Replace", is_destructive: true) {
       return
     }
 
-    bench.catch_up()
+    saving.catch_up()
   }
 
   replace_with(workspace, notice)

@@ -150,90 +150,6 @@ test "each edit is compared with the one before, unless that outline is pinned" 
     == if is_pinned { "No decision has changed" } else { "Decisions changed in 2 of 5 situations" }
 }
 
-test "a move can be undone and redone, and outlasts a reload" {
-  tab = open_tab("/")
-  move_line(tab, "Deliver", "up")
-  tab.click("Undo")
-  expect goals(tab) == "Give way | Recharge | Deliver | Fetch" and tab.is_disabled("Undo")
-  expect text_of(tab, ".open .now") == "Drive to the dock by main aisle"
-  tab.click("Redo")
-  tab.reload()
-  expect goals(tab) == "Give way | Deliver | Recharge | Fetch"
-}
-
-test "Undo can't erase what another tab has done" {
-  (first, second) = (open_tab("/"), open_tab("/"))
-  move_line(first, "Deliver", "up")
-  move_line(second, "Fetch", "up")
-  expect goals(first) == "Give way | Deliver | Fetch | Recharge" and first.is_disabled("Undo")
-}
-
-// Another tab saves, and this one hasn't heard yet. Returns what was saved.
-fn save_unheard(tab: BrowserTab) -> Text {
-  saved = json.encode(sample.workspace()).replace("Ordinary shift", "The other tab's shift")
-  tab.store(:local, "workspace", saved, is_heard: false)
-  saved
-}
-
-test "a move can't erase another tab's work that this one hasn't heard of" {
-  tab = open_tab("/")
-  _ = save_unheard(tab)
-  move_line(tab, "Deliver", "up")
-  tab.reload()
-  expect tab.is_visible("The other tab's shift")
-}
-
-test "nor can any other change, and the person is told that it wasn't made" {
-  set_time_limit(3m)
-  tab = open_tab("/")
-  move_line(tab, "Fetch", "up")
-  move_line(tab, "Fetch", "up")
-  tab.click("Undo")
-  tab.click("Blocked aisle, low battery")
-  tab.click(line("Give way"))
-  saved = save_unheard(tab)
-  tab.click(each("Undo", "Redo", "Delete line", "New situation", "Remove Person nearby"))
-  expect tab.stored(:local, "workspace") == saved
-  expect tab.is_visible("The other tab's shift") and tab.is_disabled("Undo")
-  expect tab.is_visible("Another tab had changed this robot, so your last change wasn't made.")
-}
-
-test "Reset asks about that work too, and Undo brings it back" {
-  tab = open_tab("/")
-  if each(true, false) { move_line(tab, "Deliver", "up") }
-  saved = save_unheard(tab)
-  tab.click("Reset")
-  expect tab.stored(:local, "workspace") == saved
-  tab.click("Replace")
-  expect tab.is_visible("Ordinary shift")
-  tab.click("Undo")
-  expect tab.stored(:local, "workspace") == saved
-}
-
-test "Undo also brings back what another tab saved while Reset was asking" {
-  tab = open_tab("/")
-  move_line(tab, "Deliver", "up")
-  tab.click("Reset")
-  saved = save_unheard(tab)
-  tab.click("Replace")
-  expect tab.is_visible("Ordinary shift")
-  tab.click("Undo")
-  expect tab.stored(:local, "workspace") == saved
-}
-
-test "editing goes on when the browser can't save" {
-  tab = open_tab("/")
-  has_saved_before = each(false, true)
-  if has_saved_before { tab.click("Remove Person nearby") }
-  tab.set_storage_full(true)
-  move_line(tab, "Deliver", "up")
-  expect goals(tab) == "Give way | Deliver | Recharge | Fetch"
-  move_line(tab, "Fetch", "up")
-  expect goals(tab) == "Give way | Deliver | Fetch | Recharge"
-  tab.click("Undo")
-  expect goals(tab) == "Give way | Deliver | Recharge | Fetch"
-}
-
 test "a line that's added after the newest was deleted is new to the pinned outline" {
   tab = open_tab("/")
   tab.click("Slippery totes")

@@ -178,34 +178,3 @@ test "the keys do what the help says, but not while a name is being typed" {
   tab.press_in("Name", "k")
   expect tab.is_visible("Play")
 }
-
-const unreadable_notice = "The work that's saved here can't be read, so this is the sample."
-
-test "the page says so when saved work can't be read" {
-  tab = open_tab("/")
-  tab.store(:local, "workspace", `{"outline":{"lines":[]},"situations":[]}`)
-  tab.reload()
-  expect tab.is_visible(unreadable_notice)
-}
-
-test "whatever is wrong with saved work, it can be downloaded, even after an edit" {
-  good = json.encode(sample.workspace())
-  damaged = each(
-    good.first_bytes(900),
-    good.replace("sound_horn", "flash_lamp"),
-    good.replace(`"seconds":90`, `"seconds":900`),
-    good.replace(`"parent":0`, `"parent":1`),
-  )
-
-  tab = open_tab("/")
-  tab.store(:local, "workspace", good)
-  tab.reload()
-  expect not tab.is_visible(unreadable_notice)
-
-  tab.store(:local, "workspace", damaged)
-  tab.reload()
-  move_line(tab, "Deliver", "up")
-  wait(1m)
-  tab.click("Download it")
-  expect tab.downloads().map(file => file.text()) == [damaged]
-}
