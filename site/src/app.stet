@@ -2,11 +2,11 @@ import icons { Icon }
 import widgets/dialog
 import widgets/toasts
 import widgets/tooltips
-import ./state/bench
 import ./state/commands
 import ./state/files
 import ./state/following
 import ./state/scripting
+import ./state/stage
 import ./views/comparison { Verdict }
 import ./views/details { Details }
 import ./views/expectation_form { ExpectationForm }
@@ -39,8 +39,8 @@ view Page() {
     <OutlinePane/>
     <main class="stage">
       <header id="stage-title">
-        <h2>{bench.situation.title()}</h2>
-        if bench.variant is none { <SituationSettings/> }
+        <h2>{stage.situation.title()}</h2>
+        if stage.variant is none { <SituationSettings/> }
         <Transport/>
         <VariantPanel/>
       </header>

@@ -5,9 +5,12 @@ import ../rules/outline { Line, Outline, parent_key, root_id }
 import ../rules/steps { Step }
 import ../rules/trial { Trial }
 import ../rules/workspace { Workspace }
+import ./baseline
 import ./bench
 import ./following
 import ./playback
+import ./replays
+import ./stage
 
 var selected_id: Int? = none
 
@@ -29,7 +32,7 @@ pub fn select(id: Int?) { @selected_id = id }
 
 pub fn add(step: Step, anchor: Int) {
   var outline = copy bench.outline
-  id = outline.add(step, anchor, past_ids: bench.past_ids) else return
+  id = outline.add(step, anchor, past_ids: baseline.past_ids) else return
   set_outline(outline)
   select(id)
 }
@@ -68,25 +71,25 @@ pub fn undo() { pinpointing(() => bench.undo()) }
 pub fn redo() { pinpointing(() => bench.redo()) }
 
 fn pinpointing(make_change: fn()) {
-  (before, trials) = (copy bench.workspace, copy bench.trials)
+  (before, trials) = (copy bench.workspace, copy replays.trials)
   make_change()
   if bench.outline == before.outline { return }
-  if bench.variant is none and bench.situations == before.situations {
+  if stage.variant is none and bench.situations == before.situations {
     open_changed_situation(trials)
   }
 
-  if bench.change is some(change) { playback.go_to(change.second) }
+  if stage.change is some(change) { playback.go_to(change.second) }
   following.start()
 }
 
 // This goes by the trials from just before the edit, since the report may be about a pinned
 // outline.
 fn open_changed_situation(earlier: [Trial]) {
-  open = bench.situation_index
-  if bench.trial.change_from(earlier[open]) is not none { return }
-  for index, trial in bench.trials {
+  open = stage.situation_index
+  if stage.trial.change_from(earlier[open]) is not none { return }
+  for index, trial in replays.trials {
     change = trial.change_from(earlier[index]) else continue
-    bench.choose_situation(index)
+    stage.choose_situation(index)
     playback.go_to(change.second)
     return
   }

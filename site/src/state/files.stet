@@ -5,6 +5,7 @@ import widgets/dialog
 import widgets/toasts
 import ../rules/sample
 import ../rules/workspace { Workspace }
+import ./baseline
 import ./bench
 import ./editing
 import ./playback
@@ -54,7 +55,7 @@ pub fn would_lose_work(next: Workspace) -> Bool {
 pub fn replace_with(workspace: Workspace, notice: Str) {
   is_different = workspace != bench.workspace
   bench.commit(workspace)
-  bench.forget_baseline()
+  baseline.forget()
   editing.select(none)
   playback.show(0, 0)
   toasts.show(if is_different { "{notice} Undo brings back what you had." } else { notice })

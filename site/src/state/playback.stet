@@ -1,5 +1,5 @@
 // The second that the page is showing.
-import ./bench
+import ./stage
 
 pub const speeds = [1, 4, 10]
 
@@ -7,9 +7,9 @@ var cursor = 0
 pub var is_playing = false
 pub var speed = 4
 
-pub live last_second = bench.situation.seconds - 1
+pub live last_second = stage.situation.seconds - 1
 pub live second = min(@cursor, @last_second)
-pub live frame = bench.trial.played.frames[@second]
+pub live frame = stage.trial.played.frames[@second]
 
 task advance {
   run while @is_playing
@@ -28,14 +28,14 @@ pub fn go_to(second: Int) {
 }
 
 pub fn show(situation_index: Int, second: Int) {
-  bench.choose_situation(situation_index)
+  stage.choose_situation(situation_index)
   go_to(second)
   Window.scroll_into_view("stage-title")
 }
 
 pub fn show_variant(situation_index: Int, value: Int) {
-  bench.choose_situation(situation_index, value: value)
-  go_to(bench.trial.broken_at() else 0)
+  stage.choose_situation(situation_index, value: value)
+  go_to(stage.trial.broken_at() else 0)
   Window.scroll_into_view("stage-title")
 }
 

@@ -1,6 +1,7 @@
 // Runs the sweeps in a worker, one at a time, so that no edit waits for them.
 import worker
-import ../rules/survey { Progress, Question, Survey, finished_survey, progress }
+import ../rules/survey { Question, Survey, finished_survey, progress }
+import ./baseline
 import ./bench
 import ./entries
 
@@ -9,7 +10,7 @@ var surveys = List<Survey>()
 
 // There's one for each situation.
 pub live standings =
-  bench.situations.map(situation => progress(@surveys, situation, bench.outline, bench.baseline))
+  bench.situations.map(situation => progress(@surveys, situation, bench.outline, baseline.outline))
 
 live questions =
   @standings.filter_map(it => if it is :checking(question) { question } else { none })
@@ -41,5 +42,5 @@ fn survey_on_the_page(question: Question) -> Survey {
 
 fn is_current(question: Question) -> Bool {
   bench.situations.has(question.situation)
-    and (question.outline == bench.outline or question.outline == bench.baseline)
+    and (question.outline == bench.outline or question.outline == baseline.outline)
 }

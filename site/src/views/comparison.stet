@@ -2,15 +2,17 @@
 import ../rules/compare { Change }
 import ../rules/outline { root_id }
 import ../rules/wording { clock }
+import ../state/baseline
 import ../state/bench
+import ../state/replays
 import ../state/sweeps
 
 pub view Verdict() {
-  live changed = bench.changes.count(change => change is not none)
+  live changed = replays.changes.count(change => change is not none)
 
   <section class="verdict" class.changed={@changed > 0} aria-label="Changes">
     <h2 role="status">
-      if bench.baseline is none {
+      if baseline.outline is none {
         "Move a line to see what changes"
       } else if @changed == 0 {
         "No decision has changed"
@@ -19,23 +21,23 @@ pub view Verdict() {
       }
     </h2>
     <Problems/>
-    if bench.baseline is none {
+    if baseline.outline is none {
       <p>"Drag any line of the outline, and every situation is replayed."</p>
     } else {
       <label>
         <input
           type="checkbox"
           role="switch"
-          checked={bench.pinned is not none}
-          on.change={bench.set_pinned(checked)}
+          checked={baseline.is_pinned}
+          on.change={baseline.set_pinned(checked)}
         />
         "Pin the earlier outline"
       </label>
       <p>
-        if bench.pinned is none {
-          "Compared with the outline before the last edit."
-        } else {
+        if baseline.is_pinned {
           "Compared with the pinned outline, whatever you edit."
+        } else {
+          "Compared with the outline before the last edit."
         }
       </p>
     }
@@ -43,12 +45,12 @@ pub view Verdict() {
 }
 
 fn is_broken(index: Int) -> Bool {
-  bench.trials[index].broken_at() is not none or sweeps.standings[index].breaks()
+  replays.trials[index].broken_at() is not none or sweeps.standings[index].breaks()
 }
 
 view Problems() {
-  live dithering = bench.trials.count(trial => trial.has_rapid_switching())
-  live broken = List.filled_by(bench.trials.size, i => is_broken(i)).count(it => it)
+  live dithering = replays.trials.count(trial => trial.has_rapid_switching())
+  live broken = List.filled_by(replays.trials.size, i => is_broken(i)).count(it => it)
 
   <ul class="problems">
     if @broken > 0 {
@@ -57,8 +59,8 @@ view Problems() {
       </li>
     }
     if sweeps.is_checking { <li class="badge">"Checking…"</li> }
-    if not bench.unreached.is_empty() {
-      <li class="badge">"{bench.unreached.size.with_noun("action", "actions")} never reached"</li>
+    if not replays.unreached.is_empty() {
+      <li class="badge">"{replays.unreached.size.with_noun("action", "actions")} never reached"</li>
     }
     if @dithering > 0 {
       <li class="badge warning">

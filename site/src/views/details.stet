@@ -5,8 +5,10 @@ import extra/diff_view
 import widgets/tabs
 import ../rules/record { Run }
 import ../rules/wording { clock, describe_ending }
+import ../state/baseline
 import ../state/bench
 import ../state/playback
+import ../state/stage
 
 table Tab | label: Str {
   record  | "Record of actions"
@@ -49,7 +51,7 @@ fn record_row(run: Run) -> RecordRow {
 }
 
 view RecordTable() {
-  live rows = bench.trial.played.record.runs.map(run => record_row(run))
+  live rows = stage.trial.played.record.runs.map(run => record_row(run))
   live columns = [
     data_table.column("from", "Start"),
     data_table.column("action", "Action"),
@@ -79,7 +81,7 @@ view RecordTable() {
 }
 
 view Edits() {
-  if bench.baseline is some(earlier) and earlier.text() != bench.outline.text() {
+  if baseline.outline is some(earlier) and earlier.text() != bench.outline.text() {
     <diff_view.Diff
       path="Outline"
       before={earlier.text()}

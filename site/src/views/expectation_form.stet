@@ -1,10 +1,10 @@
 // The dialog that adds an expectation to the open situation, or changes one.
 import widgets/dialog
-import ../rules/expectation { Delay, Expectation, Reserve, Response, Totes }
+import ../rules/expectation { Expectation, Reserve, Response, Totes }
 import ../rules/situation { Trouble }
 import ../rules/steps { Chore }
-import ../state/bench
 import ../state/scripting
+import ../state/stage
 
 table Kind    | label: Str {
   delivers    | "Delivers enough totes"
@@ -42,11 +42,11 @@ fn Entries.expectation(self) -> Expectation {
 
 // An `index` just past the last expectation adds one.
 pub view ExpectationForm(index: Int) {
-  var entries = Entries(bench.situation.expectations.get(index))
+  var entries = Entries(stage.situation.expectations.get(index))
 
   <dialog.AlertDialog aria-label="Expectation" on.close={scripting.close_form()}>
     <form on.submit={scripting.set_expectation(index, @entries.expectation())}>
-      <h2>"What “{bench.situation.title()}” expects"</h2>
+      <h2>"What “{stage.situation.title()}” expects"</h2>
       <label>
         "The robot"
         <select value={edit @entries.kind}>

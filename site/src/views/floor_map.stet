@@ -2,8 +2,9 @@
 import ../rules/floor { Aisle, Place, Tile, barrier_column, route, tiles }
 import ../rules/replay { Frame }
 import ../rules/robot { World }
-import ../state/bench
 import ../state/playback
+import ../state/stage
+import ./goal_colors { hue }
 
 const tile_width = 70
 const tile_height = 52
@@ -15,8 +16,8 @@ fn position(tile: Tile) -> Text { "{left(tile.x)},{top(tile.y)}" }
 pub view FloorMap() {
   live frame = playback.frame
   live world = @frame.world
-  live ghost = if bench.change is some(change) and playback.second > change.second {
-    bench.baseline_trial?.played.frames[playback.second].world.robot.tile
+  live ghost = if stage.change is some(change) and playback.second > change.second {
+    stage.baseline_trial?.played.frames[playback.second].world.robot.tile
   } else {
     none
   }
@@ -27,7 +28,7 @@ pub view FloorMap() {
       <Stations world={@world}/>
       if @frame.choice?.action is some(:drive(place, aisle)) {
         points = route(@world.robot.tile, place, aisle).map(position).join(" ")
-        <polyline class="route goal-{bench.hue(@frame.goal()) else 0}" points={points}/>
+        <polyline class="route goal-{hue(@frame.goal()) else 0}" points={points}/>
       }
       for aisle in Aisle.all if @world.is_blocked(aisle) { <Barrier aisle={aisle}/> }
       if @ghost is some(tile) {
@@ -105,7 +106,7 @@ view Robot(frame: Frame) {
   live robot = frame.world.robot
   live doing = if frame.is_working { frame.choice?.action } else { none }
 
-  <Mover tile={@robot.tile} class="robot goal-{bench.hue(frame.goal()) else -1}">
+  <Mover tile={@robot.tile} class="robot goal-{hue(frame.goal()) else -1}">
     if @doing is some(:chore(chore, _)) and chore != :hold_still {
       <circle class="pulse {chore.motor.name}" r="30"/>
     }

@@ -5,6 +5,7 @@
 import widgets/range_slider { Range }
 import ../state/bench
 import ../state/scripting
+import ../state/stage
 
 // A handle lies outside the band, with its inner edge at its second.
 const handle_width = 10.0
@@ -64,7 +65,7 @@ pub view Handles(index: Int, name: Str, visible: Range) {
     aria-label={name}
     low_label="{name} from"
     high_label="{name} until"
-    max={bench.situation.seconds}
+    max={stage.situation.seconds}
     value={edit @range}
     class="span"
     class.on-handle={@is_over_handle or @grab is not none}
@@ -80,7 +81,7 @@ pub view Handles(index: Int, name: Str, visible: Range) {
 }
 
 fn second_width(event: PointerEvent) -> F64 {
-  (event.width - 2.0 * handle_width) / F64(bench.situation.seconds)
+  (event.width - 2.0 * handle_width) / F64(stage.situation.seconds)
 }
 
 fn handle_at(event: PointerEvent, range: Range) -> Handle? {
@@ -101,6 +102,6 @@ fn Grab.dragged_to(self, event: PointerEvent, range: Range) -> Range {
   second = (F64(@second) + (event.client_x - @press.client_x) / second_width(@press)).round()
   match @handle {
     :low => Range { ..range, low: second.to_int_clamped(0, range.high) }
-    :high => Range { ..range, high: second.to_int_clamped(range.low, bench.situation.seconds) }
+    :high => Range { ..range, high: second.to_int_clamped(range.low, stage.situation.seconds) }
   }
 }

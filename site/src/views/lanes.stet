@@ -1,15 +1,15 @@
 // The pieces that the timeline is made of. They all measure by the open situation's length.
-import ../state/bench
 import ../state/playback
+import ../state/stage
 
-pub fn percent(seconds: Int) -> F64 { F64(seconds) * 100.0 / F64(bench.situation.seconds) }
+pub fn percent(seconds: Int) -> F64 { F64(seconds) * 100.0 / F64(stage.situation.seconds) }
 
 // A labeled row, which can be pressed or dragged along to go to a second.
 pub view Lane(label: Str, children: view(), ...div) {
   var is_held = false
 
   fn go_to_pointer(event: PointerEvent) {
-    seconds = F64(bench.situation.seconds) * event.x / event.width
+    seconds = F64(stage.situation.seconds) * event.x / event.width
     playback.go_to(seconds.floor().to_int_clamped(0, playback.last_second))
   }
 
@@ -37,7 +37,7 @@ pub view Bar(from: Int, until: Int, tip: Str, children: view(), ...span) {
     aria-label={tip}
     data-tip={tip}
     style.left="{percent(from)}%"
-    style.width="{percent(min(until, bench.situation.seconds) - from)}%"
+    style.width="{percent(min(until, stage.situation.seconds) - from)}%"
     ...
   >
     children()

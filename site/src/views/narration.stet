@@ -2,17 +2,19 @@
 import ../rules/wording { narrate }
 import ../state/bench
 import ../state/playback
+import ../state/stage
+import ./goal_colors { hue }
 
 pub view Narration() {
   live path = playback.frame.visit.control().map(id => bench.outline.label(id))
 
   <div
-    class="narration goal-{bench.hue(playback.frame.goal()) else -1}"
+    class="narration goal-{hue(playback.frame.goal()) else -1}"
     aria-live={if playback.is_playing { "off" } else { "polite" }}
   >
     <p class="control">
       if @path.is_empty() { "Nothing holds control" } else { {@path.join(" › ")} }
     </p>
-    <p class="story">{narrate(bench.outline, bench.trial.played, playback.second).join(" ")}</p>
+    <p class="story">{narrate(bench.outline, stage.trial.played, playback.second).join(" ")}</p>
   </div>
 }

@@ -9,7 +9,10 @@ import ../state/bench
 import ../state/commands
 import ../state/editing
 import ../state/playback
+import ../state/replays
+import ../state/stage
 import ./add_menu { AddMenu }
+import ./goal_colors { hue }
 import ./inspector { Inspector, Nudge }
 import ./step_icon { StepIcon }
 
@@ -53,14 +56,14 @@ pub view OutlinePane() {
 
 view LineText(row: tree_view.Row) {
   line = bench.outline.line(editing.id_of(row.id)) else return
-  state = standing(bench.trial.played, playback.second, line.id)
+  state = standing(stage.trial.played, playback.second, line.id)
 
   // A variant may try an action that no saved situation does.
   is_unreached =
-    bench.unreached.any(it => it.id == line.id) and not bench.trial.reached.has(line.id)
+    replays.unreached.any(it => it.id == line.id) and not stage.trial.reached.has(line.id)
 
   <span
-    class="line goal-{bench.hue(bench.outline.path_to(line.id).first()) else 0}"
+    class="line goal-{hue(bench.outline.path_to(line.id).first()) else 0}"
     class.goal={row.depth == 0}
     class.in-control={state == :in_control}
     class.interrupted={state is :interrupted | :cut_short}
@@ -93,9 +96,9 @@ view LineText(row: tree_view.Row) {
 
 // At the first change, this marks the line that held control before, and the one that does now.
 view ChangeBadge(id: Int) {
-  if bench.change?.second != playback.second { return }
+  if stage.change?.second != playback.second { return }
 
-  before = bench.baseline_trial?.played.frames[playback.second].visit.control().last()
+  before = stage.baseline_trial?.played.frames[playback.second].visit.control().last()
 
   if playback.frame.visit.control().last() == id {
     <span class="change-badge">"now"</span>

@@ -4,23 +4,23 @@ import widgets/menus
 import widgets/range_slider { Range }
 import ../rules/situation { Event, Trouble }
 import ../rules/wording { clock, span }
-import ../state/bench
 import ../state/playback
 import ../state/scripting
+import ../state/stage
 import ./handles { Handles }
 import ./lanes { percent }
 
 pub view Script() {
   <div class="heading">
     <h3>"Script"</h3>
-    if bench.variant is none { <AddMenu/> }
+    if stage.variant is none { <AddMenu/> }
   </div>
 
   // An entry can open another situation during a press, which mustn't land on that one's events.
-  for index, event in bench.shown.events key (bench.situation_index, index) {
+  for index, event in stage.shown.events key (stage.situation_index, index) {
     <EventRow index={index} scripted={event}/>
   }
-  if bench.shown.events.is_empty() { <p class="calm">"Nothing goes wrong yet."</p> }
+  if stage.shown.events.is_empty() { <p class="calm">"Nothing goes wrong yet."</p> }
 }
 
 view AddMenu() {
@@ -39,7 +39,7 @@ view AddMenu() {
 
 view EventRow(index: Int, scripted: Event) {
   live name = scripted.trouble.label
-  live seconds = bench.situation.seconds
+  live seconds = stage.situation.seconds
 
   // An event may reach past the end of a situation that was shortened.
   live visible = Range { low: min(scripted.from, @seconds), high: min(scripted.until, @seconds) }
@@ -47,7 +47,7 @@ view EventRow(index: Int, scripted: Event) {
   <div class="event">
     <span class="event-label">
       <span>{@name}</span>
-      if bench.variant is none {
+      if stage.variant is none {
         <button
           class="ghost icon small"
           aria-label="Remove {@name}"
@@ -58,7 +58,7 @@ view EventRow(index: Int, scripted: Event) {
       }
     </span>
     <Band range={@visible} times={span(scripted.from, scripted.until)}/>
-    if bench.variant is none {
+    if stage.variant is none {
       <Handles index={index} name={@name} visible={@visible}/>
     }
   </div>

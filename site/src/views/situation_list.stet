@@ -6,9 +6,12 @@ import ../rules/trial { Trial }
 import ../rules/wording { clock, describe_flurry, describe_inner_flurry }
 import ../state/bench
 import ../state/playback
+import ../state/replays
 import ../state/scripting
+import ../state/stage
 import ./comparison { FirstChange }
 import ./expectations { ExpectationList }
+import ./goal_colors { hue }
 import ./situation_settings { open_settings }
 import ./sweep_strip { SweepStrip }
 
@@ -28,36 +31,36 @@ pub view SituationList() {
         <Icon name={icons.plus}/> "New"
       </button>
     </header>
-    for index, trial in bench.trials key index { <Card index={index} trial={trial}/> }
+    for index, trial in replays.trials key index { <Card index={index} trial={trial}/> }
   </section>
 }
 
 view Card(index: Int, trial: Trial) {
   live situation = bench.situations[index]
 
-  <article id="card-{index}" class="situation" class.open={index == bench.situation_index}>
+  <article id="card-{index}" class="situation" class.open={index == stage.situation_index}>
     <button
       id="card-name-{index}"
       class="plain name"
-      aria-current={index == bench.situation_index}
+      aria-current={index == stage.situation_index}
       on.click={playback.show(index, 0)}
     >
       {@situation.title()}
     </button>
     <Strip held={trial.held} seconds={@situation.seconds}/>
-    <TallyLine now={trial.tally} before={bench.baseline_trials.get(index)?.tally}/>
-    if bench.changes[index] is some(change) {
+    <TallyLine now={trial.tally} before={replays.baseline_trials.get(index)?.tally}/>
+    if replays.changes[index] is some(change) {
       <FirstChange
         change={change}
-        is_open={index == bench.situation_index}
+        is_open={index == stage.situation_index}
         on.show={playback.show(index, change.second)}
       />
     }
     <ExpectationList
       expectations={@situation.expectations}
       verdicts={trial.verdicts}
-      earlier={bench.baseline_trials.get(index)?.verdicts else []}
-      can_edit={index == bench.situation_index}
+      earlier={replays.baseline_trials.get(index)?.verdicts else []}
+      can_edit={index == stage.situation_index}
       on.show={playback.show(index, value)}
     />
     for flurry in trial.flurries key flurry.from {
@@ -79,7 +82,7 @@ view Card(index: Int, trial: Trial) {
       <p class="finding danger">"Drives near a person for {trial.tally.close_calls} s"</p>
     }
     if @situation.sweep is some(sweep) { <SweepStrip index={index} sweep={sweep}/> }
-    if index == bench.situation_index { <AddButtons/> }
+    if index == stage.situation_index { <AddButtons/> }
   </article>
 }
 
@@ -89,11 +92,11 @@ view AddButtons() {
       class="ghost small"
       aria-label="Add expectation"
       disabled={not scripting.can_add_expectation}
-      on.click={scripting.open_form(:expectation(bench.situation.expectations.size))}
+      on.click={scripting.open_form(:expectation(stage.situation.expectations.size))}
     >
       <Icon name={icons.plus}/> "Expectation"
     </button>
-    if bench.situation.sweep is none {
+    if stage.situation.sweep is none {
       <button class="ghost small" aria-label="Add sweep" on.click={scripting.open_form(:sweep)}>
         <Icon name={icons.plus}/> "Sweep"
       </button>
@@ -119,7 +122,7 @@ view Strip(held: [Stretch], seconds: Int) {
   <svg class="strip" viewBox="0 0 {seconds} 1" preserveAspectRatio="none" aria-hidden="true">
     for stretch in held key stretch.from {
       <rect
-        class="goal-{bench.hue(stretch.goal) else 0}"
+        class="goal-{hue(stretch.goal) else 0}"
         x={stretch.from}
         width={stretch.until - stretch.from}
         height="1"

@@ -2,10 +2,10 @@
 import icons { Icon }
 import widgets/menus
 import ../rules/floor { Place }
-import ../rules/situation { Situation, max_seconds }
-import ../state/bench
+import ../rules/situation { max_seconds }
 import ../state/entries
 import ../state/scripting
+import ../state/stage
 
 pub fn open_settings() { menus.open_menu("situation-settings") }
 
@@ -13,11 +13,11 @@ pub view SituationSettings() {
   <menus.Popover id="situation-settings" class="ghost small" popup_label="Situation">
     view label() { <Icon name={icons.sliders_horizontal}/> "Set up" }
     <div class="stack">
-      <Fields key={bench.situation_index}/>
+      <Fields key={stage.situation_index}/>
       <div class="row">
         <button
           disabled={not scripting.can_add_situation}
-          on.click={scripting.add_situation(bench.situation.duplicate())}
+          on.click={scripting.add_situation(stage.situation.duplicate())}
         >
           "Duplicate"
         </button>
@@ -37,19 +37,19 @@ pub view SituationSettings() {
 }
 
 view Fields() {
-  var original = bench.situation
-  var draft = bench.situation
+  var original = stage.situation
+  var draft = stage.situation
 
   task follow_the_situation {
-    restart on bench.situation
+    restart on stage.situation
 
-    @original = bench.situation
-    @draft = bench.situation
+    @original = stage.situation
+    @draft = stage.situation
   }
 
   // The popover can close while a field has the focus, and then that field gets no `on.change`.
   task keep_entry_on_closing {
-    on_exit(() => if bench.situation == @original { entries.enter(:situation(@draft)) })
+    on_exit(() => if stage.situation == @original { entries.enter(:situation(@draft)) })
     await sleep(forever)
   }
 

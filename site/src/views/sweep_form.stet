@@ -2,8 +2,8 @@
 import widgets/dialog
 import ../rules/sweep { Refusal, Subject, checked_sweep, highest_value, max_values }
 import ../rules/wording { clock, describe_range, describe_subject, read_clock }
-import ../state/bench
 import ../state/scripting
+import ../state/stage
 
 fn written(subject: Subject, value: Int) -> Text {
   if subject == :battery { "{value}" } else { clock(value) }
@@ -18,24 +18,24 @@ fn describe_refusal(refusal: Refusal, subject: Subject) -> Text {
     :backward => "The range is backward."
     :oversized => "A sweep can have at most {max_values} values."
     :out_of_bounds =>
-      "Keep within {describe_range(subject, 0, highest_value(bench.situation, subject))}."
+      "Keep within {describe_range(subject, 0, highest_value(stage.situation, subject))}."
   }
 }
 
 pub view SweepForm() {
-  var subject = bench.situation.sweep?.subject else Subject.battery
-  var from = written(@subject, bench.situation.sweep?.from else 0)
-  var to = written(@subject, bench.situation.sweep?.to else 100)
+  var subject = stage.situation.sweep?.subject else Subject.battery
+  var from = written(@subject, stage.situation.sweep?.from else 0)
+  var to = written(@subject, stage.situation.sweep?.to else 100)
   var problem: Text? = none
 
   live subjects =
-    [Subject.battery] + List.filled_by(bench.situation.events.size, i => Subject.event(i))
+    [Subject.battery] + List.filled_by(stage.situation.events.size, i => Subject.event(i))
   live unit = if @subject == :battery { "in percent" } else { "as a time" }
 
   // A percent is no use as a time, so the range starts over.
   fn choose(subject: Subject) {
     if (subject == :battery) != (@subject == :battery) {
-      last = if subject == :battery { 100 } else { min(bench.situation.seconds, max_values) - 1 }
+      last = if subject == :battery { 100 } else { min(stage.situation.seconds, max_values) - 1 }
       @from = written(subject, 0)
       @to = written(subject, last)
     }
@@ -50,7 +50,7 @@ pub view SweepForm() {
       return
     }
 
-    sweep = checked_sweep(bench.situation, @subject, first, last) catch refusal {
+    sweep = checked_sweep(stage.situation, @subject, first, last) catch refusal {
       @problem = describe_refusal(refusal, @subject)
       return
     }
@@ -60,12 +60,12 @@ pub view SweepForm() {
 
   <dialog.AlertDialog aria-label="Sweep" on.close={scripting.close_form()}>
     <form on.submit={save()} on.input={@problem = none}>
-      <h2>"Sweep “{bench.situation.title()}”"</h2>
+      <h2>"Sweep “{stage.situation.title()}”"</h2>
       <label>
         "Vary"
         <select value={Int(@subjects.find(@subject) else 0)} on.change={choose(@subjects[value])}>
           for position, choice in @subjects key position {
-            <option value="{position}">{describe_subject(bench.situation, choice)}</option>
+            <option value="{position}">{describe_subject(stage.situation, choice)}</option>
           }
         </select>
       </label>

@@ -5,6 +5,7 @@ import ../rules/wording { describe_range, describe_subject, describe_value, desc
 import ../state/bench
 import ../state/playback
 import ../state/scripting
+import ../state/stage
 import ../state/sweeps
 import ./expectations { EditButtons }
 
@@ -17,7 +18,7 @@ pub view SweepStrip(index: Int, sweep: Sweep) {
       <p class="swept">
         <strong>"Sweep {describe_range(sweep.subject, sweep.from, sweep.to)}: "</strong> {@subject}
       </p>
-      if index == bench.situation_index {
+      if index == stage.situation_index {
         <EditButtons
           name="sweep"
           on.edit={scripting.open_form(:sweep)}
@@ -59,7 +60,7 @@ view Shape(values: [Int], height: F64, ...path) {
 
 // These lie over the bars and know nothing of the result, so an edit redraws none of them.
 view Choices(index: Int, sweep: Sweep) {
-  live chosen = if index == bench.situation_index { bench.chosen_value } else { none }
+  live chosen = if index == stage.situation_index { stage.chosen_value } else { none }
 
   for number in sweep.from..=sweep.to {
     <input

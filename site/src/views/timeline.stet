@@ -5,6 +5,8 @@ import ../rules/trial { Trial }
 import ../rules/wording { clock, describe_run, short_label, span }
 import ../state/bench
 import ../state/playback
+import ../state/stage
+import ./goal_colors { hue }
 import ./lanes { Bar, Lane, percent }
 import ./script { Script }
 
@@ -14,20 +16,20 @@ pub view Timeline() {
     <Script/>
     <h3>"Goal in control"</h3>
     <GoalLanes/>
-    if bench.change is not none and bench.baseline_trial is some(earlier) {
+    if stage.change is not none and stage.baseline_trial is some(earlier) {
       <BeforeLane earlier={earlier}/>
     }
     <h3>"Motors"</h3>
     for motor in Motor.all {
       <Lane label={motor.label}>
-        for run in bench.trial.played.record.runs if run.motor() == motor key run.from {
+        for run in stage.trial.played.record.runs if run.motor() == motor key run.from {
           <RunBar run={run}/>
         }
       </Lane>
     }
     <BatteryLane/>
     <div class="overlay">
-      if bench.change is some(change) {
+      if stage.change is some(change) {
         <span class="since-change" style.left="{percent(change.second)}%"></span>
       }
       <span class="cursor" style.left="{percent(playback.second)}%"></span>
@@ -36,7 +38,7 @@ pub view Timeline() {
 }
 
 view Ruler() {
-  live seconds = bench.situation.seconds
+  live seconds = stage.situation.seconds
   live spacing = if @seconds > 120 { 60 } else if @seconds > 60 { 15 } else { 10 }
 
   <div class="ruler">
@@ -58,14 +60,14 @@ view Ruler() {
 view GoalLanes() {
   <div class="goal-lanes">
     for goal in bench.outline.goals() {
-      <Lane label={goal.step.label()} class="goal-lane goal-{bench.hue(goal.id) else 0}">
-        for stretch in bench.trial.held if stretch.goal == goal.id key stretch.from {
+      <Lane label={goal.step.label()} class="goal-lane goal-{hue(goal.id) else 0}">
+        for stretch in stage.trial.held if stretch.goal == goal.id key stretch.from {
           <Bar from={stretch.from} until={stretch.until} tip={span(stretch.from, stretch.until)}/>
         }
       </Lane>
     }
     <div class="flurries">
-      for flurry in bench.trial.flurries key flurry.from {
+      for flurry in stage.trial.flurries key flurry.from {
         <span
           class="flurry"
           style.left="{percent(flurry.from)}%"
@@ -86,7 +88,7 @@ view BeforeLane(earlier: Trial) {
         from={stretch.from}
         until={stretch.until}
         tip="{goal}, {span(stretch.from, stretch.until)}"
-        class="run goal-{bench.hue(stretch.goal) else 0}"
+        class="run goal-{hue(stretch.goal) else 0}"
       >
         <span>{goal}</span>
       </Bar>
@@ -99,7 +101,7 @@ view RunBar(run: Run) {
     from={run.from}
     until={run.until}
     tip={describe_run(run)}
-    class="run {run.ending.name} goal-{bench.hue(run.choice.goal) else 0}"
+    class="run {run.ending.name} goal-{hue(run.choice.goal) else 0}"
   >
     <span>{short_label(run.choice.action)}</span>
   </Bar>
@@ -114,7 +116,7 @@ view RunBar(run: Run) {
 }
 
 view BatteryLane() {
-  live frames = bench.trial.played.frames
+  live frames = stage.trial.played.frames
   live points =
     List.filled_by(@frames.size, i => "{i},{100 - @frames[i].world.robot.battery}").join(" ")
 

@@ -2,19 +2,19 @@
 import icons { Icon }
 import ../rules/wording { describe_variant }
 import ../rules/workspace { max_situations }
-import ../state/bench
 import ../state/playback
 import ../state/scripting
+import ../state/stage
 import ./comparison { FirstChange }
 import ./expectations { ExpectationList }
 import ./situation_list { TallyLine }
 
 pub view VariantPanel() {
-  (some(sweep), some(chosen)) = (bench.situation.sweep, bench.chosen_value) else return
+  (some(sweep), some(chosen)) = (stage.situation.sweep, stage.chosen_value) else return
 
   <section class="variant" aria-label="Variant">
     <header>
-      <h3 role="status">"Variant: {describe_variant(bench.shown, sweep.subject)}"</h3>
+      <h3 role="status">"Variant: {describe_variant(stage.shown, sweep.subject)}"</h3>
       <Neighbor label="Previous value" to={chosen - 1} disabled={chosen == sweep.from}>
         <Icon name={icons.chevron_left}/>
       </Neighbor>
@@ -28,22 +28,22 @@ pub view VariantPanel() {
       >
         "Keep as a situation"
       </button>
-      <button class="small" on.click={bench.choose_situation(bench.situation_index)}>"Back"</button>
+      <button class="small" on.click={stage.choose_situation(stage.situation_index)}>"Back"</button>
     </header>
     if not scripting.can_add_situation {
       <small class="muted">"There's no room to keep it, with {max_situations} situations."</small>
     }
     <div class="findings">
       <div>
-        <TallyLine now={bench.trial.tally} before={bench.baseline_trial?.tally}/>
+        <TallyLine now={stage.trial.tally} before={stage.baseline_trial?.tally}/>
         <ExpectationList
-          expectations={bench.shown.expectations}
-          verdicts={bench.trial.verdicts}
-          earlier={bench.baseline_trial?.verdicts else []}
+          expectations={stage.shown.expectations}
+          verdicts={stage.trial.verdicts}
+          earlier={stage.baseline_trial?.verdicts else []}
           on.show={playback.go_to(value)}
         />
       </div>
-      if bench.change is some(change) {
+      if stage.change is some(change) {
         <FirstChange change={change} is_open={true} on.show={playback.go_to(change.second)}/>
       }
     </div>
@@ -55,7 +55,7 @@ view Neighbor(label: Str, to: Int, children: view(), ...button) {
   <button
     class="ghost icon small"
     aria-label={label}
-    on.click={playback.show_variant(bench.situation_index, to)}
+    on.click={playback.show_variant(stage.situation_index, to)}
     ...
   >
     children()
