@@ -1,6 +1,7 @@
-import json
-import test_tabs { BrowserTab, css, open_tab, wait }
-import ./helpers { bars, enter, go_to, goals, limit_field, text_of, verdicts }
+import test_tabs { css, open_tab, wait }
+import ./helpers {
+  bars, enter, go_to, goals, limit_field, lines_marked, open_with, text_of, verdicts,
+}
 import ./rules/notation
 import ./rules/outline { Node, Outline }
 import ./rules/situation { Event, Situation }
@@ -89,8 +90,7 @@ test "an interruption near the end of the longest situation is shown with its st
   ]
 
   situation = Situation { seconds: 240, start: :shelf, events }
-  tab = open_tab("/")
-  tab.store(:local, "workspace", json.encode(Workspace { outline, situations: [situation] }))
+  tab = open_with(Workspace { outline, situations: [situation] })
   tab.reload()
   expect bars(tab, "Lift") == [
     "Pick up tote for 8 s, 3:50–3:55, interrupted",
@@ -119,10 +119,6 @@ test "a goal's last action says that the goal will succeed" {
   go_to(tab, 73)
   expect text_of(tab, ".story")
     == "When this is done, “Give way” succeeds, and the robot rests for a second."
-}
-
-fn lines_marked(tab: BrowserTab, mark: Str) -> Text {
-  text_of(tab, ".line:has([aria-label='{mark}']) .words")
 }
 
 test "a second with no action says why" {
@@ -174,8 +170,7 @@ fn largest(is_deep: Bool) -> Workspace {
 
 test "the largest workspace opens, and can be edited" {
   set_time_limit(5m)
-  tab = open_tab("/")
-  tab.store(:local, "workspace", json.encode(largest(each(false, true))))
+  tab = open_with(largest(each(false, true)))
   expect tab.is_disabled("Full at 100 lines") and tab.is_disabled("Add event")
   tab.click(css("[role=treeitem][aria-level='1'][aria-posinset='1'] .words"))
   tab.click("Delete line")
@@ -192,12 +187,7 @@ test "so can one with 99 nested limits that all run out together" {
   set_time_limit(5m)
   var node = notation.chore(:hold_still, 60)
   for _ in 1..100 { node = notation.within(5, notation.retry("", 9, [node])) }
-  tab = open_tab("/")
-  tab.store(:local, "workspace", json.encode(Workspace {
-    ..largest(true),
-    outline: Outline([node]),
-  }))
-
+  tab = open_with(Workspace { ..largest(true), outline: Outline([node]) })
   go_to(tab, 239)
   expect text_of(tab, ".story") == "“Retry” is out of time. ".repeat(99) + "Every goal has failed."
   tab.click(css("[role=treeitem][aria-level='1'] .words"))

@@ -1,5 +1,5 @@
 import json
-import test_tabs { BrowserTab, becomes_true, css, open_tab }
+import test_tabs { BrowserTab, becomes_true, css, open_tab, role }
 import ./rules/sample
 import ./rules/situation { Second }
 import ./rules/sweep { Subject, Sweep }
@@ -21,6 +21,25 @@ pub fn move_line(tab: BrowserTab, words: Str, direction: Str) {
   tab.hover(line(words))
   tab.click("Move {words} {direction}")
 }
+
+pub fn add_line(tab: BrowserTab, kind: Str) {
+  tab.click("Add line")
+  tab.click(role(:menuitem, kind))
+}
+
+pub fn delete_line(tab: BrowserTab, words: Str) {
+  tab.click(line(words))
+  tab.click("Delete line")
+}
+
+// Returns the lines that have this mark or, if it isn't whole, one that begins with it.
+pub fn lines_marked(tab: BrowserTab, mark: Str, is_whole: Bool = true) -> Text {
+  matching = if is_whole { "=" } else { "^=" }
+  text_of(tab, ".line:has([aria-label{matching}'{mark}']) .words")
+}
+
+// Returns the open situation and the second that's showing.
+pub fn place(tab: BrowserTab) -> Text { text_of(tab, ".stage h2, .clock") }
 
 pub fn goals(tab: BrowserTab) -> Text { text_of(tab, ".line.goal .words") }
 
@@ -54,9 +73,25 @@ pub fn set_limit(tab: BrowserTab, branch: Str, seconds: Str) {
   enter(tab, limit_field, seconds)
 }
 
-pub fn open_with(workspace: Workspace) -> BrowserTab {
-  tab = open_tab("/")
-  tab.store(:local, "workspace", json.encode(workspace))
+// This isn't taken from the page, so the tests notice if it would lose what people have saved.
+const storage_key = "workspace"
+
+pub fn saved_text(tab: BrowserTab) -> Text? { tab.stored(:local, storage_key) }
+
+pub fn saved_work(tab: BrowserTab) -> Workspace {
+  json.decode<Workspace>(saved_text(tab) else return sample.workspace())
+}
+
+// These two save as another tab would.
+pub fn store_text(tab: BrowserTab, text: Str?, is_heard: Bool = true) {
+  tab.store(:local, storage_key, text, is_heard: is_heard)
+}
+
+pub fn store(tab: BrowserTab, workspace: Workspace) { store_text(tab, json.encode(workspace)) }
+
+pub fn open_with(workspace: Workspace, browser: Str = "tab") -> BrowserTab {
+  tab = open_tab("/", browser: browser)
+  store(tab, workspace)
   tab
 }
 
@@ -71,7 +106,13 @@ pub fn finish_sweeps(tab: BrowserTab) {
   expect becomes_true(10s, () => not tab.has_text(css(".report"), "Checking…"))
 }
 
-pub fn delete_line(tab: BrowserTab, words: Str) {
-  tab.click(line(words))
-  tab.click("Delete line")
+// Waits for the sweeps, and returns what the cards say that they found.
+pub fn sweep_results(tab: BrowserTab, with_heading: Bool = false) -> Text {
+  finish_sweeps(tab)
+  text_of(tab, if with_heading { ".swept, .summary, .newly" } else { ".summary, .newly" })
+}
+
+pub fn open_file(tab: BrowserTab, bytes: [u8]) {
+  tab.add_file("robot.json", "application/json", bytes)
+  tab.type(css("input[type=file]"), "robot.json")
 }

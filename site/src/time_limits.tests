@@ -1,9 +1,9 @@
 // A branch's time limit, from the form that sets it to all that the page then shows.
 import json
-import test_tabs { BrowserTab, css, open_tab, role }
+import test_tabs { BrowserTab, css, open_tab }
 import ./helpers {
-  bars, card, enter, finish_sweeps, go_to, limit_field, line, open_with, set_limit, text_of,
-  verdicts, with_sweep,
+  add_line, bars, card, enter, go_to, limit_field, line, lines_marked, open_with, place, set_limit,
+  store_text, sweep_results, text_of, verdicts, with_sweep,
 }
 import ./rules/notation { chore, drive, fallback, within }
 import ./rules/outline { Outline }
@@ -17,12 +17,6 @@ fn row(tab: BrowserTab, start: Str) -> Text {
   cells = tab.texts(css("tbody tr:has([aria-label='Go to {start}']) td"))
   [_, action, _, seconds, ending] = cells[..] else return "No action starts then."
   "{action}, {seconds}, {ending}"
-}
-
-fn place(tab: BrowserTab) -> Text { text_of(tab, ".stage h2, .clock") }
-
-fn lines_marked(tab: BrowserTab, mark: Str) -> Text {
-  text_of(tab, ".line:has([aria-label='{mark}']) .words")
 }
 
 test "Grip gives up after 5 s, and the robot calls for help" {
@@ -85,8 +79,7 @@ test "a branch keeps its limit when its kind changes, and a new one has none" {
   tab = open_tab("/")
   set_limit(tab, "Grip", "5")
   tab.type("Kind", "Fallback")
-  tab.click("Add line")
-  tab.click(role(:menuitem, "Goal"))
+  add_line(tab, "Goal")
   expect text_of(tab, ".limited") == "fallback, within 5 s" and tab.value(limit_field) == ""
 }
 
@@ -97,7 +90,7 @@ test "older work opens with no limits, and work with an impossible one is refuse
   tab = open_tab("/")
   situations = json.encode(sample.workspace().situations)
   saved = `{"outline":` + outline.replace(`,"limit":7`, limit) + `,"situations":` + situations + "}"
-  tab.store(:local, "workspace", saved)
+  store_text(tab, saved)
   tab.reload()
   expect tab.texts(css(".line .words"))[0] == goal and text_of(tab, ".limited") == ""
 }
@@ -124,11 +117,9 @@ test "with 2 s, no tote is ever picked up" {
 
 test "a sweep is rerun with the limit" {
   tab = open_with(with_sweep(1, :battery, 99, 100))
-  finish_sweeps(tab)
-  expect text_of(tab, ".summary") == "Holds at all 2"
+  expect sweep_results(tab) == "Holds at all 2"
   set_limit(tab, "Grip", "2")
-  finish_sweeps(tab)
-  expect text_of(tab, ".summary, .newly") == "Breaks at 2 of 2: 99–100% | Newly breaking: 99–100%"
+  expect sweep_results(tab) == "Breaks at 2 of 2: 99–100% | Newly breaking: 99–100%"
 }
 
 test "a goal that's out of time gives way to the next" {

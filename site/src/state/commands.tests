@@ -1,5 +1,5 @@
 import test_tabs { BrowserTab, css, open_tab, role, wait }
-import ../helpers { enter, goals, line, move_line, open_with, text_of, with_sweep }
+import ../helpers { delete_line, enter, goals, line, move_line, open_with, text_of, with_sweep }
 
 with test_tabs
 
@@ -37,12 +37,7 @@ test "the keys play, step and open Help after a line is dragged or clicked" {
 
 test "so they do after a button that an edit disables or takes away" {
   tab = open_tab("/")
-  if each(true, false) {
-    move_line(tab, "Recharge", "up")
-  } else {
-    tab.click(line("Recharge"))
-    tab.click("Delete line")
-  }
+  if each(true, false) { move_line(tab, "Recharge", "up") } else { delete_line(tab, "Recharge") }
 
   expect_keys_to_work(tab)
 }

@@ -1,5 +1,5 @@
 import test_tabs { BrowserTab, css, open_tab, role, wait }
-import ../helpers { finish_sweeps, line, open_with, text_of, with_sweep }
+import ../helpers { finish_sweeps, line, open_with, saved_text, text_of, with_sweep }
 
 with test_tabs
 
@@ -67,7 +67,7 @@ fn expect_as_after_enter(
   press_and_let_go(hasty, pointer, target)
   careful.press("enter")
   press_and_let_go(careful, pointer, if careful.count(target) == 1 { target } else { css("h1") })
-  expect hasty.stored(:local, "workspace") == careful.stored(:local, "workspace")
+  expect saved_text(hasty) == saved_text(careful)
   expect outcome(hasty) == outcome(careful)
 }
 

@@ -1,18 +1,16 @@
 // Several tabs that share the storage, saves that fail, and saved work that can't be read.
 import json
 import random
-import test_tabs { BrowserTab, css, open_tab, role, wait }
-import ../helpers { delete_line, enter, goals, line, move_line, text_of }
+import test_tabs { BrowserTab, css, open_tab, wait }
+import ../helpers {
+  add_line, delete_line, enter, goals, line, move_line, saved_text, saved_work, store_text, text_of,
+}
 
 with test_tabs
 
 const failure_notice = "Your changes couldn't be saved on this device."
 const overtaken_notice = "Another tab has saved different work, so the changes in this one can't be saved. Reloading drops them."
 const unreadable_notice = "The work that's saved here can't be read, so this is the sample."
-
-fn saved_work(tab: BrowserTab) -> Workspace {
-  json.decode<Workspace>(tab.stored(:local, storage_key) else return sample.workspace())
-}
 
 fn saved_goals(tab: BrowserTab) -> Text {
   saved_work(tab).outline.goals().map(goal => goal.step.label()).join(" | ")
@@ -45,7 +43,7 @@ test "another tab's change clears Undo and the earlier outline, unless that's pi
 // Another tab saves, and this one hasn't heard yet. Returns what was saved.
 fn save_unheard(tab: BrowserTab) -> Text {
   saved = json.encode(sample.workspace()).replace("Ordinary shift", "The other tab's shift")
-  tab.store(:local, "workspace", saved, is_heard: false)
+  store_text(tab, saved, is_heard: false)
   saved
 }
 
@@ -67,7 +65,7 @@ test "nor can any other change, and the person is told that it wasn't made" {
   tab.click(line("Give way"))
   saved = save_unheard(tab)
   tab.click(each("Undo", "Redo", "Delete line", "New situation", "Remove Person nearby"))
-  expect tab.stored(:local, "workspace") == saved
+  expect saved_text(tab) == saved
   expect tab.is_visible("The other tab's shift") and tab.is_disabled("Undo")
   expect tab.is_visible("Another tab had changed this robot, so your last change wasn't made.")
 }
@@ -77,11 +75,11 @@ test "Reset asks about that work too, and Undo brings it back" {
   if each(true, false) { move_line(tab, "Deliver", "up") }
   saved = save_unheard(tab)
   tab.click("Reset")
-  expect tab.stored(:local, "workspace") == saved
+  expect saved_text(tab) == saved
   tab.click("Replace")
   expect tab.is_visible("Ordinary shift")
   tab.click("Undo")
-  expect tab.stored(:local, "workspace") == saved
+  expect saved_text(tab) == saved
 }
 
 test "Undo also brings back what another tab saved while Reset was asking" {
@@ -92,7 +90,7 @@ test "Undo also brings back what another tab saved while Reset was asking" {
   tab.click("Replace")
   expect tab.is_visible("Ordinary shift")
   tab.click("Undo")
-  expect tab.stored(:local, "workspace") == saved
+  expect saved_text(tab) == saved
 }
 
 test "editing goes on when the browser can't save" {
@@ -113,8 +111,7 @@ fn open_with_unsaved_goal() -> BrowserTab {
   tab = open_tab("/")
   tab.click("Remove Person nearby")
   tab.set_storage_full(true)
-  tab.click("Add line")
-  tab.click(role(:menuitem, "Goal"))
+  add_line(tab, "Goal")
   expect tab.is_visible(failure_notice)
   tab.click("Dismiss")
   tab.set_storage_full(false)
@@ -139,7 +136,7 @@ test "a tab whose save failed doesn't erase what another has saved since, and sa
 test "with no other tab's work in the way, its next save has all of its changes" {
   tab = open_with_unsaved_goal()
   makes_room_by_clearing = each(false, true)
-  if makes_room_by_clearing { tab.store(:local, storage_key, none) }
+  if makes_room_by_clearing { store_text(tab, none) }
   delete_line(tab, "Fetch")
   expect saved_goals(tab) == "Give way | Recharge | Deliver | New goal"
   expect not tab.is_visible(failure_notice) and not tab.is_visible(overtaken_notice)
@@ -215,14 +212,14 @@ test "a tab that undoes all that it couldn't save shows the other's work, and ca
 
 test "saved work that can't be read gives way to the sample" {
   tab = open_tab("/")
-  tab.store(:local, "workspace", `{"outline":{"lines":[]},"situations":[]}`)
+  store_text(tab, `{"outline":{"lines":[]},"situations":[]}`)
   tab.reload()
   expect goals(tab) == "Give way | Recharge | Deliver | Fetch"
 }
 
 test "the page says so when saved work can't be read" {
   tab = open_tab("/")
-  tab.store(:local, "workspace", `{"outline":{"lines":[]},"situations":[]}`)
+  store_text(tab, `{"outline":{"lines":[]},"situations":[]}`)
   tab.reload()
   expect tab.is_visible(unreadable_notice)
 }
@@ -237,11 +234,11 @@ test "whatever is wrong with saved work, it can be downloaded, even after an edi
   )
 
   tab = open_tab("/")
-  tab.store(:local, "workspace", good)
+  store_text(tab, good)
   tab.reload()
   expect not tab.is_visible(unreadable_notice)
 
-  tab.store(:local, "workspace", damaged)
+  store_text(tab, damaged)
   tab.reload()
   move_line(tab, "Deliver", "up")
   wait(1m)

@@ -1,4 +1,4 @@
-import test_tabs { BrowserTab, css, wait }
+import test_tabs { css, wait }
 import ../helpers { finish_sweeps, move_line, open_with }
 import ../rules/notation { when }
 import ../rules/outline { Outline }
@@ -23,29 +23,27 @@ fn largest() -> Workspace {
   Workspace { outline: Outline(goals), situations }
 }
 
-fn summaries(tab: BrowserTab) -> List<Text> { tab.texts(css(".summary")) }
-
 test "with twelve of the largest sweeps, a second move neither waits nor shows the first's results" {
   set_time_limit(10m)
   tab = open_with(largest())
   expect tab.is_disabled("Full at 100 lines")
   move_line(tab, "Deliver", "up")
   wait(45ms)
-  after_first = summaries(tab)
+  after_first = tab.texts(css(".summary"))
   expect after_first[0].starts_with("Breaks at ") and after_first[11] == "Checking…"
 
   move_line(tab, "Fetch", "up")
   expect tab.texts(css(".line.goal .words"))[..4] == ["Give way", "Deliver", "Fetch", "Recharge"]
-  expect summaries(tab) == List.filled(12, "Checking…")
+  expect tab.texts(css(".summary")) == List.filled(12, "Checking…")
   var seen = List<List<Text>>()
   while tab.has_text(css(".verdict"), "Checking…") {
     wait(10ms)
-    seen.push(summaries(tab))
+    seen.push(tab.texts(css(".summary")))
   }
 
   tab.reload()
   finish_sweeps(tab)
-  fresh = summaries(tab)
+  fresh = tab.texts(css(".summary"))
   expect seen.last() == fresh and fresh[0] != after_first[0]
   for moment in seen {
     for i, summary in moment { expect summary == "Checking…" or summary == fresh[i] }

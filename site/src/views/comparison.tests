@@ -1,11 +1,10 @@
-import json
-import test_tabs { BrowserTab, css, open_tab, role }
+import test_tabs { css, open_tab }
 import ../helpers {
-  bars, enter, go_to, goals, line, move_line, open_with, set_threshold, text_of, with_sweep,
+  add_line, bars, delete_line, enter, go_to, goals, line, move_line, open_with, place, saved_work,
+  set_threshold, text_of, with_sweep,
 }
 import ../rules/sample
 import ../rules/steps { Branch }
-import ../rules/workspace { Workspace }
 
 with test_tabs
 
@@ -82,8 +81,6 @@ test "a change in another situation is a click away" {
   expect text_of(tab, ".reason") == "“Deliver” succeeds first. “Recharge” is no longer tried."
 }
 
-fn place(tab: BrowserTab) -> Text { text_of(tab, ".stage h2, .clock") }
-
 test "an edit or its Undo that changes only other situations opens the first of them" {
   tab = open_tab("/")
   tab.click("Ordinary shift")
@@ -153,8 +150,7 @@ test "each edit is compared with the one before, unless that outline is pinned" 
 test "a line that's added after the newest was deleted is new to the pinned outline" {
   tab = open_tab("/")
   tab.click("Slippery totes")
-  tab.click(line("Call for help for 5 s"))
-  tab.click("Delete line")
+  delete_line(tab, "Call for help for 5 s")
   tab.click("Pin the earlier outline")
   tab.click(line("Get a tote"))
   tab.click("Add line")
@@ -167,10 +163,8 @@ test "no line is given the id of one that this page has had, however that one we
   tab = open_tab("/")
   var ids = Set.of(sample.workspace().outline.lines.map(it => it.id))
   for way_out in ["Undo", "Delete line", "Reset", "Undo"] {
-    tab.click("Add line")
-    tab.click(role(:menuitem, "Goal"))
-    saved = json.decode<Workspace>(tab.stored(:local, "workspace") else "")
-    added = saved.outline.goals()[4].id
+    add_line(tab, "Goal")
+    added = saved_work(tab).outline.goals()[4].id
     expect not ids.has(added)
     ids.add(added)
     tab.click(way_out)

@@ -1,6 +1,6 @@
 import json
-import test_tabs { BrowserTab, css, open_tab, role }
-import ../helpers { card, enter, text_of, verdicts }
+import test_tabs { BrowserTab, css, open_tab }
+import ../helpers { card, enter, saved_text, store, text_of, verdicts }
 import ../rules/sample
 
 with test_tabs
@@ -109,8 +109,8 @@ test "the form closes if another tab changes its situation" {
   tab.click("Edit Battery stays above 0%")
   var theirs = sample.workspace()
   theirs.situations[0].expectations = [:no_close_call]
-  tab.store(:local, "workspace", json.encode(theirs))
-  expect not tab.is_visible("Save") and tab.stored(:local, "workspace") == json.encode(theirs)
+  store(tab, theirs)
+  expect not tab.is_visible("Save") and saved_text(tab) == json.encode(theirs)
 }
 
 test "a click on Add expectation keeps what was being typed in Set up" {

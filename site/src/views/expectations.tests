@@ -1,6 +1,6 @@
 import json
-import test_tabs { BrowserTab, css, open_tab }
-import ../helpers { card, line, move_line, text_of, verdicts }
+import test_tabs { css, open_tab }
+import ../helpers { card, delete_line, move_line, store_text, text_of, verdicts }
 import ../rules/sample
 
 with test_tabs
@@ -47,8 +47,7 @@ test "a verdict is new against the last outline, or against the pinned one" {
 
 test "a situation counts once, however many of its expectations are broken" {
   tab = open_tab("/")
-  tab.click(line("Give way"))
-  tab.click("Delete line")
+  delete_line(tab, "Give way")
   expect verdicts(tab, card(3)) == [
     "Never drives near a person: Broken at 0:15, Newly broken",
     "Hold still within 2 s of Person nearby: Broken at 0:17, Newly broken",
@@ -60,7 +59,7 @@ test "work that was saved before there were expectations opens with none" {
   outline = json.encode(sample.workspace().outline)
   situation = `{"name":"Old","seconds":90,"battery":32,"start":"packing","events":[]}`
   tab = open_tab("/")
-  tab.store(:local, "workspace", `{"outline":` + outline + `,"situations":[` + situation + "]}")
+  store_text(tab, `{"outline":` + outline + `,"situations":[` + situation + "]}")
   tab.reload()
   expect text_of(tab, ".situation .name") == "Old" and verdicts(tab, ".report").is_empty()
 }

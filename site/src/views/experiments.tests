@@ -1,6 +1,5 @@
-import json
 import test_tabs { css, open_tab }
-import ../helpers { bars, go_to, move_line, text_of }
+import ../helpers { bars, go_to, move_line, store, text_of }
 import ../rules/sample
 
 with test_tabs
@@ -86,7 +85,7 @@ test "they're offered after just those moves that leave the outline reading as t
   ] {
     var workspace = copy original
     workspace.outline.move(id, parent, workspace.outline.line(before)?.id)
-    tab.store(:local, "workspace", json.encode(workspace))
+    store(tab, workspace)
     expect tab.is_visible("Put Deliver above Recharge")
       == (workspace.outline.text() == original.outline.text())
   }

@@ -1,29 +1,24 @@
-import test_tabs { BrowserTab, css, open_tab, role }
-import ../helpers { bars, enter, goals, line, text_of }
+import test_tabs { css, open_tab, role }
+import ../helpers { add_line, bars, delete_line, enter, goals, line, text_of }
 
 with test_tabs
 
-fn add(tab: BrowserTab, kind: Str) {
-  tab.click("Add line")
-  tab.click(role(:menuitem, kind))
-}
-
 test "a goal is built from nothing, and takes control" {
   tab = open_tab("/")
-  add(tab, "Goal")
+  add_line(tab, "Goal")
   enter(tab, "Name", "Announce")
   for _ in 0..4 { tab.click("Move up") }
   expect goals(tab) == "Announce | Give way | Recharge | Deliver | Fetch"
     and tab.is_disabled("Move up")
 
-  add(tab, "Condition")
+  add_line(tab, "Condition")
   tab.type("Condition", "Battery below")
   tab.click("Ask the opposite")
   enter(tab, "Percent", "32")
-  add(tab, "Drive")
+  add_line(tab, "Drive")
   tab.type("To", "the dock")
   tab.type("Aisle", "back")
-  add(tab, "Timed action")
+  add_line(tab, "Timed action")
   tab.type(role(:field, "Action"), "Sound horn")
   enter(tab, role(:field, "Seconds"), "7")
   expect tab.texts(css(".line .words"))[..4] == [
@@ -75,10 +70,7 @@ test "a line moves out of a branch and back in" {
 
 test "every goal can be deleted, and brought back" {
   tab = open_tab("/")
-  for goal in ["Give way", "Recharge", "Deliver", "Fetch"] {
-    tab.click(line(goal))
-    tab.click("Delete line")
-  }
+  for goal in ["Give way", "Recharge", "Deliver", "Fetch"] { delete_line(tab, goal) }
 
   expect tab.count(css(".line")) == 0 and tab.count(css(".inspector")) == 0
   expect tab.is_visible("The outline is empty. Add a goal to begin.")

@@ -1,10 +1,8 @@
-import json
 import random
 import test_tabs { BrowserTab, css, open_blank_tab, open_tab, role }
-import ../helpers { bars, card, enter, go_to, move_line, text_of }
+import ../helpers { bars, card, enter, go_to, move_line, saved_work, store, text_of }
 import ../rules/sample
 import ../rules/situation { Event, Situation }
-import ../rules/workspace { Workspace }
 
 with test_tabs
 
@@ -124,11 +122,6 @@ test "a name that's typed in Set up is kept when the floor is clicked" {
   expect text_of(tab, ".stage h2") == "Night shift"
 }
 
-fn saved_situations(tab: BrowserTab) -> List<Situation> {
-  saved = tab.stored(:local, "workspace") else return sample.workspace().situations
-  json.decode<Workspace>(saved).situations
-}
-
 test "each entry in Set up goes to its own situation as one step, however the panel is left" {
   set_time_limit(3m)
   before = sample.workspace().situations
@@ -149,9 +142,9 @@ test "each entry in Set up goes to its own situation as one step, however the pa
     }
 
     tab.click(css("h1"))
-    expect saved_situations(tab) == [expected] + before[1..]
+    expect saved_work(tab).situations == [expected] + before[1..]
     tab.click("Undo")
-    expect saved_situations(tab) == before and tab.is_disabled("Undo")
+    expect saved_work(tab).situations == before and tab.is_disabled("Undo")
   }
 }
 
@@ -171,7 +164,7 @@ test "a situation that's deleted after typing in Set up doesn't overwrite the ne
   tab.press_in("Situation name", "x")
   tab.press("backspace")
   tab.click("Delete situation")
-  expect saved_situations(tab) == sample.workspace().situations[1..]
+  expect saved_work(tab).situations == sample.workspace().situations[1..]
 }
 
 test "Duplicate takes the click that ends the typing of a name" {
@@ -312,7 +305,7 @@ test "whatever a pointer does on a row, an end moves just as far as its handle i
     until = (from + rng.below(50) - 10).clamp(from, 90)
     var workspace = sample.workspace()
     workspace.situations[0].events[0] = Event { trouble: :main_blocked, from, until }
-    tab.store(:local, "workspace", json.encode(workspace))
+    store(tab, workspace)
 
     (low, high, within) = (x_of(tab, from), x_of(tab, until), 1.0 + 8.0 * rng.float())
     anywhere = 1.0 + (x_of(tab, 90) + 8.0) * rng.float()
@@ -338,9 +331,9 @@ test "whatever a pointer does on a row, an end moves just as far as its handle i
     edit event = expected[0].events[0]
     if low - 10.0 < x < low { event.from = (from + sideways).clamp(0, until) }
     if high < x < high + 10.0 { event.until = (until + sideways).clamp(from, 90) }
-    expect saved_situations(tab) == expected
+    expect saved_work(tab).situations == expected
     if expected != workspace.situations { tab.click("Undo") }
-    expect saved_situations(tab) == workspace.situations and tab.is_disabled("Undo")
+    expect saved_work(tab).situations == workspace.situations and tab.is_disabled("Undo")
   }
 }
 

@@ -1,5 +1,5 @@
-import test_tabs { BrowserTab, css, open_tab, role }
-import ../helpers { go_to, line, move_line, text_of }
+import test_tabs { BrowserTab, css, open_tab }
+import ../helpers { add_line, delete_line, go_to, line, move_line, text_of }
 
 with test_tabs
 
@@ -27,8 +27,7 @@ test "a goal has one color everywhere, and keeps it when it's moved" {
 
 test "a robot that doesn't give way is reported for each second that it drives near a person" {
   tab = open_tab("/")
-  tab.click(line("Give way"))
-  tab.click("Delete line")
+  delete_line(tab, "Give way")
   tab.click("People on the floor")
 
   // It drives from 0:15 to 0:19, and from 0:58 to 1:03.
@@ -124,10 +123,7 @@ test "the robot and the words under it have the color of the goal in control, if
 
 test "eight goals have eight colors, and the ninth has the first's" {
   tab = open_tab("/")
-  for _ in 0..5 {
-    tab.click("Add line")
-    tab.click(role(:menuitem, "Goal"))
-  }
+  for _ in 0..5 { add_line(tab, "Goal") }
 
   colors = List.filled_by(9, i => color_of(tab, ".goal-lane:nth-child({i + 1})"))
   expect not colors.has(none) and Set.of(colors[..8]).size == 8

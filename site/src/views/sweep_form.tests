@@ -1,12 +1,9 @@
 import test_tabs { BrowserTab, css, open_tab }
-import ../helpers { card, enter, finish_sweeps, open_with, text_of, verdicts, with_sweep }
+import ../helpers {
+  card, enter, open_file, open_with, sweep_results, text_of, verdicts, with_sweep,
+}
 
 with test_tabs
-
-fn summary(tab: BrowserTab) -> Text {
-  finish_sweeps(tab)
-  text_of(tab, ".swept, .summary")
-}
 
 const battery_sweep = "Sweep 20–50%: Starting battery | Breaks at 13 of 31: 26–31%, 35–41%"
 
@@ -16,18 +13,19 @@ test "a sweep is added, changed and removed, each as one step, and the record st
   tab.click("Add sweep")
   tab.type("From, in percent", "20")
   enter(tab, "To, in percent", "50")
-  expect summary(tab) == battery_sweep and not tab.is_visible("Add sweep")
+  expect sweep_results(tab, with_heading: true) == battery_sweep and not tab.is_visible("Add sweep")
   expect text_of(tab, "tbody td") == record
 
   tab.click("Edit sweep")
   enter(tab, "To, in percent", "26")
-  expect summary(tab) == "Sweep 20–26%: Starting battery | Breaks at 1 of 7: 26%"
+  expect sweep_results(tab, with_heading: true)
+    == "Sweep 20–26%: Starting battery | Breaks at 1 of 7: 26%"
   tab.click("Remove sweep")
-  expect summary(tab) == "" and tab.is_visible("Add sweep")
+  expect sweep_results(tab, with_heading: true) == "" and tab.is_visible("Add sweep")
   for _ in 0..2 { tab.click("Undo") }
-  expect summary(tab) == battery_sweep
+  expect sweep_results(tab, with_heading: true) == battery_sweep
   tab.reload()
-  expect summary(tab) == battery_sweep
+  expect sweep_results(tab, with_heading: true) == battery_sweep
 }
 
 test "an event's sweep stays with it when another is removed, and goes and comes back with it" {
@@ -38,14 +36,15 @@ test "an event's sweep stays with it when another is removed, and goes and comes
   expect (tab.value("From, as a time"), tab.value("To, as a time")) == ("0:00", "1:29")
   tab.click("Save")
   swept = "Sweep 0:00–1:29: Start of Person nearby (0:58–1:04)"
-  expect summary(tab) == "{swept} | Breaks at 1 of 90: 0:21"
+  expect sweep_results(tab, with_heading: true) == "{swept} | Breaks at 1 of 90: 0:21"
 
   tab.click(css(".event:has(+ .event) button"))
-  expect summary(tab) == "{swept} | Holds at all 90"
+  expect sweep_results(tab, with_heading: true) == "{swept} | Holds at all 90"
   tab.click("Remove Person nearby")
-  expect summary(tab) == ""
+  expect sweep_results(tab, with_heading: true) == ""
   tab.click("Undo")
-  expect summary(tab) == "{swept} | Holds at all 90" and text_of(tab, ".times") == "0:58–1:04"
+  expect sweep_results(tab, with_heading: true) == "{swept} | Holds at all 90"
+    and text_of(tab, ".times") == "0:58–1:04"
 }
 
 test "a range that's backward, oversized or unreadable is refused, with the reason" {
@@ -76,9 +75,8 @@ test "expectations and a sweep are duplicated and downloaded" {
   tab.click("Duplicate")
   tab.press("escape")
   tab.click("Download")
-  other.add_file("robot.json", "application/json", tab.downloads()[0].body)
-  other.type(css("input[type=file]"), "robot.json")
-  expect summary(other) == "{battery_sweep} | {battery_sweep}"
+  open_file(other, tab.downloads()[0].body)
+  expect sweep_results(other, with_heading: true) == "{battery_sweep} | {battery_sweep}"
   expect verdicts(other, card(6)) == ["Battery stays above 0%: Met"]
 }
 
@@ -88,7 +86,7 @@ test "Reset asks about a sweep or an expectation that's the only difference" {
   tab.click("Save")
   tab.click("Reset")
   tab.click("Replace")
-  expect summary(tab) == "" and verdicts(tab, card(1)).size == 1
+  expect sweep_results(tab, with_heading: true) == "" and verdicts(tab, card(1)).size == 1
 }
 
 fn range(tab: BrowserTab, unit: Str) -> (Text, Text) {

@@ -1,20 +1,15 @@
-import json
-import test_tabs { BrowserTab, css, open_tab, wait }
+import test_tabs { BrowserTab, css, wait }
 import ../helpers {
-  card, finish_sweeps, line, open_with, set_threshold, text_of, verdicts, with_sweep,
+  card, finish_sweeps, open_with, set_threshold, store, sweep_results, text_of, verdicts,
+  with_sweep,
 }
 import ../rules/expectation { Response }
 
 with test_tabs
 
-fn findings(tab: BrowserTab) -> Text {
-  finish_sweeps(tab)
-  text_of(tab, ".summary, .newly")
-}
-
 test "a sweep says where it breaks, and is run again after each edit" {
   tab = open_with(with_sweep(0, :battery, 20, 50))
-  expect findings(tab) == "Breaks at 13 of 31: 26–31%, 35–41%"
+  expect sweep_results(tab) == "Breaks at 13 of 31: 26–31%, 35–41%"
   expect text_of(tab, ".swept") == "Sweep 20–50%: Starting battery"
   expect tab.count(css(".value")) == 31
   expect verdicts(tab, card(1)) == ["Battery stays above 0%: Met"]
@@ -22,12 +17,12 @@ test "a sweep says where it breaks, and is run again after each edit" {
     == "Expectations broken in 1 situation | 1 action never reached"
 
   set_threshold(tab, 20, 25)
-  expect findings(tab) == "Breaks at 2 of 31: 45–46% | Newly breaking: 45–46%"
+  expect sweep_results(tab) == "Breaks at 2 of 31: 45–46% | Newly breaking: 45–46%"
   (red, cells) = (tab.bounding_box(css(".values .breaks")), tab.bounding_boxes(css(".value")))
   expect (red.x - cells[25].x).abs() < 1.0 and (red.x + red.width - cells[27].x).abs() < 1.0
 
   set_threshold(tab, 25, 30)
-  expect findings(tab) == "Holds at all 31" and tab.count(css(".values .breaks")) == 0
+  expect sweep_results(tab) == "Holds at all 31" and tab.count(css(".values .breaks")) == 0
 }
 
 test "an unfinished sweep says so, and shows nothing of its last result" {
@@ -50,7 +45,7 @@ test "values are newly breaking against the pinned outline, if there is one" {
   set_threshold(tab, 20, 25)
   if is_pinned { tab.click("Pin the earlier outline") }
   set_threshold(tab, 25, 20)
-  expect findings(tab)
+  expect sweep_results(tab)
     == "Breaks at 13 of 31: 26–31%, 35–41%"
       + if is_pinned { "" } else { " | Newly breaking: 26–31%, 35–41%" }
 }
@@ -77,7 +72,8 @@ test "a result doesn't move the report during a press" {
   wait(1s)
   expect text_of(tab, ".summary") == "Checking…"
   tab.pointer_up()
-  expect text_of(tab, ".stage h2") == "Ordinary shift" and findings(tab).starts_with("Breaks at 2 ")
+  expect text_of(tab, ".stage h2") == "Ordinary shift"
+    and sweep_results(tab).starts_with("Breaks at 2 ")
 }
 
 test "a sweep that tests nothing says so, and neither holds nor is broken" {
@@ -86,13 +82,13 @@ test "a sweep that tests nothing says so, and neither holds nor is broken" {
     :responds(Response { chore: :hold_still, seconds: 2, trouble: :person_nearby }),
   ]
   tab = open_with(workspace)
-  expect findings(tab) == "Not tested at 101 of 101: 0–100%"
+  expect sweep_results(tab) == "Not tested at 101 of 101: 0–100%"
   expect tab.count(css(".sweep :is(.success, .holds)")) == 0
   expect text_of(tab, ".problems li") == "1 action never reached"
 
   workspace.situations[1].expectations.push(:delivers(1))
-  tab.store(:local, "workspace", json.encode(workspace))
-  expect findings(tab) == "Breaks at 2 of 101: 0–1%"
+  store(tab, workspace)
+  expect sweep_results(tab) == "Breaks at 2 of 101: 0–1%"
 }
 
 test "values that test nothing are told apart from those that hold, and those that break" {
@@ -100,17 +96,17 @@ test "values that test nothing are told apart from those that hold, and those th
   workspace.situations[2].events.truncate(1)
   tab = open_with(workspace)
   tab.click("People on the floor")
-  expect findings(tab) == "Holds at all 11"
+  expect sweep_results(tab) == "Holds at all 11"
 
   tab.click("Remove Never drives near a person")
-  expect findings(tab) == "Holds at 8 of 11 | Not tested at 3 of 11: 1:28–1:30"
+  expect sweep_results(tab) == "Holds at 8 of 11 | Not tested at 3 of 11: 1:28–1:30"
   expect text_of(tab, ".summary.success") == "Holds at 8 of 11"
   expect span_of(tab, "holds") == (0, 8) and span_of(tab, "untested") == (8, 11)
 
   tab.click("Edit Hold still within 2 s of Person nearby")
   tab.type(css("dialog input"), "1")
   tab.click("Save")
-  expect findings(tab) == "Breaks at 9 of 11: 1:20–1:28 | Not tested at 2 of 11: 1:29–1:30"
+  expect sweep_results(tab) == "Breaks at 9 of 11: 1:20–1:28 | Not tested at 2 of 11: 1:29–1:30"
   expect span_of(tab, "untested") == (9, 11) and tab.count(css(".sweep :is(.success, .holds)")) == 0
 }
 

@@ -1,15 +1,10 @@
 import json
 import test_tabs { BrowserTab, css, open_tab, role, wait }
-import ../helpers { goals, line, move_line, text_of }
+import ../helpers { goals, line, move_line, open_file, saved_text, store, text_of }
 import ../rules/sample { Experiment }
 import ../rules/workspace { Workspace }
 
 with test_tabs
-
-fn open_file(tab: BrowserTab, bytes: [u8]) {
-  tab.add_file("robot.json", "application/json", bytes)
-  tab.type(css("input[type=file]"), "robot.json")
-}
 
 test "a downloaded robot opens in another browser, with the same record" {
   (tab, other) = (open_tab("/"), open_tab("/", browser: "other"))
@@ -105,7 +100,7 @@ test "Reset and Open ask first, and Cancel or Escape changes nothing" {
 
   replace_by(tab, file)
   tab.click("Replace")
-  expect tab.stored(:local, "workspace") == json.encode(file else sample.workspace())
+  expect saved_text(tab) == json.encode(file else sample.workspace())
   tab.click("Undo")
   expect goals(tab) == "Give way | Deliver | Recharge | Fetch"
 }
@@ -121,11 +116,11 @@ test "they ask just when the workspace is neither the sample nor what would repl
   tab = open_tab("/")
   for had, workspace in workspaces {
     for chosen in [none, some(0), some(1), some(2)] {
-      tab.store(:local, "workspace", json.encode(workspace))
+      store(tab, workspace)
       replace_by(tab, chosen.map(at => workspaces[at]))
       expect is_asking(tab) == (had != 0 and chosen != had)
       if is_asking(tab) { tab.click("Replace") }
-      expect tab.stored(:local, "workspace") == json.encode(workspaces[chosen else 0])
+      expect saved_text(tab) == json.encode(workspaces[chosen else 0])
     }
   }
 }

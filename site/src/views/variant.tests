@@ -2,7 +2,8 @@ import json
 import random
 import test_tabs { BrowserTab, css, open_tab }
 import ../helpers {
-  card, finish_sweeps, go_to, open_with, set_threshold, text_of, verdicts, with_sweep,
+  card, finish_sweeps, go_to, lines_marked, open_with, saved_text, set_threshold, store, text_of,
+  verdicts, with_sweep,
 }
 import ../rules/drawn { drawn_outline, drawn_situation }
 import ../rules/situation { Situation }
@@ -30,7 +31,7 @@ test "a variant opens at its earliest broken second, and saves nothing" {
   expect verdicts(tab, ".variant") == ["Battery stays above 0%: Broken at 0:36"]
   expect text_of(tab, ".variant .tally") == "1 delivered · lowest battery 0%"
   expect verdicts(tab, card(1)) == ["Battery stays above 0%: Met"]
-  expect tab.stored(:local, "workspace") == json.encode(battery_sweep) and tab.is_disabled("Undo")
+  expect saved_text(tab) == json.encode(battery_sweep) and tab.is_disabled("Undo")
 
   tab.click(value(42))
   expect text_of(tab, ".clock") == "0:00" and tab.texts(css(".readings li"))[0] == "Battery 42%"
@@ -39,8 +40,7 @@ test "a variant opens at its earliest broken second, and saves nothing" {
 test "it shows what the situation would if it were set up by hand, with its own first change" {
   var by_hand = battery_sweep
   by_hand.situations[0].battery = 34
-  (tab, other) = (open_variant(battery_sweep, 34), open_tab("/", browser: "other"))
-  other.store(:local, "workspace", json.encode(by_hand))
+  (tab, other) = (open_variant(battery_sweep, 34), open_with(by_hand, browser: "other"))
   for it in [tab, other] { it.click("Put Deliver above Recharge") }
   expect text_of(tab, ".clock") == "0:15"
   for selector in [".readings", ".narration", ".lane", ".change-badge", "tbody td"] {
@@ -60,7 +60,7 @@ test "Keep as a situation adds it with its expectations and no sweep, as one ste
   expect verdicts(tab, card(6)) == ["Battery stays above 0%: Broken at 0:36"]
   expect tab.count(css("{card(6)} .sweep")) == 0
   tab.click("Undo")
-  expect tab.stored(:local, "workspace") == json.encode(battery_sweep) and tab.is_disabled("Undo")
+  expect saved_text(tab) == json.encode(battery_sweep) and tab.is_disabled("Undo")
 }
 
 test "it's kept under the longest name too, but not as a thirteenth situation" {
@@ -107,7 +107,7 @@ test "it's left by Back, by choosing a situation, and by a change to the situati
   tab.click("Undo")
   expect tab.count(css(".variant")) == 0
   tab.click(value(35))
-  tab.store(:local, "workspace", json.encode(with_sweep(0, :event(0), 20, 50)))
+  store(tab, with_sweep(0, :event(0), 20, 50))
   expect tab.count(css(".variant")) == 0
 }
 
@@ -127,11 +127,6 @@ test "a value is chosen by the keys, or from its neighbor" {
   expect tab.is_checked(value(26))
 }
 
-// Returns the lines whose mark begins with these words.
-fn marked(tab: BrowserTab, mark: Str) -> List<Text> {
-  tab.texts(css(".line:has([aria-label^='{mark}']) .words"))
-}
-
 test "an action that only a variant reaches has its ordinary marks there, but not in the report" {
   set_time_limit(3m)
   drive = "Drive to packing by back aisle"
@@ -146,19 +141,19 @@ test "an action that only a variant reaches has its ordinary marks there, but no
   ] {
     tab.click(value(battery))
     go_to(tab, second)
-    expect marked(tab, mark).has(drive)
+    expect lines_marked(tab, mark).contains(drive)
     expect tab.texts(css(".problems li")).has("1 action never reached")
     expect text_of(tab, ".unreached strong") == drive
   }
 
   tab.click("Back")
-  expect marked(tab, "never reached") == [drive]
+  expect lines_marked(tab, "never reached") == drive
 }
 
-fn marks_at(tab: BrowserTab, second: Int) -> List<List<Text>> {
+fn marks_at(tab: BrowserTab, second: Int) -> List<Text> {
   go_to(tab, second)
   ["never", "not tried", "holds", "interrupted", "cut short", "succeeded", "failed", "out of"].map(
-    mark => marked(tab, mark)
+    mark => lines_marked(tab, mark, is_whole: false)
   )
 }
 
@@ -176,7 +171,7 @@ test "every line is marked in a variant as it is once that's kept as a situation
     if not never_reached(outline, [Trial(outline, flat)]).any(it => reached.has(it.id)) { continue }
     tried += 1
 
-    tab.store(:local, "workspace", json.encode(Workspace { outline, situations: [flat] }))
+    store(tab, Workspace { outline, situations: [flat] })
     seconds = List.filled_by(3, _ => rng.below(flat.seconds))
     tab.click(value(charged.battery))
     in_variant = seconds.map(second => marks_at(tab, second))
