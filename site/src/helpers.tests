@@ -48,6 +48,14 @@ pub fn enter(tab: BrowserTab, field: Str, text: Str) {
   tab.press("enter")
 }
 
+pub fn event_row(name: Str) -> Text { css(".span[aria-label='{name}']") }
+
+// Where an event's row draws a second of a 90 s situation. A handle is the ten pixels on the outer
+// side of that.
+pub fn x_of(tab: BrowserTab, second: Int) -> F64 {
+  10.0 + F64(second) * (tab.bounding_boxes(css(".span"))[0].width - 20.0) / 90.0
+}
+
 // The selector of a situation's card, counting from 1.
 pub fn card(number: Int) -> Text { ".situation:nth-of-type({number})" }
 

@@ -17,6 +17,27 @@ fn expect_keys_to_work(tab: BrowserTab) {
   tab.click("Close")
 }
 
+test "the keys do what the help says, but not while a name is being typed" {
+  tab = open_tab("/")
+  tab.press("?")
+  expect tab.is_visible(role(:dialog, "How it works"))
+  tab.click("Close")
+  for pressed in [".", ".", ","] { tab.press(pressed) }
+  expect text_of(tab, ".clock") == "0:01"
+  tab.press("k")
+  wait(600ms)
+  tab.press("k")
+  expect text_of(tab, ".clock") == "0:03"
+
+  tab.click(line("Deliver"))
+  tab.press("alt+shift+up")
+  expect goals(tab) == "Give way | Deliver | Recharge | Fetch"
+  tab.press("ctrl+z")
+  expect goals(tab) == "Give way | Recharge | Deliver | Fetch"
+  tab.press_in("Name", "k")
+  expect tab.is_visible("Play")
+}
+
 test "the keys play, step and open Help after a line is dragged or clicked" {
   tab = open_tab("/")
   if each(true, false) {

@@ -1,5 +1,7 @@
 import test_tabs { BrowserTab, css, open_tab, role, wait }
-import ../helpers { finish_sweeps, line, open_with, saved_text, text_of, with_sweep }
+import ../helpers {
+  event_row, finish_sweeps, line, open_with, saved_text, text_of, with_sweep, x_of,
+}
 
 with test_tabs
 
@@ -195,9 +197,7 @@ test "a press on an event doesn't reach another situation's, when the entry open
   if each(true, false) {
     press_and_let_go(tab, :mouse, "Remove No orders")
   } else {
-    slider = css(".span[aria-label='No orders']")
-    box = tab.bounding_box(slider)
-    tab.point_at(slider, 5.0 + 40.0 * (box.width - 20.0) / 90.0, 12.0)
+    tab.point_at(event_row("No orders"), x_of(tab, 40) - 5.0, 12.0)
     tab.pointer_down()
     tab.point_at(css(".stage h2"), 5.0, 5.0)
     tab.pointer_up()

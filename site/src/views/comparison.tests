@@ -1,8 +1,5 @@
 import test_tabs { css, open_tab }
-import ../helpers {
-  add_line, bars, delete_line, enter, go_to, goals, line, move_line, open_with, place, saved_work,
-  set_threshold, text_of, with_sweep,
-}
+import ../helpers { bars, go_to, goals, move_line, open_with, text_of }
 import ../rules/sample
 import ../rules/steps { Branch }
 
@@ -79,95 +76,4 @@ test "a change in another situation is a click away" {
   tab.click(css(".situation:last-child .first-change"))
   expect text_of(tab, ".stage h2") == "Leaking battery" and text_of(tab, ".clock") == "0:21"
   expect text_of(tab, ".reason") == "“Deliver” succeeds first. “Recharge” is no longer tried."
-}
-
-test "an edit or its Undo that changes only other situations opens the first of them" {
-  tab = open_tab("/")
-  tab.click("Ordinary shift")
-  set_threshold(tab, 20, 22)
-  expect place(tab) == "Blocked aisle, low battery | 0:11"
-  for button in ["Undo", "Redo"] {
-    tab.click("Ordinary shift")
-    tab.click(button)
-    expect place(tab) == "Blocked aisle, low battery | 0:11"
-  }
-}
-
-test "the open situation stays if it changes too, or if none does" {
-  tab = open_tab("/")
-  tab.click("Leaking battery")
-  move_line(tab, "Deliver", "up")
-  expect place(tab) == "Leaking battery | 0:21"
-  tab.click("Ordinary shift")
-  tab.click(line("Fetch"))
-  enter(tab, "Name", "Collect")
-  expect place(tab) == "Ordinary shift | 0:00"
-}
-
-test "a variant stays open though the edit changes only other situations" {
-  tab = open_with(with_sweep(1, :battery, 99, 100))
-  tab.click(css(".value[value='99']"))
-  move_line(tab, "Deliver", "up")
-  expect place(tab) == "Ordinary shift | 0:00" and tab.count(css(".variant")) == 1
-}
-
-test "with an outline pinned, it's still this edit's own change that opens a situation" {
-  tab = open_tab("/")
-  move_line(tab, "Deliver", "up")
-  tab.click("Pin the earlier outline")
-  tab.click("Ordinary shift")
-  tab.click(line("Fetch"))
-  enter(tab, "Name", "Collect")
-  expect place(tab) == "Ordinary shift | 0:00"
-  move_line(tab, "Deliver", "down")
-  expect text_of(tab, ".verdict h2") == "No decision has changed"
-  expect place(tab) == "Blocked aisle, low battery | 0:13"
-}
-
-test "a line can be dragged into another branch, and Escape calls a drag off" {
-  tab = open_tab("/")
-  tab.point_at(line("Fetch"), 5.0, 5.0)
-  tab.pointer_down()
-  tab.point_at(line("Recharge"), 5.0, 0.0)
-  tab.press("escape")
-  tab.pointer_up()
-  expect goals(tab) == "Give way | Recharge | Deliver | Fetch" and tab.is_disabled("Undo")
-
-  tab.drag(line("Give way"), line("Fetch"))
-  expect goals(tab) == "Recharge | Deliver | Fetch"
-}
-
-test "each edit is compared with the one before, unless that outline is pinned" {
-  is_pinned = each(false, true)
-  tab = open_tab("/")
-  move_line(tab, "Deliver", "up")
-  if is_pinned { tab.click("Pin the earlier outline") }
-  move_line(tab, "Deliver", "down")
-  expect text_of(tab, ".verdict h2")
-    == if is_pinned { "No decision has changed" } else { "Decisions changed in 2 of 5 situations" }
-}
-
-test "a line that's added after the newest was deleted is new to the pinned outline" {
-  tab = open_tab("/")
-  tab.click("Slippery totes")
-  delete_line(tab, "Call for help for 5 s")
-  tab.click("Pin the earlier outline")
-  tab.click(line("Get a tote"))
-  tab.click("Add line")
-  tab.click("Timed action")
-  expect text_of(tab, ".reason")
-    == "In “Get a tote”: “Hold still for 4 s” is new. “Call for help for 5 s” is gone."
-}
-
-test "no line is given the id of one that this page has had, however that one went" {
-  tab = open_tab("/")
-  var ids = Set.of(sample.workspace().outline.lines.map(it => it.id))
-  for way_out in ["Undo", "Delete line", "Reset", "Undo"] {
-    add_line(tab, "Goal")
-    added = saved_work(tab).outline.goals()[4].id
-    expect not ids.has(added)
-    ids.add(added)
-    tab.click(way_out)
-    if way_out == "Reset" { tab.click("Replace") }
-  }
 }

@@ -1,5 +1,5 @@
 import json
-import test_tabs { BrowserTab, css, open_tab, role, wait }
+import test_tabs { BrowserTab, css, open_tab }
 import ../helpers { goals, line, move_line, open_file, saved_text, store, text_of }
 import ../rules/sample { Experiment }
 import ../rules/workspace { Workspace }
@@ -151,25 +151,4 @@ test "a file that can't be read is refused with no question" {
   open_file(tab, "[1]")
   expect tab.is_visible("That file isn't a robot from this page, so nothing was changed.")
   expect not is_asking(tab) and goals(tab) == "Give way | Deliver | Recharge | Fetch"
-}
-
-test "the keys do what the help says, but not while a name is being typed" {
-  tab = open_tab("/")
-  tab.press("?")
-  expect tab.is_visible(role(:dialog, "How it works"))
-  tab.click("Close")
-  for pressed in [".", ".", ","] { tab.press(pressed) }
-  expect text_of(tab, ".clock") == "0:01"
-  tab.press("k")
-  wait(600ms)
-  tab.press("k")
-  expect text_of(tab, ".clock") == "0:03"
-
-  tab.click(line("Deliver"))
-  tab.press("alt+shift+up")
-  expect goals(tab) == "Give way | Deliver | Recharge | Fetch"
-  tab.press("ctrl+z")
-  expect goals(tab) == "Give way | Recharge | Deliver | Fetch"
-  tab.press_in("Name", "k")
-  expect tab.is_visible("Play")
 }
