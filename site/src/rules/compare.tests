@@ -1,6 +1,7 @@
 import random
-import ./drawn { drawn_limit, drawn_outline, drawn_situation, drawn_step }
-import ./model { Edit, Script, sample_after }
+import ./drawn {
+  Edit, Script, drawn_limit, drawn_outline, drawn_situation, drawn_step, sample_after,
+}
 import ./notation { chore, retry, sequence, when, within }
 import ./outline { Node }
 import ./replay { Replay, replay }

@@ -1,10 +1,11 @@
-// Outlines and situations that are drawn from a seed. Generated values are mostly small, and these
-// go up to the limits: a hundred lines, twelve events and 240 seconds.
+// Outlines and situations for tests. Generated values are mostly small, so those that are drawn
+// from a seed go up to the limits: a hundred lines, twelve events and 240 seconds.
 import random { Rng }
 import ./expectation { Expectation, Response }
 import ./floor { Aisle, Place }
 import ./notation { chore, drive, fallback, sequence, when }
 import ./outline { Outline, max_lines, root_id }
+import ./sample
 import ./situation { Event, Situation, Trouble, max_events, max_seconds }
 import ./steps { Branch, Chore, Condition, Flow, Sensor, Step, TimeLimit }
 
@@ -93,4 +94,39 @@ pub fn drawn_limit(edit rng: Rng) -> TimeLimit? {
   if rng.chance(0.6) { return none }
   longest = if rng.chance(0.1) { 120 } else { 8 }
   TimeLimit(1 + rng.below(longest))
+}
+
+// The rest is for a test's parameters, which are shrunk when it fails.
+// Generated events are kept close together, so that they overlap.
+type Soon = Int where 0 <= it <= 40
+type LineId = Int where 0 <= it <= 30
+pub data Script { battery: u8, start: Place, events: List<(Trouble, Soon, Soon)> }
+pub type Edit = add(Step, LineId) | rewrite(LineId, Step) | move(LineId, LineId) | remove(LineId)
+
+// The situation is as long as it can be. If there's room, its events come again at its end, and
+// then in its middle.
+pub fn Script.situation(self) -> Situation {
+  var events = List<Event>()
+  for delay in [0, 200, 100] {
+    for (trouble, a, b) in @events {
+      events.push(Event { trouble, from: delay + min(a, b), until: delay + max(a, b) })
+    }
+  }
+
+  events.truncate(12)
+  Situation { seconds: 240, battery: 100 - Int(@battery) * 37 % 101, start: @start, events }
+}
+
+pub fn sample_after(edits: [Edit]) -> Outline {
+  var outline = sample.workspace().outline
+  for change in edits {
+    match change {
+      :add(step, anchor) => _ = outline.add(step, anchor)
+      :rewrite(id, step) => outline.rewrite(id, step)
+      :move(id, before) => outline.move(id, outline.line(before)?.parent else root_id, Int(before))
+      :remove(id) => outline.remove(id)
+    }
+  }
+
+  outline
 }

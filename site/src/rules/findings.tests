@@ -1,6 +1,5 @@
 import random
-import ./drawn { drawn_outline, drawn_situation }
-import ./model { Edit, Script, sample_after }
+import ./drawn { Edit, Script, drawn_outline, drawn_situation, sample_after }
 import ./notation { chore, drive, fallback, retry, sequence, when, within }
 import ./outline { Node }
 import ./replay { replay }

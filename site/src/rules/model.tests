@@ -1,17 +1,16 @@
 // Compares replays with a second interpreter that's written in the usual way for behavior trees:
 // each line keeps its own state, which is wiped when the line ends or is passed over.
 import random
-import ./drawn { drawn_expectations, drawn_outline, drawn_situation }
+import ./drawn { Edit, Script, drawn_expectations, drawn_outline, drawn_situation, sample_after }
 import ./expectation { Expectation, Response, Verdict }
 import ./findings { InnerFlurry, Tally }
-import ./floor { Aisle, Place }
 import ./outline { Outline, root_id }
 import ./record { Ending }
 import ./replay { replay }
 import ./robot { Outcome, Robot, World }
 import ./sample
-import ./situation { Event, Situation, Trouble }
-import ./steps { Action, Branch, Chore, Condition, Flow, Motor, Sensor, Step }
+import ./situation { Event, Situation }
+import ./steps { Action, Branch, Motor, Step }
 import ./trial { Trial, never_reached, never_working }
 
 data State { child: Int = 0, failures: Int = 0, seconds_held: Int = 0 }
@@ -258,40 +257,6 @@ fn spells_inside_goals(switches: [(Int, Int)]) -> List<InnerFlurry> {
   }
 
   spells
-}
-
-// Generated events are kept close together, so that they overlap.
-type Soon = Int where 0 <= it <= 40
-type LineId = Int where 0 <= it <= 30
-pub data Script { battery: u8, start: Place, events: List<(Trouble, Soon, Soon)> }
-pub type Edit = add(Step, LineId) | rewrite(LineId, Step) | move(LineId, LineId) | remove(LineId)
-
-// The situation is as long as it can be. If there's room, its events come again at its end, and
-// then in its middle.
-pub fn Script.situation(self) -> Situation {
-  var events = List<Event>()
-  for delay in [0, 200, 100] {
-    for (trouble, a, b) in @events {
-      events.push(Event { trouble, from: delay + min(a, b), until: delay + max(a, b) })
-    }
-  }
-
-  events.truncate(12)
-  Situation { seconds: 240, battery: 100 - Int(@battery) * 37 % 101, start: @start, events }
-}
-
-pub fn sample_after(edits: [Edit]) -> Outline {
-  var outline = sample.workspace().outline
-  for change in edits {
-    match change {
-      :add(step, anchor) => _ = outline.add(step, anchor)
-      :rewrite(id, step) => outline.rewrite(id, step)
-      :move(id, before) => outline.move(id, outline.line(before)?.parent else root_id, Int(before))
-      :remove(id) => outline.remove(id)
-    }
-  }
-
-  outline
 }
 
 test "the sample's replays agree with the model" {

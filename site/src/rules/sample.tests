@@ -1,5 +1,5 @@
 import json
-import ./model { Edit, Script, sample_after }
+import ./drawn { Edit, Script, sample_after }
 import ./replay { replay }
 
 test "a workspace that's saved and read back gives the same record" (

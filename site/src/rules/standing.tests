@@ -1,7 +1,6 @@
 import random
 import ./decide { Visit }
-import ./drawn { drawn_outline, drawn_situation }
-import ./model { Edit, Script, sample_after }
+import ./drawn { Edit, Script, drawn_outline, drawn_situation, sample_after }
 import ./notation { chore, drive, fallback, retry, sequence, when, within }
 import ./outline { Outline, root_id }
 import ./replay { replay }
