@@ -7,7 +7,7 @@ import ./state/files
 import ./state/following
 import ./state/scripting
 import ./state/stage
-import ./views/comparison { Verdict }
+import ./views/comparison { Headline }
 import ./views/details { Details }
 import ./views/expectation_form { ExpectationForm }
 import ./views/experiments { Experiments }
@@ -55,7 +55,7 @@ view Page() {
       on.pointerdown={following.stop()}
       on.keydown={following.stop()}
     >
-      <Verdict/>
+      <Headline/>
       <div class="report-body">
         <Experiments/> <SituationList/> <UnreachedList/> <WorklessList/>
       </div>

@@ -202,9 +202,9 @@ test "no run of clicks and keys breaks the page" {
 
 test "the example in README.md runs as shown" {
   tab = open_tab("/")
-  expect text_of(tab, ".verdict h2") == "Move a line to see what changes"
+  expect text_of(tab, ".headline h2") == "Move a line to see what changes"
   tab.click("Put Deliver above Recharge")
-  expect text_of(tab, ".verdict h2") == "Decisions changed in 2 of 5 situations"
+  expect text_of(tab, ".headline h2") == "Decisions changed in 2 of 5 situations"
   expect text_of(tab, ".open .name") == "Blocked aisle, low battery"
   expect tab.texts(css(".open .first-change > *")) == [
     "First change at 0:13",

@@ -62,10 +62,10 @@ pub fn card(number: Int) -> Text { ".situation:nth-of-type({number})" }
 // Returns each expectation inside this selector, with its verdict.
 pub fn verdicts(tab: BrowserTab, inside: Str) -> List<Text> {
   labels = tab.texts(css("{inside} .expected"))
-  outcomes = tab.texts(css("{inside} .outcome"))
+  shown = tab.texts(css("{inside} .verdict"))
   List.filled_by(labels.size, i => {
-    outcome = outcomes[i].replace("Newly broken", ", Newly broken").replace("Mended", ", Mended")
-    "{labels[i]}: {outcome.replace(" ,", ",")}"
+    verdict = shown[i].replace("Newly broken", ", Newly broken").replace("Mended", ", Mended")
+    "{labels[i]}: {verdict.replace(" ,", ",")}"
   })
 }
 

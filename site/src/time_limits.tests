@@ -23,7 +23,7 @@ test "Grip gives up after 5 s, and the robot calls for help" {
   tab = open_tab("/")
   set_limit(tab, "Grip", "5")
   expect text_of(tab, ".limited") == "3 tries, within 5 s"
-  expect text_of(tab, ".verdict h2") == "Decisions changed in 1 of 5 situations"
+  expect text_of(tab, ".headline h2") == "Decisions changed in 1 of 5 situations"
   expect place(tab) == "Slippery totes | 0:13"
   expect text_of(tab, ".reason")
     == "In “Get a tote”: “Grip” is out of time. “Call for help for 5 s” now gets a turn."
@@ -135,7 +135,7 @@ test "a goal that's out of time gives way to the next" {
 test "a goal that starts afresh gets its whole time again" {
   tab = open_tab("/")
   set_limit(tab, "Deliver", "10")
-  expect text_of(tab, ".verdict h2") == "No decision has changed"
+  expect text_of(tab, ".headline h2") == "No decision has changed"
   tab.click("People on the floor")
   expect bars(tab, "Deliver")[..2] == ["0:11–0:15", "0:22–0:28"]
   go_to(tab, 28)

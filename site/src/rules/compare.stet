@@ -62,7 +62,7 @@ pub data Expiry { id: Int, second: Int, is_new: Bool }
 pub fn expiries_behind(change: Int, before: [Frame], now: [Frame]) -> List<Expiry> {
   var found = List<Expiry>()
   for second in reverse 0..=change {
-    if second < change and progress(before[second].visit) == progress(now[second].visit) { break }
+    if second < change and handed_on(before[second].visit) == handed_on(now[second].visit) { break }
     (old_ids, new_ids) = (before[second].out_of_time(), now[second].out_of_time())
     for id in new_ids + old_ids {
       if old_ids.has(id) != new_ids.has(id) and not found.any(it => it.id == id) {
@@ -75,10 +75,10 @@ pub fn expiries_behind(change: Int, before: [Frame], now: [Frame]) -> List<Expir
 }
 
 // All that a walk hands on to the next: each line in control, since when, and on which try.
-fn progress(visit: Visit) -> List<(Int, Int, Int)> {
+fn handed_on(visit: Visit) -> List<(Int, Int, Int)> {
   child = visit.children.last() else return []
   if child.outcome != :running { return [] }
-  [(child.id, child.since, child.attempt)] + progress(child)
+  [(child.id, child.since, child.attempt)] + handed_on(child)
 }
 
 pub fn explain(before: Side, now: Side, expiries: [Expiry]) -> Change {

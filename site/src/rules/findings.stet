@@ -163,7 +163,7 @@ fn add_tried(edit ids: Set<Int>, visit: Visit) {
 }
 
 // Returns the lines whose turn came in the very second that their branch was interrupted.
-pub fn cut_off_lines(outline: Outline, played: Replay) -> List<Int> {
+pub fn missed_turns(outline: Outline, played: Replay) -> List<Int> {
   var ids = List<Int>()
   for second, frame in played.frames {
     ended = frame.ended else continue
@@ -177,29 +177,25 @@ pub fn cut_off_lines(outline: Outline, played: Replay) -> List<Int> {
   ids
 }
 
-pub fn unreached_actions(
-  outline: Outline,
-  reached: Set<Int>,
-  cut_off: Set<Int>,
-) -> List<Unreached> {
+pub fn unreached_actions(outline: Outline, reached: Set<Int>, missed: Set<Int>) -> List<Unreached> {
   outline.lines_from(root_id)
     .filter(line => line.step is :act(_) and not reached.has(line.id))
-    .map(line => Unreached { id: line.id, reason: obstacle(outline, line.id, reached, cut_off) })
+    .map(line => Unreached { id: line.id, reason: obstacle(outline, line.id, reached, missed) })
 }
 
 // Goes up to the branch that was tried but never got this far.
-fn obstacle(outline: Outline, id: Int, reached: Set<Int>, cut_off: Set<Int>) -> Text {
+fn obstacle(outline: Outline, id: Int, reached: Set<Int>, missed: Set<Int>) -> Text {
   parent = outline.line(outline.line(id)?.parent else root_id)
     else return "The goals above “{outline.label(id)}” never all fail."
 
-  if not reached.has(parent.id) { return obstacle(outline, parent.id, reached, cut_off) }
+  if not reached.has(parent.id) { return obstacle(outline, parent.id, reached, missed) }
   needed = if parent.step is :branch(branch) and branch.flow == :fallback {
     "fail"
   } else {
     "succeed"
   }
 
-  if cut_off.has(id) {
+  if missed.has(id) {
     "“{parent.step.label()}” is interrupted just as the lines before it have all {needed}ed."
   } else {
     "In “{parent.step.label()}”, the lines before it never all {needed}."

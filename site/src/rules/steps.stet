@@ -87,7 +87,7 @@ pub fn Action.motor(self) -> Motor {
   }
 }
 
-// How long the motor takes to come to rest if the action is interrupted.
+// How long the motor takes to come to rest if the action is interrupted, or is out of time.
 pub table stopping_seconds(action: Action) -> Int {
   :drive(_, _)                                => 1
   :chore(:pick_up, _) or :chore(:put_down, _) => 2

@@ -89,14 +89,14 @@ fn answer(surveys: [Survey], question: Question) -> read Survey? {
 }
 
 // `newly` has the values that break now, and didn't with the earlier outline.
-pub data Findings {
+pub data SweepResults {
   breaking: List<Int>,
   holding: List<Int>,
   untested: List<Int>,
   newly: List<Int> = [],
 }
 
-pub type Progress = no_sweep | needs_expectation | checking(Question) | done(Findings)
+pub type Progress = no_sweep | needs_expectation | checking(Question) | done(SweepResults)
 
 pub fn Progress.breaks(self) -> Bool { self is :done(found) and not found.breaking.is_empty() }
 
@@ -135,7 +135,7 @@ pub fn progress(
   if situation.expectations.is_empty() { return :needs_expectation }
   now = Question { situation, outline }
   survey = answer(surveys, now) else return :checking(now)
-  var found = Findings {
+  var found = SweepResults {
     breaking: survey.breaking,
     holding: survey.holding,
     untested: survey.untested,

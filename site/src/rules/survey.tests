@@ -15,7 +15,7 @@ const low_battery = Situation {
 }
 
 // Answers each question as it's asked, as the page does.
-fn findings(situation: Situation, outline: Outline, earlier: Outline? = none) -> Findings {
+fn results_of(situation: Situation, outline: Outline, earlier: Outline? = none) -> SweepResults {
   var surveys = List<Survey>()
   loop {
     match progress(surveys, situation, outline, earlier) {
@@ -27,15 +27,15 @@ fn findings(situation: Situation, outline: Outline, earlier: Outline? = none) ->
 }
 
 test "the sample's first situation runs flat from two ranges of batteries" {
-  found = findings(low_battery, original.outline)
+  found = results_of(low_battery, original.outline)
   expect describe_values(:battery, found.breaking) == "26–31%, 35–41%" and found.newly.is_empty()
 }
 
 test "a value that broke with the earlier outline too isn't newly breaking" {
   outline = Experiment.deliver_first.outline()
-  found = findings(low_battery, outline, earlier: original.outline)
+  found = results_of(low_battery, outline, earlier: original.outline)
   expect found.breaking.has(31) and not found.newly.has(31) and found.newly.has(32)
-  expect findings(low_battery, outline, earlier: outline).newly.is_empty()
+  expect results_of(low_battery, outline, earlier: outline).newly.is_empty()
 }
 
 test "a survey counts only when it's finished, and only for its own outline and script" {
@@ -60,7 +60,7 @@ test "each value gets the verdict of a situation that's set up by hand" (seed: u
   situation = Situation { ..plain, expectations, sweep: Sweep { subject, from, to: from + 4 } }
   expect Trial(outline, situation).played == Trial(outline, plain).played
 
-  var expected = Findings { breaking: [], holding: [], untested: [] }
+  var expected = SweepResults { breaking: [], holding: [], untested: [] }
   for value in from..=from + 4 {
     var by_hand = Situation { ..plain, expectations }
     match subject {
@@ -79,5 +79,5 @@ test "each value gets the verdict of a situation that's set up by hand" (seed: u
     }
   }
 
-  expect findings(situation, outline) == expected
+  expect results_of(situation, outline) == expected
 }

@@ -2,8 +2,8 @@
 import ./compare { Change, Side, decision, expiries_behind, explain, first_change }
 import ./expectation { Verdict, are_true_verdicts, breaks_any, earliest_break, judge_all }
 import ./findings {
-  Flurry, InnerFlurry, Stretch, Tally, Unreached, choice_was_tried, covers_goals, cut_off_lines,
-  flurries, has_tried, inner_flurries, reached_lines, stretches, tally, unreached_actions,
+  Flurry, InnerFlurry, Stretch, Tally, Unreached, choice_was_tried, covers_goals, flurries,
+  has_tried, inner_flurries, missed_turns, reached_lines, stretches, tally, unreached_actions,
 }
 import ./outline { Line, Outline, root_id }
 import ./replay { Replay, replay }
@@ -79,8 +79,8 @@ pub fn never_reached(outline: Outline, trials: [Trial]) -> List<Unreached> {
   }
 
   reached = Set.of(trials.flat_map(trial => trial.reached.keys()))
-  cut_off = Set.of(trials.flat_map(trial => cut_off_lines(outline, trial.played)))
-  unreached_actions(outline, reached, cut_off)
+  missed = Set.of(trials.flat_map(trial => missed_turns(outline, trial.played)))
+  unreached_actions(outline, reached, missed)
 }
 
 // Returns the actions that one of these trials has tried and none has on its record, in the

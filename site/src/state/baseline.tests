@@ -10,7 +10,7 @@ test "each edit is compared with the one before, unless that outline is pinned" 
   move_line(tab, "Deliver", "up")
   if pins_it { tab.click("Pin the earlier outline") }
   move_line(tab, "Deliver", "down")
-  expect text_of(tab, ".verdict h2")
+  expect text_of(tab, ".headline h2")
     == if pins_it { "No decision has changed" } else { "Decisions changed in 2 of 5 situations" }
 }
 

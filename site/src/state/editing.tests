@@ -44,7 +44,7 @@ test "with an outline pinned, it's still this edit's own change that opens a sit
   enter(tab, "Name", "Collect")
   expect place(tab) == "Ordinary shift | 0:00"
   move_line(tab, "Deliver", "down")
-  expect text_of(tab, ".verdict h2") == "No decision has changed"
+  expect text_of(tab, ".headline h2") == "No decision has changed"
   expect place(tab) == "Blocked aisle, low battery | 0:13"
 }
 

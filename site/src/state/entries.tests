@@ -14,7 +14,7 @@ test "a click on a card keeps the percent that was being typed, and opens the ca
   tab.click("Slippery totes")
   expect tab.is_visible(line("Battery below 40%?"))
   expect text_of(tab, ".stage h2") == "Slippery totes"
-  expect text_of(tab, ".verdict h2") == "Decisions changed in 5 of 5 situations"
+  expect text_of(tab, ".headline h2") == "Decisions changed in 5 of 5 situations"
 }
 
 type Pointer = mouse | finger
@@ -97,7 +97,7 @@ test "a click on a card ends typing in any field, and opens that card" {
 test "a click that ends typing does the same as after Enter, on anything in the report" {
   set_time_limit(10m)
   (first_edit, target) = each<(Text?, Text)>(
-    (dithering, css(".verdict label")),
+    (dithering, css(".headline label")),
     (dithering, "New situation"),
     (dithering, css(".open .first-change")),
     (dithering, css(".situation:last-child .first-change")),

@@ -48,7 +48,7 @@ test "Reset brings back the sample, and can be undone" {
   tab.click("Reset")
   tab.click("Replace")
   expect goals(tab) == "Give way | Recharge | Deliver | Fetch"
-  expect text_of(tab, ".verdict h2") == "Move a line to see what changes"
+  expect text_of(tab, ".headline h2") == "Move a line to see what changes"
   tab.click("Undo")
   expect goals(tab) == "Give way | Deliver | Recharge | Fetch"
 }

@@ -15,7 +15,7 @@ pub fn stop() { @is_following = false }
 
 task show_open_card {
   run while @is_following
-  restart on bench.outline, stage.situation_index, sweeps.standings
+  restart on bench.outline, stage.situation_index, sweeps.progress_by_situation
 
   await next_draw()
   if not Window.matches_media(beside_the_floor) { return }

@@ -5,7 +5,7 @@ with test_tabs
 
 // All of it is in the window, and none is scrolled under the headline.
 fn is_in_view(tab: BrowserTab, selector: Str) -> Bool {
-  (box, top) = (tab.bounding_box(css(selector)), tab.bounding_box(css(".verdict")))
+  (box, top) = (tab.bounding_box(css(selector)), tab.bounding_box(css(".headline")))
   top.y >= 0.0 and box.y >= top.y + top.height - 1.0 and box.y + box.height <= 721.0
 }
 
@@ -14,7 +14,7 @@ test "after an edit, the report shows both its headline and the open card" {
   tab.resize(1280, 720)
   tab.click("Leaking battery")
   tab.click("Put Deliver above Recharge")
-  expect text_of(tab, ".verdict h2") == "Decisions changed in 2 of 5 situations"
+  expect text_of(tab, ".headline h2") == "Decisions changed in 2 of 5 situations"
   expect text_of(tab, ".open .first-change strong") == "First change at 0:21"
   expect is_in_view(tab, ".open") and is_in_view(tab, ".open .reason")
 

@@ -30,7 +30,7 @@ test "another tab's change clears Undo and the earlier outline, unless that's pi
   if is_pinned { tab.click("Pin the earlier outline") }
   open_tab("/").click("Remove Person nearby")
   expect text_of(tab, ".times") == "0:10–0:44" and tab.is_disabled("Undo")
-  expect text_of(tab, ".verdict h2")
+  expect text_of(tab, ".headline h2")
     == if is_pinned {
       "Decisions changed in 2 of 5 situations"
     } else {

@@ -8,12 +8,11 @@ import ./entries
 // Some of these may be out of date. Each carries its question, and `progress` passes those over.
 var surveys = List<Survey>()
 
-// There's one for each situation.
-pub live standings =
+pub live progress_by_situation =
   bench.situations.map(situation => progress(@surveys, situation, bench.outline, baseline.outline))
 
 live questions =
-  @standings.filter_map(it => if it is :checking(question) { question } else { none })
+  @progress_by_situation.filter_map(it => if it is :checking(question) { question } else { none })
 
 pub live is_checking = not @questions.is_empty()
 

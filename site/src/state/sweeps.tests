@@ -36,7 +36,7 @@ test "with twelve of the largest sweeps, a second move neither waits nor shows t
   expect tab.texts(css(".line.goal .words"))[..4] == ["Give way", "Deliver", "Fetch", "Recharge"]
   expect tab.texts(css(".summary")) == List.filled(12, "Checking…")
   var seen = List<List<Text>>()
-  while tab.has_text(css(".verdict"), "Checking…") {
+  while tab.has_text(css(".headline"), "Checking…") {
     wait(10ms)
     seen.push(tab.texts(css(".summary")))
   }

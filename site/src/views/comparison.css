@@ -1,6 +1,6 @@
-.verdict { display: grid; gap: 6px; padding: 12px 16px 8px; border-bottom: 1px solid var(--border); }
-.verdict p { margin: 0; color: var(--muted-foreground); font-size: 0.9em; }
-.verdict.changed h2 { color: var(--primary-text); }
+.headline { display: grid; gap: 6px; padding: 12px 16px 8px; border-bottom: 1px solid var(--border); }
+.headline p { margin: 0; color: var(--muted-foreground); font-size: 0.9em; }
+.headline.changed h2 { color: var(--primary-text); }
 
 .problems { display: flex; flex-wrap: wrap; gap: 4px; order: 1; margin: 0; padding: 0; }
 .problems li { margin: 0; }

@@ -7,10 +7,10 @@ import ../state/bench
 import ../state/replays
 import ../state/sweeps
 
-pub view Verdict() {
+pub view Headline() {
   live changed = replays.changes.count(change => change is not none)
 
-  <section class="verdict" class.changed={@changed > 0} aria-label="Changes">
+  <section class="headline" class.changed={@changed > 0} aria-label="Changes">
     <h2 role="status">
       if baseline.outline is none {
         "Move a line to see what changes"
@@ -45,7 +45,7 @@ pub view Verdict() {
 }
 
 fn is_broken(index: Int) -> Bool {
-  replays.trials[index].broken_at() is not none or sweeps.standings[index].breaks()
+  replays.trials[index].broken_at() is not none or sweeps.progress_by_situation[index].breaks()
 }
 
 view Problems() {

@@ -9,7 +9,7 @@ test "a move replays every situation, and goes to the first decision that change
   tab = open_tab("/")
   move_line(tab, "Deliver", "up")
   expect goals(tab) == "Give way | Deliver | Recharge | Fetch"
-  expect text_of(tab, ".verdict h2") == "Decisions changed in 2 of 5 situations"
+  expect text_of(tab, ".headline h2") == "Decisions changed in 2 of 5 situations"
   expect text_of(tab, ".first-change strong") == "First change at 0:13 | First change at 0:21"
   expect text_of(tab, ".open .was") == "Drive to the dock by main aisle"
   expect text_of(tab, ".open .now") == "Drive to packing by main aisle, continued"

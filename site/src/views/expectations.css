@@ -3,7 +3,7 @@ li { display: flex; align-items: center; margin: 0; }
 .judged { display: flex; flex: 1; flex-wrap: wrap; align-items: center; gap: 0 8px; min-width: 0; }
 .edit-buttons { position: relative; display: flex; margin-inline-end: -8px; }
 
-.outcome { display: flex; flex-wrap: wrap; align-items: center; gap: 0 4px; white-space: nowrap; }
+.verdict { display: flex; flex-wrap: wrap; align-items: center; gap: 0 4px; white-space: nowrap; }
 .met { display: flex; align-items: center; gap: 2px; color: var(--success); }
 .turn { color: var(--primary-text); font-weight: 600; }
 

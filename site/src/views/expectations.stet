@@ -19,7 +19,11 @@ pub view ExpectationList(
       <li>
         <div class="judged">
           <span class="expected">{expected.label()}</span>
-          <Outcome verdict={verdicts[index]} earlier={earlier.get(index)} on.show={on.show(value)}/>
+          <VerdictLabel
+            verdict={verdicts[index]}
+            earlier={earlier.get(index)}
+            on.show={on.show(value)}
+          />
         </div>
         if can_edit {
           <EditButtons
@@ -44,8 +48,8 @@ pub view EditButtons(name: Str, on.edit, on.remove) {
   </span>
 }
 
-view Outcome(verdict: Verdict, earlier: Verdict?, on.show: Int) {
-  <span class="outcome">
+view VerdictLabel(verdict: Verdict, earlier: Verdict?, on.show: Int) {
+  <span class="verdict">
     match verdict {
       :met => <span class="met"><Icon name={icons.check}/> "Met"</span>
       :not_tested => <span class="muted">"Not tested"</span>

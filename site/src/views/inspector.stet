@@ -1,4 +1,6 @@
-// The form that edits the selected line. Each change takes effect at once.
+// The form that edits the selected line. It has no Save: a choice takes effect as it's made, and
+// typing as it ends. If a press on a button or the report ends it, `entries` holds it back until
+// that's let go.
 import icons { Icon }
 import extra/tree_view/movable
 import ../rules/outline { Line }

@@ -37,7 +37,7 @@ test "a branch changes its kind and keeps its lines" {
   enter(tab, "Tries", "1")
   expect text_of(tab, ".open .now") == "Call for help for 5 s" and text_of(tab, ".clock") == "0:11"
   tab.type("Kind", "Fallback")
-  expect text_of(tab, ".verdict h2") == "No decision has changed"
+  expect text_of(tab, ".headline h2") == "No decision has changed"
   expect tab.is_visible(line("Pick up tote for 3 s"))
 }
 

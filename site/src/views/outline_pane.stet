@@ -11,7 +11,7 @@ import ../state/editing
 import ../state/playback
 import ../state/replays
 import ../state/stage
-import ./add_menu { AddMenu }
+import ./add_line_menu { AddLineMenu }
 import ./goal_colors { hue }
 import ./inspector { Inspector, Nudge }
 import ./step_icon { StepIcon }
@@ -28,7 +28,7 @@ pub view OutlinePane() {
   <section class="outline" aria-label="Outline">
     <header>
       <h2>"Outline"</h2>
-      <AddMenu/>
+      <AddLineMenu/>
       <p class="muted">"Every second, the robot tries its goals from the top."</p>
     </header>
     if bench.outline.lines.is_empty() {

@@ -13,7 +13,7 @@ import ./lanes { percent }
 pub view Script() {
   <div class="heading">
     <h3>"Script"</h3>
-    if stage.variant is none { <AddMenu/> }
+    if stage.variant is none { <AddEventMenu/> }
   </div>
 
   // An entry can open another situation during a press, which mustn't land on that one's events.
@@ -23,7 +23,7 @@ pub view Script() {
   if stage.shown.events.is_empty() { <p class="calm">"Nothing goes wrong yet."</p> }
 }
 
-view AddMenu() {
+view AddEventMenu() {
   <menus.Menu class="ghost small" aria-label="Add event" disabled={not scripting.can_add_event}>
     view label() {
       <Icon name={icons.plus}/> <span>"Add" <span class="wide-only">" event"</span></span>

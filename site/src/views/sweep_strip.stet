@@ -1,5 +1,5 @@
 // A situation's sweep, on its card.
-import ../rules/survey { Findings }
+import ../rules/survey { SweepResults }
 import ../rules/sweep { Sweep }
 import ../rules/wording { describe_range, describe_subject, describe_value, describe_values }
 import ../state/bench
@@ -10,7 +10,7 @@ import ../state/sweeps
 import ./expectations { EditButtons }
 
 pub view SweepStrip(index: Int, sweep: Sweep) {
-  live standing = sweeps.standings[index]
+  live progress = sweeps.progress_by_situation[index]
   live subject = describe_subject(bench.situations[index], sweep.subject)
 
   <div class="sweep">
@@ -27,10 +27,10 @@ pub view SweepStrip(index: Int, sweep: Sweep) {
       }
     </header>
     <div class="values" role="radiogroup" aria-label={@subject}>
-      <Bars sweep={sweep} found={if @standing is :done(found) { found } else { none }}/>
+      <Bars sweep={sweep} found={if @progress is :done(found) { found } else { none }}/>
       <Choices index={index} sweep={sweep}/>
     </div>
-    match @standing {
+    match @progress {
       :no_sweep => {}
       :needs_expectation => <p class="summary muted">"The sweep needs an expectation."</p>
       :checking(_) => <p class="summary muted">"Checking…"</p>
@@ -40,7 +40,7 @@ pub view SweepStrip(index: Int, sweep: Sweep) {
 }
 
 // The three kinds of value differ in height as well as in color.
-view Bars(sweep: Sweep, found: Findings?) {
+view Bars(sweep: Sweep, found: SweepResults?) {
   <svg viewBox="{sweep.from} 0 {sweep.size()} 2" preserveAspectRatio="none" aria-hidden="true">
     if found is some(values) {
       <Shape class="breaks" values={values.breaking} height={2.0}/>
@@ -76,7 +76,7 @@ view Choices(index: Int, sweep: Sweep) {
   }
 }
 
-view Summary(sweep: Sweep, found: Findings) {
+view Summary(sweep: Sweep, found: SweepResults) {
   fn listed(values: [Int]) -> Text {
     "{values.size} of {sweep.size()}: {describe_values(sweep.subject, values)}"
   }

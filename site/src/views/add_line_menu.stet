@@ -9,7 +9,7 @@ import ./step_icon { StepIcon }
 
 const new_goal = Step.branch(Branch { flow: :sequence, name: "New goal" })
 
-pub view AddMenu() {
+pub view AddLineMenu() {
   <menus.Menu class="small" disabled={bench.outline.is_full()}>
     view label() {
       if bench.outline.is_full() {
