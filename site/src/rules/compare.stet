@@ -3,7 +3,7 @@ import ./decide { Visit }
 import ./outline { Outline, root_id }
 import ./replay { Frame }
 import ./steps { Action }
-import ./wording { clock }
+import ./times { clock }
 
 // A decision is what the robot is told to do, whichever line tells it to.
 pub type Decision = nothing | start(Action) | continue_with(Action)

@@ -1,5 +1,5 @@
 // Where each line of the outline stands at one second of a replay.
-import ./decide { Now, Visit, due_at, has_tries_left, moves_on, try_node }
+import ./decide { Visit, has_tries_left, moves_on }
 import ./outline { Node }
 import ./replay { Replay }
 import ./robot { Outcome }
@@ -73,20 +73,4 @@ fn unfinished_after(node: Node, visit: Visit, ended: Outcome) -> List<Int> {
   has_next_line = ended == moves_on(branch.flow) and at + 1 < node.children.size
   has_next_try = ended == :failed and has_tries_left(branch, visit)
   if has_next_line or has_next_try or not below.is_empty() { [node.id] + below } else { [] }
-}
-
-// Returns the walk that would follow at a later second, if the world stayed as it is and the
-// working action went on until then. `ended` is how that would end, if it did.
-pub fn walk_after(played: Replay, second: Int, later: Int, ended: Outcome?) -> Visit {
-  frame = played.frames[second]
-  try_node(played.root, frame.visit, Now { second: later, world: frame.world, ended })
-}
-
-// Returns the id of each branch that holds control against a limit, with the second that it's due.
-pub fn deadlines(node: Node, visit: Visit) -> List<(Int, Int)> {
-  :branch(branch) = node.step else return []
-  if visit.outcome != :running { return [] }
-  at = visit.children.size - 1
-  below = deadlines(node.children[at], visit.children[at])
-  if due_at(branch, visit) is some(due) { [(node.id, due)] + below } else { below }
 }

@@ -1,32 +1,13 @@
-// Puts a replay into words.
-import ./decide { Visit }
+// Labels for the lines of an outline, and for what a replay did.
 import ./findings { Flurry, InnerFlurry }
 import ./outline { Outline }
 import ./record { Run }
-import ./replay { Frame, Replay }
 import ./robot { charge_per_second }
 import ./situation { Situation }
-import ./standing { Standing, deadlines, interrupted_lines, walk_after }
+import ./standing { Standing }
 import ./steps { Action, Flow }
 import ./sweep { Subject }
-
-pub fn clock(second: Int) -> Text { "{second / 60}:{(second % 60).zero_pad(2)}" }
-
-expect clock(7) == "0:07" and clock(125) == "2:05"
-
-// Reads a time such as "1:29", or a number of seconds.
-pub fn read_clock(text: Str) -> Int? {
-  (minutes, some(seconds)) = text.trim().cut(':') else return text.trim().to_int()
-  if seconds.size != 2 { return none }
-  within = try u8.of(try seconds.parse_digits(10))
-  if within >= 60 { return none }
-  Int(try u8.of(try minutes.parse_digits(10))) * 60 + within
-}
-
-expect read_clock(" 1:29 ") == 89 and read_clock("89") == 89
-expect read_clock(each("", "1:", "1:5", "1:60", "-0:05", ":30", "1.5")) is none
-
-pub fn span(from: Int, until: Int) -> Text { "{clock(from)}–{clock(until)}" }
+import ./times { clock, span }
 
 pub fn describe_subject(situation: Situation, subject: Subject) -> Text {
   :event(index) = subject else return "Starting battery"
@@ -129,67 +110,4 @@ pub fn describe_standing(standing: Standing) -> Text {
     :failed(second) => "failed at {clock(second)}"
     :out_of_time(second) => "out of time at {clock(second)}"
   }
-}
-
-// Returns a few sentences on what the robot is doing at this second.
-pub fn narrate(outline: Outline, played: Replay, second: Int) -> List<Text> {
-  next = what_comes_next(outline, played, second)
-  expired = played.frames[second].out_of_time().map(id => "“{outline.label(id)}” is out of time.")
-  id = interrupted_lines(played, second).last() else return expired + [next]
-  goal = outline.path_to(id)[0]
-  place = if goal == id { "" } else { " in “{outline.label(goal)}”" }
-  ["Interrupts “{outline.label(id)}”{place}.", next]
-}
-
-fn what_comes_next(outline: Outline, played: Replay, second: Int) -> Text {
-  frame = played.frames[second]
-  deadline = deadlines(played.root, frame.visit).min_by(it => it.1)
-  choice = frame.choice else return why_idle(outline, frame, deadline)
-  if not frame.is_working { return "Waits for the {choice.action.motor().name} to stop." }
-
-  end = supposed_end(played, second)
-  if deadline is some((id, due)) and due < end {
-    sequel = describe_walk(outline, walk_after(played, second, due, none), choice.id)
-    return "When “{outline.label(id)}” reaches its limit at {clock(due)}, {sequel}."
-  }
-
-  can_fail = choice.action is not :chore(:hold_still | :sound_horn | :call_for_help, _)
-  opening = if can_fail { "If this fails" } else { "When this is done" }
-  walk = walk_after(played, second, end, if can_fail { :failed } else { :succeeded })
-  "{opening}, {describe_walk(outline, walk, choice.id)}."
-}
-
-// What follows the working action can depend on when it ends, since a branch may be due by then. A
-// pick-up slips only at its end, and any other failure could come in the very next second.
-fn supposed_end(played: Replay, second: Int) -> Int {
-  run = played.record.runs.last_where(it => it.from <= second) else panic("an action is working")
-  match run.choice.action {
-    :chore(:pick_up | :hold_still | :sound_horn | :call_for_help, seconds) => run.from + seconds
-    else => second + 1
-  }
-}
-
-// `current` is the line whose action the walk would follow.
-fn describe_walk(outline: Outline, walk: Visit, current: Int) -> Text {
-  if walk.children.last() is some(goal) and goal.outcome == :succeeded {
-    return "“{outline.label(goal.id)}” succeeds, and the robot rests for a second"
-  }
-
-  next = walk.control().last() else return "it has no other action to try"
-  again = if outline.path_to(current).has(next) { " again" } else { "" }
-  "it tries “{outline.label(next)}”{again}"
-}
-
-fn why_idle(outline: Outline, frame: Frame, deadline: (Int, Int)?) -> Text {
-  if frame.visit.control().last() is some(id) and frame.visit.find(id) is some(retry) {
-    if deadline is some((timed, due)) and due == frame.visit.second + 1 {
-      return "Try {retry.attempt} has failed, and “{outline.label(timed)}” reaches its limit in a second."
-    }
-
-    return "Try {retry.attempt} has failed. The next one starts in a second."
-  }
-
-  goal = frame.visit.children.last() else return "The outline has no goals."
-  if goal.outcome == :failed { return "Every goal has failed." }
-  "“{outline.label(goal.id)}” has succeeded, so no later goal is tried in this second."
 }

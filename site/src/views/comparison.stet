@@ -1,7 +1,7 @@
 // Says what the last edit changed.
 import ../rules/compare { Change }
 import ../rules/outline { root_id }
-import ../rules/wording { clock }
+import ../rules/times { clock }
 import ../state/baseline
 import ../state/bench
 import ../state/replays

@@ -4,7 +4,8 @@ import extra/data_table
 import extra/diff_view
 import widgets/tabs
 import ../rules/record { Run }
-import ../rules/wording { clock, describe_ending }
+import ../rules/times { clock }
+import ../rules/wording { describe_ending }
 import ../state/baseline
 import ../state/bench
 import ../state/playback

@@ -1,7 +1,7 @@
 // What a situation expects, and how each of those came out.
 import icons { Icon }
 import ../rules/expectation { Expectation, Verdict }
-import ../rules/wording { clock }
+import ../rules/times { clock }
 import ../state/scripting
 
 // `earlier` has the earlier outline's verdicts, and is empty if there's no such outline.

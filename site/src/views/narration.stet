@@ -1,5 +1,5 @@
 // Says who holds control at the second that's showing, and what that interrupts.
-import ../rules/wording { narrate }
+import ../rules/narration { narrate }
 import ../state/bench
 import ../state/playback
 import ../state/stage

@@ -3,7 +3,7 @@ import icons { Icon }
 import widgets/menus
 import widgets/range_slider { Range }
 import ../rules/situation { Event, Trouble }
-import ../rules/wording { clock, span }
+import ../rules/times { clock, span }
 import ../state/playback
 import ../state/scripting
 import ../state/stage

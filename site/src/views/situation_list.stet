@@ -2,8 +2,9 @@
 import icons { Icon }
 import ../rules/findings { Stretch, Tally }
 import ../rules/situation { Situation }
+import ../rules/times { clock }
 import ../rules/trial { Trial }
-import ../rules/wording { clock, describe_flurry, describe_inner_flurry }
+import ../rules/wording { describe_flurry, describe_inner_flurry }
 import ../state/bench
 import ../state/playback
 import ../state/replays

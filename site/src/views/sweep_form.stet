@@ -1,7 +1,8 @@
 // The dialog that gives the open situation a sweep, or changes it.
 import widgets/dialog
 import ../rules/sweep { Refusal, Subject, checked_sweep, highest_value, max_values }
-import ../rules/wording { clock, describe_range, describe_subject, read_clock }
+import ../rules/times { clock, read_clock }
+import ../rules/wording { describe_range, describe_subject }
 import ../state/scripting
 import ../state/stage
 

@@ -1,8 +1,9 @@
 // The whole of the open situation, from left to right.
 import ../rules/record { Run }
 import ../rules/steps { Motor }
+import ../rules/times { clock, span }
 import ../rules/trial { Trial }
-import ../rules/wording { clock, describe_run, short_label, span }
+import ../rules/wording { describe_run, short_label }
 import ../state/bench
 import ../state/playback
 import ../state/stage

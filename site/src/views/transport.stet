@@ -1,6 +1,6 @@
 // The buttons that play a situation.
 import icons { Icon }
-import ../rules/wording { clock }
+import ../rules/times { clock }
 import ../state/playback
 
 pub view Transport() {
