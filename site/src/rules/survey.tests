@@ -4,8 +4,8 @@ import ./expectation { Expectation }
 import ./sample { Experiment }
 import ./situation { Event }
 import ./sweep { Subject, Sweep }
+import ./sweep_wording { describe_values }
 import ./trial { Trial }
-import ./wording { describe_values }
 
 const original = sample.workspace()
 

@@ -3,49 +3,9 @@ import ./findings { Flurry, InnerFlurry }
 import ./outline { Outline }
 import ./record { Run }
 import ./robot { charge_per_second }
-import ./situation { Situation }
 import ./standing { Standing }
 import ./steps { Action, Flow }
-import ./sweep { Subject }
 import ./times { clock, span }
-
-pub fn describe_subject(situation: Situation, subject: Subject) -> Text {
-  :event(index) = subject else return "Starting battery"
-  event = situation.events[index]
-  "Start of {event.trouble.label} ({span(event.from, event.until)})"
-}
-
-pub fn describe_variant(varied: Situation, subject: Subject) -> Text {
-  :event(index) = subject else return "starting battery {varied.battery}%"
-  event = varied.events[index]
-  "{event.trouble.label} at {span(event.from, event.until)}"
-}
-
-pub fn describe_value(subject: Subject, value: Int) -> Text {
-  if subject == :battery { "{value}%" } else { clock(value) }
-}
-
-pub fn describe_range(subject: Subject, from: Int, to: Int) -> Text {
-  if from == to { return describe_value(subject, from) }
-  if subject == :battery { "{from}–{to}%" } else { span(from, to) }
-}
-
-// The values are in order. Neighbors are joined into a range.
-pub fn describe_values(subject: Subject, values: [Int]) -> Text {
-  var ranges = List<(Int, Int)>()
-  for value in values {
-    if ranges.last() is some((from, to)) and to + 1 == value {
-      ranges[ranges.size - 1] = (from, value)
-    } else {
-      ranges.push((value, value))
-    }
-  }
-
-  ranges.map(((from, to)) => describe_range(subject, from, to)).join(", ")
-}
-
-expect describe_values(:battery, [0, 2, 3, 100]) == "0%, 2–3%, 100%"
-expect describe_values(:event(0), [21, 59, 60, 61]) == "0:21, 0:59–1:01"
 
 // A word or two that fit on a bar of the timeline.
 pub fn short_label(action: Action) -> Text {

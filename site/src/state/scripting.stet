@@ -2,7 +2,7 @@
 import ../rules/expectation { Expectation }
 import ../rules/situation { Event, Situation, Trouble, max_events, max_expectations }
 import ../rules/sweep { Sweep, without_event }
-import ../rules/wording { describe_value }
+import ../rules/sweep_wording { describe_value }
 import ../rules/workspace { Workspace, max_situations }
 import ./bench
 import ./playback

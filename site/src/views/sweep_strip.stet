@@ -1,7 +1,7 @@
 // A situation's sweep, on its card.
 import ../rules/survey { SweepResults }
 import ../rules/sweep { Sweep }
-import ../rules/wording { describe_range, describe_subject, describe_value, describe_values }
+import ../rules/sweep_wording { describe_range, describe_subject, describe_value, describe_values }
 import ../state/bench
 import ../state/playback
 import ../state/scripting

@@ -1,6 +1,6 @@
 // Says which variant the stage is showing, and how it turned out.
 import icons { Icon }
-import ../rules/wording { describe_variant }
+import ../rules/sweep_wording { describe_variant }
 import ../rules/workspace { max_situations }
 import ../state/playback
 import ../state/scripting
