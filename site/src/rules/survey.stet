@@ -8,24 +8,31 @@ import ./sweep { variant }
 // All that a survey's answer depends on.
 pub data Question { situation: Situation, outline: Outline }
 
-// The values below `next` have been tried.
-pub type Survey {
-  pub readonly question: Question,
-  next: Int,
+// Each value that has been tried is in one of these, in rising order.
+pub data SweepResults {
   breaking: List<Int> = [],
   holding: List<Int> = [],
   untested: List<Int> = [],
 }
+
+// The values below `next` have been tried.
+pub type Survey {
+  pub readonly question: Question,
+  next: Int,
+  results: SweepResults = SweepResults {},
+}
   claim every value: Int {
-    @breaking.has(value) == (value < @next and breaks(@question, value))
+    @results.breaking.has(value) == (value < @next and breaks(@question, value))
   }
   claim every value: Int {
-    @holding.has(value) == (value < @next and holds(@question, value))
+    @results.holding.has(value) == (value < @next and holds(@question, value))
   }
   claim every value: Int {
-    @untested.has(value) == (value < @next and tests_nothing(@question, value))
+    @results.untested.has(value) == (value < @next and tests_nothing(@question, value))
   }
-  claim is_rising(@breaking) and is_rising(@holding) and is_rising(@untested)
+  claim is_rising(@results.breaking)
+    and is_rising(@results.holding)
+    and is_rising(@results.untested)
 
 spec fn is_rising(values: [Int]) -> Bool {
   every i in 1..values.size { values[i - 1] < values[i] }
@@ -63,11 +70,11 @@ pub fn Survey.try_next_value(edit self) {
   frames = replay(@question.outline.root(), situation).frames
   verdicts = judge_all(situation.expectations, frames)
   if earliest_break(verdicts) is not none {
-    @breaking.push(@next)
+    @results.breaking.push(@next)
   } else if verdicts.has(:met) {
-    @holding.push(@next)
+    @results.holding.push(@next)
   } else {
-    @untested.push(@next)
+    @results.untested.push(@next)
   }
 
   @next += 1
@@ -81,24 +88,17 @@ pub fn finished_survey(question: Question) -> Survey uses nothing {
 
 // Returns the one of these surveys that has answered this very question, if any has.
 fn answer(surveys: [Survey], question: Question) -> read Survey? {
-  claim if result is some(survey) {
-    every value: Int { survey.breaking.has(value) == breaks(question, value) }
-  }
-
   surveys.first_where(it => it.question == question and it.is_finished())
 }
 
 // `newly` has the values that break now, and didn't with the earlier outline.
-pub data SweepResults {
-  breaking: List<Int>,
-  holding: List<Int>,
-  untested: List<Int>,
-  newly: List<Int> = [],
-}
+pub type Progress =
+  | no_sweep
+  | needs_expectation
+  | checking(Question)
+  | done(found: SweepResults, newly: List<Int>)
 
-pub type Progress = no_sweep | needs_expectation | checking(Question) | done(SweepResults)
-
-pub fn Progress.breaks(self) -> Bool { self is :done(found) and not found.breaking.is_empty() }
+pub fn Progress.breaks(self) -> Bool { self is :done(found, _) and not found.breaking.is_empty() }
 
 // Says where a situation's sweep stands, whatever the surveys are of. If it's still checking, this
 // says which survey it needs next.
@@ -115,16 +115,15 @@ pub fn progress(
     not surveys.any(it => it.question == question and it.is_finished())
   }
 
-  claim if result is :done(found) {
+  claim if result is :done(found, newly) {
     every value: Int {
       breaks_now = breaks(Question { situation, outline }, value)
       held_before = earlier is some(was) and not breaks(Question { situation, outline: was }, value)
-      found.breaking.has(value) == breaks_now
-        and found.newly.has(value) == (breaks_now and held_before)
+      found.breaking.has(value) == breaks_now and newly.has(value) == (breaks_now and held_before)
     }
   }
 
-  claim if result is :done(found) {
+  claim if result is :done(found, _) {
     every value: Int {
       found.holding.has(value) == holds(Question { situation, outline }, value)
         and found.untested.has(value) == tests_nothing(Question { situation, outline }, value)
@@ -134,18 +133,12 @@ pub fn progress(
   if situation.sweep is none { return :no_sweep }
   if situation.expectations.is_empty() { return :needs_expectation }
   now = Question { situation, outline }
-  survey = answer(surveys, now) else return :checking(now)
-  var found = SweepResults {
-    breaking: survey.breaking,
-    holding: survey.holding,
-    untested: survey.untested,
-  }
-
+  found = answer(surveys, now)?.results else return :checking(now)
   if earlier is some(was) and not found.breaking.is_empty() {
     before = Question { situation, outline: was }
-    broke = answer(surveys, before)?.breaking else return :checking(before)
-    found.newly = found.breaking.filter(value => not broke.has(value))
+    broke = answer(surveys, before)?.results.breaking else return :checking(before)
+    return :done(found, found.breaking.filter(value => not broke.has(value)))
   }
 
-  :done(found)
+  :done(found, [])
 }

@@ -14,28 +14,32 @@ const low_battery = Situation {
   sweep: Sweep { subject: :battery, from: 20, to: 50 },
 }
 
-// Answers each question as it's asked, as the page does.
-fn results_of(situation: Situation, outline: Outline, earlier: Outline? = none) -> SweepResults {
+// Answers each question as it's asked, as the page does. Returns the newly breaking values too.
+fn results_of(
+  situation: Situation,
+  outline: Outline,
+  earlier: Outline? = none,
+) -> (SweepResults, List<Int>) {
   var surveys = List<Survey>()
   loop {
     match progress(surveys, situation, outline, earlier) {
       :checking(question) => surveys.push(finished_survey(question))
-      :done(found) => return found
+      :done(found, newly) => return (found, newly)
       else => panic("it has a sweep and an expectation")
     }
   }
 }
 
 test "the sample's first situation runs flat from two ranges of batteries" {
-  found = results_of(low_battery, original.outline)
-  expect describe_values(:battery, found.breaking) == "26–31%, 35–41%" and found.newly.is_empty()
+  (found, newly) = results_of(low_battery, original.outline)
+  expect describe_values(:battery, found.breaking) == "26–31%, 35–41%" and newly.is_empty()
 }
 
 test "a value that broke with the earlier outline too isn't newly breaking" {
   outline = Experiment.deliver_first.outline()
-  found = results_of(low_battery, outline, earlier: original.outline)
-  expect found.breaking.has(31) and not found.newly.has(31) and found.newly.has(32)
-  expect results_of(low_battery, outline, earlier: outline).newly.is_empty()
+  (found, newly) = results_of(low_battery, outline, earlier: original.outline)
+  expect found.breaking.has(31) and not newly.has(31) and newly.has(32)
+  expect results_of(low_battery, outline, earlier: outline).1.is_empty()
 }
 
 test "a survey counts only when it's finished, and only for its own outline and script" {
@@ -60,7 +64,7 @@ test "each value gets the verdict of a situation that's set up by hand" (seed: u
   situation = Situation { ..plain, expectations, sweep: Sweep { subject, from, to: from + 4 } }
   expect Trial(outline, situation).played == Trial(outline, plain).played
 
-  var expected = SweepResults { breaking: [], holding: [], untested: [] }
+  var expected = SweepResults {}
   for value in from..=from + 4 {
     var by_hand = Situation { ..plain, expectations }
     match subject {
@@ -79,5 +83,5 @@ test "each value gets the verdict of a situation that's set up by hand" (seed: u
     }
   }
 
-  expect results_of(situation, outline) == expected
+  expect results_of(situation, outline) == (expected, List<Int>())
 }

@@ -27,14 +27,14 @@ pub view SweepStrip(index: Int, sweep: Sweep) {
       }
     </header>
     <div class="values" role="radiogroup" aria-label={@subject}>
-      <Bars sweep={sweep} found={if @progress is :done(found) { found } else { none }}/>
+      <Bars sweep={sweep} found={if @progress is :done(found, _) { found } else { none }}/>
       <Choices index={index} sweep={sweep}/>
     </div>
     match @progress {
       :no_sweep => {}
       :needs_expectation => <p class="summary muted">"The sweep needs an expectation."</p>
       :checking(_) => <p class="summary muted">"Checking…"</p>
-      :done(found) => <Summary sweep={sweep} found={found}/>
+      :done(found, newly) => <Summary sweep={sweep} found={found} newly={newly}/>
     }
   </div>
 }
@@ -76,7 +76,7 @@ view Choices(index: Int, sweep: Sweep) {
   }
 }
 
-view Summary(sweep: Sweep, found: SweepResults) {
+view Summary(sweep: Sweep, found: SweepResults, newly: [Int]) {
   fn listed(values: [Int]) -> Text {
     "{values.size} of {sweep.size()}: {describe_values(sweep.subject, values)}"
   }
@@ -88,8 +88,8 @@ view Summary(sweep: Sweep, found: SweepResults) {
   } else if not found.holding.is_empty() {
     <p class="summary success">"Holds at {found.holding.size} of {sweep.size()}"</p>
   }
-  if not found.newly.is_empty() {
-    <p class="newly">"Newly breaking: {describe_values(sweep.subject, found.newly)}"</p>
+  if not newly.is_empty() {
+    <p class="newly">"Newly breaking: {describe_values(sweep.subject, newly)}"</p>
   }
   if not found.untested.is_empty() {
     <p class="summary muted">"Not tested at {listed(found.untested)}"</p>
