@@ -1,5 +1,5 @@
 // Finds the action that a walk through the outline has given control to.
-import ./decide { Now, Visit, follows_rules, is_fair_try }
+import ./decide { Now, Visit, follows_rules, is_fair_try, resumed_children }
 import ./outline { Node }
 import ./record { Choice }
 
@@ -74,7 +74,7 @@ pub proof fn choice_can_work(node: Node, last: Visit?, now: Now, visit: Visit, c
 
   if visit.children.last() is some(child) {
     at = visit.children.size - 1
-    earlier = if last?.outcome == some(:running) { last?.children else [] } else { [] }
+    earlier = resumed_children(last)
     choice_can_work(node.children[at], earlier.get(at), now, child, choice)
   }
 }

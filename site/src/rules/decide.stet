@@ -83,7 +83,7 @@ pub spec fn is_fair_try(node: Node, last: Visit?, now: Now, visit: Visit) -> Boo
     :act(_) if resumed is not none and now.ended is not none => now.ended == visit.outcome
     :act(action) => visit.outcome == now.world.outlook(action, 0)
     :branch(branch) => {
-      earlier = resumed?.children else []
+      earlier = resumed_children(last)
       kept = remembered(branch, earlier)
       is_next_try = earlier.last()?.outcome != some(:running)
       visit.attempt == (resumed?.attempt else 0) + (if is_next_try { 1 } else { 0 })
@@ -97,6 +97,11 @@ pub spec fn is_fair_try(node: Node, last: Visit?, now: Now, visit: Visit) -> Boo
   }
 
   is_true and visit.second == now.second and visit.since == (resumed?.since else now.second)
+}
+
+// The visits that a branch carries on from: those of a second ago if it was running, or else none.
+pub spec fn resumed_children(last: Visit?) -> [Visit] {
+  if last?.outcome == some(:running) { last?.children else [] } else { [] }
 }
 
 // How many of its children a branch doesn't try again: those before the one that was running,

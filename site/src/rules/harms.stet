@@ -1,7 +1,7 @@
 // What must never happen in a replay, in an engineer's words. The rules are claimed beside the
 // code. These are worded without them, so that a slip in a rule shows up here.
 import ./choosing { runs_only }
-import ./decide { Now, Visit, follows_rules, is_fair_try }
+import ./decide { Visit, follows_rules, is_fair_try, resumed_children }
 import ./outline { Node }
 import ./replay { Frame, Replay, replay }
 import ./robot { is_barred }
@@ -116,7 +116,7 @@ proof fn fair_try_fails_for_real(
 
   frame = played.frames[second]
 
-  require is_fair_try(node, last, Now { second, world: frame.world, ended: frame.ended }, visit)
+  require is_fair_try(node, last, frame.now(second), visit)
   require if last is some(earlier) {
     second > 0
       and follows_rules(node, earlier)
@@ -127,16 +127,11 @@ proof fn fair_try_fails_for_real(
   claim has_real_failures(played, node, visit)
 
   if node.step is :branch(_) {
-    earlier = if last?.outcome == some(:running) { last?.children else [] } else { [] }
+    earlier = resumed_children(last)
     prove every i in 0..visit.children.size {
       has_real_failures(played, node.children[i], visit.children[i])
     } by {
-      if is_fair_try(
-        node.children[i],
-        earlier.get(i),
-        Now { second, world: frame.world, ended: frame.ended },
-        visit.children[i],
-      ) {
+      if is_fair_try(node.children[i], earlier.get(i), frame.now(second), visit.children[i]) {
         fair_try_fails_for_real(played, second, node.children[i], earlier.get(i), visit.children[i])
       }
     }

@@ -15,6 +15,10 @@ import ./situation { Situation }
 // the second before has ended by itself, if it has.
 pub data Frame { world: World, ended: Outcome?, visit: Visit, choice: Choice?, is_working: Bool }
 
+// What the frame's walk has to go by, if the frame is at this second. The second isn't read from
+// the walk, since the claims are there to say that the walk has it right.
+pub spec fn Frame.now(self, second: Int) -> Now { Now { second, world: @world, ended: @ended } }
+
 pub type Replay {
   pub readonly root: Node,
   pub readonly frames: List<Frame>,
@@ -32,8 +36,7 @@ spec fn walks_fairly(root: Node, frames: [Frame], second: Int) -> Bool {
   require 0 <= second < frames.size
 
   frame = frames[second]
-  now = Now { second, world: frame.world, ended: frame.ended }
-  is_fair_try(root, frames.get(second - 1)?.visit, now, frame.visit)
+  is_fair_try(root, frames.get(second - 1)?.visit, frame.now(second), frame.visit)
 }
 
 // An action is chosen just when it's running, and then it can work in this second's world.
@@ -93,12 +96,7 @@ fn play_second(
   }
 
   claim follows_rules(root, result.visit) and chooses_rightly(root, result)
-  claim is_fair_try(
-    root,
-    last,
-    Now { second, world: result.world, ended: result.ended },
-    result.visit,
-  )
+  claim is_fair_try(root, last, result.now(second), result.visit)
   claim takes_down(result, second, old record.runs, record.runs)
   claim record.current()?.choice.action == work_in(result)
   claim is_settled(unsettled.robot, (old record).current()?.choice.action, result)

@@ -1,7 +1,7 @@
 // What a time limit promises, in an engineer's words. This is only for claims.
 //
 // A path leads down from the root to a line, by the position of each child on the way.
-import ./decide { Now, Visit, follows_rules, is_fair_try }
+import ./decide { Now, Visit, follows_rules, is_fair_try, resumed_children }
 import ./outline { Node }
 import ./replay { Replay }
 import ./steps { TimeLimit }
@@ -75,7 +75,7 @@ proof fn clock_keeps_running(played: Replay, path: [Size], from: Int, second: In
 
   clock_is_true(played, path, second)
   frame = played.frames[second]
-  now = Now { second, world: frame.world, ended: frame.ended }
+  now = frame.now(second)
   clock_ticks(played.root, played.frames.get(second - 1)?.visit, now, frame.visit, path)
   if from < second { clock_keeps_running(played, path, from, second - 1) }
 }
@@ -88,7 +88,7 @@ proof fn clock_is_true(played: Replay, path: [Size], second: Int) {
   }
 
   frame = played.frames[second]
-  now = Now { second, world: frame.world, ended: frame.ended }
+  now = frame.now(second)
   clock_ticks(played.root, played.frames.get(second - 1)?.visit, now, frame.visit, path)
   if second > 0 { clock_is_true(played, path, second - 1) }
 }
@@ -107,7 +107,7 @@ proof fn clock_ticks(node: Node, last: Visit?, now: Now, visit: Visit, path: [Si
 
   if not path.is_empty() and path[0] < visit.children.size {
     at = path[0]
-    resumed = if last?.outcome == some(:running) { last?.children else [] } else { [] }
+    resumed = resumed_children(last)
     if is_fair_try(node.children[at], resumed.get(at), now, visit.children[at]) {
       clock_ticks(node.children[at], resumed.get(at), now, visit.children[at], path[1..])
     }

@@ -1,7 +1,7 @@
 // A limit that never runs out changes no record. This is only that claim and its proof.
 import ./account { is_history, takes_down }
 import ./choosing { has_right_of_way, runs_only }
-import ./decide { Now, Visit, follows_rules, is_fair_try }
+import ./decide { Now, Visit, follows_rules, is_fair_try, resumed_children }
 import ./outline { Node }
 import ./record { Choice, Run }
 import ./replay { Frame, Replay, replay }
@@ -142,8 +142,7 @@ proof fn decides_alike(free: Replay, timed: Replay, second: Int) {
   }
 
   if not is_same { return }
-  now = Now { second, world: b.world, ended: b.ended }
-  walks_alike(free.root, timed.root, last, now, a.visit, b.visit)
+  walks_alike(free.root, timed.root, last, b.now(second), a.visit, b.visit)
   if a.choice is not none or b.choice is not none {
     chooses_alike(free.root, timed.root, b.visit, a.choice, b.choice)
   }
@@ -155,7 +154,7 @@ proof fn walks_alike(plain: Node, node: Node, last: Visit?, now: Now, walk: Visi
   require follows_rules(node, visit) and is_fair_try(node, last, now, visit)
   claim identical(walk, visit)
 
-  earlier = if last?.outcome == some(:running) { last?.children else [] } else { [] }
+  earlier = resumed_children(last)
   prove every i in 0..min(walk.children.size, visit.children.size) {
     identical(walk.children[i], visit.children[i])
   } by {
