@@ -4,7 +4,8 @@
 
 :root { --font-size: 14px; --spacing: 3.5px; }
 
-/* Each goal has one color, in the outline, on the floor and on the timeline. */
+/* The goals' colors. src/views/goal_colors.stet lists these classes and hands them out, so add or
+   remove one there too. */
 .goal-0 { --goal: light-dark(#cf4470, #f27ba0); }
 .goal-1 { --goal: light-dark(#17845a, #45c793); }
 .goal-2 { --goal: light-dark(#2470d4, #6aa9ff); }

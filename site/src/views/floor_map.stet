@@ -4,7 +4,7 @@ import ../rules/replay { Frame }
 import ../rules/robot { World }
 import ../state/playback
 import ../state/stage
-import ./goal_colors { hue }
+import ./goal_colors { color_class }
 
 const tile_width = 70
 const tile_height = 52
@@ -28,7 +28,7 @@ pub view FloorMap() {
       <Stations world={@world}/>
       if @frame.choice?.action is some(:drive(place, aisle)) {
         points = route(@world.robot.tile, place, aisle).map(position).join(" ")
-        <polyline class="route goal-{hue(@frame.goal()) else 0}" points={points}/>
+        <polyline class="route {color_class(@frame.goal())}" points={points}/>
       }
       for aisle in Aisle.all if @world.is_blocked(aisle) { <Barrier aisle={aisle}/> }
       if @ghost is some(tile) {
@@ -106,7 +106,7 @@ view Robot(frame: Frame) {
   live robot = frame.world.robot
   live doing = if frame.is_working { frame.choice?.action } else { none }
 
-  <Mover tile={@robot.tile} class="robot goal-{hue(frame.goal()) else -1}">
+  <Mover tile={@robot.tile} class="robot {color_class(frame.goal())}">
     if @doing is some(:chore(chore, _)) and chore != :hold_still {
       <circle class="pulse {chore.motor.name}" r="30"/>
     }

@@ -3,13 +3,13 @@ import ../rules/narration { narrate }
 import ../state/bench
 import ../state/playback
 import ../state/stage
-import ./goal_colors { hue }
+import ./goal_colors { color_class }
 
 pub view Narration() {
   live path = playback.frame.visit.control().map(id => bench.outline.label(id))
 
   <div
-    class="narration goal-{hue(playback.frame.goal()) else -1}"
+    class="narration {color_class(playback.frame.goal())}"
     aria-live={if playback.is_playing { "off" } else { "polite" }}
   >
     <p class="control">

@@ -12,7 +12,7 @@ import ../state/playback
 import ../state/replays
 import ../state/stage
 import ./add_line_menu { AddLineMenu }
-import ./goal_colors { hue }
+import ./goal_colors { color_class }
 import ./inspector { Inspector, Nudge }
 import ./step_icon { StepIcon }
 
@@ -63,7 +63,7 @@ view LineText(row: tree_view.Row) {
     replays.unreached.any(it => it.id == line.id) and not stage.trial.reached.has(line.id)
 
   <span
-    class="line goal-{hue(bench.outline.path_to(line.id).first()) else 0}"
+    class="line {color_class(bench.outline.path_to(line.id).first())}"
     class.goal={row.depth == 0}
     class.in-control={state == :in_control}
     class.interrupted={state is :interrupted | :cut_short}

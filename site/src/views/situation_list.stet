@@ -12,7 +12,7 @@ import ../state/scripting
 import ../state/stage
 import ./comparison { FirstChange }
 import ./expectations { ExpectationList }
-import ./goal_colors { hue }
+import ./goal_colors { color_class }
 import ./situation_settings { open_settings }
 import ./sweep_strip { SweepStrip }
 
@@ -123,7 +123,7 @@ view Strip(held: [Stretch], seconds: Int) {
   <svg class="strip" viewBox="0 0 {seconds} 1" preserveAspectRatio="none" aria-hidden="true">
     for stretch in held key stretch.from {
       <rect
-        class="goal-{hue(stretch.goal) else 0}"
+        class={color_class(stretch.goal)}
         x={stretch.from}
         width={stretch.until - stretch.from}
         height="1"

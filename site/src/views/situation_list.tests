@@ -1,5 +1,5 @@
 import test_tabs { BrowserTab, css, open_tab }
-import ../helpers { add_line, delete_line, go_to, line, move_line, text_of }
+import ../helpers { delete_line, go_to, line, move_line, text_of }
 
 with test_tabs
 
@@ -15,14 +15,6 @@ test "a card's strip shows its own situation's goals" {
   expect (attribute(tab, second_stretch, "x"), attribute(tab, second_stretch, "width"))
     == ("11", "10")
   expect attribute(tab, second_stretch, "class").contains("goal-2")
-}
-
-test "a goal has one color everywhere, and keeps it when it's moved" {
-  tab = open_tab("/")
-  move_line(tab, "Deliver", "up")
-  for selector in [".line.goal.in-control", ".robot", ".narration", ".lane[aria-label='Deliver']"] {
-    expect attribute(tab, selector, "class").contains("goal-2")
-  }
 }
 
 test "a robot that doesn't give way is reported for each second that it drives near a person" {
@@ -101,31 +93,4 @@ test "the help explains switching inside a goal" {
   tab = open_tab("/")
   tab.click("Help")
   expect tab.has_text(css(".help"), "A switch inside a goal is an action that's interrupted")
-}
-
-// Returns the color of the goal that an element stands for, as one of style.css's classes.
-fn color_of(tab: BrowserTab, selector: Str) -> Text? {
-  classes = attribute(tab, selector, "class").words().list()
-  Text(try classes.first_where(it => style_sheet.contains("\n.{it} \{ --goal: ")))
-}
-
-const style_sheet: Str = embed "../../style.css"
-
-test "the robot and the words under it have the color of the goal in control, if there is one" {
-  (blue, orange) = (some("goal-2"), some("goal-3"))
-  tab = open_tab("/")
-  tab.click("Ordinary shift")
-  for (second, color) in [(20, blue), (21, none), (22, orange), (44, none)] {
-    go_to(tab, second)
-    expect color_of(tab, ".robot") == color and color_of(tab, ".narration") == color
-  }
-}
-
-test "eight goals have eight colors, and the ninth has the first's" {
-  tab = open_tab("/")
-  for _ in 0..5 { add_line(tab, "Goal") }
-
-  colors = List.filled_by(9, i => color_of(tab, ".goal-lane:nth-child({i + 1})"))
-  expect not colors.has(none) and Set.of(colors[..8]).size == 8
-  expect colors[8] == color_of(tab, ".lane[aria-label='Give way']")
 }

@@ -7,7 +7,7 @@ import ../rules/wording { describe_run, short_label }
 import ../state/bench
 import ../state/playback
 import ../state/stage
-import ./goal_colors { hue }
+import ./goal_colors { color_class }
 import ./lanes { Bar, Lane, percent }
 import ./script { Script }
 
@@ -61,7 +61,7 @@ view Ruler() {
 view GoalLanes() {
   <div class="goal-lanes">
     for goal in bench.outline.goals() {
-      <Lane label={goal.step.label()} class="goal-lane goal-{hue(goal.id) else 0}">
+      <Lane label={goal.step.label()} class="goal-lane {color_class(goal.id)}">
         for stretch in stage.trial.held if stretch.goal == goal.id key stretch.from {
           <Bar from={stretch.from} until={stretch.until} tip={span(stretch.from, stretch.until)}/>
         }
@@ -89,7 +89,7 @@ view BeforeLane(earlier: Trial) {
         from={stretch.from}
         until={stretch.until}
         tip="{goal}, {span(stretch.from, stretch.until)}"
-        class="run goal-{hue(stretch.goal) else 0}"
+        class="run {color_class(stretch.goal)}"
       >
         <span>{goal}</span>
       </Bar>
@@ -102,7 +102,7 @@ view RunBar(run: Run) {
     from={run.from}
     until={run.until}
     tip={describe_run(run)}
-    class="run {run.ending.name} goal-{hue(run.choice.goal) else 0}"
+    class="run {run.ending.name} {color_class(run.choice.goal)}"
   >
     <span>{short_label(run.choice.action)}</span>
   </Bar>
