@@ -74,7 +74,8 @@ dialog h2 { margin-bottom: 1rem; }
 
 .menu-note { display: block; padding: 2px 8px; color: var(--muted-foreground); }
 
-/* The timeline draws its own tracks, so its sliders are only their thumbs. */
+/* The timeline draws its own tracks, so its sliders are only their thumbs. Their width comes from
+   `handle_width` in src/views/handles.stet, which has to know where they are. */
 .timeline input[type="range"] {
   appearance: none;
   height: 24px;
@@ -88,7 +89,7 @@ dialog h2 { margin-bottom: 1rem; }
 
   &::-webkit-slider-thumb {
     appearance: none;
-    width: 10px;
+    width: var(--handle-width);
     height: 18px;
     margin: 0;
     border: 0;
@@ -98,7 +99,7 @@ dialog h2 { margin-bottom: 1rem; }
     box-shadow: none;
   }
 
-  &::-moz-range-thumb { width: 10px; height: 18px; border: 0; border-radius: 3px; background: var(--thumb-color); }
+  &::-moz-range-thumb { width: var(--handle-width); height: 18px; border: 0; border-radius: 3px; background: var(--thumb-color); }
 }
 
 /* A narrower window scrolls as one page. The stage gives up its box, so that the report can come

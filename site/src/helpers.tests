@@ -4,6 +4,7 @@ import ./rules/sample
 import ./rules/situation { Second }
 import ./rules/sweep { Subject, Sweep }
 import ./rules/workspace { Workspace }
+import ./views/handles { handle_width }
 
 pub fn go_to(tab: BrowserTab, second: Int) { tab.type("Time", "{second}") }
 
@@ -50,11 +51,16 @@ pub fn enter(tab: BrowserTab, field: Str, text: Str) {
 
 pub fn event_row(name: Str) -> Text { css(".span[aria-label='{name}']") }
 
-// Where an event's row draws a second of a 90 s situation. A handle is the ten pixels on the outer
-// side of that.
+// Where an event's row draws a second of a 90 s situation.
 pub fn x_of(tab: BrowserTab, second: Int) -> F64 {
-  10.0 + F64(second) * (tab.bounding_boxes(css(".span"))[0].width - 20.0) / 90.0
+  row_width = tab.bounding_boxes(css(".span"))[0].width
+  handle_width + F64(second) * (row_width - 2.0 * handle_width) / 90.0
 }
+
+// These are the middles of an event's two handles, which lie on the outer sides of its seconds.
+pub fn low_handle(tab: BrowserTab, second: Int) -> F64 { x_of(tab, second) - handle_width / 2.0 }
+
+pub fn high_handle(tab: BrowserTab, second: Int) -> F64 { x_of(tab, second) + handle_width / 2.0 }
 
 // The selector of a situation's card, counting from 1.
 pub fn card(number: Int) -> Text { ".situation:nth-of-type({number})" }

@@ -1,6 +1,6 @@
 import test_tabs { BrowserTab, css, open_tab, role, wait }
 import ../helpers {
-  event_row, finish_sweeps, line, open_with, saved_text, text_of, with_sweep, x_of,
+  event_row, finish_sweeps, line, low_handle, open_with, saved_text, text_of, with_sweep,
 }
 
 with test_tabs
@@ -197,7 +197,7 @@ test "a press on an event doesn't reach another situation's, when the entry open
   if each(true, false) {
     press_and_let_go(tab, :mouse, "Remove No orders")
   } else {
-    tab.point_at(event_row("No orders"), x_of(tab, 40) - 5.0, 12.0)
+    tab.point_at(event_row("No orders"), low_handle(tab, 40), 12.0)
     tab.pointer_down()
     tab.point_at(css(".stage h2"), 5.0, 5.0)
     tab.pointer_up()

@@ -7,12 +7,16 @@ import ../state/bench
 import ../state/scripting
 import ../state/stage
 
-// A handle lies outside the band, with its inner edge at its second.
-const handle_width = 10.0
+// A handle lies outside the band, with its inner edge at its second. It has to be drawn just where
+// it can be grabbed, so the timeline gives this many pixels to the style sheets as --handle-width.
+pub const handle_width = 10.0
 
 // A hand wavers by this many pixels when it doesn't mean to drag.
 const mouse_waver = 2.0
 const touch_waver = 10.0
+
+// A finger and a pen count as this button too.
+const main_button = 0
 
 type Handle = low | high
 
@@ -24,6 +28,8 @@ pub view Handles(index: Int, name: Str, visible: Range) {
   var grab: Grab? = none
   var is_over_handle = false
 
+  live seconds = stage.situation.seconds
+
   task follow_the_script {
     restart on visible
 
@@ -31,20 +37,17 @@ pub view Handles(index: Int, name: Str, visible: Range) {
   }
 
   fn press(event: PointerEvent) {
-    if event.button != 0 { return }
-    handle = handle_at(event, visible) else return
-    second = if handle == :low { visible.low } else { visible.high }
-    @grab = Grab { handle, second, press: event }
+    if grab_at(event, visible, @seconds) is some(grab) { @grab = grab }
   }
 
   fn follow(event: PointerEvent) {
-    @is_over_handle = handle_at(event, visible) is not none
+    @is_over_handle = handle_at(event, visible, @seconds) is not none
     edit held = @grab else return
     if event.id != held.press.id { return }
     if is_sideways(held.press, event) { held.is_dragging = true }
     if not held.is_dragging { return }
 
-    dragged = held.dragged_to(event, visible)
+    dragged = held.dragged_to(event, visible, @seconds)
     scripting.drag_event(index, dragged.low, dragged.high)
   }
 
@@ -55,7 +58,7 @@ pub view Handles(index: Int, name: Str, visible: Range) {
   }
 
   fn give_keys_to_handle(event: PointerEvent) {
-    handle = handle_at(event, visible) else return
+    handle = handle_at(event, visible, @seconds) else return
     event.prevent_default()
     Window.focus_match("#handles-{index} input", Int(handle))
   }
@@ -65,7 +68,7 @@ pub view Handles(index: Int, name: Str, visible: Range) {
     aria-label={name}
     low_label="{name} from"
     high_label="{name} until"
-    max={stage.situation.seconds}
+    max={@seconds}
     value={edit @range}
     class="span"
     class.on-handle={@is_over_handle or @grab is not none}
@@ -80,16 +83,22 @@ pub view Handles(index: Int, name: Str, visible: Range) {
   />
 }
 
-fn second_width(event: PointerEvent) -> F64 {
-  (event.width - 2.0 * handle_width) / F64(stage.situation.seconds)
+fn second_width(event: PointerEvent, seconds: Int) -> F64 {
+  (event.width - 2.0 * handle_width) / F64(seconds)
 }
 
-fn handle_at(event: PointerEvent, range: Range) -> Handle? {
-  band_left = handle_width + F64(range.low) * second_width(event)
-  band_right = handle_width + F64(range.high) * second_width(event)
+fn handle_at(event: PointerEvent, range: Range, seconds: Int) -> Handle? {
+  band_left = handle_width + F64(range.low) * second_width(event, seconds)
+  band_right = handle_width + F64(range.high) * second_width(event, seconds)
   if band_left - handle_width <= event.x < band_left { return :low }
   if band_right <= event.x < band_right + handle_width { return :high }
   none
+}
+
+fn grab_at(press: PointerEvent, range: Range, seconds: Int) -> Grab? {
+  if press.button != main_button { return none }
+  handle = try handle_at(press, range, seconds)
+  Grab { handle, second: if handle == :low { range.low } else { range.high }, press }
 }
 
 fn is_sideways(press: PointerEvent, event: PointerEvent) -> Bool {
@@ -98,10 +107,11 @@ fn is_sideways(press: PointerEvent, event: PointerEvent) -> Bool {
 }
 
 // The handle moves as far as the pointer has, so it doesn't jump if it was pressed near its edge.
-fn Grab.dragged_to(self, event: PointerEvent, range: Range) -> Range {
-  second = (F64(@second) + (event.client_x - @press.client_x) / second_width(@press)).round()
+fn Grab.dragged_to(self, event: PointerEvent, range: Range, seconds: Int) -> Range {
+  second =
+    (F64(@second) + (event.client_x - @press.client_x) / second_width(@press, seconds)).round()
   match @handle {
     :low => Range { ..range, low: second.to_int_clamped(0, range.high) }
-    :high => Range { ..range, high: second.to_int_clamped(range.low, stage.situation.seconds) }
+    :high => Range { ..range, high: second.to_int_clamped(range.low, seconds) }
   }
 }

@@ -1,6 +1,8 @@
 import random
 import test_tabs { BrowserTab, css, open_blank_tab, open_tab }
-import ../helpers { bars, card, enter, event_row, saved_work, store, text_of, x_of }
+import ../helpers {
+  bars, card, enter, event_row, high_handle, low_handle, saved_work, store, text_of, x_of,
+}
 import ../rules/sample
 import ../rules/situation { Event }
 
@@ -45,9 +47,9 @@ test "moving an event replays the situation, and Undo puts its slider back" {
 test "a drag replays as it goes, and is one step to undo" {
   tab = open_tab("/")
   row = event_row("Person nearby")
-  tab.point_at(row, x_of(tab, 70) - 5.0, 12.0)
+  tab.point_at(row, low_handle(tab, 70), 12.0)
   tab.pointer_down()
-  for second in [65, 60] { tab.point_at(row, x_of(tab, second) - 5.0, 12.0) }
+  for second in [65, 60] { tab.point_at(row, low_handle(tab, second), 12.0) }
   expect bars(tab, "Give way")[0] == "1:00–1:06"
   tab.pointer_up()
   tab.click("Undo")
@@ -75,7 +77,8 @@ test "moving an event's start in a shortened situation leaves its end where it w
 test "a swipe up from an event's band, the rest of its row or a handle only scrolls" {
   set_time_limit(3m)
   tab = open_on_phone()
-  x = each(x_of(tab, 27), x_of(tab, 60), x_of(tab, 10) - 9.0, x_of(tab, 44) + 9.0)
+  far_edge = handle_width - 1.0
+  x = each(x_of(tab, 27), x_of(tab, 60), x_of(tab, 10) - far_edge, x_of(tab, 44) + far_edge)
   top = tab.bounding_box(blockage).y
   stroke(tab, x, [(0.0, -162.0)], uses_finger: true)
   expect tab.bounding_box(blockage).y < top - 50.0
@@ -95,15 +98,37 @@ test "a click or a drag that starts beside the handles changes nothing" {
 test "a handle is dragged by a mouse or a finger, as one step" {
   uses_finger = each(false, true)
   tab = if uses_finger { open_on_phone() } else { open_tab("/") }
-  stroke(tab, x_of(tab, 44) + 5.0, [(x_of(tab, 54) - x_of(tab, 44), 0.0)], uses_finger: uses_finger)
+  stroke(
+    tab,
+    high_handle(tab, 44),
+    [(x_of(tab, 54) - x_of(tab, 44), 0.0)],
+    uses_finger: uses_finger,
+  )
   expect text_of(tab, ".times") == "0:10–0:54 | 1:10–1:14"
   tab.click("Undo")
   expect text_of(tab, ".times") == sample_times and tab.is_disabled("Undo")
 }
 
+// A page test has no way to drag with another button, so this asks what the press would grab.
+test "only the main button grabs a handle, and the middle and right ones don't" {
+  button = each(0, 1, 2)
+
+  // On this row, a second is a pixel.
+  press = PointerEvent { button, x: 44.0 + 1.5 * handle_width, width: 90.0 + 2.0 * handle_width }
+  grabbed = grab_at(press, Range { low: 10, high: 44 }, 90)?.handle
+  expect grabbed == if button == 0 { some(Handle.high) } else { none }
+}
+
+test "a row has ten pixels for a handle beyond each end of its track" {
+  tab = open_tab("/")
+  (row, track) = (tab.bounding_box(blockage), tab.bounding_boxes(css(".band-track"))[0])
+  expect handle_width == 10.0
+  expect (track.x - row.x, row.width - track.width) == (handle_width, 2.0 * handle_width)
+}
+
 test "the arrow keys move the handle that was clicked" {
   tab = open_tab("/")
-  for x in [x_of(tab, 10) - 5.0, x_of(tab, 44) + 5.0] {
+  for x in [low_handle(tab, 10), high_handle(tab, 44)] {
     stroke(tab, x, [])
     tab.press("right")
   }
@@ -113,7 +138,7 @@ test "the arrow keys move the handle that was clicked" {
 
 test "a handle doesn't follow a pointer that the browser has taken away" {
   tab = open_tab("/")
-  tab.point_at(blockage, x_of(tab, 44) + 5.0, 12.0)
+  tab.point_at(blockage, high_handle(tab, 44), 12.0)
   tab.pointer_down()
   tab.fire_event(blockage, "lostpointercapture")
   tab.point_at(blockage, x_of(tab, 60), 12.0)
@@ -135,10 +160,13 @@ test "whatever a pointer does on a row, an end moves just as far as its handle i
     workspace.situations[0].events[0] = Event { trouble: :main_blocked, from, until }
     store(tab, workspace)
 
-    (low, high, within) = (x_of(tab, from), x_of(tab, until), 1.0 + 8.0 * rng.float())
-    anywhere = 1.0 + (x_of(tab, 90) + 8.0) * rng.float()
+    (low, high, within) =
+      (x_of(tab, from), x_of(tab, until), 1.0 + (handle_width - 2.0) * rng.float())
+    anywhere = 1.0 + (x_of(tab, 90) + handle_width - 2.0) * rng.float()
     x = [low - within, high + within, anywhere][rng.below(3)]
-    if [low - 10.0, low, high, high + 10.0].any(edge => (x - edge).abs() < 1.0) { continue }
+    if [low - handle_width, low, high, high + handle_width].any(edge => (x - edge).abs() < 1.0) {
+      continue
+    }
 
     // A phone's screen ends just to the right of the row.
     seconds = 8 + rng.below(20)
@@ -157,8 +185,8 @@ test "whatever a pointer does on a row, an end moves just as far as its handle i
     stroke(tab, x, path, uses_finger: uses_finger)
     var expected = copy workspace.situations
     edit event = expected[0].events[0]
-    if low - 10.0 < x < low { event.from = (from + sideways).clamp(0, until) }
-    if high < x < high + 10.0 { event.until = (until + sideways).clamp(from, 90) }
+    if low - handle_width < x < low { event.from = (from + sideways).clamp(0, until) }
+    if high < x < high + handle_width { event.until = (until + sideways).clamp(from, 90) }
     expect saved_work(tab).situations == expected
     if expected != workspace.situations { tab.click("Undo") }
     expect saved_work(tab).situations == workspace.situations and tab.is_disabled("Undo")

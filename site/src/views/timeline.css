@@ -31,8 +31,8 @@
   --thumb-color: var(--foreground);
   position: absolute;
   z-index: 2;
-  inset: 14px -5px auto;
-  width: calc(100% + 10px);
+  inset: 14px calc(var(--handle-width) / -2) auto;
+  width: calc(100% + var(--handle-width));
   max-width: none;
   margin: 0;
 }

@@ -8,11 +8,12 @@ import ../state/bench
 import ../state/playback
 import ../state/stage
 import ./goal_colors { color_class }
+import ./handles { handle_width }
 import ./lanes { Bar, Lane, percent }
 import ./script { Script }
 
 pub view Timeline() {
-  <section class="timeline" aria-label="Timeline">
+  <section class="timeline" aria-label="Timeline" style.--handle-width="{handle_width}px">
     <Ruler/>
     <Script/>
     <h3>"Goal in control"</h3>
